@@ -1,0 +1,28 @@
+// Rejoins folded lines. This works on bytes, since a fold may fall inside a character.
+
+// A line with its folds removed, and the lines of the input that it came from, counted from 1.
+pub data Line { bytes: List<u8>, first: Int, last: Int }
+
+// The unfolded lines of some input, in order.
+pub type Lines { rest: [u8], lines_read: Int = 0 }
+
+pub fn lines(input: [u8]) -> Lines { Lines { rest: input } }
+
+pub Lines is Iterator {
+  fn next(edit self) -> Line? {
+    if @rest.is_empty() { return none }
+
+    first = @lines_read + 1
+    var bytes = List<u8>()
+    loop {
+      (piece, after) = @rest.cut('\n')
+
+      // A file that was converted to CR LF twice has two CRs before each LF.
+      bytes.extend(piece.trim_end_chars("\r"))
+      @lines_read += 1
+      @rest = after else []
+      if @rest is not [' ' | '\t', ..] { return Line { bytes, first, last: @lines_read } }
+      @rest = @rest[1..]
+    }
+  }
+}
