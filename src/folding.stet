@@ -1,0 +1,25 @@
+// Folds long lines, so that none is over the byte limit.
+
+// The most bytes that a written line may have, without its line break. A continuation needs room
+// for its space and a character of four bytes.
+pub type LineLimit = Int where it >= 5
+
+// Text that's built a line at a time.
+pub type Folder { limit: LineLimit, pub readonly text: Text }
+
+pub fn Folder.new(limit: LineLimit) -> Folder { Folder { limit, text: "" } }
+
+// Adds a line and its CR LF. A fold never falls inside a character, since other readers may decode
+// before they unfold.
+pub fn Folder.add_line(edit self, line: Str) {
+  require not line.has('\n')
+
+  var piece = line.first_bytes(@limit)
+  var rest = line[piece.size..]
+  @text.add("{piece}\r\n")
+  while not rest.is_empty() {
+    piece = rest.first_bytes(@limit - 1)
+    rest = rest[piece.size..]
+    @text.add(" {piece}\r\n")
+  }
+}
