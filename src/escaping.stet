@@ -1,0 +1,65 @@
+// Backslash escapes in values, and splitting at the separators that aren't escaped.
+
+const needs_escape = ascii_set("\\,;\n")
+
+// Appends text with its backslashes, separators and LFs escaped.
+pub fn add_escaped(edit out: Text, text: Str) {
+  var rest = text
+  loop {
+    at = rest.bytes.find_in_or_end(needs_escape)
+    out.add(rest[..at])
+    if at == rest.size { return }
+    out.push('\\')
+    out.add(if rest[at] == '\n' { "n" } else { rest[at..at + 1] })
+    rest = rest[at + 1..]
+  }
+}
+
+// The character that a backslash and `code` stand for. `\:` isn't standard, but Apple's and
+// Google's exports have it.
+fn unescaped_char(code: u8) -> Ascii? {
+  match code {
+    'n' | 'N' => '\n'
+    '\\' | ',' | ';' | ':' => Ascii(code)
+    else => none
+  }
+}
+
+// Replaces each escape with its character. A backslash that starts no escape is kept, as in a
+// Windows path that its writer didn't escape.
+pub fn unescape(written: Str) -> Text {
+  var text = "", rest = written
+  loop {
+    at = rest.bytes.find_or_end('\\')
+    text.add(rest[..at])
+    if at == rest.size { return text }
+    if rest.get(at + 1) is some(code) and unescaped_char(code) is some(char) {
+      text.push(char)
+      rest = rest[at + 2..]
+    } else {
+      text.push('\\')
+      rest = rest[at + 1..]
+    }
+  }
+}
+
+// Splits at each separator that isn't escaped. The parts keep their escapes.
+pub fn split(written: Str, separator: Ascii) -> List<Str> {
+  var parts = List<Str>(), rest = written
+  loop {
+    end = part_end(rest, separator)
+    parts.push(rest[..end])
+    if end == rest.size { return parts }
+    rest = rest[end + 1..]
+  }
+}
+
+// Where the first separator that isn't escaped is, or the size if there's none.
+fn part_end(written: [u8], separator: Ascii) -> Size {
+  var at = 0
+  while at < written.size and written[at] != separator {
+    at += if written[at] == '\\' and at + 1 < written.size { 2 } else { 1 }
+  }
+
+  at
+}
