@@ -1,0 +1,14 @@
+// The names of components, groups, properties and parameters.
+
+// The standards have no underscore, but real X- names do.
+const name_chars = ascii_set_where(c => c.is_letter() or c.is_digit() or c == '-' or c == '_')
+
+pub fn is_name(text: Str) -> Bool {
+  not text.is_empty() and text.bytes.all(c => name_chars.has(c))
+}
+
+// Names keep their spelling, but are compared without regard to case.
+pub fn same(a: Str, b: Str) -> Bool { a.bytes.equals_no_case_ascii(b) }
+
+// The spelling under which a Map holds a name.
+pub fn key(name: Str) -> Text { name.upper_ascii() }

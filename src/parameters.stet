@@ -1,0 +1,81 @@
+// The parameters between a property's name and its colon.
+
+import ./names
+import ./problems { Reason }
+
+// `TYPE=work,voice` has two values, `TYPE=` has an empty one, and a bare `WORK` has none.
+pub data Parameter { name: Text, values: List<Text> = [] }
+
+const ends_name = ascii_set("=;:")
+const ends_value = ascii_set(",;:")
+
+// Reads the parameters at the start of `rest`, and moves past them.
+pub fn read_all(edit rest: Str) -> List<Parameter> fails Reason {
+  var parameters = List<Parameter>()
+  while rest.strip_prefix(";") is some(after) {
+    rest = after
+
+    // A spare semicolon, as in `TEL;TYPE=work;:555`, can't mean anything.
+    if not rest.starts_with(";") and not rest.starts_with(":") {
+      parameters.push(read_parameter(edit rest))
+    }
+  }
+
+  parameters
+}
+
+fn read_parameter(edit rest: Str) -> Parameter fails Reason {
+  name = read_until(edit rest, ends_name)
+  if not names.is_name(name) { fail :bad_name }
+
+  var values = List<Text>()
+  while rest.strip_prefix(if values.is_empty() { "=" } else { "," }) is some(after) {
+    rest = after
+    values.push(decode_carets(read_value(edit rest)))
+  }
+
+  Parameter { name, values }
+}
+
+// Reads one value, without the quotes around it.
+fn read_value(edit rest: Str) -> Str fails Reason {
+  if rest.strip_prefix("\"") is some(inside) {
+    (value, after) = inside.cut('"')
+    rest = after else fail :bad_quotes
+    if rest.get(0) is some(next) and not ends_value.has(next) { fail :bad_quotes }
+    return value
+  }
+
+  // `CN=Jo "JJ" Doe` is clear. With an odd quote, the separator that ended the value may have been
+  // meant as part of it, and the rest of the line would be misread.
+  value = read_until(edit rest, ends_value)
+  if value.count("\"") % 2 == 1 { fail :bad_quotes }
+  value
+}
+
+fn read_until(edit rest: Str, stops: AsciiSet) -> Str {
+  before = rest[..rest.bytes.find_in_or_end(stops)]
+  rest = rest[before.size..]
+  before
+}
+
+// RFC 6868 writes a line break as ^n, a quote as ^' and a caret as ^^. Any other caret is itself.
+fn decode_carets(written: Str) -> Text {
+  var text = "", rest = written
+  loop {
+    (before, after) = rest.cut('^')
+    text.add(before)
+    rest = after else return text
+    if rest.get(0) is some(code) and code is 'n' | '\'' | '^' {
+      text.push(match code {
+        'n' => '\n'
+        '\'' => '"'
+        else => '^'
+      })
+
+      rest = rest[1..]
+    } else {
+      text.push('^')
+    }
+  }
+}
