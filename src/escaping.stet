@@ -1,16 +1,21 @@
 // Backslash escapes in values, and splitting at the separators that aren't escaped.
 
-const needs_escape = ascii_set("\\,;\n")
+const needs_escape = ascii_set("\\,;\r\n")
 
-// Appends text with its backslashes, separators and LFs escaped.
+// Appends text with its backslashes, separators and line breaks escaped. The syntax has only one
+// kind of line break, so CR LF, CR and LF are all written as \n.
 pub fn add_escaped(edit out: Text, text: Str) {
   var rest = text
   loop {
     at = rest.bytes.find_in_or_end(needs_escape)
     out.add(rest[..at])
     if at == rest.size { return }
-    out.push('\\')
-    out.add(if rest[at] == '\n' { "n" } else { rest[at..at + 1] })
+    match rest[at] {
+      '\r' => if rest.get(at + 1) != '\n' { out.add(`\n`) }
+      '\n' => out.add(`\n`)
+      else => out.add("\\{rest[at..at + 1]}")
+    }
+
     rest = rest[at + 1..]
   }
 }

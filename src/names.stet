@@ -1,5 +1,7 @@
 // The names of components, groups, properties and parameters.
 
+import ./problems { Unwritable }
+
 // The standards have no underscore, but real X- names do.
 const name_chars = ascii_set_where(c => c.is_letter() or c.is_digit() or c == '-' or c == '_')
 
@@ -12,3 +14,11 @@ pub fn same(a: Str, b: Str) -> Bool { a.bytes.equals_no_case_ascii(b) }
 
 // The spelling under which a Map holds a name.
 pub fn key(name: Str) -> Text { name.upper_ascii() }
+
+// BEGIN and END lines delimit components, so no property has either name.
+pub fn is_reserved(name: Str) -> Bool { same(name, "BEGIN") or same(name, "END") }
+
+pub fn add_name(edit out: Text, name: Str) fails Unwritable {
+  if not is_name(name) { fail :bad_name(name) }
+  out.add(name)
+}

@@ -1,13 +1,14 @@
 // The parameters between a property's name and its colon.
 
 import ./names
-import ./problems { Reason }
+import ./problems { Reason, Unwritable }
 
 // `TYPE=work,voice` has two values, `TYPE=` has an empty one, and a bare `WORK` has none.
 pub data Parameter { name: Text, values: List<Text> = [] }
 
 const ends_name = ascii_set("=;:")
 const ends_value = ascii_set(",;:")
+const needs_caret = ascii_set("^\"\r\n")
 
 // Reads the parameters at the start of `rest`, and moves past them.
 pub fn read_all(edit rest: Str) -> List<Parameter> fails Reason {
@@ -76,6 +77,35 @@ fn decode_carets(written: Str) -> Text {
       rest = rest[1..]
     } else {
       text.push('^')
+    }
+  }
+}
+
+// Appends a parameter and the semicolon before it.
+pub fn add_parameter(edit out: Text, parameter: Parameter) fails Unwritable {
+  out.push(';')
+  names.add_name(edit out, parameter.name)
+  for index, value in parameter.values {
+    out.push(if index == 0 { '=' } else { ',' })
+    needs_quotes = value.bytes.find_in(ends_value) is not none
+    if needs_quotes { out.push('"') }
+    add_with_carets(edit out, value)
+    if needs_quotes { out.push('"') }
+  }
+}
+
+// As in a property's text, CR LF, CR and LF are each one line break.
+fn add_with_carets(edit out: Text, value: Str) {
+  var rest = value
+  loop {
+    out.add(read_until(edit rest, needs_caret))
+    special = rest.get(0) else return
+    rest = rest[1..]
+    match special {
+      '^' => out.add("^^")
+      '"' => out.add("^'")
+      '\r' if rest.starts_with("\n") => {}
+      else => out.add("^n")
     }
   }
 }

@@ -11,3 +11,17 @@ pub table Reason | message: Str {
 pub Reason is Shown {
   fn text(self) -> Text { @message }
 }
+
+// Why a component can't be written. Each has the name that's at fault. Writing it anyway would give
+// a line that's read back as something else.
+pub type Unwritable = bad_name(Text) | reserved_name(Text) | line_break_in_raw(Text)
+
+pub Unwritable is Shown {
+  fn text(self) -> Text {
+    match self {
+      :bad_name(name) => "\"{name}\" isn't a name, which has only letters, digits, - and _"
+      :reserved_name(name) => "a property can't be named {name}"
+      :line_break_in_raw(name) => "the raw value of {name} has a line break"
+    }
+  }
+}

@@ -2,7 +2,7 @@
 
 import ./names
 import ./parameters { Parameter }
-import ./problems { Reason }
+import ./problems { Reason, Unwritable }
 import ./values { Kind, Value }
 
 // `item1.TEL;TYPE=work:555-0100` has a group, a name, one parameter and a value.
@@ -11,6 +11,18 @@ pub data Property {
   name: Text,
   parameters: List<Parameter> = [],
   value: Value,
+}
+
+// The values of every parameter with this name. `TYPE=work,voice` and `TYPE=work;TYPE=voice` give
+// the same list.
+pub fn Property.parameter_values(self, name: Str) -> List<Text> {
+  @parameters.filter(each => names.same(each.name, name)).flat_map(each => each.values)
+}
+
+fn Property.has_parameter(self, name: Str, value: Str) -> Bool {
+  @parameters.any(parameter => {
+    names.same(parameter.name, name) and parameter.values.any(each => names.same(each, value))
+  })
 }
 
 // Says how the value of each property is read. Any property that it doesn't name is kept raw.
@@ -54,4 +66,38 @@ fn split_name(full_name: Str) -> (Str?, Str) fails Reason {
 pub fn decode(take parts: Parts, kinds: Table) -> Property {
   value = values.decode(parts.value, kinds.kind_of(parts.name))
   Property { group: parts.group, name: parts.name, parameters: take parts.parameters, value }
+}
+
+const line_breaks = ascii_set("\r\n")
+const not_in_uri = ascii_set("\\\r\n")
+
+// The property's line, before it's folded.
+pub fn encode(property: Property) -> Text fails Unwritable {
+  if names.is_reserved(property.name) { fail :reserved_name(property.name) }
+
+  var line = ""
+  if property.group is some(group) {
+    names.add_name(edit line, group)
+    line.push('.')
+  }
+
+  names.add_name(edit line, property.name)
+  for parameter in property.parameters { parameters.add_parameter(edit line, parameter) }
+  line.push(':')
+  match property.value {
+    :raw(written) if written.bytes.find_in(line_breaks) is not none => {
+      fail :line_break_in_raw(property.name)
+    }
+
+    // A table may call TEL text, and a card still have `TEL;VALUE=uri:tel:555;ext=2`. Other readers
+    // don't unescape a URI, so an escape would spoil it.
+    :text(uri)
+        if property.has_parameter("VALUE", "uri") and uri.bytes.find_in(not_in_uri) is none => {
+      line.add(uri)
+    }
+
+    else => values.add_value(edit line, property.value)
+  }
+
+  line
 }

@@ -62,3 +62,53 @@ test reason_for {
   "A:1\rB:2"           => :stray_cr
   ['A', ':', 0xc3]     => :not_utf8
 }
+
+test "a parameter's values are gathered from wherever it's repeated" {
+  property = property_of("TEL;type=work,voice;PREF=1;TYPE=cell:555")
+  expect property.parameter_values("Type") == ["work", "voice", "cell"]
+  expect property.parameter_values("LABEL") == []
+}
+
+test "a line in the standard form is written as it was read" {
+  line = each(
+    "item1.X-ABLabel:_$!<Home>!$_",
+    `X-ODD;WORK;X=;Y="a,b",c;Z=^'^^^n:\q,;\,:`,
+    `NOTE:a\,b\;c\\d\ne`,
+    `NOTE;value=URI:tel:555;ext=2,3`,
+    `NOTE;VALUE=uri:not\\a\nuri`,
+    `N:Doe;;P,Q\,R;`,
+  )
+
+  expect encode(property_of(line)) == line
+}
+
+test "a line break can't start another line" {
+  label = Parameter { name: "X", values: ["a\r\nB:1\rc"] }
+  note = Property { name: "NOTE", parameters: [label], value: :text("a\r\nEND:VCARD") }
+  expect encode(note) == `NOTE;X="a^nB:1^nc":a\nEND:VCARD`
+
+  raw = Property { name: "URL", value: :raw(each("a\nB:1", "a\rB:1")) }
+  expect encode(raw) fails :line_break_in_raw("URL")
+}
+
+test "a name that would be misread is refused" {
+  bad = each("", "A:B", "A;B", "A.B", " A", "A\nB")
+  plain = Property { name: "A", value: :raw("1") }
+  expect encode(Property { ..plain, name: bad }) fails Unwritable.bad_name(bad)
+  expect encode(Property { ..plain, group: bad }) fails Unwritable.bad_name(bad)
+  expect encode(Property {
+    ..plain,
+    parameters: [Parameter { name: bad }],
+  }) fails Unwritable.bad_name(bad)
+
+  expect encode(Property { ..plain, name: "End" }) fails :reserved_name("End")
+  expect encode(Property { ..plain, name: "begin" }) fails :reserved_name("begin")
+}
+
+test "any parameter values come back, with LF for each line break" (lists: List<List<Text>>) {
+  found = lists.map(texts => Parameter { name: "X", values: texts })
+  line = encode(Property { name: "A", parameters: found, value: :raw(`":;`) })
+  expected = lists.map(texts => texts.map(text => text.replace("\r\n", "\n").replace("\r", "\n")))
+  expect property_of(line).parameters.map(parameter => parameter.values) == expected
+  expect property_of(line).value == :raw(`":;`)
+}

@@ -30,7 +30,7 @@ fn decode_list(written: Str) -> List<Text> {
   escaping.split(written, ',').map(item => escaping.unescape(item))
 }
 
-// Appends a value as it's written. Any CR in it is left for the caller to deal with.
+// Appends a value as it's written.
 pub fn add_value(edit out: Text, value: Value) {
   match value {
     :text(text) => escaping.add_escaped(edit out, text)

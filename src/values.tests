@@ -19,6 +19,7 @@ fn encoded(value: Value) -> Text {
 }
 
 test encoded {
+  :text("a\r\nb\rc\n\r")                => `a\nb\nc\n\n`
   :text("a\nb\\n,;:é")                  => `a\nb\\n\,\;:é`
   :list(["a,b", "", "c"])               => `a\,b,,c`
   :list([""])                           => ""
@@ -41,7 +42,8 @@ test "every short string of awkward characters comes back from any position" {
   }
 }
 
-test "a value that was read is the same after writing and rereading" (written: Text, kind: Kind) {
-  value = decode(written, kind)
+test "a value that was read is the same after writing and rereading" (text: Text, kind: Kind) {
+  // A line with a CR in it is refused before its value is decoded.
+  value = decode(text.replace("\r", ""), kind)
   expect decode(encoded(value), kind) == value
 }
