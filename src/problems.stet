@@ -1,16 +1,23 @@
-// What can be wrong with a line of a file.
+// What can be wrong with a file that's read, or with a component that's to be written.
 
-pub table Reason | message: Str {
-  not_utf8       | "the line isn't UTF-8"
-  stray_cr       | "the line has a carriage return in the middle"
-  no_colon       | "the line has no colon before a value"
-  bad_name       | "a name is empty, or has something other than letters, digits, - and _"
-  bad_quotes     | "a parameter has a quote that's unclosed or out of place"
+pub table Reason    | message: Str {
+  not_utf8          | "the line isn't UTF-8"
+  stray_cr          | "the line has a carriage return in the middle"
+  no_colon          | "the line has no colon before a value"
+  bad_name          | "a name is empty, or has something other than letters, digits, - and _"
+  bad_quotes        | "a parameter has a quote that's unclosed or out of place"
+  bad_delimiter     | "a BEGIN or END line has to have a component's name, and nothing else"
+  unmatched_end     | "this END has no BEGIN"
+  never_ended       | "this BEGIN has no END"
+  outside_component | "the property is outside any component"
 }
 
 pub Reason is Shown {
   fn text(self) -> Text { @message }
 }
+
+// For a folded line, `line` is the number of its first part.
+pub data Problem { line: Int, reason: Reason }
 
 // Why a component can't be written. Each has the name that's at fault. Writing it anyway would give
 // a line that's read back as something else.

@@ -1,0 +1,152 @@
+// Builds components from lines, and sets the damaged ones aside. It keeps its own stack, so nesting
+// of any depth is safe to read.
+
+import ./components { Component, Entry }
+import ./names
+import ./problems { Problem, Reason }
+import ./properties { Parts, Table }
+import ./unfolding { Line }
+
+// A component that was left out, or a run of lines that are outside any component.
+pub data Damage {
+  // The component's name, or none for lines that are outside any.
+  name: Text?,
+  // Lines are counted from 1, as they are in the file before unfolding.
+  first_line: Int,
+  last_line: Int,
+  // There's at least one, and they're in the order of their lines.
+  problems: List<Problem>,
+  // The sound components that were directly inside it.
+  salvaged: List<Component>,
+}
+
+// The sound components of a file, and what was left out of them. Both are in the file's order.
+pub data Recovered { components: List<Component>, damage: List<Damage> }
+
+// A component whose END hasn't been read yet.
+type Open { component: Component, first_line: Int, last_line: Int, problems: List<Problem> = [] }
+
+type Builder {
+  // The first of these stands for the file, and the last is the innermost component.
+  open: List<Open>,
+  // For each name that's open, where it first is in `open`. An END that matches nothing would
+  // otherwise search the whole stack.
+  outermost: Map<Text, Size> = Map(),
+  damage: List<Damage> = [],
+} where open.size >= 1
+
+// Files that were joined together have one of these before each part.
+const byte_order_mark = "\u{feff}"
+
+pub fn build(input: [u8], kinds: Table) -> Recovered {
+  file = Open { component: Component { name: "" }, first_line: 0, last_line: 0 }
+  var builder = Builder { open: [file] }
+  for line in unfolding.lines(input) {
+    bytes = line.bytes.strip_prefix(byte_order_mark) else line.bytes
+    if bytes.trim().is_empty() { continue }
+    builder.add_line(properties.split_line(bytes), line, kinds) catch reason {
+      builder.add_problem(reason, line)
+    }
+  }
+
+  builder.finish()
+}
+
+fn Builder.add_line(edit self, take parts: Parts, line: Line, kinds: Table) fails Reason {
+  if names.same(parts.name, "BEGIN") { return @begin(delimited_name(parts), line) }
+  if names.same(parts.name, "END") { return @end(delimited_name(parts), line) }
+  if @open.size == 1 { fail :outside_component }
+
+  edit innermost = @open[@open.size - 1]
+  innermost.component.entries.push(:property(properties.decode(parts, kinds)))
+  innermost.last_line = line.last
+}
+
+// The name of the component that a BEGIN or END line delimits.
+fn delimited_name(parts: Parts) -> Str fails Reason {
+  name = parts.value.trim()
+
+  // A component has nowhere to keep a group or parameters, so they'd be lost.
+  if parts.group is not none or not parts.parameters.is_empty() { fail :bad_delimiter }
+  if not names.is_name(name) { fail :bad_delimiter }
+  name
+}
+
+fn Builder.add_problem(edit self, reason: Reason, line: Line) {
+  edit innermost = @open[@open.size - 1]
+  innermost.problems.push(Problem { line: line.first, reason })
+  innermost.last_line = line.last
+}
+
+fn Builder.begin(edit self, name: Str, line: Line) {
+  @report_stray_lines()
+  _ = @outermost.get_or_insert(names.key(name), @open.size)
+  @open.push(Open { component: Component { name }, first_line: line.first, last_line: line.last })
+}
+
+fn Builder.end(edit self, name: Str, line: Line) fails Reason {
+  // This damages the innermost component. If a BEGIN was lost, it has another's properties.
+  if not @outermost.has(names.key(name)) { fail :unmatched_end }
+
+  index = @open.find_last_where(open => names.same(open.component.name, name))
+    else panic("a name in `outermost` is open")
+
+  @abandon_from(index + 1)
+  @open[index].last_line = line.last
+  @close_innermost()
+}
+
+// Reports the components from `open[start]` inward as never having ended.
+fn Builder.abandon_from(edit self, start: Size) {
+  require start >= 1
+
+  while @open.size > start {
+    edit innermost = @open[@open.size - 1]
+    innermost.problems.insert(0, Problem { line: innermost.first_line, reason: :never_ended })
+    @close_innermost()
+  }
+}
+
+// Moves the innermost component into its parent, or into the damage if it has problems.
+fn Builder.close_innermost(edit self) {
+  require @open.size >= 2
+
+  Open { component, first_line, last_line, problems } = @open.remove(@open.size - 1)
+  key = names.key(component.name)
+  if @outermost.get(key) == @open.size { _ = @outermost.swap_remove(key) }
+
+  edit parent = @open[@open.size - 1]
+  parent.last_line = last_line
+  if problems.is_empty() {
+    parent.component.entries.push(:component(component))
+  } else {
+    Component { name, entries } = take component
+    @damage.push(Damage { name, first_line, last_line, problems, salvaged: components_in(entries) })
+  }
+}
+
+// Reports the lines that have come since the last component, as one piece of damage.
+fn Builder.report_stray_lines(edit self) {
+  edit file = @open[0]
+  first_line = file.problems.first()?.line else return
+  problems = file.problems.take()
+  @damage.push(Damage { name: none, first_line, last_line: file.last_line, problems, salvaged: [] })
+}
+
+fn Builder.finish(take self) -> Recovered {
+  var builder = self
+  builder.report_stray_lines()
+  builder.abandon_from(1)
+  builder.damage.sort_by_int(damage => damage.first_line)
+  sound = components_in(builder.open[0].component.entries.take())
+  Recovered { components: sound, damage: builder.damage.take() }
+}
+
+fn components_in(take entries: List<Entry>) -> List<Component> {
+  var found = List<Component>()
+  for entry in take entries {
+    if take entry is :component(component) { found.push(component) }
+  }
+
+  found
+}

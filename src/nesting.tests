@@ -1,0 +1,65 @@
+// Builds from a file whose lines are given with spaces between them. `<A` is short for BEGIN:A,
+// `>A` for END:A, and `~` for the space that starts a continuation.
+fn built(lines: Str) -> Recovered {
+  file = lines.replace(" ", "\r\n").replace("<", "BEGIN:").replace(">", "END:").replace("~", " ")
+  build(file, Table())
+}
+
+fn outline(component: Component) -> Text {
+  inside = component.entries.map(entry => match entry {
+    :property(property) => copy property.name
+    :component(child) => outline(child)
+  })
+
+  "{component.name}({inside.join(" ")})"
+}
+
+// The sound components, and then each piece of damage with its problems and what it salvaged.
+fn summary(lines: Str) -> Text {
+  recovered = built(lines)
+  var parts = recovered.components.map(component => outline(component))
+  for damage in recovered.damage {
+    parts.push("| {damage.name else "stray"} {damage.first_line}-{damage.last_line}")
+    for problem in damage.problems { parts.push("{problem.reason.name}@{problem.line}") }
+    for component in damage.salvaged { parts.push(outline(component)) }
+  }
+
+  parts.join(" ")
+}
+
+test "components nest, and keep their entries in order" {
+  expect summary("") == ""
+  expect summary("<A p:1 <B q:1 >B r:1 <A >A >A <C >C") == "A(p B(q) r A()) C()"
+}
+
+test "case, blank lines, byte order marks and spaces around a name do no harm" {
+  expect summary("\u{feff}begin:Ab~  p:1  End:~aB ~\t \u{feff}<C >C  ~") == "Ab(p) C()"
+}
+
+test "a bad line damages only the component that it's directly in" {
+  expect summary("<A <B p:1 >B <B bad >B <B >B >A") == "A(B(p) B()) | B 5-7 no_colon@6"
+  expect summary("<A bad <B p:1 >B :1 >A <C >C") == "C() | A 1-7 no_colon@2 bad_name@6 B(p)"
+}
+
+test "damage has the file's own line numbers, in order" {
+  expect summary("<A p:1 ~2 ~3  b ~ad <B ? >B > ~A") == "| A 1-12 no_colon@6 | B 8-10 no_colon@9"
+}
+
+test "each run of lines outside a component is reported" {
+  expect summary("p:1 junk <A >A >A q:1 ~2")
+    == "A() | stray 1-2 outside_component@1 no_colon@2 | stray 5-7 unmatched_end@5 outside_component@6"
+}
+
+test "a component with no END is closed by its parent's, or by the end of the file" {
+  expect summary("<A <B p:1 >A") == "A() | B 2-3 never_ended@2"
+  expect summary("<A <B >B <C p:1 ") == "| A 1-5 never_ended@1 B() | C 4-5 never_ended@4"
+}
+
+test "a lost BEGIN doesn't give one component's properties to another" {
+  expect summary("<A p:1 >B <B >B >A") == "| A 1-6 unmatched_end@3 B()"
+}
+
+test "BEGIN and END take only a name" {
+  bad = each("<", "<B.C", "g.<B", "BEGIN;X=1:B", "END;X=1:A")
+  expect summary("<A {bad} >A") == "| A 1-3 bad_delimiter@2"
+}
