@@ -100,10 +100,28 @@ fn Builder.end(edit self, name: Str, line: Line) fails Reason {
 fn Builder.abandon_from(edit self, start: Size) {
   require start >= 1
 
+  for index in start..@open.size { @release_siblings(index, start) }
   while @open.size > start {
     edit innermost = @open[@open.size - 1]
     innermost.problems.insert(0, Problem { line: innermost.first_line, reason: :never_ended })
     @close_innermost()
+  }
+}
+
+// When a card loses its END, every later card seems to be inside it. So a component that has the
+// name of one around it moves out of `open[index]`, which never ended, to be its sibling. All those
+// from `open[start]` inward never ended. Going from the outside in keeps the file's order.
+fn Builder.release_siblings(edit self, index: Size, start: Size) {
+  require 1 <= start <= index < @open.size
+
+  entries = @open[index].component.entries.take()
+  for entry in take entries {
+    var home = index
+    if entry is :component(child) and @outermost.get(names.key(child.name)) is some(namesake) {
+      if namesake <= index { home = max(namesake, start) - 1 }
+    }
+
+    @open[home].component.entries.push(entry)
   }
 }
 
@@ -113,10 +131,16 @@ fn Builder.close_innermost(edit self) {
 
   Open { component, first_line, last_line, problems } = @open.remove(@open.size - 1)
   key = names.key(component.name)
-  if @outermost.get(key) == @open.size { _ = @outermost.swap_remove(key) }
-
+  is_outermost = @outermost.get(key) == @open.size
   edit parent = @open[@open.size - 1]
-  parent.last_line = last_line
+
+  // One that has the name of a component around it may yet turn out to be that one's sibling, so
+  // its lines aren't counted as its parent's.
+  if is_outermost {
+    _ = @outermost.swap_remove(key)
+    parent.last_line = last_line
+  }
+
   if problems.is_empty() {
     parent.component.entries.push(:component(component))
   } else {

@@ -63,3 +63,61 @@ test "BEGIN and END take only a name" {
   bad = each("<", "<B.C", "g.<B", "BEGIN;X=1:B", "END;X=1:A")
   expect summary("<A {bad} >A") == "| A 1-3 bad_delimiter@2"
 }
+
+test "a lost END doesn't swallow the components that follow" {
+  expect summary("<A p:1 <A q:1 >A <a r:1 >A") == "A(q) a(r) | A 1-2 never_ended@1"
+  expect summary("<A <B p:1 <C >C <B q:1 >B >A") == "A(B(q)) | B 2-5 never_ended@2 C()"
+}
+
+test "siblings stay in order when several ENDs are lost" {
+  expect summary("<A <A p:1 >A <A <A q:1 >A")
+    == "A(p) A(q) | A 1-1 never_ended@1 | A 5-5 never_ended@5"
+}
+
+test "a file that was cut short doesn't swallow the one joined on after it" {
+  expect summary("<A <B >B <B <C p:1 <A <B >B >A")
+    == "A(B()) | A 1-6 never_ended@1 B() | B 4-6 never_ended@4 | C 5-6 never_ended@5"
+}
+
+test "a misspelled END costs only its own component" {
+  expect summary("<A <B >X <B p:1 >B >A") == "A(B(p)) | B 2-3 never_ended@2 unmatched_end@3"
+}
+
+test "a component that never ended covers every property that's lost with it" {
+  expect summary("<A <A >A p:1") == "A() | A 1-4 never_ended@1"
+}
+
+type Letter = a | b | c
+type Step = begin(Letter) | end(Letter) | property | junk
+
+// The numbers in the names of a component's properties, however deep they are.
+fn numbers_in(component: Component) -> List<Int> {
+  component.entries.flat_map(entry => match entry {
+    :property(property) => [property.name.to_int() else panic("the test's names are numbers")]
+    :component(child) => numbers_in(child)
+  })
+}
+
+test "every property is kept once or reported, and every bad line is reported" (steps: List<Step>) {
+  lines = List.filled_by(steps.size, index => match steps[index] {
+    :begin(letter) => "<{letter.name}"
+    :end(letter) => ">{letter.name}"
+    :property => "{index + 1}:x"
+    :junk => "junk"
+  })
+
+  recovered = built(lines.join(" "))
+  sound = recovered.components.flat_map(component => numbers_in(component))
+  salvaged = recovered.damage.flat_map(damage => damage.salvaged.flat_map(each => numbers_in(each)))
+  reported = recovered.damage.flat_map(damage => damage.problems)
+  expect sound.is_sorted()
+  for index, step in steps {
+    line = index + 1
+    kept = (sound + salvaged).count(number => number == line)
+    is_covered = recovered.damage.any(damage => damage.first_line <= line <= damage.last_line)
+    if step is :property { expect kept == 1 or (kept == 0 and is_covered) }
+    if step is :junk {
+      expect is_covered and reported.has(Problem { line, reason: :no_colon })
+    }
+  }
+}
