@@ -5,7 +5,7 @@
 pub type LineLimit = Int where it >= 5
 
 // Text that's built a line at a time.
-pub type Folder { limit: LineLimit, pub readonly text: Text }
+pub type Folder { limit: LineLimit, text: Text }
 
 pub fn Folder.new(limit: LineLimit) -> Folder { Folder { limit, text: "" } }
 
@@ -23,3 +23,5 @@ pub fn Folder.add_line(edit self, line: Str) {
     @text.add(" {piece}\r\n")
   }
 }
+
+pub fn Folder.finish(take self) -> Text { @text }

@@ -3,7 +3,7 @@ import ./unfolding
 fn folded(line: Str, limit: LineLimit) -> Text {
   var folder = Folder.new(limit)
   folder.add_line(line)
-  folder.text
+  folder.finish()
 }
 
 test folded {

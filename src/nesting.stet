@@ -20,6 +20,15 @@ pub data Damage {
   salvaged: List<Component>,
 }
 
+// This names only the first problem, since a file of the wrong kind has one on every line.
+pub Damage is Shown {
+  fn text(self) -> Text {
+    var text = "{@name else "stray text"} at lines {@first_line}-{@last_line}"
+    if @problems.first() is some(first) { text.add(" (line {first.line}: {first.reason})") }
+    text
+  }
+}
+
 // The sound components of a file, and what was left out of them. Both are in the file's order.
 pub data Recovered { components: List<Component>, damage: List<Damage> }
 

@@ -1,0 +1,100 @@
+fn kinds() -> Table {
+  Table([("FN", :text), ("NOTE", :text), ("SUMMARY", :text), ("CATEGORIES", :list), ("N", :fields)])
+}
+
+fn crlf(text: Str) -> Text { "{text}\n".replace("\n", "\r\n") }
+
+const card = """
+  BEGIN:VCARD
+  VERSION:3.0
+  N:Doe;Zoë;Ann,Bea;;
+  X-FIRST;WORK;X-P="a:b",c:keep \\q, this; as\\, it is
+  item1.TEL;TYPE=work:555-0100
+  item1.X-ABLabel:_$!<Main>!$_
+  CATEGORIES:friends\\, old,work
+  NOTE:A note that's long enough to be folded\\, since it runs well past the l
+   imit.\\nSecond line
+  END:VCARD
+  """
+
+const calendar = """
+  BEGIN:VCALENDAR
+  BEGIN:VEVENT
+  SUMMARY:Lunch
+  X-BEFORE:1
+  BEGIN:VALARM
+  TRIGGER:-PT15M
+  END:VALARM
+  X-AFTER:2
+  RRULE:FREQ=WEEKLY;BYDAY=MO,TU
+  END:VEVENT
+  END:VCALENDAR
+  """
+
+test "a file in the standard form is written back byte for byte" {
+  file = crlf(card) + crlf(calendar)
+  expect write(parse(file, kinds())) == file
+  expect write(parse(file, Table())) == file
+}
+
+test "a fold anywhere in a file changes nothing" {
+  file = crlf(card) + crlf(calendar)
+  expected = parse(file, kinds())
+  for at in 1..file.size {
+    // A fold goes inside a line, and not inside another fold or a line break.
+    if file[at - 1] is '\r' | '\n' { continue }
+    expect parse(concat([file.bytes[..at], "\r\n\t", file.bytes[at..]]), kinds()) == expected
+  }
+}
+
+test "parse refuses a damaged file, and parse_lossy gives what can be written back" {
+  file = crlf(card.replace("VERSION:", "VERSION ")) + crlf(calendar)
+  message = {
+    _ = parse(file, kinds())
+    "accepted"
+  } catch e {
+    "{e}"
+  }
+
+  expect message == "VCARD at lines 1-10 (line 2: the line has no colon before a value)"
+  expect write(parse_lossy(file, kinds()).components) == crlf(calendar)
+}
+
+test "a component's name has to be a name" {
+  inner = Component { name: "A\r\nB" }
+  expect write([inner]) fails :bad_name("A\r\nB")
+  expect write([Component { name: "A", entries: [:component(inner)] }]) fails :bad_name("A\r\nB")
+}
+
+test "nesting of any depth is read and written" {
+  file = "BEGIN:A\r\n".repeat(100_000) + "END:A\r\n".repeat(100_000)
+  expect write(parse(file, Table())) == file
+}
+
+// The pieces that files are generated from. Random bytes would seldom make a property.
+const heads = [
+  "BEGIN:A", "BEGIN:B", "END:A", "END:B", "FN:", "N:", "CATEGORIES:", "g.X:", "X;", "FN;VALUE=uri:",
+  "N;P=",
+]
+
+const pieces = ["a", "n", "é", "😀", " ", `\`, ",", ";", ":", "=", "\"", "^", "'", "\r\n ", "\r"]
+
+test "whatever is sound is written within the limit, and reads back the same" (
+  lines: List<(u8, List<u8>)>,
+  extra: u8,
+) {
+  var file = "BEGIN:C\r\n"
+  for (head, tail) in lines {
+    line = heads[Int(head) % heads.size] + tail.map(n => pieces[Int(n) % pieces.size]).join("")
+
+    // Each line also comes in a component of its own, where the others can't damage it.
+    file.add("BEGIN:D\r\n{line}\r\nEND:D\r\n{line}\r\n")
+  }
+
+  recovered = parse_lossy(file + "END:C\r\n", kinds())
+  sound = recovered.components + recovered.damage.flat_map(damage => damage.salvaged)
+  limit = 5 + Int(extra) % 80
+  written = write(sound, limit)
+  expect written.split_text("\r\n").all(line => line.size <= limit)
+  expect parse(written, kinds()) == sound
+}
