@@ -98,3 +98,19 @@ test "whatever is sound is written within the limit, and reads back the same" (
   expect written.split_text("\r\n").all(line => line.size <= limit)
   expect parse(written, kinds()) == sound
 }
+
+test "properties and components are found by name, in any case" {
+  [contact, agenda] = parse(crlf(card) + crlf(calendar), kinds()) else panic("there are two")
+  expect contact.property("tel")?.group == "item1"
+  expect contact.text_of("Note") is some(note) and note.ends_with("limit.\nSecond line")
+  expect contact.text_of("TEL") is none and contact.text_of("FN") is none
+  expect agenda.properties("SUMMARY").is_empty() and agenda.components("VALARM").is_empty()
+  expect agenda.components("vevent").map(event => event.text_of("SUMMARY")) == [some("Lunch")]
+}
+
+test "the first property of a name can be changed in place" {
+  var contact = parse("BEGIN:A\nFN:1\nX:2\nfn:3\nEND:A", kinds())[0]
+  if edit contact.property("FN") is some(name) { name.value = :text("Doe, Jo") }
+  expect contact.properties("FN").map(name => name.value) == [:text("Doe, Jo"), :text("3")]
+  expect write([contact]) == "BEGIN:A\r\nFN:Doe\\, Jo\r\nX:2\r\nfn:3\r\nEND:A\r\n"
+}
