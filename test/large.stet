@@ -1,0 +1,46 @@
+// Reads and writes large files, and files that are shaped to make a careless parser slow.
+import contentline { Table }
+
+const count = 200_000
+
+const card = """
+  BEGIN:VCARD
+  FN:Zoë Doe
+  N:Doe;Zoë;Ann,Bea;;
+  item1.TEL;TYPE=work,voice:555-0100
+  NOTE:A note that's long enough to be folded\\, since it runs well past the l
+   imit.\\nSecond line
+  END:VCARD
+
+  """
+
+// Reads a file, checks how much of it is sound and damaged, and returns the sound part as written.
+fn rewrite(title: Str, file: Str, sound: Int, damaged: Int) -> Text {
+  start = Clock.monotonic()
+  recovered = contentline.parse_lossy(file, Table([("NOTE", :text), ("N", :fields)]))
+  if (recovered.components.size, recovered.damage.size) != (sound, damaged) {
+    panic("{title}: {recovered.components.size} sound and {recovered.damage.size} damaged")
+  }
+
+  written = contentline.write(recovered.components)
+  Console.print("{title}: {file.size} bytes in {Clock.monotonic() - start}")
+  written
+}
+
+fn check_unchanged(title: Str, file: Str, sound: Int) {
+  if rewrite(title, file, sound, 0) != file { panic("{title}: the file changed") }
+}
+
+fn main() {
+  check_unchanged("cards", card.replace("\n", "\r\n").repeat(count), count)
+  check_unchanged("deep", "BEGIN:A\r\n".repeat(count) + "END:A\r\n".repeat(count), 1)
+
+  photo = "PHOTO:" + "x".repeat(69) + "\r\n" + " {"x".repeat(74)}\r\n".repeat(count)
+  check_unchanged("long line", "BEGIN:A\r\n{photo}END:A\r\n", 1)
+
+  wide = "N" + ";P=a,\"b:\",^^".repeat(count) + ":" + `a\,,b;`.repeat(count)
+  _ = rewrite("wide line", "BEGIN:A\n{wide}\nEND:A\n", 1, 0)
+  _ = rewrite("lost ENDs", "BEGIN:A\nBEGIN:A\nEND:A\n".repeat(count), count, count)
+  _ = rewrite("stray ENDs", "BEGIN:A\n".repeat(count) + "END:B\n".repeat(count), 0, count)
+  _ = rewrite("junk", "junk\n".repeat(count), 0, 1)
+}
