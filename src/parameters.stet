@@ -6,6 +6,13 @@ import ./problems { Reason, Unwritable }
 // `TYPE=work,voice` has two values, `TYPE=` has an empty one, and a bare `WORK` has none.
 pub data Parameter { name: Text, values: List<Text> = [] }
 
+// Whether a parameter of this name has this value. Case doesn't matter in either.
+pub fn has(parameters: [Parameter], name: Str, value: Str) -> Bool {
+  parameters.any(parameter => {
+    names.same(parameter.name, name) and parameter.values.any(each => names.same(each, value))
+  })
+}
+
 const ends_name = ascii_set("=;:")
 const ends_value = ascii_set(",;:")
 const needs_caret = ascii_set("^\"\r\n")

@@ -6,6 +6,7 @@ pub table Reason    | message: Str {
   no_colon          | "the line has no colon before a value"
   bad_name          | "a name is empty, or has something other than letters, digits, - and _"
   bad_quotes        | "a parameter has a quote that's unclosed or out of place"
+  soft_break        | "the value goes on to the next line by quoted-printable, which isn't supported"
   bad_delimiter     | "a BEGIN or END line has to have a component's name, and nothing else"
   unmatched_end     | "this END has no BEGIN"
   never_ended       | "this BEGIN has no END"
@@ -21,7 +22,11 @@ pub data Problem { line: Int, reason: Reason }
 
 // Why a component can't be written. Each has the name that's at fault. Writing it anyway would give
 // a line that's read back as something else.
-pub type Unwritable = bad_name(Text) | reserved_name(Text) | line_break_in_raw(Text)
+pub type Unwritable =
+  | bad_name(Text)
+  | reserved_name(Text)
+  | line_break_in_raw(Text)
+  | soft_break(Text)
 
 pub Unwritable is Shown {
   fn text(self) -> Text {
@@ -29,6 +34,7 @@ pub Unwritable is Shown {
       :bad_name(name) => "\"{name}\" isn't a name, which has only letters, digits, - and _"
       :reserved_name(name) => "a property can't be named {name}"
       :line_break_in_raw(name) => "the raw value of {name} has a line break"
+      :soft_break(name) => "the quoted-printable value of {name} ends with ="
     }
   }
 }

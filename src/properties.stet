@@ -19,12 +19,6 @@ pub fn Property.parameter_values(self, name: Str) -> List<Text> {
   @parameters.filter(each => names.same(each.name, name)).flat_map(each => each.values)
 }
 
-fn Property.has_parameter(self, name: Str, value: Str) -> Bool {
-  @parameters.any(parameter => {
-    names.same(parameter.name, name) and parameter.values.any(each => names.same(each, value))
-  })
-}
-
 // Says how the value of each property is read. Any property that it doesn't name is kept raw.
 pub type Table { kinds: Map<Text, Kind> }
 
@@ -52,7 +46,16 @@ pub fn split_line(bytes: [u8]) -> Parts fails Reason {
   var rest = line[full_name.size..]
   found = parameters.read_all(edit rest)
   value = rest.strip_prefix(":") else fail :no_colon
+  if has_soft_break(line, found) { fail :soft_break }
   Parts { group, name, parameters: found, value }
+}
+
+// In vCard 2.1, a quoted-printable value that ends with = goes on in the next line, which has no
+// space before it. That line could pass for a property.
+fn has_soft_break(line: Str, found: [Parameter]) -> Bool {
+  if not line.ends_with("=") { return false }
+  parameters.has(found, "ENCODING", "QUOTED-PRINTABLE")
+    or found.any(parameter => names.same(parameter.name, "QUOTED-PRINTABLE"))
 }
 
 fn split_name(full_name: Str) -> (Str?, Str) fails Reason {
@@ -92,12 +95,14 @@ pub fn encode(property: Property) -> Text fails Unwritable {
     // A table may call TEL text, and a card still have `TEL;VALUE=uri:tel:555;ext=2`. Other readers
     // don't unescape a URI, so an escape would spoil it.
     :text(uri)
-        if property.has_parameter("VALUE", "uri") and uri.bytes.find_in(not_in_uri) is none => {
+        if parameters.has(property.parameters, "VALUE", "uri")
+          and uri.bytes.find_in(not_in_uri) is none => {
       line.add(uri)
     }
 
     else => values.add_value(edit line, property.value)
   }
 
+  if has_soft_break(line, property.parameters) { fail :soft_break(property.name) }
   line
 }

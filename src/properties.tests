@@ -112,3 +112,12 @@ test "any parameter values come back, with LF for each line break" (lists: List<
   expect property_of(line).parameters.map(parameter => parameter.values) == expected
   expect property_of(line).value == :raw(`":;`)
 }
+
+test "a quoted-printable value that goes on to the next line is neither read nor written" {
+  start = each("NOTE;ENCODING=QUOTED-PRINTABLE:", "NOTE;quoted-printable:")
+  expect reason_for("{start}caf=C3=") == :soft_break
+  whole = property_of("{start}caf=C3=A9")
+  expect encode(whole) == "{start}caf=C3=A9"
+  expect encode(Property { ..whole, value: :text("a=") }) fails :soft_break("NOTE")
+  expect reason_for("PHOTO;ENCODING=b:AA==") is none
+}
