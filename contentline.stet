@@ -5,6 +5,9 @@
 
 pub module
 
+// Files come from strangers, so every index and slice is proved, here and in src/.
+must only panic explicitly
+
 import ./src/components
 import ./src/folding
 import ./src/nesting
@@ -47,7 +50,11 @@ pub fn parse(input: [u8], kinds: Table) -> List<Component> fails Damaged {
 
 // Reads a file's sound components, and reports the rest. A damaged component is left out of the one
 // around it, which is still sound.
-pub fn parse_lossy(input: [u8], kinds: Table) -> Recovered { nesting.build(input, kinds) }
+pub fn parse_lossy(input: [u8], kinds: Table) -> Recovered {
+  claim terminates
+
+  nesting.build(input, kinds)
+}
 
 // Writes components with CR LF line breaks, folding each line that's over `line_limit` bytes.
 pub fn write(sound: [Component], line_limit: LineLimit = 75) -> Text fails Unwritable {

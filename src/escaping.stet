@@ -1,10 +1,14 @@
 // Backslash escapes in values, and splitting at the separators that aren't escaped.
 
+import ./folding { is_one_line }
+
 const needs_escape = ascii_set("\\,;\r\n")
 
 // Appends text with its backslashes, separators and line breaks escaped. The syntax has only one
 // kind of line break, so CR LF, CR and LF are all written as \n.
 pub fn add_escaped(edit out: Text, text: Str) {
+  claim if is_one_line(old out) { is_one_line(out) }
+
   var rest = text
   loop {
     at = rest.bytes.find_in_or_end(needs_escape)

@@ -4,6 +4,11 @@
 // for its space and a character of four bytes.
 pub type LineLimit = Int where it >= 5
 
+// Text with no CR or LF in it, so that no reader could take it for more than one line.
+pub spec fn is_one_line(text: [u8]) -> Bool {
+  every byte in text { byte != '\r' and byte != '\n' }
+}
+
 // Text that's built a line at a time.
 pub type Folder { limit: LineLimit, text: Text }
 
@@ -12,7 +17,7 @@ pub fn Folder.new(limit: LineLimit) -> Folder { Folder { limit, text: "" } }
 // Adds a line and its CR LF. A fold never falls inside a character, since other readers may decode
 // before they unfold.
 pub fn Folder.add_line(edit self, line: Str) {
-  require not line.has('\n')
+  proved require is_one_line(line)
 
   var piece = line.first_bytes(@limit)
   var rest = line[piece.size..]

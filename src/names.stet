@@ -1,5 +1,6 @@
 // The names of components, groups, properties and parameters.
 
+import ./folding { is_one_line }
 import ./problems { Unwritable }
 
 // The standards have no underscore, but real X- names do.
@@ -19,6 +20,8 @@ pub fn key(name: Str) -> Text { name.upper_ascii() }
 pub fn is_reserved(name: Str) -> Bool { same(name, "BEGIN") or same(name, "END") }
 
 pub fn add_name(edit out: Text, name: Str) fails Unwritable {
+  claim if is_one_line(old out) { is_one_line(out) }
+
   if not is_name(name) { fail :bad_name(name) }
   out.add(name)
 }

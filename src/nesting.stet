@@ -97,9 +97,10 @@ fn Builder.end(edit self, name: Str, line: Line) fails Reason {
   // This damages the innermost component. If a BEGIN was lost, it has another's properties.
   if not @outermost.has(names.key(name)) { fail :unmatched_end }
 
-  index = @open.find_last_where(open => names.same(open.component.name, name))
+  position = @open[1..].find_last_where(open => names.same(open.component.name, name))
     else panic("a name in `outermost` is open")
 
+  index = position + 1
   @abandon_from(index + 1)
   @open[index].last_line = line.last
   @close_innermost()
@@ -107,7 +108,8 @@ fn Builder.end(edit self, name: Str, line: Line) fails Reason {
 
 // Reports the components from `open[start]` inward as never having ended.
 fn Builder.abandon_from(edit self, start: Size) {
-  require start >= 1
+  require 1 <= start <= @open.size
+  claim @open.size == start
 
   for index in start..@open.size { @release_siblings(index, start) }
   while @open.size > start {

@@ -1,5 +1,6 @@
 // The parameters between a property's name and its colon.
 
+import ./folding { is_one_line }
 import ./names
 import ./problems { Reason, Unwritable }
 
@@ -21,6 +22,8 @@ const needs_caret = ascii_set("^\"\r\n")
 pub fn read_all(edit rest: Str) -> List<Parameter> fails Reason {
   var parameters = List<Parameter>()
   while rest.strip_prefix(";") is some(after) {
+    decreases rest.size
+
     rest = after
 
     // A spare semicolon, as in `TEL;TYPE=work;:555`, can't mean anything.
@@ -33,6 +36,8 @@ pub fn read_all(edit rest: Str) -> List<Parameter> fails Reason {
 }
 
 fn read_parameter(edit rest: Str) -> Parameter fails Reason {
+  claim rest.size <= old rest.size
+
   name = read_until(edit rest, ends_name)
   if not names.is_name(name) { fail :bad_name }
 
@@ -90,6 +95,8 @@ fn decode_carets(written: Str) -> Text {
 
 // Appends a parameter and the semicolon before it.
 pub fn add_parameter(edit out: Text, parameter: Parameter) fails Unwritable {
+  claim if is_one_line(old out) { is_one_line(out) }
+
   out.push(';')
   names.add_name(edit out, parameter.name)
   for index, value in parameter.values {
@@ -103,6 +110,8 @@ pub fn add_parameter(edit out: Text, parameter: Parameter) fails Unwritable {
 
 // As in a property's text, CR LF, CR and LF are each one line break.
 fn add_with_carets(edit out: Text, value: Str) {
+  claim if is_one_line(old out) { is_one_line(out) }
+
   var rest = value
   loop {
     out.add(read_until(edit rest, needs_caret))

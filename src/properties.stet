@@ -1,5 +1,6 @@
 // A property, which is one unfolded line.
 
+import ./folding { is_one_line }
 import ./names
 import ./parameters { Parameter }
 import ./problems { Reason, Unwritable }
@@ -76,6 +77,9 @@ const not_in_uri = ascii_set("\\\r\n")
 
 // The property's line, before it's folded.
 pub fn encode(property: Property) -> Text fails Unwritable {
+  // No name or value can start a line of its own.
+  claim if succeeds { is_one_line(result) }
+
   if names.is_reserved(property.name) { fail :reserved_name(property.name) }
 
   var line = ""

@@ -4,7 +4,7 @@
 pub data Line { bytes: List<u8>, first: Int, last: Int }
 
 // The unfolded lines of some input, in order.
-pub type Lines { rest: [u8], lines_read: Int = 0 }
+pub type Lines { rest: [u8], lines_read: Size = 0 }
 
 pub fn lines(input: [u8]) -> Lines { Lines { rest: input } }
 

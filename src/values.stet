@@ -1,6 +1,7 @@
 // The value of a property, which is what follows the colon.
 
 import ./escaping
+import ./folding { is_one_line }
 
 // How a value is read.
 pub type Kind = text | list | fields | raw
@@ -41,6 +42,8 @@ pub fn add_value(edit out: Text, value: Value) {
 }
 
 fn add_list(edit out: Text, items: [Text]) {
+  claim if is_one_line(old out) { is_one_line(out) }
+
   for index, item in items {
     if index > 0 { out.push(',') }
     escaping.add_escaped(edit out, item)
@@ -48,6 +51,8 @@ fn add_list(edit out: Text, items: [Text]) {
 }
 
 fn add_fields(edit out: Text, fields: [List<Text>]) {
+  claim if is_one_line(old out) { is_one_line(out) }
+
   for index, field in fields {
     if index > 0 { out.push(';') }
     add_list(edit out, field)
