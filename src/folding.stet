@@ -9,8 +9,21 @@ pub spec fn is_one_line(text: [u8]) -> Bool {
   every byte in text { byte != '\r' and byte != '\n' }
 }
 
+// Every line ends with CR LF, and has at most `limit` bytes before that.
+pub spec fn lines_fit(text: [u8], limit: Int) -> Bool {
+  decreases text.size
+
+  if text.size == 0 { return true }
+  end = text.find_or_end('\n')
+  0 < end < text.size
+    and text[end - 1] == '\r'
+    and end - 1 <= limit
+    and lines_fit(text[end + 1..], limit)
+}
+
 // Text that's built a line at a time.
-pub type Folder { limit: LineLimit, text: Text }
+pub type Folder { pub readonly limit: LineLimit, text: Text }
+  claim lines_fit(@text, @limit)
 
 pub fn Folder.new(limit: LineLimit) -> Folder { Folder { limit, text: "" } }
 
@@ -18,15 +31,40 @@ pub fn Folder.new(limit: LineLimit) -> Folder { Folder { limit, text: "" } }
 // before they unfold.
 pub fn Folder.add_line(edit self, line: Str) {
   proved require is_one_line(line)
+  claim @limit == old @limit
 
   var piece = line.first_bytes(@limit)
   var rest = line[piece.size..]
+  proof one_more_line(@text, piece, @limit)
   @text.add("{piece}\r\n")
   while not rest.is_empty() {
+    invariant lines_fit(@text, @limit) and is_one_line(rest)
+
     piece = rest.first_bytes(@limit - 1)
     rest = rest[piece.size..]
+    proof one_more_line(@text, [' '] + piece.bytes, @limit)
     @text.add(" {piece}\r\n")
   }
 }
 
-pub fn Folder.finish(take self) -> Text { @text }
+pub fn Folder.finish(take self) -> Text {
+  claim lines_fit(result, old @limit)
+
+  @text
+}
+
+proof fn one_more_line(text: [u8], line: [u8], limit: Int) {
+  require lines_fit(text, limit), is_one_line(line), line.size <= limit
+  decreases text.size
+  claim lines_fit(text + line + ['\r', '\n'], limit)
+
+  whole = text + line + ['\r', '\n']
+  if text.size == 0 {
+    prove whole.find_or_end('\n') == line.size + 1
+  } else {
+    end = text.find_or_end('\n')
+    prove whole.find_or_end('\n') == end
+    prove whole[end + 1..] == text[end + 1..] + line + ['\r', '\n']
+    one_more_line(text[end + 1..], line, limit)
+  }
+}

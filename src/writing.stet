@@ -10,6 +10,8 @@ import ./properties
 type Pending { name: Str, entries: [Entry] }
 
 pub fn write(components: [Component], limit: LineLimit) -> Text fails Unwritable {
+  claim if succeeds { folding.lines_fit(result, limit) }
+
   var folder = Folder(limit)
   for component in components { add_component(edit folder, component) }
   folder.finish()
@@ -17,6 +19,8 @@ pub fn write(components: [Component], limit: LineLimit) -> Text fails Unwritable
 
 // This keeps its own stack, so that it can write nesting of any depth that can be read.
 fn add_component(edit folder: Folder, component: Component) fails Unwritable {
+  claim folder.limit == old folder.limit
+
   folder.add_line(delimiter("BEGIN", component.name))
   var stack: List<Pending> = [Pending { name: component.name, entries: component.entries }]
   while stack.pop() is some(pending) {
