@@ -1,6 +1,10 @@
 // The value of a property, which is what follows the colon.
 
 import ./escaping
+import ./escaping_rules {
+  bytes_of, escaped_items, fields_in, items_in, joined, one_more_part, written_fields, written_list,
+  written_lists,
+}
 import ./folding { is_one_line }
 
 // How a value is read.
@@ -21,14 +25,22 @@ pub fn decode(written: Str, kind: Kind) -> Value {
   match kind {
     :text => :text(escaping.unescape(written))
     :list => :list(decode_list(written))
-    :fields => :fields(escaping.split(written, ';').map(field => decode_list(field)))
+    :fields => :fields(decode_fields(written))
     :raw => :raw(written)
   }
 }
 
 fn decode_list(written: Str) -> List<Text> {
+  claim bytes_of(result) == items_in(written)
+
   if written.is_empty() { return [] }
   escaping.split(written, ',').map(item => escaping.unescape(item))
+}
+
+fn decode_fields(written: Str) -> List<List<Text>> {
+  claim result.map(field => bytes_of(field)) == fields_in(written)
+
+  escaping.split(written, ';').map(field => decode_list(field))
 }
 
 // Appends a value as it's written.
@@ -43,8 +55,13 @@ pub fn add_value(edit out: Text, value: Value) {
 
 fn add_list(edit out: Text, items: [Text]) {
   claim if is_one_line(old out) { is_one_line(out) }
+  claim out.bytes == old out.bytes + written_list(items)
 
+  spec parts = escaped_items(items)
   for index, item in items {
+    invariant out.bytes == old out.bytes + joined(parts[..index], ',')
+
+    proof one_more_part(parts, index, ',')
     if index > 0 { out.push(',') }
     escaping.add_escaped(edit out, item)
   }
@@ -52,8 +69,13 @@ fn add_list(edit out: Text, items: [Text]) {
 
 fn add_fields(edit out: Text, fields: [List<Text>]) {
   claim if is_one_line(old out) { is_one_line(out) }
+  claim out.bytes == old out.bytes + written_fields(fields)
 
+  spec parts = written_lists(fields)
   for index, field in fields {
+    invariant out.bytes == old out.bytes + joined(parts[..index], ';')
+
+    proof one_more_part(parts, index, ';')
     if index > 0 { out.push(';') }
     add_list(edit out, field)
   }

@@ -1,0 +1,32 @@
+// Laws that take more than one call. This isn't a `pub module`, so the package's users don't see
+// it.
+import ./src/escaping_rules { is_exact_list }
+import ./src/values { Kind, Value }
+
+fn rewritten(value: Value, kind: Kind) -> Value {
+  var written = ""
+  values.add_value(edit written, value)
+  values.decode(written, kind)
+}
+
+// Whatever separators, backslashes and LFs a value has, it's decoded as it was before encoding.
+pub proof fn text_reads_back(text: Text) {
+  require not text.has('\r')
+  claim rewritten(:text(text), :text) == :text(text)
+
+  escaping_rules.unescaping_undoes_escaping(text)
+}
+
+pub proof fn list_reads_back(items: List<Text>) {
+  require is_exact_list(items)
+  claim rewritten(:list(items), :list) == :list(items)
+
+  escaping_rules.list_reads_back(items)
+}
+
+pub proof fn fields_read_back(fields: List<List<Text>>) {
+  require fields.size > 0, every field in fields { is_exact_list(field) }
+  claim rewritten(:fields(fields), :fields) == :fields(fields)
+
+  escaping_rules.fields_read_back(fields)
+}
