@@ -1,6 +1,8 @@
 // Laws that take more than one call. This isn't a `pub module`, so the package's users don't see
 // it.
 import ./src/escaping_rules { is_exact_list }
+import ./src/unfolding
+import ./src/unfolding_rules { ends_inside_line, is_fold, unfolded }
 import ./src/values { Kind, Value }
 
 fn rewritten(value: Value, kind: Kind) -> Value {
@@ -29,4 +31,28 @@ pub proof fn fields_read_back(fields: List<List<Text>>) {
   claim rewritten(:fields(fields), :fields) == :fields(fields)
 
   escaping_rules.fields_read_back(fields)
+}
+
+// The lines that the parser is given.
+fn lines_of(input: [u8]) -> List<List<u8>> {
+  require input.size > 0
+  claim result == unfolded(input)
+
+  var found = List<List<u8>>(), lines = unfolding.lines(input)
+  while lines.next() is some(line) {
+    invariant found + lines.lines_left() == unfolded(input)
+
+    found.push(line.bytes)
+  }
+
+  found
+}
+
+// A fold after any byte of a line, even inside a character, changes none of a file's lines.
+pub fn fold_does_no_harm(before: [u8], fold: [u8], after: [u8]) -> Bool {
+  proved require ends_inside_line(before), is_fold(fold)
+  claim result
+
+  proof unfolding_rules.fold_is_removed(before, fold, after)
+  lines_of(concat([before, fold, after])) == lines_of(concat([before, after]))
 }
