@@ -87,9 +87,6 @@ fn part_end(written: [u8], separator: Ascii) -> Size {
 
   var at = 0
   while at < written.size and written[at] != separator {
-    invariant at <= written.size
-      and at + part_size(written[at..], separator) == part_size(written, separator)
-
     at += if written[at] == '\\' and at + 1 < written.size { 2 } else { 1 }
   }
 

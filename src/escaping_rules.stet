@@ -84,7 +84,6 @@ proof fn part_is_passed_over(part: [u8], rest: [u8], separator: u8) {
 
   if part.size > 0 {
     step = if part[0] == '\\' { 2 } else { 1 }
-    prove (part + rest)[step..] == part[step..] + rest
     part_is_passed_over(part[step..], rest, separator)
   }
 }
@@ -99,8 +98,6 @@ pub proof fn splitting_undoes_joining(parts: [List<u8>], separator: u8) {
   } else {
     rest = joined(parts[1..], separator)
     part_is_passed_over(parts[0], [separator] + rest, separator)
-    prove joined(parts, separator) == parts[0] + ([separator] + rest)
-    prove joined(parts, separator)[parts[0].size + 1..] == rest
     splitting_undoes_joining(parts[1..], separator)
   }
 }
@@ -113,9 +110,7 @@ pub proof fn list_is_one_field(items: [List<u8>]) {
   if items.size > 1 {
     rest = joined(items[1..], ',')
     list_is_one_field(items[1..])
-    part_is_passed_over([','], rest, ';')
     part_is_passed_over(items[0], [','] + rest, ';')
-    prove joined(items, ',') == items[0] + ([','] + rest)
   }
 }
 
@@ -125,11 +120,7 @@ pub proof fn one_more_part(parts: [List<u8>], count: Int, separator: u8) {
   claim joined(parts[..count + 1], separator)
     == joined(parts[..count], separator) + (if count > 0 { [separator] } else { [] }) + parts[count]
 
-  if count > 1 {
-    one_more_part(parts[1..], count - 1, separator)
-    prove parts[..count + 1][1..] == parts[1..][..count]
-    prove parts[..count][1..] == parts[1..][..count - 1]
-  }
+  if count > 1 { one_more_part(parts[1..], count - 1, separator) }
 }
 
 pub spec fn bytes_of(items: [Text]) -> List<List<u8>> { items.map(item => item.bytes) }

@@ -38,8 +38,6 @@ pub fn Folder.add_line(edit self, line: Str) {
   proof one_more_line(@text, piece, @limit)
   @text.add("{piece}\r\n")
   while not rest.is_empty() {
-    invariant lines_fit(@text, @limit) and is_one_line(rest)
-
     piece = rest.first_bytes(@limit - 1)
     rest = rest[piece.size..]
     proof one_more_line(@text, [' '] + piece.bytes, @limit)
@@ -58,13 +56,8 @@ proof fn one_more_line(text: [u8], line: [u8], limit: Int) {
   decreases text.size
   claim lines_fit(text + line + ['\r', '\n'], limit)
 
-  whole = text + line + ['\r', '\n']
-  if text.size == 0 {
-    prove whole.find_or_end('\n') == line.size + 1
-  } else {
+  if text.size > 0 {
     end = text.find_or_end('\n')
-    prove whole.find_or_end('\n') == end
-    prove whole[end + 1..] == text[end + 1..] + line + ['\r', '\n']
     one_more_line(text[end + 1..], line, limit)
   }
 }

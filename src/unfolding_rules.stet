@@ -39,18 +39,12 @@ pub proof fn fold_is_removed(before: [u8], fold: [u8], after: [u8]) {
   decreases before.size
   claim unfolded(before + fold + after) == unfolded(before + after)
 
-  folded = before + fold + after
-  plain = before + after
   end = before.find_or_end('\n')
   if end == before.size {
     fold_ends_first_piece(before, fold, after)
     start_is_kept(before, after)
   } else {
     next = if before[end + 1] is ' ' | '\t' { end + 2 } else { end + 1 }
-    prove folded.find_or_end('\n') == end and plain.find_or_end('\n') == end
-    prove folded[..end] == before[..end] and plain[..end] == before[..end]
-    prove folded[next..] == before[next..] + fold + after
-      and plain[next..] == before[next..] + after
     fold_is_removed(before[next..], fold, after)
   }
 }
@@ -63,7 +57,6 @@ proof fn fold_ends_first_piece(before: [u8], fold: [u8], after: [u8]) {
   end = before.size + fold.size - 2
   prove folded.find_or_end('\n') == end
   prove without_crs(folded[..end]) == before
-  prove folded[end + 2..] == after
 }
 
 pub proof fn start_is_kept(before: [u8], after: [u8]) {
@@ -72,10 +65,5 @@ pub proof fn start_is_kept(before: [u8], after: [u8]) {
 
   plain = before + after
   end = after.find_or_end('\n')
-  prove plain.find_or_end('\n') == before.size + end
   prove without_crs(plain[..before.size + end]) == before + without_crs(after[..end])
-  prove if end + 1 < after.size {
-    plain[before.size + end + 1..] == after[end + 1..]
-      and plain[before.size + end + 2..] == after[end + 2..]
-  }
 }

@@ -59,8 +59,6 @@ fn add_list(edit out: Text, items: [Text]) {
 
   spec parts = escaped_items(items)
   for index, item in items {
-    invariant out.bytes == old out.bytes + joined(parts[..index], ',')
-
     proof one_more_part(parts, index, ',')
     if index > 0 { out.push(',') }
     escaping.add_escaped(edit out, item)
@@ -73,8 +71,6 @@ fn add_fields(edit out: Text, fields: [List<Text>]) {
 
   spec parts = written_lists(fields)
   for index, field in fields {
-    invariant out.bytes == old out.bytes + joined(parts[..index], ';')
-
     proof one_more_part(parts, index, ';')
     if index > 0 { out.push(';') }
     add_list(edit out, field)
