@@ -114,3 +114,60 @@ test "the first property of a name can be changed in place" {
   expect contact.properties("FN").map(name => name.value) == [:text("Doe, Jo"), :text("3")]
   expect write([contact]) == "BEGIN:A\r\nFN:Doe\\, Jo\r\nX:2\r\nfn:3\r\nEND:A\r\n"
 }
+
+fn event(number: Int) -> List<Text> {
+  [
+    "BEGIN:VEVENT",
+    "SUMMARY:{number}",
+    "BEGIN:VALARM",
+    "TRIGGER:{number}",
+    "END:VALARM",
+    "END:VEVENT",
+  ]
+}
+
+test "losing or garbling any line of one event never costs another" {
+  var lines = event(1) + event(2) + event(3)
+  at = each(0..18)
+  lines[at] = each("", "garbled", "END:VTODO", "BEGIN:VEVENT")
+  recovered = parse_lossy("BEGIN:VCALENDAR\n{lines.join("\n")}\nEND:VCALENDAR", kinds())
+
+  var kept = recovered.damage.flat_map(damage => damage.salvaged)
+  for agenda in recovered.components {
+    for each_event in agenda.components("VEVENT") { kept.push(each_event) }
+  }
+
+  for number in 1..=3 {
+    if number == at / 6 + 1 { continue }
+    expect kept.has(parse(event(number).join("\n"), kinds())[0])
+  }
+}
+
+test "a component that's built by hand reads back the same" (first: Text, second: Text, extra: u8) {
+  // A CR would read back as LF.
+  (a, b) = (first.replace("\r", ""), second.replace("\r", ""))
+  parameters = [Parameter { name: "P", values: [a, b] }, Parameter { name: "BARE" }]
+  inner = Component { name: "B", entries: [:property(Property { name: "NOTE", value: :text(a) })] }
+  outer = Component {
+    name: "A",
+    entries: [
+      :property(Property {
+        group: "g",
+        name: "N",
+        parameters,
+        value: :fields([[a, b], [], [b, a]]),
+      }),
+      :component(inner),
+      :property(Property { name: "X-UNKNOWN", value: :raw(b.replace("\n", "")) }),
+      :property(Property { name: "CATEGORIES", value: :list([b, a]) }),
+    ],
+  }
+
+  expect parse(write([outer], 5 + Int(extra)), kinds()) == [outer]
+}
+
+test "messages say what's wrong and where" {
+  damage = parse_lossy("\nFN:Jo\n  Doe\n", kinds()).damage[0]
+  expect "{damage}" == "stray text at lines 2-3 (line 2: the property is outside any component)"
+  expect "{Unwritable.reserved_name("END")}" == "a property can't be named END"
+}
