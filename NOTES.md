@@ -15,3 +15,27 @@ SPEC.md is a brief, and leaves these open. Each has the answer that was chosen.
 5. Nothing is dropped in silence: damage is reported by the line numbers of my file, and sound components are kept.
 6. No value that I write can pass for another property or component.
 7. No file, however broken, crashes or hangs the parser.
+
+## Other rules
+Reading:
+- A line ends with LF, after any number of CRs. A CR anywhere else is damage. Other control characters are kept.
+- Blank lines are skipped, and so is a byte order mark at the start of any line.
+- A name has letters, digits, `-` and `_`. It keeps its spelling, and is compared in any case. A property has at most one group.
+- BEGIN and END take a name, with or without spaces around it, and no group or parameters.
+- `\n`, `\N`, `\\`, `\,`, `\;` and `\:` are escapes. Any other backslash is an ordinary character.
+- Parameter values have RFC 6868's `^n`, `^'` and `^^`, and no backslash escapes. `TYPE="a,b"` is one value.
+- A bare parameter, as in `TEL;WORK:`, has no values. A spare `;` is skipped. An unquoted value may have quotes in pairs.
+- A quoted-printable value that ends with `=` is damage, and isn't written either.
+- If a table names a property twice, the later kind is used.
+
+Damage:
+- An END closes the nearest open component of its name, and any that are still open inside that one are damaged.
+- An END that matches nothing damages the component that it's in.
+- Inside a component that never ended, a sound one with the name of a component around it is taken as a sibling that followed. Others are salvaged.
+- Lines outside any component are damage with no name, reported once for each run.
+- A problem in a folded line has the number of its first part.
+
+Writing:
+- The limit is at least 5 bytes, and a fold never falls inside a character.
+- Escapes, quotes and folds are written in the standard way, which may not be how the file had them. Raw values are unchanged.
+- A text with `VALUE=uri` is written unescaped, unless it has a backslash or a line break.
