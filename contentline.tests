@@ -171,3 +171,48 @@ test "messages say what's wrong and where" {
   expect "{damage}" == "stray text at lines 2-3 (line 2: the property is outside any component)"
   expect "{Unwritable.reserved_name("END")}" == "a property can't be named END"
 }
+
+// Whatever the bytes are, reading them returns, its reports are about lines that the file has, and
+// what it calls sound can be written and read back.
+fn expect_survived(file: [u8]) {
+  recovered = parse_lossy(file, kinds())
+  expect (parse(file, kinds()) succeeds) == recovered.damage.is_empty()
+
+  line_count = file.count(byte => byte == '\n') + 1
+  for damage in recovered.damage {
+    expect 1 <= damage.first_line <= damage.last_line <= line_count
+    expect not damage.problems.is_empty()
+    expect damage.problems.all(problem => damage.first_line <= problem.line <= damage.last_line)
+  }
+
+  sound = recovered.components + recovered.damage.flat_map(damage => damage.salvaged)
+  expect parse(write(sound), kinds()) == sound
+}
+
+test "any bytes are survived, as a file or as a part of a line" (bytes: List<u8>) {
+  expect_survived(bytes)
+  for start in ["", "FN:", "N:", "X;", "X;P=", "X;P=\"", "BEGIN:", "END:"] {
+    expect_survived(concat(["BEGIN:A\r\n", start, bytes, "\r\nEND:A\r\n"]))
+  }
+}
+
+test "a sample file is survived with any bytes spliced in" (splices: List<(u16, u8, List<u8>)>) {
+  var file = concat([crlf(card), crlf(calendar)])
+  for (position, removed, bytes) in splices {
+    start = Int(position) % (file.size + 1)
+    end = min(start + Int(removed) % 8, file.size)
+    file = concat([file[..start], bytes, file[end..]])
+    expect_survived(file)
+  }
+}
+
+test "a sample file is survived if it's cut at any byte, or any byte is replaced" {
+  file = concat([crlf(card), crlf(calendar)])
+  for at in 0..file.size {
+    expect_survived(file[..at])
+    expect_survived(file[at..])
+    for byte in concat(["\r\n \"\\^;:=,.", [0, 0x80, 0xc3, 0xff]]) {
+      expect_survived(concat([file[..at], [byte], file[at + 1..]]))
+    }
+  }
+}
