@@ -43,6 +43,9 @@ pub Damaged is Shown {
 // Reads a file's components, and fails if any of it is damaged. The input is bytes, since a file
 // with a fold inside a character isn't UTF-8 until it's unfolded.
 pub fn parse(input: [u8], kinds: Table) -> List<Component> fails Damaged {
+  claim never panics
+  claim terminates
+
   var recovered = parse_lossy(input, kinds)
   if not recovered.damage.is_empty() { fail Damaged { damage: recovered.damage.take() } }
   recovered.components.take()
@@ -51,6 +54,7 @@ pub fn parse(input: [u8], kinds: Table) -> List<Component> fails Damaged {
 // Reads a file's sound components, and reports the rest. A damaged component is left out of the one
 // around it, which is still sound.
 pub fn parse_lossy(input: [u8], kinds: Table) -> Recovered {
+  claim never panics
   claim terminates
 
   nesting.build(input, kinds)

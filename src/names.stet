@@ -10,11 +10,21 @@ pub fn is_name(text: Str) -> Bool {
   not text.is_empty() and text.bytes.all(c => name_chars.has(c))
 }
 
+pub spec fn upper(name: [u8]) -> [u8] { name.map(byte => byte.upper_ascii()) }
+
 // Names keep their spelling, but are compared without regard to case.
-pub fn same(a: Str, b: Str) -> Bool { a.bytes.equals_no_case_ascii(b) }
+pub fn same(a: Str, b: Str) -> Bool {
+  claim result == (upper(a) == upper(b))
+
+  a.bytes.equals_no_case_ascii(b)
+}
 
 // The spelling under which a Map holds a name.
-pub fn key(name: Str) -> Text { name.upper_ascii() }
+pub fn key(name: Str) -> Text {
+  claim result.bytes == upper(name)
+
+  name.upper_ascii()
+}
 
 // BEGIN and END lines delimit components, so no property has either name.
 pub fn is_reserved(name: Str) -> Bool { same(name, "BEGIN") or same(name, "END") }

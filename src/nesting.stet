@@ -43,6 +43,14 @@ type Builder {
   outermost: Map<Text, Size> = Map(),
   damage: List<Damage> = [],
 } where open.size >= 1
+  // `outermost` has only names that are open, and has each of those at its first position.
+  claim every key, at in @outermost {
+    1 <= at < @open.size and key == names.key(@open[at].component.name)
+  }
+
+  claim every at in 1..@open.size {
+    @outermost.get(names.key(@open[at].component.name)) is some(first) and first <= at
+  }
 
 // Files that were joined together have one of these before each part.
 const byte_order_mark = "\u{feff}"
@@ -97,8 +105,7 @@ fn Builder.end(edit self, name: Str, line: Line) fails Reason {
   // This damages the innermost component. If a BEGIN was lost, it has another's properties.
   if not @outermost.has(names.key(name)) { fail :unmatched_end }
 
-  position = @open[1..].find_last_where(open => names.same(open.component.name, name))
-    else panic("a name in `outermost` is open")
+  position = @open[1..].find_last_where(open => names.same(open.component.name, name)) else never
 
   index = position + 1
   @abandon_from(index + 1)

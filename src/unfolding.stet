@@ -6,7 +6,7 @@ import ./unfolding_rules { prefixed }
 pub data Line { bytes: List<u8>, first: Int, last: Int }
 
 // The unfolded lines of some input, in order.
-pub type Lines { rest: [u8], lines_read: Size = 0 }
+pub type Lines { rest: [u8], lines_read: Size = 0 } where lines_read + rest.size <= Size.largest()
 
 pub fn lines(input: [u8]) -> Lines { Lines { rest: input } }
 
