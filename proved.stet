@@ -2,7 +2,7 @@
 // it.
 import ./src/escaping_rules { is_exact_list }
 import ./src/unfolding
-import ./src/unfolding_rules { ends_inside_line, is_fold, unfolded }
+import ./src/unfolding_rules { ends_inside_line, is_fold, is_line_start, numbered, unfolded }
 import ./src/values { Kind, Value }
 
 fn rewritten(value: Value, kind: Kind) -> Value {
@@ -55,4 +55,19 @@ pub fn fold_does_no_harm(before: [u8], fold: [u8], after: [u8]) -> Bool {
 
   proof unfolding_rules.fold_is_removed(before, fold, after)
   lines_of(concat([before, fold, after])) == lines_of(concat([before, after]))
+}
+
+// The lines that the parser is given are numbered as an editor would: whatever folds and blank
+// lines come before one, its number is one more than the line breaks before it.
+pub proof fn lines_have_their_own_numbers(before: [u8], after: [u8]) {
+  require after.size > 0, is_line_start(before, after)
+
+  spec lines = numbered(before + after, 0)
+  spec position = numbered(before, 0).size
+  claim lines.map(line => line.bytes) == unfolded(before + after)
+  claim lines[position].bytes == unfolded(after)[0]
+  claim lines[position].first == before.count(byte => byte == '\n') + 1
+
+  unfolding_rules.numbering_keeps_lines(before + after, 0)
+  unfolding_rules.numbering_goes_on(before, after, 0)
 }

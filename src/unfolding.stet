@@ -1,6 +1,6 @@
 // Rejoins folded lines. This works on bytes, since a fold may fall inside a character.
 
-import ./unfolding_rules { prefixed }
+import ./unfolding_rules { Numbered, count_breaks, line_end, prefixed }
 
 // A line with its folds removed, and the lines of the input that it came from, counted from 1.
 pub data Line { bytes: List<u8>, first: Int, last: Int }
@@ -15,16 +15,30 @@ pub spec fn Lines.lines_left(self) -> List<List<u8>> {
   if @rest.size == 0 { [] } else { unfolding_rules.unfolded(@rest) }
 }
 
+pub spec fn Line.numbered(self) -> Numbered {
+  Numbered { bytes: @bytes, first: @first, last: @last }
+}
+
+// The lines that are still to come, with their numbers.
+pub spec fn Lines.remaining(self) -> List<Numbered> { unfolding_rules.numbered(@rest, @lines_read) }
+
 pub Lines is Iterator {
   fn next(edit self) -> Line? {
     claim (old self).lines_left()
       == if result is some(line) { [line.bytes] + @lines_left() } else { [] }
+    claim (old self).remaining()
+      == if result is some(line) { [line.numbered()] + @remaining() } else { [] }
 
     if @rest.is_empty() { return none }
 
     first = @lines_read + 1
     var bytes = List<u8>()
+    spec input = @rest
     loop {
+      spec at = input.size - @rest.size
+
+      invariant 0 <= at and @rest == input[at..] and line_end(input) == at + line_end(@rest)
+      invariant @lines_read == old @lines_read + count_breaks(input[..at])
       invariant prefixed(bytes, unfolding_rules.unfolded(@rest)) == (old self).lines_left()
 
       (piece, after) = @rest.cut('\n')

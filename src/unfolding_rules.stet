@@ -22,6 +22,32 @@ pub spec fn prefixed(start: [u8], lines: [List<u8>]) -> List<List<u8>> {
   [start + lines[0]] + lines[1..]
 }
 
+// Where the LF that ends the first unfolded line is, or the input's size if there's none.
+pub spec fn line_end(input: [u8]) -> Int {
+  decreases input.size
+  claim 0 <= result <= input.size
+
+  end = input.find_or_end('\n')
+  if input.get(end + 1) is some(' ' | '\t') { end + 2 + line_end(input[end + 2..]) } else { end }
+}
+
+pub spec fn count_breaks(input: [u8]) -> Int { input.count(byte => byte == '\n') }
+
+// An unfolded line, and the numbers that an editor shows for its first and last parts.
+pub spec data Numbered { bytes: [u8], first: Int, last: Int }
+
+// The unfolded lines of some input, which comes after `lines_before` lines of a file.
+pub spec fn numbered(input: [u8], lines_before: Int) -> List<Numbered> {
+  decreases input.size
+
+  if input.size == 0 { return [] }
+  end = line_end(input)
+  first = lines_before + 1
+  last = first + count_breaks(input[..end])
+  line = Numbered { bytes: unfolded(input)[0], first, last }
+  [line] + if end < input.size { numbered(input[end + 1..], last) } else { [] }
+}
+
 // A line break, and the space or tab that marks a continuation.
 pub spec fn is_fold(fold: [u8]) -> Bool {
   fold == ['\r', '\n', ' ']
@@ -66,4 +92,59 @@ pub proof fn start_is_kept(before: [u8], after: [u8]) {
   plain = before + after
   end = after.find_or_end('\n')
   prove without_crs(plain[..before.size + end]) == before + without_crs(after[..end])
+}
+
+pub proof fn first_line_comes_off(input: [u8]) {
+  decreases input.size
+  claim unfolded(input)[1..]
+    == if line_end(input) + 1 < input.size { unfolded(input[line_end(input) + 1..]) } else { [] }
+
+  end = input.find_or_end('\n')
+  if input.get(end + 1) is some(' ' | '\t') { first_line_comes_off(input[end + 2..]) }
+}
+
+pub proof fn numbering_keeps_lines(input: [u8], lines_before: Int) {
+  require input.size > 0
+  decreases input.size
+  claim numbered(input, lines_before).map(line => line.bytes) == unfolded(input)
+
+  end = line_end(input)
+  first_line_comes_off(input)
+  if end + 1 < input.size {
+    numbering_keeps_lines(input[end + 1..], lines_before + 1 + count_breaks(input[..end]))
+  }
+}
+
+// Whole lines, which what comes after them doesn't continue.
+pub spec fn is_line_start(before: [u8], after: [u8]) -> Bool {
+  before.size == 0 or (before[before.size - 1] == '\n' and after.first() is not some(' ' | '\t'))
+}
+
+proof fn first_line_stays(before: [u8], after: [u8]) {
+  require before.size > 0, is_line_start(before, after)
+  decreases before.size
+  claim line_end(before) < before.size, before[line_end(before)] == '\n'
+  claim is_line_start(before[line_end(before) + 1..], after)
+  claim line_end(before + after) == line_end(before)
+  claim unfolded(before + after)[0] == unfolded(before)[0]
+
+  end = before.find_or_end('\n')
+  prove (before + after).find_or_end('\n') == end
+  if before.get(end + 1) is some(' ' | '\t') { first_line_stays(before[end + 2..], after) }
+}
+
+pub proof fn numbering_goes_on(before: [u8], after: [u8], lines_before: Int) {
+  require is_line_start(before, after)
+  decreases before.size
+  claim numbered(before + after, lines_before)
+    == numbered(before, lines_before) + numbered(after, lines_before + count_breaks(before))
+
+  if before.size > 0 {
+    end = line_end(before)
+    first_line_stays(before, after)
+    prove (before + after)[..end] == before[..end]
+    prove (before + after)[end + 1..] == before[end + 1..] + after
+    prove count_breaks(before) == count_breaks(before[..end]) + 1 + count_breaks(before[end + 1..])
+    numbering_goes_on(before[end + 1..], after, lines_before + 1 + count_breaks(before[..end]))
+  }
 }
