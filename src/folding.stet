@@ -1,5 +1,7 @@
 // Folds long lines, so that none is over the byte limit.
 
+import ./unfolding_rules { lines_in, unfolded }
+
 // The most bytes that a written line may have, without its line break. A continuation needs room
 // for its space and a character of four bytes.
 pub type LineLimit = Int where it >= 5
@@ -24,29 +26,53 @@ pub spec fn lines_fit(text: [u8], limit: Int) -> Bool {
 // Text that's built a line at a time.
 pub type Folder { pub readonly limit: LineLimit, text: Text }
   claim lines_fit(@text, @limit)
+  claim @text.size == 0 or @text[@text.size - 1] == '\n'
 
-pub fn Folder.new(limit: LineLimit) -> Folder { Folder { limit, text: "" } }
+// The lines that a reader gets by unfolding the text.
+pub spec fn Folder.lines(self) -> List<List<u8>> { lines_in(@text) }
+
+pub fn Folder.new(limit: LineLimit) -> Folder {
+  claim result.limit == limit, result.lines() == []
+
+  Folder { limit, text: "" }
+}
+
+// It has no line break, and doesn't start as a continuation does.
+pub spec fn stands_alone(line: [u8]) -> Bool {
+  is_one_line(line) and line.first() is not some(' ' | '\t')
+}
 
 // Adds a line and its CR LF. A fold never falls inside a character, since other readers may decode
 // before they unfold.
 pub fn Folder.add_line(edit self, line: Str) {
-  proved require is_one_line(line)
+  proved require stands_alone(line)
   claim @limit == old @limit
+  claim @lines() == (old self).lines() + [line.bytes]
 
   var piece = line.first_bytes(@limit)
   var rest = line[piece.size..]
   proof one_more_line(@text, piece, @limit)
+  proof piece_starts_line(@text, piece)
   @text.add("{piece}\r\n")
   while not rest.is_empty() {
+    spec done = line.size - rest.size
+
+    invariant 0 <= done and rest.bytes == line.bytes[done..]
+    invariant @text.size > 0 and @text[@text.size - 1] == '\n'
+    invariant unfolded(@text) == (old self).lines() + [line.bytes[..done]]
+    decreases rest.size
+
     piece = rest.first_bytes(@limit - 1)
     rest = rest[piece.size..]
     proof one_more_line(@text, [' '] + piece.bytes, @limit)
+    proof piece_continues_line(@text, piece)
     @text.add(" {piece}\r\n")
   }
 }
 
 pub fn Folder.finish(take self) -> Text {
   claim lines_fit(result, old @limit)
+  claim lines_in(result) == (old self).lines()
 
   @text
 }
@@ -59,5 +85,45 @@ proof fn one_more_line(text: [u8], line: [u8], limit: Int) {
   if text.size > 0 {
     end = text.find_or_end('\n')
     one_more_line(text[end + 1..], line, limit)
+  }
+}
+
+proof fn piece_unfolds_to_itself(piece: [u8]) {
+  require is_one_line(piece)
+  claim unfolded(piece + ['\r', '\n']) == [piece]
+
+  text = piece + ['\r', '\n']
+  prove text.find_or_end('\n') == piece.size + 1
+  prove text[..piece.size + 1].trim_end_chars("\r") == piece
+}
+
+proof fn piece_starts_line(text: [u8], piece: [u8]) {
+  require text.size == 0 or text[text.size - 1] == '\n', stands_alone(piece)
+  decreases text.size
+  claim unfolded(text + piece + ['\r', '\n']) == lines_in(text) + [piece]
+
+  piece_unfolds_to_itself(piece)
+  if text.size > 0 {
+    end = text.find_or_end('\n')
+    prove (text + piece + ['\r', '\n']).find_or_end('\n') == end
+    next = if text.get(end + 1) is some(' ' | '\t') { end + 2 } else { end + 1 }
+    piece_starts_line(text[next..], piece)
+  }
+}
+
+proof fn piece_continues_line(text: [u8], piece: [u8]) {
+  require text.size > 0, text[text.size - 1] == '\n', is_one_line(piece)
+  decreases text.size
+
+  spec lines = unfolded(text)
+  claim unfolded(text + [' '] + piece + ['\r', '\n'])
+    == lines[..lines.size - 1] + [lines[lines.size - 1] + piece]
+
+  piece_unfolds_to_itself(piece)
+  end = text.find_or_end('\n')
+  prove (text + [' '] + piece + ['\r', '\n']).find_or_end('\n') == end
+  if end + 1 < text.size {
+    next = if text[end + 1] is ' ' | '\t' { end + 2 } else { end + 1 }
+    piece_continues_line(text[next..], piece)
   }
 }

@@ -1,6 +1,6 @@
 // A property, which is one unfolded line.
 
-import ./folding { is_one_line }
+import ./folding { stands_alone }
 import ./names
 import ./parameters { Parameter }
 import ./problems { Reason, Unwritable }
@@ -78,7 +78,7 @@ const not_in_uri = ascii_set("\\\r\n")
 // The property's line, before it's folded.
 pub fn encode(property: Property) -> Text fails Unwritable {
   // No name or value can start a line of its own.
-  claim if succeeds { is_one_line(result) }
+  claim if succeeds { stands_alone(result) }
 
   if names.is_reserved(property.name) { fail :reserved_name(property.name) }
 

@@ -11,9 +11,7 @@ pub type Lines { rest: [u8], lines_read: Size = 0 } where lines_read + rest.size
 pub fn lines(input: [u8]) -> Lines { Lines { rest: input } }
 
 // The bytes of each line that's still to come.
-pub spec fn Lines.lines_left(self) -> List<List<u8>> {
-  if @rest.size == 0 { [] } else { unfolding_rules.unfolded(@rest) }
-}
+pub spec fn Lines.lines_left(self) -> List<List<u8>> { unfolding_rules.lines_in(@rest) }
 
 pub spec fn Line.numbered(self) -> Numbered {
   Numbered { bytes: @bytes, first: @first, last: @last }

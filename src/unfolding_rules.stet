@@ -14,7 +14,12 @@ pub spec fn unfolded(input: [u8]) -> List<List<u8>> {
   [piece] + unfolded(input[end + 1..])
 }
 
-// The same lines, with `start` in front of the first.
+// The same, except that empty input has no lines.
+pub spec fn lines_in(input: [u8]) -> List<List<u8>> {
+  if input.size == 0 { [] } else { unfolded(input) }
+}
+
+// Some lines, with `start` in front of the first.
 pub spec fn prefixed(start: [u8], lines: [List<u8>]) -> List<List<u8>> {
   require lines.size >= 1
   claim result.size == lines.size
