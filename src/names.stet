@@ -6,7 +6,13 @@ import ./problems { Unwritable }
 // The standards have no underscore, but real X- names do.
 const name_chars = ascii_set_where(c => c.is_letter() or c.is_digit() or c == '-' or c == '_')
 
+pub spec fn is_spelled_as_name(text: [u8]) -> Bool {
+  text.size > 0 and every byte in text { byte is 'a'..='z' | 'A'..='Z' | '0'..='9' | '-' | '_' }
+}
+
 pub fn is_name(text: Str) -> Bool {
+  claim result == is_spelled_as_name(text)
+
   not text.is_empty() and text.bytes.all(c => name_chars.has(c))
 }
 
@@ -31,6 +37,8 @@ pub fn is_reserved(name: Str) -> Bool { same(name, "BEGIN") or same(name, "END")
 
 pub fn add_name(edit out: Text, name: Str) fails Unwritable {
   claim if is_one_line(old out) { is_one_line(out) }
+  claim succeeds == is_spelled_as_name(name)
+  claim if succeeds { out.bytes == old out.bytes + name.bytes }
 
   if not is_name(name) { fail :bad_name(name) }
   out.add(name)

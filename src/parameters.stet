@@ -1,7 +1,10 @@
 // The parameters between a property's name and its colon.
 
 import ./folding { is_one_line }
-import ./names
+import ./names { is_spelled_as_name }
+import ./parameter_rules {
+  has_value, parameters_bytes, with_carets, written_parameter, written_values,
+}
 import ./problems { Reason, Unwritable }
 
 // `TYPE=work,voice` has two values, `TYPE=` has an empty one, and a bare `WORK` has none.
@@ -9,6 +12,8 @@ pub data Parameter { name: Text, values: List<Text> = [] }
 
 // Whether a parameter of this name has this value. Case doesn't matter in either.
 pub fn has(parameters: [Parameter], name: Str, value: Str) -> Bool {
+  claim result == has_value(parameters_bytes(parameters), name, value)
+
   parameters.any(parameter => {
     names.same(parameter.name, name) and parameter.values.any(each => names.same(each, value))
   })
@@ -96,10 +101,16 @@ fn decode_carets(written: Str) -> Text {
 // Appends a parameter and the semicolon before it.
 pub fn add_parameter(edit out: Text, parameter: Parameter) fails Unwritable {
   claim if is_one_line(old out) { is_one_line(out) }
+  claim succeeds == is_spelled_as_name(parameter.name)
+  claim if succeeds { out.bytes == old out.bytes + written_parameter(parameter) }
 
   out.push(';')
   names.add_name(edit out, parameter.name)
   for index, value in parameter.values {
+    invariant out.bytes
+        + written_values(parameter.values[index..], if index == 0 { '=' } else { ',' })
+      == old out.bytes + written_parameter(parameter)
+
     out.push(if index == 0 { '=' } else { ',' })
     needs_quotes = value.bytes.find_in(ends_value) is not none
     if needs_quotes { out.push('"') }
@@ -111,9 +122,17 @@ pub fn add_parameter(edit out: Text, parameter: Parameter) fails Unwritable {
 // As in a property's text, CR LF, CR and LF are each one line break.
 fn add_with_carets(edit out: Text, value: Str) {
   claim if is_one_line(old out) { is_one_line(out) }
+  claim out.bytes == old out.bytes + with_carets(value)
 
   var rest = value
   loop {
+    invariant out.bytes + with_carets(rest) == old out.bytes + with_carets(value)
+    decreases rest.size
+
+    prove every i in 0..rest.bytes.find_in_or_end(needs_caret) + 1 {
+      with_carets(rest) == rest.bytes[..i] + with_carets(rest.bytes[i..])
+    }
+
     out.add(read_until(edit rest, needs_caret))
     special = rest.get(0) else return
     rest = rest[1..]

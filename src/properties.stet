@@ -1,9 +1,11 @@
 // A property, which is one unfolded line.
 
 import ./folding { stands_alone }
-import ./names
+import ./names { is_spelled_as_name }
 import ./parameters { Parameter }
 import ./problems { Reason, Unwritable }
+import ./parameter_rules { parameters_bytes, written_parameters }
+import ./property_rules { is_quoted_printable, is_writable, name_part, written_property }
 import ./values { Kind, Value }
 
 // `item1.TEL;TYPE=work:555-0100` has a group, a name, one parameter and a value.
@@ -54,6 +56,8 @@ pub fn split_line(bytes: [u8]) -> Parts fails Reason {
 // In vCard 2.1, a quoted-printable value that ends with = goes on in the next line, which has no
 // space before it. That line could pass for a property.
 fn has_soft_break(line: Str, found: [Parameter]) -> Bool {
+  claim result == (line.bytes.last() == '=' and is_quoted_printable(parameters_bytes(found)))
+
   if not line.ends_with("=") { return false }
   parameters.has(found, "ENCODING", "QUOTED-PRINTABLE")
     or found.any(parameter => names.same(parameter.name, "QUOTED-PRINTABLE"))
@@ -79,6 +83,8 @@ const not_in_uri = ascii_set("\\\r\n")
 pub fn encode(property: Property) -> Text fails Unwritable {
   // No name or value can start a line of its own.
   claim if succeeds { stands_alone(result) }
+  claim succeeds == is_writable(property)
+  claim if succeeds { result.bytes == written_property(property) }
 
   if names.is_reserved(property.name) { fail :reserved_name(property.name) }
 
@@ -89,7 +95,13 @@ pub fn encode(property: Property) -> Text fails Unwritable {
   }
 
   names.add_name(edit line, property.name)
-  for parameter in property.parameters { parameters.add_parameter(edit line, parameter) }
+  for index, parameter in property.parameters {
+    invariant line.bytes + written_parameters(property.parameters[index..])
+      == name_part(property) + written_parameters(property.parameters)
+
+    parameters.add_parameter(edit line, parameter)
+  }
+
   line.push(':')
   match property.value {
     :raw(written) if written.bytes.find_in(line_breaks) is not none => {
