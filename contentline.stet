@@ -8,12 +8,14 @@ pub module
 // Files come from strangers, so every index and slice is proved, here and in src/.
 must only panic explicitly
 
+import ./src/component_rules
 import ./src/components
 import ./src/folding
 import ./src/nesting
 import ./src/parameters
 import ./src/problems
 import ./src/properties
+import ./src/unfolding_rules
 import ./src/values
 import ./src/writing
 
@@ -64,6 +66,15 @@ pub fn parse_lossy(input: [u8], kinds: Table) -> Recovered {
 pub fn write(sound: [Component], line_limit: LineLimit = 75) -> Text fails Unwritable {
   // No line has more than `line_limit` bytes before its CR LF.
   claim if succeeds { folding.lines_fit(result, line_limit) }
+
+  // Unfolded, the text has a line for each property, BEGIN and END, in order, and nothing else.
+  claim if succeeds {
+    unfolding_rules.lines_in(result) == component_rules.file_lines(sound)
+  }
+
+  claim succeeds == every component in sound { component_rules.can_write(component) }
+  claim never panics
+  claim terminates
 
   writing.write(sound, line_limit)
 }

@@ -1,29 +1,65 @@
 // Writes components as folded lines.
 
+import ./component_rules {
+  can_write, can_write_entry, component_lines, end_line, entry_lines, file_lines,
+}
 import ./components { Component, Entry }
 import ./folding { Folder, LineLimit }
 import ./names
 import ./problems { Unwritable }
 import ./properties
+import ./unfolding_rules { lines_in }
 
 // A component whose END hasn't been written yet, and the entries that come before that.
 type Pending { name: Str, entries: [Entry] }
 
+// The lines that are still to be written, from the top of the stack down.
+spec fn lines_owed(stack: [Pending]) -> List<List<u8>> {
+  decreases stack.size
+
+  top = stack.last() else return []
+  top.entries.flat_map(entry => entry_lines(entry))
+    + [end_line(top.name)]
+    + lines_owed(stack[..stack.size - 1])
+}
+
+spec fn can_finish(pending: Pending) -> Bool {
+  names.is_spelled_as_name(pending.name)
+    and every entry in pending.entries { can_write_entry(entry) }
+}
+
 pub fn write(components: [Component], limit: LineLimit) -> Text fails Unwritable {
   claim if succeeds { folding.lines_fit(result, limit) }
+  claim if succeeds { lines_in(result) == file_lines(components) }
+  claim succeeds == every component in components { can_write(component) }
 
   var folder = Folder(limit)
-  for component in components { add_component(edit folder, component) }
+  for index, component in components {
+    invariant folder.lines() == file_lines(components[..index])
+
+    add_component(edit folder, component)
+  }
+
   folder.finish()
 }
 
 // This keeps its own stack, so that it can write nesting of any depth that can be read.
 fn add_component(edit folder: Folder, component: Component) fails Unwritable {
   claim folder.limit == old folder.limit
+  claim if succeeds {
+    folder.lines() == (old folder).lines() + component_lines(component)
+  }
+
+  claim succeeds == can_write(component)
 
   folder.add_line(delimiter("BEGIN", component.name))
   var stack: List<Pending> = [Pending { name: component.name, entries: component.entries }]
   while stack.pop() is some(pending) {
+    invariant folder.lines() + lines_owed(stack)
+      == (old folder).lines() + component_lines(component)
+    invariant can_write(component) == every each in stack { can_finish(each) }
+    decreases lines_owed(stack).size
+
     if pending.entries.is_empty() {
       folder.add_line(delimiter("END", pending.name))
       continue
