@@ -1,7 +1,8 @@
-// How parameters are written, a byte at a time. This is only for proofs.
+// How parameters are written and read, a byte at a time. This is only for proofs.
 
-import ./names { upper }
+import ./names { is_spelled_as_name, upper }
 import ./parameters { Parameter }
+import ./problems { Reason }
 
 // A value with RFC 6868's escapes.
 pub spec fn with_carets(value: [u8]) -> [u8] {
@@ -61,4 +62,63 @@ pub spec fn has_value(parameters: [ParameterBytes], name: [u8], value: [u8]) -> 
     upper(parameter.name) == upper(name)
       and any each in parameter.values { upper(each) == upper(value) }
   }
+}
+
+pub spec fn without_carets(written: [u8]) -> [u8] {
+  decreases written.size
+
+  first = written.first() else return []
+  if first == '^' and written.size > 1 {
+    if written[1] == 'n' { return ['\n'] + without_carets(written[2..]) }
+    if written[1] == '\'' { return ['"'] + without_carets(written[2..]) }
+    if written[1] == '^' { return ['^'] + without_carets(written[2..]) }
+  }
+
+  [first] + without_carets(written[1..])
+}
+
+// Each of these reads from the start of `text`, and also returns what's left.
+
+pub spec fn value_at(text: [u8]) -> ([u8], [u8]) fails Reason {
+  claim if succeeds { result.1.size <= text.size }
+
+  if text.first() == '"' {
+    end = 1 + text[1..].find_or_end('"')
+    if end == text.size { fail :bad_quotes }
+    if text.get(end + 1) is some(next) and next is not ',' | ';' | ':' { fail :bad_quotes }
+    return (text[1..end], text[end + 1..])
+  }
+
+  size = text.find_where(byte => byte is ',' | ';' | ':') else text.size
+  if text[..size].count_occurrences(['"']) % 2 == 1 { fail :bad_quotes }
+  (text[..size], text[size..])
+}
+
+pub spec fn values_at(text: [u8], mark: u8) -> (List<List<u8>>, [u8]) fails Reason {
+  decreases text.size
+  claim if succeeds { result.1.size <= text.size }
+
+  if text.first() != mark { return ([], text) }
+  (value, after) = value_at(text[1..])
+  (others, rest) = values_at(after, ',')
+  ([without_carets(value)] + others, rest)
+}
+
+pub spec fn parameter_at(text: [u8]) -> (ParameterBytes, [u8]) fails Reason {
+  claim if succeeds { result.1.size <= text.size }
+
+  size = text.find_where(byte => byte is '=' | ';' | ':') else text.size
+  if not is_spelled_as_name(text[..size]) { fail :bad_name }
+  (values, rest) = values_at(text[size..], '=')
+  (ParameterBytes { name: text[..size], values }, rest)
+}
+
+pub spec fn parameters_at(text: [u8]) -> (List<ParameterBytes>, [u8]) fails Reason {
+  decreases text.size
+
+  if text.first() != ';' { return ([], text) }
+  if text.get(1) is some(';' | ':') { return parameters_at(text[1..]) }
+  (parameter, after) = parameter_at(text[1..])
+  (others, rest) = parameters_at(after)
+  ([parameter] + others, rest)
 }

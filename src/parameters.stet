@@ -3,7 +3,8 @@
 import ./folding { is_one_line }
 import ./names { is_spelled_as_name }
 import ./parameter_rules {
-  has_value, parameters_bytes, with_carets, written_parameter, written_values,
+  ParameterBytes, has_value, parameter_at, parameter_bytes, parameters_at, value_at, values_at,
+  without_carets, parameters_bytes, with_carets, written_parameter, written_values,
 }
 import ./problems { Reason, Unwritable }
 
@@ -25,8 +26,17 @@ const needs_caret = ascii_set("^\"\r\n")
 
 // Reads the parameters at the start of `rest`, and moves past them.
 pub fn read_all(edit rest: Str) -> List<Parameter> fails Reason {
+  spec whole = parameters_at(old rest)
+  claim if succeeds { whole == (parameters_bytes(result), rest.bytes) }
+  claim if fails reason { whole fails reason }
+
   var parameters = List<Parameter>()
   while rest.strip_prefix(";") is some(after) {
+    invariant if parameters_at(rest) returns left {
+      whole == (parameters_bytes(parameters) + left.0, left.1)
+    }
+
+    invariant if parameters_at(rest) fails reason { whole fails reason }
     decreases rest.size
 
     rest = after
@@ -41,13 +51,28 @@ pub fn read_all(edit rest: Str) -> List<Parameter> fails Reason {
 }
 
 fn read_parameter(edit rest: Str) -> Parameter fails Reason {
+  spec whole = parameter_at(old rest)
   claim rest.size <= old rest.size
+  claim if succeeds { whole == (parameter_bytes(result), rest.bytes) }
+  claim if fails reason { whole fails reason }
 
   name = read_until(edit rest, ends_name)
   if not names.is_name(name) { fail :bad_name }
 
   var values = List<Text>()
   while rest.strip_prefix(if values.is_empty() { "=" } else { "," }) is some(after) {
+    spec others = values_at(rest, if values.is_empty() { '=' } else { ',' })
+
+    invariant if others returns left {
+      whole
+        == (
+          ParameterBytes { name: name.bytes, values: values.map(value => value.bytes) + left.0 },
+          left.1,
+        )
+    }
+
+    invariant if others fails reason { whole fails reason }
+
     rest = after
     values.push(decode_carets(read_value(edit rest)))
   }
@@ -57,6 +82,9 @@ fn read_parameter(edit rest: Str) -> Parameter fails Reason {
 
 // Reads one value, without the quotes around it.
 fn read_value(edit rest: Str) -> Str fails Reason {
+  claim if succeeds { value_at(old rest) == (result.bytes, rest.bytes) }
+  claim if fails reason { value_at(old rest) fails reason }
+
   if rest.strip_prefix("\"") is some(inside) {
     (value, after) = inside.cut('"')
     rest = after else fail :bad_quotes
@@ -79,8 +107,16 @@ fn read_until(edit rest: Str, stops: AsciiSet) -> Str {
 
 // RFC 6868 writes a line break as ^n, a quote as ^' and a caret as ^^. Any other caret is itself.
 fn decode_carets(written: Str) -> Text {
+  claim result.bytes == without_carets(written)
+
   var text = "", rest = written
   loop {
+    invariant text.bytes + without_carets(rest) == without_carets(written)
+
+    prove every i in 0..rest.bytes.find_or_end('^') + 1 {
+      without_carets(rest) == rest.bytes[..i] + without_carets(rest.bytes[i..])
+    }
+
     (before, after) = rest.cut('^')
     text.add(before)
     rest = after else return text

@@ -5,7 +5,9 @@ import ./names { is_spelled_as_name }
 import ./parameters { Parameter }
 import ./problems { Reason, Unwritable }
 import ./parameter_rules { parameters_bytes, written_parameters }
-import ./property_rules { is_quoted_printable, is_writable, name_part, written_property }
+import ./property_rules {
+  is_quoted_printable, is_writable, name_part, parts_bytes, parts_in, written_property,
+}
 import ./values { Kind, Value }
 
 // `item1.TEL;TYPE=work:555-0100` has a group, a name, one parameter and a value.
@@ -38,6 +40,9 @@ pub data Parts { group: Str?, name: Str, parameters: List<Parameter>, value: Str
 const ends_name = ascii_set(";:")
 
 pub fn split_line(bytes: [u8]) -> Parts fails Reason {
+  claim if succeeds { parts_in(bytes) == parts_bytes(result) }
+  claim if fails reason { parts_in(bytes) fails reason }
+
   line = bytes.utf8() else fail :not_utf8
 
   // Some readers end a line at a CR, and would find another property after it.
