@@ -1,6 +1,9 @@
 // Laws that take more than one call. This isn't a `pub module`, so the package's users don't see
 // it.
 import ./src/escaping_rules { is_exact_list }
+import ./src/problems { Reason, Unwritable }
+import ./src/properties { Property, Table }
+import ./src/property_rules { is_exact, is_writable }
 import ./src/unfolding
 import ./src/unfolding_rules { ends_inside_line, is_fold, is_line_start, numbered, unfolded }
 import ./src/values { Kind, Value }
@@ -70,4 +73,17 @@ pub proof fn lines_have_their_own_numbers(before: [u8], after: [u8]) {
 
   unfolding_rules.numbering_keeps_lines(before + after, 0)
   unfolding_rules.numbering_goes_on(before, after, 0)
+}
+
+// A property's line is read with the same group, name, parameters and value.
+pub fn property_reads_back(property: Property, kinds: Table) -> Bool fails Unwritable | Reason {
+  proved require is_writable(property), is_exact(property, kinds)
+  claim succeeds and result
+
+  line = properties.encode(property)
+  proof property_rules.line_reads_back(property)
+  proof property_rules.exact_property_reads_back(property, kinds)
+  reread = properties.decode(properties.split_line(line), kinds)
+  proof property_rules.bytes_tell_properties_apart(reread, property)
+  reread == property
 }

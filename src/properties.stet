@@ -6,7 +6,8 @@ import ./parameters { Parameter }
 import ./problems { Reason, Unwritable }
 import ./parameter_rules { parameters_bytes, written_parameters }
 import ./property_rules {
-  is_quoted_printable, is_writable, name_part, parts_bytes, parts_in, written_property,
+  decoded, property_bytes, is_quoted_printable, is_writable, name_part, parts_bytes, parts_in,
+  written_property,
 }
 import ./values { Kind, Value }
 
@@ -32,7 +33,15 @@ pub fn Table.new(kinds: [(Str, Kind)] = []) -> Table {
   Table { kinds: Map.of(kinds, ((name, kind)) => (names.key(name), kind)) }
 }
 
-pub fn Table.kind_of(self, name: Str) -> Kind { @kinds.get(names.key(name)) else :raw }
+pub spec fn Table.kind_for(self, name: [u8]) -> Kind {
+  @kinds.entry_list().first_where(entry => entry.key.bytes == names.upper(name))?.value else :raw
+}
+
+pub fn Table.kind_of(self, name: Str) -> Kind {
+  claim result == @kind_for(name)
+
+  @kinds.get(names.key(name)) else :raw
+}
 
 // A line in its parts, with its value as it was written.
 pub data Parts { group: Str?, name: Str, parameters: List<Parameter>, value: Str }
@@ -77,6 +86,8 @@ fn split_name(full_name: Str) -> (Str?, Str) fails Reason {
 }
 
 pub fn decode(take parts: Parts, kinds: Table) -> Property {
+  claim property_bytes(result) == decoded(parts_bytes(old parts), kinds)
+
   value = values.decode(parts.value, kinds.kind_of(parts.name))
   Property { group: parts.group, name: parts.name, parameters: take parts.parameters, value }
 }

@@ -1,14 +1,16 @@
 // How a property is written as a line, and how a line is read. This is only for proofs.
 
-import ./escaping_rules { escaped, written_fields, written_list }
+import ./escaping_rules {
+  bytes_of, escaped, fields_in, is_exact_list, items_in, unescaped, written_fields, written_list,
+}
 import ./folding { is_one_line }
 import ./names { is_spelled_as_name, upper }
 import ./parameter_rules {
-  ParameterBytes, has_value, parameters_at, parameters_bytes, written_parameters,
+  ParameterBytes, has_value, parameters_at, parameters_bytes, reread, with_lf, written_parameters,
 }
 import ./problems { Reason }
-import ./properties { Parts, Property }
-import ./values { Value }
+import ./properties { Parts, Property, Table }
+import ./values { Kind, Value }
 
 pub spec fn escaped_value(value: Value) -> [u8] {
   match value {
@@ -87,4 +89,178 @@ pub spec fn parts_in(line: [u8]) -> PartsBytes fails Reason {
   if rest.first() != ':' { fail :no_colon }
   if line.last() == '=' and is_quoted_printable(parameters) { fail :soft_break }
   PartsBytes { group, name, parameters, value: rest[1..] }
+}
+
+// A value and a property as a proof reads them.
+pub spec type ValueBytes =
+  | text([u8])
+  | list(List<List<u8>>)
+  | fields(List<List<List<u8>>>)
+  | raw([u8])
+
+pub spec data PropertyBytes {
+  group: [u8]?,
+  name: [u8],
+  parameters: List<ParameterBytes>,
+  value: ValueBytes,
+}
+
+pub spec fn value_bytes(value: Value) -> ValueBytes {
+  match value {
+    :text(text) => :text(text.bytes)
+    :list(items) => :list(bytes_of(items))
+    :fields(fields) => :fields(fields.map(field => bytes_of(field)))
+    :raw(written) => :raw(written.bytes)
+  }
+}
+
+pub spec fn property_bytes(property: Property) -> PropertyBytes {
+  PropertyBytes {
+    group: if property.group is some(group) { group.bytes } else { none },
+    name: property.name.bytes,
+    parameters: parameters_bytes(property.parameters),
+    value: value_bytes(property.value),
+  }
+}
+
+pub spec fn decoded_value(written: [u8], kind: Kind) -> ValueBytes {
+  match kind {
+    :text => :text(unescaped(written))
+    :list => :list(items_in(written))
+    :fields => :fields(fields_in(written))
+    :raw => :raw(written)
+  }
+}
+
+pub spec fn decoded(parts: PartsBytes, kinds: Table) -> PropertyBytes {
+  value = decoded_value(parts.value, kinds.kind_for(parts.name))
+  PropertyBytes { group: parts.group, name: parts.name, parameters: parts.parameters, value }
+}
+
+// The parts that a property's line is read as.
+pub spec fn reread_parts(property: Property) -> PartsBytes {
+  PartsBytes {
+    group: if property.group is some(group) { group.bytes } else { none },
+    name: property.name.bytes,
+    parameters: property.parameters.map(parameter => reread(parameter)),
+    value: value_part(property),
+  }
+}
+
+// Its value is of the kind that the table gives, and no part of it shares its written form with
+// another. Those that do are a CR, a list or field of one empty item, and having no fields.
+pub spec fn is_exact(property: Property, kinds: Table) -> Bool {
+  kind = kinds.kind_for(property.name)
+  has_exact_value = match property.value {
+    :text(text) => kind == :text and not text.bytes.has('\r')
+    :list(items) => kind == :list and is_exact_list(items)
+    :fields(fields) => kind == :fields
+      and fields.size > 0
+      and every field in fields { is_exact_list(field) }
+    :raw(_) => kind == :raw
+  }
+
+  has_exact_value and every parameter in property.parameters {
+    every value in parameter.values { not value.bytes.has('\r') }
+  }
+}
+
+proof fn escaped_is_one_line(text: [u8]) {
+  decreases text.size
+  claim is_one_line(escaped(text))
+
+  if text.size > 0 { escaped_is_one_line(text[1..]) }
+}
+
+proof fn joined_is_one_line(parts: [List<u8>], separator: u8) {
+  require separator is ',' | ';', every part in parts { is_one_line(part) }
+  decreases parts.size
+  claim is_one_line(escaping_rules.joined(parts, separator))
+
+  if parts.size > 1 { joined_is_one_line(parts[1..], separator) }
+}
+
+proof fn list_is_one_line(items: [Text]) {
+  claim is_one_line(written_list(items))
+
+  prove every item in items { is_one_line(escaped(item)) } by { escaped_is_one_line(item) }
+
+  joined_is_one_line(escaping_rules.escaped_items(items), ',')
+}
+
+proof fn value_is_one_line(property: Property) {
+  require is_writable(property)
+  claim is_one_line(value_part(property))
+
+  if property.value is :text(text) { escaped_is_one_line(text) }
+  if property.value is :list(items) { list_is_one_line(items) }
+  if property.value is :fields(fields) {
+    prove every field in fields { is_one_line(written_list(field)) } by { list_is_one_line(field) }
+    joined_is_one_line(escaping_rules.written_lists(fields), ';')
+  }
+}
+
+proof fn rereading_adds_no_encoding(property: Property) {
+  require is_quoted_printable(reread_parts(property).parameters)
+  claim is_quoted_printable(parameters_bytes(property.parameters))
+
+  prove every parameter in property.parameters {
+    every value in parameter.values {
+      if upper(with_lf(value)) == upper("QUOTED-PRINTABLE") { with_lf(value) == value.bytes }
+    }
+  }
+}
+
+proof fn name_reads_back(property: Property) {
+  require is_writable(property)
+  claim group_and_name(name_part(property)) == (reread_parts(property).group, property.name.bytes)
+  claim every byte in name_part(property) { byte is not ';' | ':' | '\r' }
+}
+
+// Whatever its values hold, a written line is read with the property's group, name and parameters.
+pub proof fn line_reads_back(property: Property) {
+  require is_writable(property), is_utf8(written_property(property))
+  claim parts_in(written_property(property)) == reread_parts(property)
+
+  line = written_property(property)
+  size = name_part(property).size
+  rest = [':'] + value_part(property)
+  value_is_one_line(property)
+  name_reads_back(property)
+  parameter_rules.parameters_read_back(property.parameters, rest)
+  if is_quoted_printable(reread_parts(property).parameters) { rereading_adds_no_encoding(property) }
+  prove line.find_where(byte => byte is ';' | ':') == size
+  prove line[..size] == name_part(property)
+  prove line[size..] == written_parameters(property.parameters) + rest
+  unfold parts_in(line)
+}
+
+proof fn plain_text_is_not_unescaped(text: [u8]) {
+  require not text.has('\\')
+  decreases text.size
+  claim unescaped(text) == text
+
+  if text.size > 0 { plain_text_is_not_unescaped(text[1..]) }
+}
+
+pub proof fn exact_property_reads_back(property: Property, kinds: Table) {
+  require is_exact(property, kinds)
+  claim decoded(reread_parts(property), kinds) == property_bytes(property)
+
+  prove every parameter in property.parameters {
+    reread(parameter) == parameter_rules.parameter_bytes(parameter)
+  }
+
+  if property.value is :text(text) {
+    escaping_rules.unescaping_undoes_escaping(text)
+    if not text.bytes.has('\\') { plain_text_is_not_unescaped(text) }
+  }
+
+  if property.value is :list(items) { escaping_rules.list_reads_back(items) }
+  if property.value is :fields(fields) { escaping_rules.fields_read_back(fields) }
+}
+
+pub proof fn bytes_tell_properties_apart(a: Property, b: Property) {
+  require property_bytes(a) == property_bytes(b)
+  claim a == b
 }
