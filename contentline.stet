@@ -12,6 +12,7 @@ import ./src/component_rules
 import ./src/components
 import ./src/folding
 import ./src/nesting
+import ./src/nesting_rules
 import ./src/parameters
 import ./src/problems
 import ./src/properties
@@ -45,6 +46,10 @@ pub Damaged is Shown {
 // Reads a file's components, and fails if any of it is damaged. The input is bytes, since a file
 // with a fold inside a character isn't UTF-8 until it's unfolded.
 pub fn parse(input: [u8], kinds: Table) -> List<Component> fails Damaged {
+  // It accepts just the files that are well formed, and returns all that their lines say, in order.
+  spec tokens = nesting_rules.tokens_of(unfolding_rules.lines_in(input), kinds)
+  claim succeeds == nesting_rules.is_well_formed(tokens)
+  claim if succeeds { nesting_rules.outlines(result) == tokens }
   claim never panics
   claim terminates
 
@@ -56,6 +61,9 @@ pub fn parse(input: [u8], kinds: Table) -> List<Component> fails Damaged {
 // Reads a file's sound components, and reports the rest. A damaged component is left out of the one
 // around it, which is still sound.
 pub fn parse_lossy(input: [u8], kinds: Table) -> Recovered {
+  spec tokens = nesting_rules.tokens_of(unfolding_rules.lines_in(input), kinds)
+  claim result.damage.is_empty() == nesting_rules.is_well_formed(tokens)
+  claim if result.damage.is_empty() { nesting_rules.outlines(result.components) == tokens }
   claim never panics
   claim terminates
 

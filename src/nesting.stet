@@ -3,9 +3,16 @@
 
 import ./components { Component, Entry }
 import ./names
+import ./nesting_rules {
+  Token, entries_outline, is_well_formed, nested, outlines, token_of, token_of_parts, tokens_of,
+}
 import ./problems { Problem, Reason }
 import ./properties { Parts, Table }
+import ./property_rules { parts_bytes }
 import ./unfolding { Line }
+import ./unfolding_rules { lines_in }
+
+part nesting_proofs
 
 // A component that was left out, or a run of lines that are outside any component.
 pub data Damage {
@@ -52,24 +59,46 @@ type Builder {
     @outermost.get(names.key(@open[at].component.name)) is some(first) and first <= at
   }
 
+  claim every entry in @open[0].component.entries { entry is :component(_) }
+
 // Files that were joined together have one of these before each part.
 const byte_order_mark = "\u{feff}"
 
 pub fn build(input: [u8], kinds: Table) -> Recovered {
+  spec tokens = tokens_of(lines_in(input), kinds)
+  claim result.damage.is_empty() == is_well_formed(tokens)
+  claim if result.damage.is_empty() { outlines(result.components) == tokens }
+
   file = Open { component: Component { name: "" }, first_line: 0, last_line: 0 }
   var builder = Builder { open: [file] }
+  spec var seen = List<Token>()
   for line in unfolding.lines(input) {
+    invariant seen + tokens_of(_rest.lines_left(), kinds) == tokens
+    invariant if nested(seen) is some(nesting) {
+      builder.is_clean() and builder.nesting() == nesting
+    } else {
+      not builder.is_clean()
+    }
+
     bytes = line.bytes.strip_prefix(byte_order_mark) else line.bytes
     if bytes.trim().is_empty() { continue }
+    spec seen += [token_of(line.bytes, kinds) else never]
     builder.add_line(properties.split_line(bytes), line, kinds) catch reason {
       builder.add_problem(reason, line)
     }
   }
 
+  proof nesting_rules.nesting_keeps_tokens(tokens)
   builder.finish()
 }
 
 fn Builder.add_line(edit self, take parts: Parts, line: Line, kinds: Table) fails Reason {
+  spec token = token_of_parts(parts_bytes(old parts), kinds)
+  claim if succeeds { @follows(old self, token) }
+  claim if fails {
+    identical(self, old self) and (old self).nesting().after(token) is none
+  }
+
   if names.same(parts.name, "BEGIN") { return @begin(delimited_name(parts), line) }
   if names.same(parts.name, "END") { return @end(delimited_name(parts), line) }
   if @open.size == 1 { fail :outside_component }
@@ -90,18 +119,28 @@ fn delimited_name(parts: Parts) -> Str fails Reason {
 }
 
 fn Builder.add_problem(edit self, reason: Reason, line: Line) {
+  claim not @is_clean()
+
   edit innermost = @open[@open.size - 1]
   innermost.problems.push(Problem { line: line.first, reason })
   innermost.last_line = line.last
 }
 
 fn Builder.begin(edit self, name: Str, line: Line) {
+  claim @follows(old self, :begin(name.bytes))
+
   @report_stray_lines()
   _ = @outermost.get_or_insert(names.key(name), @open.size)
   @open.push(Open { component: Component { name }, first_line: line.first, last_line: line.last })
 }
 
 fn Builder.end(edit self, name: Str, line: Line) fails Reason {
+  spec token = Token.end(names.upper(name))
+  claim if succeeds { @follows(old self, token) }
+  claim if fails {
+    identical(self, old self) and (old self).nesting().after(token) is none
+  }
+
   // This damages the innermost component. If a BEGIN was lost, it has another's properties.
   if not @outermost.has(names.key(name)) { fail :unmatched_end }
 
@@ -117,6 +156,7 @@ fn Builder.end(edit self, name: Str, line: Line) fails Reason {
 fn Builder.abandon_from(edit self, start: Size) {
   require 1 <= start <= @open.size
   claim @open.size == start
+  claim if start == old @open.size { identical(self, old self) } else { not @damage.is_empty() }
 
   for index in start..@open.size { @release_siblings(index, start) }
   while @open.size > start {
@@ -146,6 +186,11 @@ fn Builder.release_siblings(edit self, index: Size, start: Size) {
 // Moves the innermost component into its parent, or into the damage if it has problems.
 fn Builder.close_innermost(edit self) {
   require @open.size >= 2
+  spec top = (old @open)[old @open.size - 1]
+  claim @open.size == old @open.size - 1
+  claim if top.problems.is_empty() { @follows(old self, :end(names.upper(top.component.name))) }
+
+  claim if not top.problems.is_empty() or not (old @damage).is_empty() { not @damage.is_empty() }
 
   Open { component, first_line, last_line, problems } = @open.remove(@open.size - 1)
   key = names.key(component.name)
@@ -169,6 +214,9 @@ fn Builder.close_innermost(edit self) {
 
 // Reports the lines that have come since the last component, as one piece of damage.
 fn Builder.report_stray_lines(edit self) {
+  claim @nesting() == (old self).nesting(), @is_clean() == (old self).is_clean()
+  claim @open[0].problems.is_empty()
+
   edit file = @open[0]
   first_line = file.problems.first()?.line else return
   problems = file.problems.take()
@@ -176,6 +224,9 @@ fn Builder.report_stray_lines(edit self) {
 }
 
 fn Builder.finish(take self) -> Recovered {
+  claim result.damage.is_empty() == ((old self).is_clean() and old @open.size == 1)
+  claim if result.damage.is_empty() { outlines(result.components) == (old self).nesting().closed }
+
   var builder = self
   builder.report_stray_lines()
   builder.abandon_from(1)
@@ -185,6 +236,10 @@ fn Builder.finish(take self) -> Recovered {
 }
 
 fn components_in(take entries: List<Entry>) -> List<Component> {
+  claim if every entry in old entries { entry is :component(_) } {
+    outlines(result) == entries_outline(old entries)
+  }
+
   var found = List<Component>()
   for entry in take entries {
     if take entry is :component(component) { found.push(component) }
