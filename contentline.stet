@@ -80,6 +80,10 @@ pub fn write(sound: [Component], line_limit: LineLimit = 75) -> Text fails Unwri
     unfolding_rules.lines_in(result) == component_rules.file_lines(sound)
   }
 
+  claim if succeeds {
+    every line in unfolding_rules.lines_in(result) { is_utf8(line) }
+  }
+
   claim succeeds == every component in sound { component_rules.can_write(component) }
   claim never panics
   claim terminates

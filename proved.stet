@@ -1,5 +1,9 @@
 // Laws that take more than one call. This isn't a `pub module`, so the package's users don't see
 // it.
+import ./contentline { Component, Damaged, LineLimit }
+import ./src/component_rules { can_write }
+import ./src/nesting_rules { outlines }
+import ./src/rereading_rules { is_all_exact, names_in }
 import ./src/escaping_rules { is_exact_list }
 import ./src/problems { Reason, Unwritable }
 import ./src/properties { Property, Table }
@@ -86,4 +90,37 @@ pub fn property_reads_back(property: Property, kinds: Table) -> Bool fails Unwri
   reread = properties.decode(properties.split_line(line), kinds)
   proof property_rules.bytes_tell_properties_apart(reread, property)
   reread == property
+}
+
+// What's written reads back the same at any limit, with its properties unchanged and in order.
+pub fn file_reads_back(components: [Component], kinds: Table, limit: LineLimit) -> ProofOnly<Bool>
+    fails Unwritable | Damaged {
+  proved require every component in components {
+    can_write(component) and is_all_exact(component, kinds)
+  }
+
+  claim succeeds and result
+
+  written = contentline.write(components, limit)
+  proof rereading_rules.file_is_read(components, kinds)
+  proof rereading_rules.file_is_unchanged(components, kinds)
+  reread = contentline.parse(written, kinds)
+  proof rereading_rules.outlines_tell_files_apart(reread, components)
+  proof_only(reread == components)
+}
+
+// No value can pass for another property, parameter or component. Whatever `write` accepts is read
+// with no damage, by any table, and has the same names in the same places.
+pub fn no_value_adds_a_name(
+  components: [Component],
+  kinds: Table,
+  limit: LineLimit,
+) -> ProofOnly<Bool> fails Damaged {
+  claim succeeds and result
+
+  written = contentline.write(components, limit) catch _ { return proof_only(true) }
+  proof rereading_rules.file_is_read(components, kinds)
+  proof rereading_rules.file_is_unchanged(components, kinds)
+  reread = contentline.parse(written, kinds)
+  proof_only(names_in(outlines(reread)) == names_in(outlines(components)))
 }

@@ -27,6 +27,7 @@ pub spec fn lines_fit(text: [u8], limit: Int) -> Bool {
 pub type Folder { pub readonly limit: LineLimit, text: Text }
   claim lines_fit(@text, @limit)
   claim @text.size == 0 or @text[@text.size - 1] == '\n'
+  claim every line in lines_in(@text) { is_utf8(line) }
 
 // The lines that a reader gets by unfolding the text.
 pub spec fn Folder.lines(self) -> List<List<u8>> { lines_in(@text) }
@@ -73,6 +74,7 @@ pub fn Folder.add_line(edit self, line: Str) {
 pub fn Folder.finish(take self) -> Text {
   claim lines_fit(result, old @limit)
   claim lines_in(result) == (old self).lines()
+  claim every line in lines_in(result) { is_utf8(line) }
 
   @text
 }

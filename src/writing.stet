@@ -31,6 +31,10 @@ spec fn can_finish(pending: Pending) -> Bool {
 pub fn write(components: [Component], limit: LineLimit) -> Text fails Unwritable {
   claim if succeeds { folding.lines_fit(result, limit) }
   claim if succeeds { lines_in(result) == file_lines(components) }
+  claim if succeeds {
+    every line in lines_in(result) { is_utf8(line) }
+  }
+
   claim succeeds == every component in components { can_write(component) }
 
   var folder = Folder(limit)
