@@ -10,6 +10,7 @@ must only panic explicitly
 
 import ./src/component_rules
 import ./src/components
+import ./src/damage_rules
 import ./src/folding
 import ./src/nesting
 import ./src/nesting_rules
@@ -64,6 +65,10 @@ pub fn parse_lossy(input: [u8], kinds: Table) -> Recovered {
   spec tokens = nesting_rules.tokens_of(unfolding_rules.lines_in(input), kinds)
   claim result.damage.is_empty() == nesting_rules.is_well_formed(tokens)
   claim if result.damage.is_empty() { nesting_rules.outlines(result.components) == tokens }
+
+  // Each report is about real lines of the file, by the numbers that they had before unfolding.
+  spec lines = damage_rules.placed(unfolding_rules.numbered(input, 0), kinds)
+  claim every damage in result.damage { damage_rules.is_accurate(damage, lines) }
   claim never panics
   claim terminates
 

@@ -2,6 +2,7 @@
 // of any depth is safe to read.
 
 import ./components { Component, Entry }
+import ./damage_rules { Placed, is_accurate, placed, reason_against }
 import ./names
 import ./nesting_rules {
   Token, entries_outline, is_well_formed, nested, outlines, token_of, token_of_parts, tokens_of,
@@ -10,7 +11,7 @@ import ./problems { Problem, Reason }
 import ./properties { Parts, Table }
 import ./property_rules { parts_bytes }
 import ./unfolding { Line }
-import ./unfolding_rules { lines_in }
+import ./unfolding_rules { lines_in, numbered }
 
 part nesting_proofs
 
@@ -49,6 +50,8 @@ type Builder {
   // otherwise search the whole stack.
   outermost: Map<Text, Size> = Map(),
   damage: List<Damage> = [],
+  // All the lines of the file, for claims about their numbers.
+  source: ProofOnly<List<Placed>>,
 } where open.size >= 1
   // `outermost` has only names that are open, and has each of those at its first position.
   claim every key, at in @outermost {
@@ -60,6 +63,9 @@ type Builder {
   }
 
   claim every entry in @open[0].component.entries { entry is :component(_) }
+  claim every at, open in @open { has_true_lines(open, at == 0, @source) }
+  claim every at in 1..@open.size { @open[at - 1].last_line <= @open[at].first_line }
+  claim every damage in @damage { is_accurate(damage, @source) }
 
 // Files that were joined together have one of these before each part.
 const byte_order_mark = "\u{feff}"
@@ -68,17 +74,26 @@ pub fn build(input: [u8], kinds: Table) -> Recovered {
   spec tokens = tokens_of(lines_in(input), kinds)
   claim result.damage.is_empty() == is_well_formed(tokens)
   claim if result.damage.is_empty() { outlines(result.components) == tokens }
+  spec source = placed(numbered(input, 0), kinds)
+  claim every damage in result.damage { is_accurate(damage, source) }
+  claim every i in 1..result.damage.size {
+    result.damage[i - 1].first_line <= result.damage[i].first_line
+  }
 
   file = Open { component: Component { name: "" }, first_line: 0, last_line: 0 }
-  var builder = Builder { open: [file] }
+  var builder = Builder { open: [file], source: proof_only(source) }
   spec var seen = List<Token>()
   for line in unfolding.lines(input) {
+    invariant builder.source == source and builder.latest() <= _rest.lines_read
+    invariant every each in placed(_rest.remaining(), kinds) { source.has(each) }
     invariant seen + tokens_of(_rest.lines_left(), kinds) == tokens
     invariant if nested(seen) is some(nesting) {
       builder.is_clean() and builder.nesting() == nesting
     } else {
       not builder.is_clean()
     }
+
+    decreases _rest.lines_left().size
 
     bytes = line.bytes.strip_prefix(byte_order_mark) else line.bytes
     if bytes.trim().is_empty() { continue }
@@ -94,6 +109,9 @@ pub fn build(input: [u8], kinds: Table) -> Recovered {
 
 fn Builder.add_line(edit self, take parts: Parts, line: Line, kinds: Table) fails Reason {
   spec token = token_of_parts(parts_bytes(old parts), kinds)
+  proved require @comes_next(line, token)
+  claim @latest() <= line.last
+  claim if fails reason { reason == reason_against(token) }
   claim if succeeds { @follows(old self, token) }
   claim if fails {
     identical(self, old self) and (old self).nesting().after(token) is none
@@ -119,6 +137,12 @@ fn delimited_name(parts: Parts) -> Str fails Reason {
 }
 
 fn Builder.add_problem(edit self, reason: Reason, line: Line) {
+  proved require @latest() <= line.first <= line.last
+  proved require any each in @source {
+    each.first == line.first and each.last == line.last and reason_against(each.token) == reason
+  }
+
+  claim @latest() <= line.last
   claim not @is_clean()
 
   edit innermost = @open[@open.size - 1]
@@ -127,6 +151,8 @@ fn Builder.add_problem(edit self, reason: Reason, line: Line) {
 }
 
 fn Builder.begin(edit self, name: Str, line: Line) {
+  proved require @comes_next(line, :begin(name.bytes))
+  claim @latest() <= line.last
   claim @follows(old self, :begin(name.bytes))
 
   @report_stray_lines()
@@ -136,6 +162,9 @@ fn Builder.begin(edit self, name: Str, line: Line) {
 
 fn Builder.end(edit self, name: Str, line: Line) fails Reason {
   spec token = Token.end(names.upper(name))
+  proved require @comes_next(line, token)
+  claim @latest() <= line.last
+  claim if fails reason { reason == :unmatched_end }
   claim if succeeds { @follows(old self, token) }
   claim if fails {
     identical(self, old self) and (old self).nesting().after(token) is none
@@ -155,7 +184,7 @@ fn Builder.end(edit self, name: Str, line: Line) fails Reason {
 // Reports the components from `open[start]` inward as never having ended.
 fn Builder.abandon_from(edit self, start: Size) {
   require 1 <= start <= @open.size
-  claim @open.size == start
+  claim @open.size == start, @latest() <= (old self).latest()
   claim if start == old @open.size { identical(self, old self) } else { not @damage.is_empty() }
 
   for index in start..@open.size { @release_siblings(index, start) }
@@ -187,7 +216,7 @@ fn Builder.release_siblings(edit self, index: Size, start: Size) {
 fn Builder.close_innermost(edit self) {
   require @open.size >= 2
   spec top = (old @open)[old @open.size - 1]
-  claim @open.size == old @open.size - 1
+  claim @open.size == old @open.size - 1, @latest() <= (old self).latest()
   claim if top.problems.is_empty() { @follows(old self, :end(names.upper(top.component.name))) }
 
   claim if not top.problems.is_empty() or not (old @damage).is_empty() { not @damage.is_empty() }
@@ -215,7 +244,7 @@ fn Builder.close_innermost(edit self) {
 // Reports the lines that have come since the last component, as one piece of damage.
 fn Builder.report_stray_lines(edit self) {
   claim @nesting() == (old self).nesting(), @is_clean() == (old self).is_clean()
-  claim @open[0].problems.is_empty()
+  claim @open[0].problems.is_empty(), @latest() == (old self).latest()
 
   edit file = @open[0]
   first_line = file.problems.first()?.line else return
@@ -226,6 +255,10 @@ fn Builder.report_stray_lines(edit self) {
 fn Builder.finish(take self) -> Recovered {
   claim result.damage.is_empty() == ((old self).is_clean() and old @open.size == 1)
   claim if result.damage.is_empty() { outlines(result.components) == (old self).nesting().closed }
+  claim every damage in result.damage { is_accurate(damage, old @source) }
+  claim every i in 1..result.damage.size {
+    result.damage[i - 1].first_line <= result.damage[i].first_line
+  }
 
   var builder = self
   builder.report_stray_lines()

@@ -6,7 +6,8 @@ import ./unfolding_rules { Numbered, count_breaks, line_end, prefixed }
 pub data Line { bytes: List<u8>, first: Int, last: Int }
 
 // The unfolded lines of some input, in order.
-pub type Lines { rest: [u8], lines_read: Size = 0 } where lines_read + rest.size <= Size.largest()
+pub type Lines { rest: [u8], pub readonly lines_read: Size = 0 }
+  where lines_read + rest.size <= Size.largest()
 
 pub fn lines(input: [u8]) -> Lines { Lines { rest: input } }
 
@@ -26,6 +27,7 @@ pub Lines is Iterator {
       == if result is some(line) { [line.bytes] + @lines_left() } else { [] }
     claim (old self).remaining()
       == if result is some(line) { [line.numbered()] + @remaining() } else { [] }
+    claim if result is some(line) { old @lines_read < line.first <= line.last == @lines_read }
 
     if @rest.is_empty() { return none }
 

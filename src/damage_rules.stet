@@ -1,0 +1,66 @@
+// What a report of damage has to say about the file. This is only for proofs.
+
+import ./nesting { Damage }
+import ./nesting_rules { Token, token_of }
+import ./problems { Problem, Reason }
+import ./properties { Table }
+import ./unfolding_rules { Numbered }
+
+// A line that isn't blank, and the file's own numbers for its first and last parts.
+pub spec data Placed { token: Token, first: Int, last: Int }
+
+pub spec fn placed(lines: [Numbered], kinds: Table) -> List<Placed> {
+  lines.flat_map(line => {
+    if token_of(line.bytes, kinds) is some(token) {
+      [Placed { token, first: line.first, last: line.last }]
+    } else {
+      []
+    }
+  })
+}
+
+// The one thing that can be wrong with a line.
+pub spec fn reason_against(token: Token) -> Reason {
+  match token {
+    :begin(_) => :never_ended
+    :end(_) => :unmatched_end
+    :property(_) => :outside_component
+    :unreadable(reason) => reason
+  }
+}
+
+// They're in order, and each has the number of a line that its reason fits.
+pub spec fn are_real(problems: [Problem], file: [Placed]) -> Bool {
+  (every i in 1..problems.size { problems[i - 1].line <= problems[i].line })
+    and every problem in problems {
+      any line in file {
+        line.first == problem.line and reason_against(line.token) == problem.reason
+      }
+    }
+}
+
+pub spec fn begins_at(name: [u8], number: Int, file: [Placed]) -> Bool {
+  any line in file { line.first == number and line.token == :begin(name) }
+}
+
+pub spec fn ends_line(number: Int, file: [Placed]) -> Bool {
+  any line in file { line.last == number }
+}
+
+pub spec fn are_between(problems: [Problem], first: Int, last: Int) -> Bool {
+  every problem in problems { first <= problem.line <= last }
+}
+
+// It runs from its BEGIN, or from its first stray line, to the end of a line, and has real problems
+// in that range.
+pub spec fn is_accurate(damage: Damage, file: [Placed]) -> Bool {
+  damage.problems.size > 0
+    and are_real(damage.problems, file)
+    and are_between(damage.problems, damage.first_line, damage.last_line)
+    and ends_line(damage.last_line, file)
+    and if damage.name is some(name) {
+      begins_at(name, damage.first_line, file)
+    } else {
+      damage.first_line == damage.problems[0].line
+    }
+}
