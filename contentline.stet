@@ -69,6 +69,7 @@ pub fn parse_lossy(input: [u8], kinds: Table) -> Recovered {
   // Each report is about real lines of the file, by the numbers that they had before unfolding.
   spec lines = damage_rules.placed(unfolding_rules.numbered(input, 0), kinds)
   claim every damage in result.damage { damage_rules.is_accurate(damage, lines) }
+  claim every line in lines { damage_rules.is_kept_or_reported(line, result) }
   claim never panics
   claim terminates
 

@@ -1,7 +1,8 @@
 // What a report of damage has to say about the file. This is only for proofs.
 
-import ./nesting { Damage }
-import ./nesting_rules { Token, token_of }
+import ./components { Component }
+import ./nesting { Damage, Recovered }
+import ./nesting_rules { Token, outline, token_of }
 import ./problems { Problem, Reason }
 import ./properties { Table }
 import ./unfolding_rules { Numbered }
@@ -63,4 +64,30 @@ pub spec fn is_accurate(damage: Damage, file: [Placed]) -> Bool {
     } else {
       damage.first_line == damage.problems[0].line
     }
+}
+
+pub spec fn names_line(problems: [Problem], line: Placed) -> Bool {
+  any problem in problems {
+    problem.line == line.first and problem.reason == reason_against(line.token)
+  }
+}
+
+// A line that can't be read has a problem of its own. Any other may instead be in the range of a
+// damaged component, or in one that was salvaged.
+pub spec fn covers(damage: Damage, line: Placed) -> Bool {
+  names_line(damage.problems, line)
+    or (line.token is not :unreadable(_)
+      and damage.name is not none
+      and damage.first_line <= line.first
+      and line.last <= damage.last_line)
+    or has_token(damage.salvaged, line.token)
+}
+
+pub spec fn has_token(components: [Component], token: Token) -> Bool {
+  token is not :unreadable(_) and any component in components { outline(component).has(token) }
+}
+
+pub spec fn is_kept_or_reported(line: Placed, recovered: Recovered) -> Bool {
+  has_token(recovered.components, line.token)
+    or any damage in recovered.damage { covers(damage, line) }
 }

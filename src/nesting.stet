@@ -2,7 +2,7 @@
 // of any depth is safe to read.
 
 import ./components { Component, Entry }
-import ./damage_rules { Placed, is_accurate, placed, reason_against }
+import ./damage_rules { Placed, is_accurate, is_kept_or_reported, placed, reason_against }
 import ./names
 import ./nesting_rules {
   Token, entries_outline, is_well_formed, nested, outlines, token_of, token_of_parts, tokens_of,
@@ -76,6 +76,7 @@ pub fn build(input: [u8], kinds: Table) -> Recovered {
   claim if result.damage.is_empty() { outlines(result.components) == tokens }
   spec source = placed(numbered(input, 0), kinds)
   claim every damage in result.damage { is_accurate(damage, source) }
+  claim every line in source { is_kept_or_reported(line, result) }
   claim every i in 1..result.damage.size {
     result.damage[i - 1].first_line <= result.damage[i].first_line
   }
@@ -83,9 +84,11 @@ pub fn build(input: [u8], kinds: Table) -> Recovered {
   file = Open { component: Component { name: "" }, first_line: 0, last_line: 0 }
   var builder = Builder { open: [file], source: proof_only(source) }
   spec var seen = List<Token>()
+  spec var done = List<Placed>()
   for line in unfolding.lines(input) {
     invariant builder.source == source and builder.latest() <= _rest.lines_read
-    invariant every each in placed(_rest.remaining(), kinds) { source.has(each) }
+    invariant done + placed(_rest.remaining(), kinds) == source
+    invariant every each in done { builder.accounts_for(each) }
     invariant seen + tokens_of(_rest.lines_left(), kinds) == tokens
     invariant if nested(seen) is some(nesting) {
       builder.is_clean() and builder.nesting() == nesting
@@ -97,7 +100,9 @@ pub fn build(input: [u8], kinds: Table) -> Recovered {
 
     bytes = line.bytes.strip_prefix(byte_order_mark) else line.bytes
     if bytes.trim().is_empty() { continue }
-    spec seen += [token_of(line.bytes, kinds) else never]
+    spec token = token_of(line.bytes, kinds) else never
+    spec seen += [token]
+    spec done += [Placed { token, first: line.first, last: line.last }]
     builder.add_line(properties.split_line(bytes), line, kinds) catch reason {
       builder.add_problem(reason, line)
     }
@@ -112,7 +117,7 @@ fn Builder.add_line(edit self, take parts: Parts, line: Line, kinds: Table) fail
   proved require @comes_next(line, token)
   claim @latest() <= line.last
   claim if fails reason { reason == reason_against(token) }
-  claim if succeeds { @follows(old self, token) }
+  claim if succeeds { @follows(old self, token) and @took(old self, line, token) }
   claim if fails {
     identical(self, old self) and (old self).nesting().after(token) is none
   }
@@ -143,7 +148,10 @@ fn Builder.add_problem(edit self, reason: Reason, line: Line) {
   }
 
   claim @latest() <= line.last
-  claim not @is_clean()
+  claim not @is_clean(), @lost_nothing(old self)
+  claim @open[@open.size - 1].problems.last() is some(problem)
+    and problem.line == line.first
+    and problem.reason == reason
 
   edit innermost = @open[@open.size - 1]
   innermost.problems.push(Problem { line: line.first, reason })
@@ -153,7 +161,7 @@ fn Builder.add_problem(edit self, reason: Reason, line: Line) {
 fn Builder.begin(edit self, name: Str, line: Line) {
   proved require @comes_next(line, :begin(name.bytes))
   claim @latest() <= line.last
-  claim @follows(old self, :begin(name.bytes))
+  claim @follows(old self, :begin(name.bytes)), @took(old self, line, :begin(name.bytes))
 
   @report_stray_lines()
   _ = @outermost.get_or_insert(names.key(name), @open.size)
@@ -165,7 +173,7 @@ fn Builder.end(edit self, name: Str, line: Line) fails Reason {
   proved require @comes_next(line, token)
   claim @latest() <= line.last
   claim if fails reason { reason == :unmatched_end }
-  claim if succeeds { @follows(old self, token) }
+  claim if succeeds { @follows(old self, token) and @took(old self, line, token) }
   claim if fails {
     identical(self, old self) and (old self).nesting().after(token) is none
   }
@@ -184,6 +192,13 @@ fn Builder.end(edit self, name: Str, line: Line) fails Reason {
 // Reports the components from `open[start]` inward as never having ended.
 fn Builder.abandon_from(edit self, start: Size) {
   require 1 <= start <= @open.size
+  claim @lost_nothing(old self)
+  claim every at in 0..start {
+    @open[at].component.name == (old @open)[at].component.name
+      and @open[at].first_line == (old @open)[at].first_line
+  }
+
+  claim @open[0].problems == (old @open)[0].problems
   claim @open.size == start, @latest() <= (old self).latest()
   claim if start == old @open.size { identical(self, old self) } else { not @damage.is_empty() }
 
@@ -200,9 +215,14 @@ fn Builder.abandon_from(edit self, start: Size) {
 // from `open[start]` inward never ended. Going from the outside in keeps the file's order.
 fn Builder.release_siblings(edit self, index: Size, start: Size) {
   require 1 <= start <= index < @open.size
+  claim @lost_nothing(old self)
 
   entries = @open[index].component.entries.take()
-  for entry in take entries {
+  spec all = entries
+  for moved, entry in take entries {
+    invariant only_gained(@open, old @open, index)
+    invariant every each in all[..moved] { has_a_home(@open, index, each) }
+
     var home = index
     if entry is :component(child) and @outermost.get(names.key(child.name)) is some(namesake) {
       if namesake <= index { home = max(namesake, start) - 1 }
@@ -210,12 +230,23 @@ fn Builder.release_siblings(edit self, index: Size, start: Size) {
 
     @open[home].component.entries.push(entry)
   }
+
+  proof moving_loses_nothing(old self, self, index)
 }
 
 // Moves the innermost component into its parent, or into the damage if it has problems.
 fn Builder.close_innermost(edit self) {
   require @open.size >= 2
   spec top = (old @open)[old @open.size - 1]
+  claim @lost_nothing(old self)
+  claim every line in @source {
+    if line.token == :end(names.upper(top.component.name))
+        and top.first_line <= line.first
+        and line.last <= top.last_line {
+      @accounts_for(line)
+    }
+  }
+
   claim @open.size == old @open.size - 1, @latest() <= (old self).latest()
   claim if top.problems.is_empty() { @follows(old self, :end(names.upper(top.component.name))) }
 
@@ -239,12 +270,15 @@ fn Builder.close_innermost(edit self) {
     Component { name, entries } = take component
     @damage.push(Damage { name, first_line, last_line, problems, salvaged: components_in(entries) })
   }
+
+  proof closing_loses_nothing(old self, self)
 }
 
 // Reports the lines that have come since the last component, as one piece of damage.
 fn Builder.report_stray_lines(edit self) {
   claim @nesting() == (old self).nesting(), @is_clean() == (old self).is_clean()
   claim @open[0].problems.is_empty(), @latest() == (old self).latest()
+  claim @lost_nothing(old self)
 
   edit file = @open[0]
   first_line = file.problems.first()?.line else return
@@ -256,6 +290,10 @@ fn Builder.finish(take self) -> Recovered {
   claim result.damage.is_empty() == ((old self).is_clean() and old @open.size == 1)
   claim if result.damage.is_empty() { outlines(result.components) == (old self).nesting().closed }
   claim every damage in result.damage { is_accurate(damage, old @source) }
+  claim every line in old @source {
+    if (old self).accounts_for(line) { is_kept_or_reported(line, result) }
+  }
+
   claim every i in 1..result.damage.size {
     result.damage[i - 1].first_line <= result.damage[i].first_line
   }
@@ -263,14 +301,20 @@ fn Builder.finish(take self) -> Recovered {
   var builder = self
   builder.report_stray_lines()
   builder.abandon_from(1)
+  spec unsorted = builder
   builder.damage.sort_by_int(damage => damage.first_line)
   sound = components_in(builder.open[0].component.entries.take())
+  proof finishing_loses_nothing(unsorted, sound, builder.damage)
   Recovered { components: sound, damage: builder.damage.take() }
 }
 
 fn components_in(take entries: List<Entry>) -> List<Component> {
   claim if every entry in old entries { entry is :component(_) } {
     outlines(result) == entries_outline(old entries)
+  }
+
+  claim every entry in old entries {
+    if entry is :component(child) { result.has(child) }
   }
 
   var found = List<Component>()

@@ -1,7 +1,7 @@
 // The Builder's state in the terms of nesting_rules.stet. This is only for proofs.
 part of nesting
 
-import ./damage_rules { are_between, are_real, begins_at, ends_line }
+import ./damage_rules { are_between, are_real, begins_at, covers, ends_line, names_line }
 import ./nesting_rules { Frame, Nesting }
 
 spec fn frame_of(open: Open) -> Frame {
@@ -48,4 +48,198 @@ spec fn Builder.latest(self) -> Int { @open[@open.size - 1].last_line }
 spec fn Builder.comes_next(self, line: Line, token: Token) -> Bool {
   @latest() <= line.first <= line.last
     and @source.has(Placed { token, first: line.first, last: line.last })
+}
+
+// What a line says is in one of the components among these entries.
+spec fn is_in_child(entries: [Entry], token: Token) -> Bool {
+  token is not :unreadable(_) and any entry in entries {
+    entry is :component(child) and nesting_rules.outline(child).has(token)
+  }
+}
+
+// The line is this component's BEGIN or one of its properties, and is in its range.
+spec fn is_own_line(open: Open, line: Placed) -> Bool {
+  open.first_line <= line.first and line.last <= open.last_line and match line.token {
+    :begin(name) => name == open.component.name.bytes
+    :property(said) => any entry in open.component.entries {
+      entry is :property(property) and property_rules.property_bytes(property) == said
+    }
+
+    else => false
+  }
+}
+
+spec fn has_line(open: Open, is_file: Bool, line: Placed) -> Bool {
+  opaque
+
+  names_line(open.problems, line)
+    or is_in_child(open.component.entries, line.token)
+    or (not is_file and is_own_line(open, line))
+}
+
+spec fn Builder.accounts_for(self, line: Placed) -> Bool {
+  (any damage in @damage { covers(damage, line) })
+    or any at in 0..@open.size { has_line(@open[at], at == 0, line) }
+}
+
+spec fn Builder.lost_nothing(self, before: Builder) -> Bool {
+  every line in @source {
+    if before.accounts_for(line) { @accounts_for(line) }
+  }
+}
+
+spec fn Builder.took(self, before: Builder, line: Line, token: Token) -> Bool {
+  @lost_nothing(before) and @accounts_for(Placed { token, first: line.first, last: line.last })
+}
+
+// Only entries have changed, and none has been removed except from `before[index]`.
+spec fn only_gained(after: [Open], before: [Open], index: Int) -> Bool {
+  after.size == before.size and every at, open in before {
+    after[at].component.name == open.component.name
+      and after[at].first_line == open.first_line
+      and after[at].last_line == open.last_line
+      and after[at].problems == open.problems
+      and (at == index or open.component.entries.is_prefix_of(after[at].component.entries))
+  }
+}
+
+// A property stays in `open[index]`, and a component may have moved to another.
+spec fn has_a_home(open: [Open], index: Int, entry: Entry) -> Bool {
+  any at in 0..open.size {
+    (at == index or entry is :component(_)) and open[at].component.entries.has(entry)
+  }
+}
+
+proof fn moving_loses_nothing(before: Builder, after: Builder, index: Int) {
+  require 0 <= index < before.open.size, only_gained(after.open, before.open, index)
+  require every entry in before.open[index].component.entries {
+    has_a_home(after.open, index, entry)
+  }
+
+  require after.damage == before.damage
+  claim after.lost_nothing(before)
+
+  prove every line in after.source {
+    every at in 0..before.open.size {
+      if has_line(before.open[at], at == 0, line) { after.accounts_for(line) }
+    }
+  } by {
+    unfold has_line(before.open[at], at == 0, line)
+    unfold has_line(after.open[at], at == 0, line)
+    if at == index
+        and before.open[at].component.entries.first_where(entry => is_in_child([entry], line.token))
+          is some(entry) {
+      if after.open.find_where(open => open.component.entries.has(entry)) is some(home) {
+        prove has_line(after.open[home], home == 0, line)
+      }
+    }
+  }
+}
+
+// The innermost component has gone into its parent if it was sound, and otherwise into the damage.
+spec fn Builder.has_closed(self, before: Builder) -> Bool {
+  size = @open.size
+  if before.open.size != size + 1 { return false }
+  top = before.open[size]
+  parent = @open[size - 1]
+  earlier = before.open[size - 1]
+  if @open[..size - 1] != before.open[..size - 1] { return false }
+  if parent.component.name != earlier.component.name or parent.problems != earlier.problems {
+    return false
+  }
+
+  if parent.first_line != earlier.first_line or parent.last_line < earlier.last_line {
+    return false
+  }
+
+  if top.problems.is_empty() {
+    return @damage == before.damage
+      and parent.component.entries == earlier.component.entries + [Entry.component(top.component)]
+  }
+
+  report = @damage.last() else return false
+  @damage == before.damage + [report]
+    and parent.component.entries == earlier.component.entries
+    and report.name is not none
+    and report.problems == top.problems
+    and report.first_line == top.first_line
+    and report.last_line == top.last_line
+    and every entry in top.component.entries {
+      if entry is :component(child) { report.salvaged.has(child) }
+    }
+}
+
+proof fn outline_has_entry(component: Component, at: Int) {
+  require 0 <= at < component.entries.size
+  claim every token in entries_outline(component.entries[at..at + 1]) {
+    nesting_rules.outline(component).has(token)
+  }
+
+  entries = component.entries
+  prove entries == entries[..at] + entries[at..at + 1] + entries[at + 1..]
+  prove entries_outline(entries)
+    == entries_outline(entries[..at])
+      + entries_outline(entries[at..at + 1])
+      + entries_outline(entries[at + 1..])
+}
+
+proof fn outline_has_line(open: Open, line: Placed) {
+  require open.problems.is_empty(), has_line(open, false, line)
+  claim line.token is not :unreadable(_), nesting_rules.outline(open.component).has(line.token)
+
+  unfold has_line(open, false, line)
+  entries = open.component.entries
+  prove every at in 0..entries.size {
+    if entries_outline(entries[at..at + 1]).has(line.token) {
+      nesting_rules.outline(open.component).has(line.token)
+    }
+  } by {
+    outline_has_entry(open.component, at)
+  }
+}
+
+proof fn closing_keeps_line(before: Builder, after: Builder, at: Int, line: Placed) {
+  require after.has_closed(before),
+    0 <= at < before.open.size,
+    has_line(before.open[at], at == 0, line)
+  claim after.accounts_for(line)
+
+  size = after.open.size
+  unfold has_line(before.open[at], at == 0, line)
+  unfold has_line(after.open[size - 1], size == 1, line)
+  if at < size {
+    prove has_line(after.open[at], at == 0, line)
+  } else if before.open[at].problems.is_empty() {
+    outline_has_line(before.open[at], line)
+    prove has_line(after.open[size - 1], size == 1, line)
+  } else {
+    prove covers(after.damage[after.damage.size - 1], line)
+  }
+}
+
+proof fn closing_loses_nothing(before: Builder, after: Builder) {
+  require after.has_closed(before)
+  claim after.lost_nothing(before)
+
+  prove every line in after.source {
+    every at in 0..before.open.size {
+      if has_line(before.open[at], at == 0, line) { after.accounts_for(line) }
+    }
+  } by {
+    closing_keeps_line(before, after, at, line)
+  }
+}
+
+proof fn finishing_loses_nothing(builder: Builder, sound: [Component], sorted: [Damage]) {
+  require builder.open.size == 1, builder.open[0].problems.is_empty()
+  require every entry in builder.open[0].component.entries {
+    if entry is :component(child) { sound.has(child) }
+  }
+
+  require every damage in builder.damage { sorted.has(damage) }
+  claim every line in builder.source {
+    if builder.accounts_for(line) {
+      damage_rules.has_token(sound, line.token) or any damage in sorted { covers(damage, line) }
+    }
+  }
 }
