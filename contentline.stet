@@ -70,6 +70,7 @@ pub fn parse_lossy(input: [u8], kinds: Table) -> Recovered {
   spec lines = damage_rules.placed(unfolding_rules.numbered(input, 0), kinds)
   claim every damage in result.damage { damage_rules.is_accurate(damage, lines) }
   claim every line in lines { damage_rules.is_kept_or_reported(line, result) }
+  claim damage_rules.keeps_sound_components(tokens, result)
   claim never panics
   claim terminates
 

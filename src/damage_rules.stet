@@ -2,7 +2,7 @@
 
 import ./components { Component }
 import ./nesting { Damage, Recovered }
-import ./nesting_rules { Token, outline, token_of }
+import ./nesting_rules { Token, is_one_component, outline, token_of }
 import ./problems { Problem, Reason }
 import ./properties { Table }
 import ./unfolding_rules { Numbered }
@@ -90,4 +90,28 @@ pub spec fn has_token(components: [Component], token: Token) -> Bool {
 pub spec fn is_kept_or_reported(line: Placed, recovered: Recovered) -> Bool {
   has_token(recovered.components, line.token)
     or any damage in recovered.damage { covers(damage, line) }
+}
+
+// The component, or one at any depth inside it, has exactly this outline.
+pub spec fn contains(component: Component, tokens: [Token]) -> Bool {
+  outline(component) == tokens
+    or any entry in component.entries { entry is :component(child) and contains(child, tokens) }
+}
+
+pub spec fn is_salvaged(tokens: [Token], damage: [Damage]) -> Bool {
+  any each in damage {
+    any component in each.salvaged { contains(component, tokens) }
+  }
+}
+
+// Each run of lines that makes a sound component comes back whole, whatever is around it.
+pub spec fn keeps_sound_components(tokens: [Token], recovered: Recovered) -> Bool {
+  every end in 0..=tokens.size {
+    every start in 0..end {
+      if is_one_component(tokens[start..end]) {
+        is_salvaged(tokens[start..end], recovered.damage)
+          or any component in recovered.components { contains(component, tokens[start..end]) }
+      }
+    }
+  }
 }

@@ -2,7 +2,9 @@
 // of any depth is safe to read.
 
 import ./components { Component, Entry }
-import ./damage_rules { Placed, is_accurate, is_kept_or_reported, placed, reason_against }
+import ./damage_rules {
+  Placed, is_accurate, is_kept_or_reported, keeps_sound_components, placed, reason_against,
+}
 import ./names
 import ./nesting_rules {
   Token, entries_outline, is_well_formed, nested, outlines, token_of, token_of_parts, tokens_of,
@@ -77,6 +79,7 @@ pub fn build(input: [u8], kinds: Table) -> Recovered {
   spec source = placed(numbered(input, 0), kinds)
   claim every damage in result.damage { is_accurate(damage, source) }
   claim every line in source { is_kept_or_reported(line, result) }
+  claim keeps_sound_components(tokens, result)
   claim every i in 1..result.damage.size {
     result.damage[i - 1].first_line <= result.damage[i].first_line
   }
@@ -89,6 +92,7 @@ pub fn build(input: [u8], kinds: Table) -> Recovered {
     invariant builder.source == source and builder.latest() <= _rest.lines_read
     invariant done + placed(_rest.remaining(), kinds) == source
     invariant every each in done { builder.accounts_for(each) }
+    invariant seen == tokens_in(done) and builder.follows_runs(seen)
     invariant seen + tokens_of(_rest.lines_left(), kinds) == tokens
     invariant if nested(seen) is some(nesting) {
       builder.is_clean() and builder.nesting() == nesting
@@ -101,11 +105,14 @@ pub fn build(input: [u8], kinds: Table) -> Recovered {
     bytes = line.bytes.strip_prefix(byte_order_mark) else line.bytes
     if bytes.trim().is_empty() { continue }
     spec token = token_of(line.bytes, kinds) else never
-    spec seen += [token]
+    spec before = builder
     spec done += [Placed { token, first: line.first, last: line.last }]
     builder.add_line(properties.split_line(bytes), line, kinds) catch reason {
       builder.add_problem(reason, line)
     }
+
+    proof runs_go_on(before, builder, seen, token)
+    spec seen += [token]
   }
 
   proof nesting_rules.nesting_keeps_tokens(tokens)
@@ -290,6 +297,10 @@ fn Builder.finish(take self) -> Recovered {
   claim result.damage.is_empty() == ((old self).is_clean() and old @open.size == 1)
   claim if result.damage.is_empty() { outlines(result.components) == (old self).nesting().closed }
   claim every damage in result.damage { is_accurate(damage, old @source) }
+  claim if (old self).follows_runs(tokens_in(old @source)) {
+    keeps_sound_components(tokens_in(old @source), result)
+  }
+
   claim every line in old @source {
     if (old self).accounts_for(line) { is_kept_or_reported(line, result) }
   }
@@ -301,6 +312,7 @@ fn Builder.finish(take self) -> Recovered {
   var builder = self
   builder.report_stray_lines()
   builder.abandon_from(1)
+  proof if (old self).follows_runs(tokens_in(old @source)) { runs_stay_held(old self, builder) }
   spec unsorted = builder
   builder.damage.sort_by_int(damage => damage.first_line)
   sound = components_in(builder.open[0].component.entries.take())

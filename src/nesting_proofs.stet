@@ -1,8 +1,10 @@
 // The Builder's state in the terms of nesting_rules.stet. This is only for proofs.
 part of nesting
 
-import ./damage_rules { are_between, are_real, begins_at, covers, ends_line, names_line }
-import ./nesting_rules { Frame, Nesting }
+import ./damage_rules {
+  are_between, are_real, begins_at, contains, covers, ends_line, is_salvaged, names_line,
+}
+import ./nesting_rules { Frame, Nesting, is_one_component }
 
 spec fn frame_of(open: Open) -> Frame {
   Frame {
@@ -27,7 +29,11 @@ spec fn Builder.is_clean(self) -> Bool {
 // A token that's in place is taken as it is, and any other leaves something to report.
 spec fn Builder.follows(self, before: Builder, token: Token) -> Bool {
   if before.nesting().after(token) is some(next) {
-    @nesting() == next and @is_clean() == before.is_clean()
+    @nesting() == next
+      and @is_clean() == before.is_clean()
+      and if token is :end(_) and before.nesting().open.last() is some(top) {
+        @holds(top.outline + [token])
+      }
   } else {
     not @is_clean()
   }
@@ -82,7 +88,48 @@ spec fn Builder.accounts_for(self, line: Placed) -> Bool {
     or any at in 0..@open.size { has_line(@open[at], at == 0, line) }
 }
 
+spec fn has_child(open: Open, tokens: [Token]) -> Bool {
+  any entry in open.component.entries { entry is :component(child) and contains(child, tokens) }
+}
+
+// A sound component with this outline has ended, and is still held somewhere.
+spec fn Builder.holds(self, tokens: [Token]) -> Bool {
+  is_salvaged(tokens, @damage) or any open in @open { has_child(open, tokens) }
+}
+
 spec fn Builder.lost_nothing(self, before: Builder) -> Bool {
+  @lost_no_line(before) and @lost_no_component(before)
+}
+
+// The tokens of each run of the file's lines.
+spec fn runs_in(source: [Placed]) -> List<List<Token>> {
+  opaque
+
+  range_list(0, source.size + 1).flat_map(end => runs_to(source, end))
+}
+
+spec fn runs_to(source: [Placed], end: Int) -> List<List<Token>> {
+  require 0 <= end <= source.size
+
+  range_list(0, end).map(start => source[start..end].map(line => line.token))
+}
+
+proof fn runs_are_listed(source: [Placed], start: Int, end: Int) {
+  require 0 <= start < end <= source.size
+  claim runs_in(source).has(source[start..end].map(line => line.token))
+
+  unfold runs_in(source)
+  prove runs_to(source, end)[start] == source[start..end].map(line => line.token)
+  prove range_list(0, source.size + 1)[end] == end
+}
+
+spec fn Builder.lost_no_component(self, before: Builder) -> Bool {
+  every run in runs_in(@source) {
+    if before.holds(run) { @holds(run) }
+  }
+}
+
+spec fn Builder.lost_no_line(self, before: Builder) -> Bool {
   every line in @source {
     if before.accounts_for(line) { @accounts_for(line) }
   }
@@ -217,9 +264,27 @@ proof fn closing_keeps_line(before: Builder, after: Builder, at: Int, line: Plac
   }
 }
 
+proof fn closing_keeps_component(before: Builder, after: Builder, tokens: [Token]) {
+  require after.has_closed(before)
+  claim if before.holds(tokens) { after.holds(tokens) }
+
+  size = after.open.size
+  top = before.open[size]
+  if has_child(top, tokens) and top.problems.is_empty() {
+    prove contains(top.component, tokens)
+    prove has_child(after.open[size - 1], tokens)
+  }
+}
+
 proof fn closing_loses_nothing(before: Builder, after: Builder) {
   require after.has_closed(before)
   claim after.lost_nothing(before)
+
+  prove every tokens in runs_in(after.source) {
+    if before.holds(tokens) { after.holds(tokens) }
+  } by {
+    closing_keeps_component(before, after, tokens)
+  }
 
   prove every line in after.source {
     every at in 0..before.open.size {
@@ -241,5 +306,84 @@ proof fn finishing_loses_nothing(builder: Builder, sound: [Component], sorted: [
     if builder.accounts_for(line) {
       damage_rules.has_token(sound, line.token) or any damage in sorted { covers(damage, line) }
     }
+  }
+}
+
+// If the tokens are in place so far, the components that they leave open are the innermost ones.
+spec fn is_under_way(nesting: Nesting, tokens: [Token]) -> Bool {
+  if nested(tokens) is some(run) {
+    run.open.size <= nesting.open.size
+      and nesting.open[nesting.open.size - run.open.size..] == run.open
+  }
+}
+
+// What came before a run of lines makes no difference to the components in it.
+spec fn Builder.follows_runs(self, seen: [Token]) -> Bool {
+  opaque
+
+  (every start in 0..=seen.size { is_under_way(@nesting(), seen[start..]) })
+    and every end in 0..=seen.size {
+      every start in 0..end {
+        if is_one_component(seen[start..end]) { @holds(seen[start..end]) }
+      }
+    }
+}
+
+proof fn run_goes_on(before: Builder, after: Builder, run: [Token], token: Token) {
+  require is_under_way(before.nesting(), run)
+  require after.follows(before, token)
+  claim is_under_way(after.nesting(), run + [token])
+  claim if is_one_component(run + [token]) { after.holds(run + [token]) }
+
+  nesting_rules.nesting_keeps_tokens(run)
+  prove (run + [token])[..run.size] == run
+}
+
+proof fn runs_go_on(before: Builder, after: Builder, seen: [Token], token: Token) {
+  require before.follows_runs(seen), after.follows(before, token), after.lost_no_component(before)
+  require seen.size <= after.source.size, seen == after.source[..seen.size].map(line => line.token)
+  claim after.follows_runs(seen + [token])
+
+  longer = seen + [token]
+  unfold before.follows_runs(seen)
+  prove every start in 0..=seen.size {
+    is_under_way(after.nesting(), longer[start..])
+      and if is_one_component(longer[start..]) { after.holds(longer[start..]) }
+  } by {
+    prove longer[start..] == seen[start..] + [token]
+    run_goes_on(before, after, seen[start..], token)
+  }
+
+  prove every end in 0..=seen.size {
+    every start in 0..end { longer[start..end] == seen[start..end] }
+  }
+
+  prove every end in 0..=seen.size {
+    every start in 0..end {
+      if before.holds(seen[start..end]) { after.holds(seen[start..end]) }
+    }
+  } by {
+    runs_are_listed(after.source, start, end)
+    prove seen[start..end] == after.source[start..end].map(line => line.token)
+  }
+
+  unfold after.follows_runs(longer)
+}
+
+spec fn tokens_in(lines: [Placed]) -> List<Token> { lines.map(line => line.token) }
+
+proof fn runs_stay_held(before: Builder, after: Builder) {
+  spec tokens = tokens_in(after.source)
+
+  require before.follows_runs(tokens), after.lost_no_component(before)
+
+  claim every end in 0..=tokens.size {
+    every start in 0..end {
+      if is_one_component(tokens[start..end]) { after.holds(tokens[start..end]) }
+    }
+  } by {
+    unfold before.follows_runs(tokens)
+    runs_are_listed(after.source, start, end)
+    prove tokens[start..end] == after.source[start..end].map(line => line.token)
   }
 }

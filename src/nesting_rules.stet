@@ -104,3 +104,11 @@ pub proof fn nesting_keeps_tokens(tokens: [Token]) {
 
   if tokens.size > 0 { nesting_keeps_tokens(tokens[..tokens.size - 1]) }
 }
+
+// It's well formed, and its last line is the END of its first.
+pub spec fn is_one_component(tokens: [Token]) -> Bool {
+  is_well_formed(tokens)
+    and tokens.size > 0
+    and nested(tokens[..tokens.size - 1]) is some(nesting)
+    and nesting.closed.size == 0
+}
