@@ -71,6 +71,7 @@ pub fn parse_lossy(input: [u8], kinds: Table) -> Recovered {
   claim every damage in result.damage { damage_rules.is_accurate(damage, lines) }
   claim every line in lines { damage_rules.is_kept_or_reported(line, result) }
   claim damage_rules.keeps_sound_components(tokens, result)
+  claim damage_rules.invents_nothing(result, lines)
   claim never panics
   claim terminates
 

@@ -8,6 +8,7 @@ import ./src/escaping_rules { is_exact_list }
 import ./src/problems { Reason, Unwritable }
 import ./src/properties { Property, Table }
 import ./src/property_rules { is_exact, is_writable }
+import ./src/rewriting_rules
 import ./src/unfolding
 import ./src/unfolding_rules { ends_inside_line, is_fold, is_line_start, numbered, unfolded }
 import ./src/values { Kind, Value }
@@ -123,4 +124,18 @@ pub fn no_value_adds_a_name(
   proof rereading_rules.file_is_unchanged(components, kinds)
   reread = contentline.parse(written, kinds)
   proof_only(names_in(outlines(reread)) == names_in(outlines(components)))
+}
+
+// Whatever is read from any file as sound, or is salvaged, can be written and reads back the same.
+pub fn recovered_file_reads_back(input: [u8], kinds: Table, limit: LineLimit) -> ProofOnly<Bool>
+    fails Unwritable | Damaged {
+  claim succeeds and result
+
+  recovered = contentline.parse_lossy(input, kinds)
+  sound = recovered.components + recovered.damage.flat_map(damage => damage.salvaged)
+  prove every component in sound { can_write(component) and is_all_exact(component, kinds) } by {
+    rewriting_rules.read_component_is_exact(component, input, kinds)
+  }
+
+  file_reads_back(sound, kinds, limit)
 }

@@ -1,10 +1,11 @@
 // What a report of damage has to say about the file. This is only for proofs.
 
-import ./components { Component }
+import ./components { Component, Entry }
 import ./nesting { Damage, Recovered }
 import ./nesting_rules { Token, is_one_component, outline, token_of }
 import ./problems { Problem, Reason }
 import ./properties { Table }
+import ./property_rules { property_bytes }
 import ./unfolding_rules { Numbered }
 
 // A line that isn't blank, and the file's own numbers for its first and last parts.
@@ -114,4 +115,28 @@ pub spec fn keeps_sound_components(tokens: [Token], recovered: Recovered) -> Boo
       }
     }
   }
+}
+
+pub spec fn says(file: [Placed], token: Token) -> Bool {
+  any line in file { line.token == token }
+}
+
+// Its BEGIN and each of its properties is a line of the file, however deep.
+pub spec fn is_from(component: Component, file: [Placed]) -> Bool {
+  says(file, :begin(component.name.bytes))
+    and every entry in component.entries { is_entry_from(entry, file) }
+}
+
+pub spec fn is_entry_from(entry: Entry, file: [Placed]) -> Bool {
+  match entry {
+    :property(property) => says(file, :property(property_bytes(property)))
+    :component(child) => is_from(child, file)
+  }
+}
+
+pub spec fn invents_nothing(recovered: Recovered, file: [Placed]) -> Bool {
+  (every component in recovered.components { is_from(component, file) })
+    and every damage in recovered.damage {
+      every component in damage.salvaged { is_from(component, file) }
+    }
 }

@@ -3,7 +3,8 @@
 
 import ./components { Component, Entry }
 import ./damage_rules {
-  Placed, is_accurate, is_kept_or_reported, keeps_sound_components, placed, reason_against,
+  Placed, invents_nothing, is_accurate, is_entry_from, is_from, is_kept_or_reported,
+  keeps_sound_components, placed, reason_against,
 }
 import ./names
 import ./nesting_rules {
@@ -68,6 +69,12 @@ type Builder {
   claim every at, open in @open { has_true_lines(open, at == 0, @source) }
   claim every at in 1..@open.size { @open[at - 1].last_line <= @open[at].first_line }
   claim every damage in @damage { is_accurate(damage, @source) }
+  claim every open in @open {
+    every entry in open.component.entries { is_entry_from(entry, @source) }
+  }
+  claim every damage in @damage {
+    every component in damage.salvaged { is_from(component, @source) }
+  }
 
 // Files that were joined together have one of these before each part.
 const byte_order_mark = "\u{feff}"
@@ -79,7 +86,7 @@ pub fn build(input: [u8], kinds: Table) -> Recovered {
   spec source = placed(numbered(input, 0), kinds)
   claim every damage in result.damage { is_accurate(damage, source) }
   claim every line in source { is_kept_or_reported(line, result) }
-  claim keeps_sound_components(tokens, result)
+  claim keeps_sound_components(tokens, result), invents_nothing(result, source)
   claim every i in 1..result.damage.size {
     result.damage[i - 1].first_line <= result.damage[i].first_line
   }
@@ -301,6 +308,7 @@ fn Builder.finish(take self) -> Recovered {
     keeps_sound_components(tokens_in(old @source), result)
   }
 
+  claim invents_nothing(result, old @source)
   claim every line in old @source {
     if (old self).accounts_for(line) { is_kept_or_reported(line, result) }
   }
@@ -327,6 +335,10 @@ fn components_in(take entries: List<Entry>) -> List<Component> {
 
   claim every entry in old entries {
     if entry is :component(child) { result.has(child) }
+  }
+
+  claim every child in result {
+    any entry in old entries { entry is :component(each) and each == child }
   }
 
   var found = List<Component>()

@@ -1,0 +1,248 @@
+// Why whatever was read can be written, and has nothing that would read back differently. This is
+// only for proofs.
+
+import ./component_rules { can_write }
+import ./components { Component }
+import ./damage_rules { is_from, placed }
+import ./escaping_rules {
+  bytes_of, escaped, escaped_items, fields_in, is_exact_list, items_in, joined, parts_of, unescaped,
+  written_fields, written_list, written_lists,
+}
+import ./names { is_spelled_as_name, upper }
+import ./nesting_rules { Token, token_of }
+import ./parameter_rules {
+  ParameterBytes, parameter_at, parameters_at, value_at, values_at, without_carets,
+}
+import ./properties { Property, Table }
+import ./property_rules {
+  decoded, decoded_value, escaped_value, is_exact, is_writable, parts_in, property_bytes,
+  value_bytes,
+}
+import ./rereading_rules { is_all_exact }
+import ./unfolding_rules { Numbered }
+import ./values { Kind, Value }
+import ./folding { is_one_line }
+
+// `write` refuses some values that end with =, so rewriting mustn't make one.
+spec fn ends_with_equals(text: [u8]) -> Bool { text.last() == '=' }
+
+proof fn unescaping_adds_nothing(written: [u8]) {
+  require is_one_line(written)
+  decreases written.size
+  claim not unescaped(written).has('\r'), (unescaped(written).size == 0) == (written.size == 0)
+  claim if ends_with_equals(unescaped(written)) { ends_with_equals(written) }
+
+  if written.size > 0 { unescaping_adds_nothing(written[1..]) }
+  if written.size > 1 { unescaping_adds_nothing(written[2..]) }
+}
+
+proof fn escaping_adds_no_equals(text: [u8]) {
+  decreases text.size
+  claim if ends_with_equals(escaped(text)) { ends_with_equals(text) }
+
+  if text.size > 0 { escaping_adds_no_equals(text[1..]) }
+}
+
+proof fn splitting_adds_nothing(written: [u8], separator: u8) {
+  spec parts = parts_of(written, separator)
+
+  require is_one_line(written)
+  decreases written.size
+
+  claim parts.size > 0, every part in parts { is_one_line(part) }
+  claim if parts.size == 1 { parts[0] == written }
+  claim if ends_with_equals(parts[parts.size - 1]) { ends_with_equals(written) }
+
+  end = escaping_rules.part_size(written, separator)
+  if end < written.size { splitting_adds_nothing(written[end + 1..], separator) }
+}
+
+proof fn joining_adds_no_equals(parts: [List<u8>], separator: u8) {
+  require separator != '='
+  decreases parts.size
+  claim if ends_with_equals(joined(parts, separator)) {
+    parts.size > 0 and ends_with_equals(parts[parts.size - 1])
+  }
+
+  if parts.size > 1 { joining_adds_no_equals(parts[1..], separator) }
+}
+
+proof fn read_list_is_exact(written: [u8], items: [Text]) {
+  require is_one_line(written), bytes_of(items) == items_in(written)
+  claim is_exact_list(items)
+  claim if ends_with_equals(written_list(items)) { ends_with_equals(written) }
+
+  if written.size > 0 {
+    parts = parts_of(written, ',')
+    splitting_adds_nothing(written, ',')
+    prove items.size == parts.size,
+      every i in 0..items.size { items[i].bytes == unescaped(parts[i]) }
+    prove every i in 0..items.size { not items[i].bytes.has('\r') } by {
+      unescaping_adds_nothing(parts[i])
+    }
+
+    unescaping_adds_nothing(parts[parts.size - 1])
+    escaping_adds_no_equals(items[items.size - 1])
+    joining_adds_no_equals(escaped_items(items), ',')
+  }
+}
+
+proof fn read_fields_are_exact(written: [u8], fields: [List<Text>]) {
+  require is_one_line(written), fields.map(field => bytes_of(field)) == fields_in(written)
+  claim fields.size > 0, every field in fields { is_exact_list(field) }
+  claim if ends_with_equals(written_fields(fields)) { ends_with_equals(written) }
+
+  parts = parts_of(written, ';')
+  splitting_adds_nothing(written, ';')
+  prove fields.size == parts.size,
+    every i in 0..fields.size { bytes_of(fields[i]) == items_in(parts[i]) }
+  prove every i in 0..fields.size { is_exact_list(fields[i]) } by {
+    read_list_is_exact(parts[i], fields[i])
+  }
+
+  read_list_is_exact(parts[parts.size - 1], fields[fields.size - 1])
+  joining_adds_no_equals(written_lists(fields), ';')
+}
+
+spec fn is_end_of(rest: [u8], text: [u8]) -> Bool {
+  rest.size <= text.size and text[text.size - rest.size..] == rest
+}
+
+spec fn have_no_cr(values: [List<u8>]) -> Bool {
+  every value in values { not value.has('\r') }
+}
+
+proof fn carets_add_no_cr(written: [u8]) {
+  require is_one_line(written)
+  decreases written.size
+  claim not without_carets(written).has('\r')
+
+  if written.size > 0 { carets_add_no_cr(written[1..]) }
+  if written.size > 1 { carets_add_no_cr(written[2..]) }
+}
+
+proof fn read_values_are_exact(text: [u8], mark: u8) {
+  require is_one_line(text)
+  decreases text.size
+  claim if values_at(text, mark) returns found { have_no_cr(found.0) and is_end_of(found.1, text) }
+
+  if text.first() == mark and value_at(text[1..]) returns first {
+    prove is_one_line(first.0), is_end_of(first.1, text)
+    carets_add_no_cr(first.0)
+    read_values_are_exact(first.1, ',')
+  }
+}
+
+spec fn are_exact(parameters: [ParameterBytes]) -> Bool {
+  every parameter in parameters {
+    is_spelled_as_name(parameter.name) and have_no_cr(parameter.values)
+  }
+}
+
+proof fn read_parameter_is_exact(text: [u8]) {
+  require is_one_line(text)
+  claim if parameter_at(text) returns found { are_exact([found.0]) and is_end_of(found.1, text) }
+
+  size = text.find_where(byte => byte is '=' | ';' | ':') else text.size
+  read_values_are_exact(text[size..], '=')
+}
+
+proof fn read_parameters_are_exact(text: [u8]) {
+  require is_one_line(text)
+  decreases text.size
+  claim if parameters_at(text) returns found { are_exact(found.0) and is_end_of(found.1, text) }
+
+  if text.size > 0 {
+    read_parameters_are_exact(text[1..])
+    read_parameter_is_exact(text[1..])
+    if parameter_at(text[1..]) returns first { read_parameters_are_exact(first.1) }
+  }
+}
+
+proof fn read_parts_are_exact(line: [u8]) {
+  require not line.has('\n')
+  claim if parts_in(line) returns parts {
+    is_spelled_as_name(parts.name)
+      and (if parts.group is some(group) { is_spelled_as_name(group) })
+      and are_exact(parts.parameters)
+      and is_one_line(parts.value)
+      and not (ends_with_equals(parts.value)
+        and property_rules.is_quoted_printable(parts.parameters))
+  }
+
+  unfold parts_in(line)
+  size = line.find_where(byte => byte is ';' | ':') else line.size
+  if not line.has('\r') { read_parameters_are_exact(line[size..]) }
+}
+
+proof fn read_property_is_exact(line: [u8], kinds: Table, property: Property) {
+  require not line.has('\n'), token_of(line, kinds) == Token.property(property_bytes(property))
+  claim is_writable(property), is_exact(property, kinds)
+
+  unfold token_of(line, kinds)
+  bytes = line.strip_prefix("\u{feff}") else line
+  parts = parts_in(bytes)
+  read_parts_are_exact(bytes)
+  prove property_bytes(property) == decoded(parts, kinds)
+  prove every at, parameter in property.parameters {
+    parameter_rules.parameter_bytes(parameter) == parts.parameters[at]
+  }
+
+  if property.value is :list(items) { read_list_is_exact(parts.value, items) }
+  if property.value is :fields(fields) { read_fields_are_exact(parts.value, fields) }
+  if property.value is :text(text) {
+    unescaping_adds_nothing(parts.value)
+    escaping_adds_no_equals(text)
+  }
+}
+
+proof fn unfolded_lines_have_no_lf(input: [u8]) {
+  decreases input.size
+  claim every line in unfolding_rules.unfolded(input) { not line.has('\n') }
+
+  end = input.find_or_end('\n')
+  if end + 1 < input.size {
+    unfolded_lines_have_no_lf(input[end + 1..])
+    unfolded_lines_have_no_lf(input[end + 2..])
+  }
+}
+
+proof fn read_entries_are_exact(component: Component, lines: [Numbered], kinds: Table) {
+  require every line in lines { not line.bytes.has('\n') }, is_from(component, placed(lines, kinds))
+  claim can_write(component), is_all_exact(component, kinds)
+
+  prove is_spelled_as_name(component.name) by {
+    begin = lines.first_where(
+      line => token_of(line.bytes, kinds) == Token.begin(component.name.bytes)
+    ) else never
+    unfold token_of(begin.bytes, kinds)
+  }
+
+  prove every entry in component.entries {
+    match entry {
+      :property(property) => is_writable(property) and is_exact(property, kinds)
+      :component(child) => can_write(child) and is_all_exact(child, kinds)
+    }
+  } by {
+    if entry is :component(child) { read_entries_are_exact(child, lines, kinds) }
+    if entry is :property(property) {
+      line = lines.first_where(
+        line => token_of(line.bytes, kinds) == Token.property(property_bytes(property))
+      ) else never
+      read_property_is_exact(line.bytes, kinds, property)
+    }
+  }
+}
+
+pub proof fn read_component_is_exact(component: Component, input: [u8], kinds: Table) {
+  spec lines = unfolding_rules.numbered(input, 0)
+
+  require is_from(component, placed(lines, kinds))
+
+  claim can_write(component), is_all_exact(component, kinds)
+
+  unfolded_lines_have_no_lf(input)
+  if input.size > 0 { unfolding_rules.numbering_keeps_lines(input, 0) }
+  prove every at, line in lines { line.bytes == unfolding_rules.unfolded(input)[at] }
+  read_entries_are_exact(component, lines, kinds)
+}
