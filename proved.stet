@@ -65,6 +65,35 @@ pub fn fold_does_no_harm(before: [u8], fold: [u8], after: [u8]) -> Bool {
   lines_of(concat([before, fold, after])) == lines_of(concat([before, after]))
 }
 
+// So a file and its folded copy are both damaged, or have the same components.
+pub fn fold_changes_no_component(
+  plain: [u8],
+  at: Size,
+  fold: [u8],
+  folded: [u8],
+  kinds: Table,
+) -> ProofOnly<Bool> {
+  proved require at <= plain.size, ends_inside_line(plain[..at]), is_fold(fold)
+  proved require folded == plain[..at] + fold + plain[at..]
+  claim result
+
+  proof unfolding_rules.fold_is_removed(plain[..at], fold, plain[at..])
+  prove plain[..at] + plain[at..] == plain
+  a = contentline.parse_lossy(plain, kinds)
+  b = contentline.parse_lossy(folded, kinds)
+  proof if a.damage.is_empty() {
+    rereading_rules.outlines_tell_files_apart(a.components, b.components)
+  }
+
+  proof_only(
+    if a.damage.is_empty() {
+      b.damage.is_empty() and a.components == b.components
+    } else {
+      not b.damage.is_empty()
+    }
+  )
+}
+
 // The lines that the parser is given are numbered as an editor would: whatever folds and blank
 // lines come before one, its number is one more than the line breaks before it.
 pub proof fn lines_have_their_own_numbers(before: [u8], after: [u8]) {
