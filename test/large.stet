@@ -3,6 +3,10 @@ import contentline { Table }
 
 const count = 200_000
 
+// Each file takes under a second. Work that grew with the square of `count` would take minutes,
+// and the proof that reading ends wouldn't notice.
+const time_limit = 20s
+
 const card = """
   BEGIN:VCARD
   FN:Zoë Doe
@@ -23,7 +27,9 @@ fn rewrite(title: Str, file: Str, sound: Int, damaged: Int) -> Text {
   }
 
   written = contentline.write(recovered.components)
-  Console.print("{title}: {file.size} bytes in {Clock.monotonic() - start}")
+  elapsed = Clock.monotonic() - start
+  Console.print("{title}: {file.size} bytes in {elapsed}")
+  if elapsed > time_limit { panic("{title}: too slow") }
   written
 }
 
