@@ -78,7 +78,6 @@ pub fn fold_changes_no_component(
   claim result
 
   proof unfolding_rules.fold_is_removed(plain[..at], fold, plain[at..])
-  prove plain[..at] + plain[at..] == plain
   a = contentline.parse_lossy(plain, kinds)
   b = contentline.parse_lossy(folded, kinds)
   proof if a.damage.is_empty() {

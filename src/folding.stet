@@ -52,6 +52,8 @@ pub fn Folder.add_line(edit self, line: Str) {
 
   var piece = line.first_bytes(@limit)
   var rest = line[piece.size..]
+
+  // The first piece fits the limit as each later one does, and starts a line of its own.
   proof one_more_line(@text, piece, @limit)
   proof piece_starts_line(@text, piece)
   @text.add("{piece}\r\n")
@@ -59,7 +61,6 @@ pub fn Folder.add_line(edit self, line: Str) {
     spec done = line.size - rest.size
 
     invariant 0 <= done and rest.bytes == line.bytes[done..]
-    invariant @text.size > 0 and @text[@text.size - 1] == '\n'
     invariant unfolded(@text) == (old self).lines() + [line.bytes[..done]]
     decreases rest.size
 
@@ -93,10 +94,6 @@ proof fn one_more_line(text: [u8], line: [u8], limit: Int) {
 proof fn piece_unfolds_to_itself(piece: [u8]) {
   require is_one_line(piece)
   claim unfolded(piece + ['\r', '\n']) == [piece]
-
-  text = piece + ['\r', '\n']
-  prove text.find_or_end('\n') == piece.size + 1
-  prove text[..piece.size + 1].trim_end_chars("\r") == piece
 }
 
 proof fn piece_starts_line(text: [u8], piece: [u8]) {

@@ -232,10 +232,8 @@ fn Builder.release_siblings(edit self, index: Size, start: Size) {
   claim @lost_nothing(old self)
 
   entries = @open[index].component.entries.take()
-  spec all = entries
-  for moved, entry in take entries {
+  for entry in take entries {
     invariant only_gained(@open, old @open, index)
-    invariant every each in all[..moved] { has_a_home(@open, index, each) }
 
     var home = index
     if entry is :component(child) and @outermost.get(names.key(child.name)) is some(namesake) {

@@ -118,7 +118,6 @@ proof fn runs_are_listed(source: [Placed], start: Int, end: Int) {
   require 0 <= start < end <= source.size
   claim runs_in(source).has(source[start..end].map(line => line.token))
 
-  unfold runs_in(source)
   prove runs_to(source, end)[start] == source[start..end].map(line => line.token)
   prove range_list(0, source.size + 1)[end] == end
 }
@@ -216,33 +215,9 @@ spec fn Builder.has_closed(self, before: Builder) -> Bool {
     }
 }
 
-proof fn outline_has_entry(component: Component, at: Int) {
-  require 0 <= at < component.entries.size
-  claim every token in entries_outline(component.entries[at..at + 1]) {
-    nesting_rules.outline(component).has(token)
-  }
-
-  entries = component.entries
-  prove entries == entries[..at] + entries[at..at + 1] + entries[at + 1..]
-  prove entries_outline(entries)
-    == entries_outline(entries[..at])
-      + entries_outline(entries[at..at + 1])
-      + entries_outline(entries[at + 1..])
-}
-
 proof fn outline_has_line(open: Open, line: Placed) {
   require open.problems.is_empty(), has_line(open, false, line)
   claim line.token is not :unreadable(_), nesting_rules.outline(open.component).has(line.token)
-
-  unfold has_line(open, false, line)
-  entries = open.component.entries
-  prove every at in 0..entries.size {
-    if entries_outline(entries[at..at + 1]).has(line.token) {
-      nesting_rules.outline(open.component).has(line.token)
-    }
-  } by {
-    outline_has_entry(open.component, at)
-  }
 }
 
 proof fn closing_keeps_line(before: Builder, after: Builder, at: Int, line: Placed) {
@@ -251,16 +226,8 @@ proof fn closing_keeps_line(before: Builder, after: Builder, at: Int, line: Plac
     has_line(before.open[at], at == 0, line)
   claim after.accounts_for(line)
 
-  size = after.open.size
-  unfold has_line(before.open[at], at == 0, line)
-  unfold has_line(after.open[size - 1], size == 1, line)
-  if at < size {
-    prove has_line(after.open[at], at == 0, line)
-  } else if before.open[at].problems.is_empty() {
+  if at == after.open.size and before.open[at].problems.is_empty() {
     outline_has_line(before.open[at], line)
-    prove has_line(after.open[size - 1], size == 1, line)
-  } else {
-    prove covers(after.damage[after.damage.size - 1], line)
   }
 }
 
@@ -270,10 +237,7 @@ proof fn closing_keeps_component(before: Builder, after: Builder, tokens: [Token
 
   size = after.open.size
   top = before.open[size]
-  if has_child(top, tokens) and top.problems.is_empty() {
-    prove contains(top.component, tokens)
-    prove has_child(after.open[size - 1], tokens)
-  }
+  if has_child(top, tokens) and top.problems.is_empty() { prove contains(top.component, tokens) }
 }
 
 proof fn closing_loses_nothing(before: Builder, after: Builder) {
@@ -345,12 +309,10 @@ proof fn runs_go_on(before: Builder, after: Builder, seen: [Token], token: Token
   claim after.follows_runs(seen + [token])
 
   longer = seen + [token]
-  unfold before.follows_runs(seen)
   prove every start in 0..=seen.size {
     is_under_way(after.nesting(), longer[start..])
       and if is_one_component(longer[start..]) { after.holds(longer[start..]) }
   } by {
-    prove longer[start..] == seen[start..] + [token]
     run_goes_on(before, after, seen[start..], token)
   }
 
@@ -364,10 +326,7 @@ proof fn runs_go_on(before: Builder, after: Builder, seen: [Token], token: Token
     }
   } by {
     runs_are_listed(after.source, start, end)
-    prove seen[start..end] == after.source[start..end].map(line => line.token)
   }
-
-  unfold after.follows_runs(longer)
 }
 
 spec fn tokens_in(lines: [Placed]) -> List<Token> { lines.map(line => line.token) }
@@ -382,8 +341,6 @@ proof fn runs_stay_held(before: Builder, after: Builder) {
       if is_one_component(tokens[start..end]) { after.holds(tokens[start..end]) }
     }
   } by {
-    unfold before.follows_runs(tokens)
     runs_are_listed(after.source, start, end)
-    prove tokens[start..end] == after.source[start..end].map(line => line.token)
   }
 }

@@ -180,22 +180,12 @@ proof fn joined_is_one_line(parts: [List<u8>], separator: u8) {
   if parts.size > 1 { joined_is_one_line(parts[1..], separator) }
 }
 
-proof fn list_is_one_line(items: [Text]) {
-  claim is_one_line(written_list(items))
-
-  prove every item in items { is_one_line(escaped(item)) } by { escaped_is_one_line(item) }
-
-  joined_is_one_line(escaping_rules.escaped_items(items), ',')
-}
-
 proof fn value_is_one_line(property: Property) {
   require is_writable(property)
   claim is_one_line(value_part(property))
 
   if property.value is :text(text) { escaped_is_one_line(text) }
-  if property.value is :list(items) { list_is_one_line(items) }
   if property.value is :fields(fields) {
-    prove every field in fields { is_one_line(written_list(field)) } by { list_is_one_line(field) }
     joined_is_one_line(escaping_rules.written_lists(fields), ';')
   }
 }
@@ -232,7 +222,6 @@ pub proof fn line_reads_back(property: Property) {
   prove line.find_where(byte => byte is ';' | ':') == size
   prove line[..size] == name_part(property)
   prove line[size..] == written_parameters(property.parameters) + rest
-  unfold parts_in(line)
 }
 
 proof fn plain_text_is_not_unescaped(text: [u8]) {
@@ -246,10 +235,6 @@ proof fn plain_text_is_not_unescaped(text: [u8]) {
 pub proof fn exact_property_reads_back(property: Property, kinds: Table) {
   require is_exact(property, kinds)
   claim decoded(reread_parts(property), kinds) == property_bytes(property)
-
-  prove every parameter in property.parameters {
-    reread(parameter) == parameter_rules.parameter_bytes(parameter)
-  }
 
   if property.value is :text(text) {
     escaping_rules.unescaping_undoes_escaping(text)

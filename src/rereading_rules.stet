@@ -39,11 +39,6 @@ proof fn delimiter_is_split(keyword: [u8], name: [u8]) {
   require is_spelled_as_name(keyword), is_spelled_as_name(name)
   claim parts_in(keyword + [':'] + name)
     == PartsBytes { group: none, name: keyword, parameters: [], value: name }
-
-  line = keyword + [':'] + name
-  utf8_ascii(line)
-  prove line.find_where(byte => byte is ';' | ':') == keyword.size
-  unfold parts_in(line)
 }
 
 proof fn delimiters_are_read(name: [u8], kinds: Table) {
@@ -54,8 +49,6 @@ proof fn delimiters_are_read(name: [u8], kinds: Table) {
   delimiter_is_split("BEGIN", name)
   delimiter_is_split("END", name)
   prove name.trim() == name
-  unfold token_of(begin_line(name), kinds)
-  unfold token_of(end_line(name), kinds)
 }
 
 proof fn property_is_read(property: Property, kinds: Table) {
@@ -137,7 +130,6 @@ pub proof fn file_is_read(components: [Component], kinds: Table) {
   if components.last() is some(last) {
     others = components[..components.size - 1]
     earlier = reread_file(others, kinds)
-    prove file_lines(components) == file_lines(others) + component_lines(last)
     file_is_read(others, kinds)
     component_is_read(last, kinds)
     component_nests(earlier, Nesting { closed: earlier }, last, kinds)

@@ -57,16 +57,6 @@ proof fn splitting_adds_nothing(written: [u8], separator: u8) {
   if end < written.size { splitting_adds_nothing(written[end + 1..], separator) }
 }
 
-proof fn joining_adds_no_equals(parts: [List<u8>], separator: u8) {
-  require separator != '='
-  decreases parts.size
-  claim if ends_with_equals(joined(parts, separator)) {
-    parts.size > 0 and ends_with_equals(parts[parts.size - 1])
-  }
-
-  if parts.size > 1 { joining_adds_no_equals(parts[1..], separator) }
-}
-
 proof fn read_list_is_exact(written: [u8], items: [Text]) {
   require is_one_line(written), bytes_of(items) == items_in(written)
   claim is_exact_list(items)
@@ -75,15 +65,12 @@ proof fn read_list_is_exact(written: [u8], items: [Text]) {
   if written.size > 0 {
     parts = parts_of(written, ',')
     splitting_adds_nothing(written, ',')
-    prove items.size == parts.size,
-      every i in 0..items.size { items[i].bytes == unescaped(parts[i]) }
     prove every i in 0..items.size { not items[i].bytes.has('\r') } by {
       unescaping_adds_nothing(parts[i])
     }
 
     unescaping_adds_nothing(parts[parts.size - 1])
     escaping_adds_no_equals(items[items.size - 1])
-    joining_adds_no_equals(escaped_items(items), ',')
   }
 }
 
@@ -101,7 +88,6 @@ proof fn read_fields_are_exact(written: [u8], fields: [List<Text>]) {
   }
 
   read_list_is_exact(parts[parts.size - 1], fields[fields.size - 1])
-  joining_adds_no_equals(written_lists(fields), ';')
 }
 
 spec fn is_end_of(rest: [u8], text: [u8]) -> Bool {
@@ -127,7 +113,6 @@ proof fn read_values_are_exact(text: [u8], mark: u8) {
   claim if values_at(text, mark) returns found { have_no_cr(found.0) and is_end_of(found.1, text) }
 
   if text.first() == mark and value_at(text[1..]) returns first {
-    prove is_one_line(first.0), is_end_of(first.1, text)
     carets_add_no_cr(first.0)
     read_values_are_exact(first.1, ',')
   }
@@ -170,7 +155,6 @@ proof fn read_parts_are_exact(line: [u8]) {
         and property_rules.is_quoted_printable(parts.parameters))
   }
 
-  unfold parts_in(line)
   size = line.find_where(byte => byte is ';' | ':') else line.size
   if not line.has('\r') { read_parameters_are_exact(line[size..]) }
 }
@@ -179,7 +163,6 @@ proof fn read_property_is_exact(line: [u8], kinds: Table, property: Property) {
   require not line.has('\n'), token_of(line, kinds) == Token.property(property_bytes(property))
   claim is_writable(property), is_exact(property, kinds)
 
-  unfold token_of(line, kinds)
   bytes = line.strip_prefix("\u{feff}") else line
   parts = parts_in(bytes)
   read_parts_are_exact(bytes)
@@ -243,6 +226,5 @@ pub proof fn read_component_is_exact(component: Component, input: [u8], kinds: T
 
   unfolded_lines_have_no_lf(input)
   if input.size > 0 { unfolding_rules.numbering_keeps_lines(input, 0) }
-  prove every at, line in lines { line.bytes == unfolding_rules.unfolded(input)[at] }
   read_entries_are_exact(component, lines, kinds)
 }

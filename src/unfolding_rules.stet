@@ -134,7 +134,6 @@ proof fn first_line_stays(before: [u8], after: [u8]) {
   claim unfolded(before + after)[0] == unfolded(before)[0]
 
   end = before.find_or_end('\n')
-  prove (before + after).find_or_end('\n') == end
   if before.get(end + 1) is some(' ' | '\t') { first_line_stays(before[end + 2..], after) }
 }
 
@@ -147,9 +146,6 @@ pub proof fn numbering_goes_on(before: [u8], after: [u8], lines_before: Int) {
   if before.size > 0 {
     end = line_end(before)
     first_line_stays(before, after)
-    prove (before + after)[..end] == before[..end]
-    prove (before + after)[end + 1..] == before[end + 1..] + after
-    prove count_breaks(before) == count_breaks(before[..end]) + 1 + count_breaks(before[end + 1..])
     numbering_goes_on(before[end + 1..], after, lines_before + 1 + count_breaks(before[..end]))
   }
 }

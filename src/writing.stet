@@ -38,12 +38,7 @@ pub fn write(components: [Component], limit: LineLimit) -> Text fails Unwritable
   claim succeeds == every component in components { can_write(component) }
 
   var folder = Folder(limit)
-  for index, component in components {
-    invariant folder.lines() == file_lines(components[..index])
-
-    add_component(edit folder, component)
-  }
-
+  for component in components { add_component(edit folder, component) }
   folder.finish()
 }
 
