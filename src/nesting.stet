@@ -207,17 +207,15 @@ fn Builder.end(edit self, name: Str, line: Line) fails Reason {
 fn Builder.abandon_from(edit self, start: Size) {
   require 1 <= start <= @open.size
   claim @lost_nothing(old self)
-  claim every at in 0..start {
-    @open[at].component.name == (old @open)[at].component.name
-      and @open[at].first_line == (old @open)[at].first_line
-  }
-
-  claim @open[0].problems == (old @open)[0].problems
+  claim have_same_heads(@open, old @open, start)
   claim @open.size == start, @latest() <= (old self).latest()
   claim if start == old @open.size { identical(self, old self) } else { not @damage.is_empty() }
 
   for index in start..@open.size { @release_siblings(index, start) }
   while @open.size > start {
+    // This is the claim on `open[..start]`, which is slow to prove without it.
+    invariant have_same_heads(@open, old @open, start)
+
     edit innermost = @open[@open.size - 1]
     innermost.problems.insert(0, Problem { line: innermost.first_line, reason: :never_ended })
     @close_innermost()
@@ -229,7 +227,7 @@ fn Builder.abandon_from(edit self, start: Size) {
 // from `open[start]` inward never ended. Going from the outside in keeps the file's order.
 fn Builder.release_siblings(edit self, index: Size, start: Size) {
   require 1 <= start <= index < @open.size
-  claim @lost_nothing(old self)
+  claim @lost_nothing(old self), only_gained(@open, old @open, index)
 
   entries = @open[index].component.entries.take()
   for entry in take entries {

@@ -138,6 +138,15 @@ spec fn Builder.took(self, before: Builder, line: Line, token: Token) -> Bool {
   @lost_nothing(before) and @accounts_for(Placed { token, first: line.first, last: line.last })
 }
 
+// The first `count` of each have the same names, first lines and problems.
+spec fn have_same_heads(after: [Open], before: [Open], count: Int) -> Bool {
+  count <= after.size and count <= before.size and every at in 0..count {
+    after[at].component.name == before[at].component.name
+      and after[at].first_line == before[at].first_line
+      and after[at].problems == before[at].problems
+  }
+}
+
 // Only entries have changed, and none has been removed except from `before[index]`.
 spec fn only_gained(after: [Open], before: [Open], index: Int) -> Bool {
   after.size == before.size and every at, open in before {

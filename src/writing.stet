@@ -64,6 +64,11 @@ fn add_component(edit folder: Folder, component: Component) fails Unwritable {
       continue
     }
 
+    // The first entry's lines are the next that are owed.
+    prove pending.entries.flat_map(entry => entry_lines(entry))
+      == entry_lines(pending.entries[0])
+        + pending.entries[1..].flat_map(entry => entry_lines(entry))
+
     stack.push(Pending { name: pending.name, entries: pending.entries[1..] })
     match pending.entries[0] {
       :property(property) => folder.add_line(properties.encode(property))
