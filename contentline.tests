@@ -176,7 +176,11 @@ test "messages say what's wrong and where" {
 // what it calls sound can be written and read back.
 fn expect_survived(file: [u8]) {
   recovered = parse_lossy(file, kinds())
-  expect (parse(file, kinds()) succeeds) == recovered.damage.is_empty()
+  if recovered.damage.is_empty() {
+    expect parse(file, kinds()) == recovered.components
+  } else {
+    expect parse(file, kinds()) fails Damaged { damage: recovered.damage }
+  }
 
   line_count = file.count(byte => byte == '\n') + 1
   for damage in recovered.damage {
