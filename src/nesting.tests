@@ -87,6 +87,10 @@ test "a component that never ended covers every property that's lost with it" {
   expect summary("<A <A >A p:1") == "A() | A 1-4 never_ended@1"
 }
 
+test "a component that never ended leaves out the lines of a sibling that it salvages" {
+  expect summary("<A <B <B p:1 >B") == "| A 1-2 never_ended@1 B(p) | B 2-2 never_ended@2"
+}
+
 type Letter = a | b | c
 type Step = begin(Letter) | end(Letter) | property | junk
 
