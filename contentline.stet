@@ -62,6 +62,7 @@ pub fn parse(input: [u8], kinds: Table) -> List<Component> fails Damaged {
 // Reads a file's sound components, and reports the rest. A damaged component is left out of the one
 // around it, which is still sound.
 pub fn parse_lossy(input: [u8], kinds: Table) -> Recovered {
+  // A file that's well formed is read whole, and any other has some damage.
   spec tokens = nesting_rules.tokens_of(unfolding_rules.lines_in(input), kinds)
   claim result.damage.is_empty() == nesting_rules.is_well_formed(tokens)
   claim if result.damage.is_empty() { nesting_rules.outlines(result.components) == tokens }
@@ -69,6 +70,8 @@ pub fn parse_lossy(input: [u8], kinds: Table) -> Recovered {
   // Each report is about real lines of the file, by the numbers that they had before unfolding.
   spec lines = damage_rules.placed(unfolding_rules.numbered(input, 0), kinds)
   claim every damage in result.damage { damage_rules.is_accurate(damage, lines) }
+
+  // Nothing is dropped in silence, or made up.
   claim every line in lines { damage_rules.is_kept_or_reported(line, result) }
   claim damage_rules.keeps_sound_components(tokens, result)
   claim damage_rules.invents_nothing(result, lines)

@@ -65,6 +65,7 @@ type Builder {
     @outermost.get(names.key(@open[at].component.name)) is some(first) and first <= at
   }
 
+  // The file holds only components, and all that's been noted or kept so far is true of `source`.
   claim every entry in @open[0].component.entries { entry is :component(_) }
   claim every at, open in @open { has_true_lines(open, at == 0, @source) }
   claim every at in 1..@open.size { @open[at - 1].last_line <= @open[at].first_line }
