@@ -212,9 +212,15 @@ fn Builder.abandon_from(edit self, start: Size) {
   claim @open.size == start, @latest() <= (old self).latest()
   claim if start == old @open.size { identical(self, old self) } else { not @damage.is_empty() }
 
-  for index in start..@open.size { @release_siblings(index, start) }
+  for index in start..@open.size {
+    // The claim on `open[..start]` is slow to prove unless both loops state it.
+    invariant have_same_heads(@open, old @open, start)
+
+    @release_siblings(index, start)
+  }
+
   while @open.size > start {
-    // This is the claim on `open[..start]`, which is slow to prove without it.
+    // As above.
     invariant have_same_heads(@open, old @open, start)
 
     edit innermost = @open[@open.size - 1]
@@ -258,6 +264,7 @@ fn Builder.close_innermost(edit self) {
     }
   }
 
+  claim have_same_heads(@open, old @open, @open.size)
   claim @open.size == old @open.size - 1, @latest() <= (old self).latest()
   claim if top.problems.is_empty() { @follows(old self, :end(names.upper(top.component.name))) }
 
