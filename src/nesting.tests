@@ -91,6 +91,20 @@ test "a component that never ended leaves out the lines of a sibling that it sal
   expect summary("<A <B <B p:1 >B") == "| A 1-2 never_ended@1 B(p) | B 2-2 never_ended@2"
 }
 
+test "what follows the next sibling isn't blamed on a component that lost its END" {
+  expect summary("<A <B p:1 <B >B <C >C q:1 >A") == "A(B() C() q) | B 2-3 never_ended@2"
+  expect summary("<A p:1 <A >A junk") == "A() | A 1-2 never_ended@1 | stray 5-5 no_colon@5"
+}
+
+test "a file that was cut short is reported to its last line, even if an END was lost before" {
+  expect summary("<A <B <B p:1 >B") == "| A 1-5 never_ended@1 B(p) | B 2-2 never_ended@2"
+}
+
+test "two files that were cut short and joined each keep their own components" {
+  expect summary("<A <B <A <B p:1 >B")
+    == "| A 1-2 never_ended@1 | B 2-2 never_ended@2 | A 3-6 never_ended@3 B(p)"
+}
+
 type Letter = a | b | c
 type Step = begin(Letter) | end(Letter) | property | junk
 
