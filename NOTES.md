@@ -31,8 +31,7 @@ Reading:
 Damage:
 - An END closes the nearest open component of its name, and any that are still open inside that one are damaged.
 - An END that matches nothing damages the component that it's in.
-- Inside a component that never ended, a sound one with the name of a component around it is taken as a sibling that followed. Others are salvaged.
-- A component that never ended stops at its last line that can't be such a sibling's. So what it salvages may come from after its `last_line`.
+- A component that never ended stops before the next one that has its name, or the name of one around it. What follows is read as if the END had been there. With no such component, it runs until the END that closes it, or the end of the file.
 - Lines outside any component are damage with no name, reported once for each run.
 - A problem in a folded line has the number of its first part.
 

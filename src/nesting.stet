@@ -52,6 +52,8 @@ type Builder {
   // For each name that's open, where it first is in `open`. An END that matches nothing would
   // otherwise search the whole stack.
   outermost: Map<Text, Size> = Map(),
+  // The first lines of the components that are known to have no END.
+  unended: Set<Int>,
   damage: List<Damage> = [],
   // All the lines of the file, for claims about their numbers.
   source: ProofOnly<List<Placed>>,
@@ -92,8 +94,41 @@ pub fn build(input: [u8], kinds: Table) -> Recovered {
     result.damage[i - 1].first_line <= result.damage[i].first_line
   }
 
+  // A component with no END stops where its sibling begins, but only the rest of the file tells
+  // that it has none. So such a file is read again, once those components are known.
+  unended = {
+    recovered = read_file(input, kinds, Set())
+    found = unended_in(recovered.damage)
+    if found.is_empty() { return recovered }
+    found
+  }
+
+  read_file(input, kinds, unended)
+}
+
+fn unended_in(damage: [Damage]) -> Set<Int> {
+  var found = Set<Int>()
+  for each in damage {
+    if each.problems.first()?.reason == :never_ended { found.add(each.first_line) }
+  }
+
+  found
+}
+
+fn read_file(input: [u8], kinds: Table, take unended: Set<Int>) -> Recovered {
+  spec tokens = tokens_of(lines_in(input), kinds)
+  claim result.damage.is_empty() == is_well_formed(tokens)
+  claim if result.damage.is_empty() { outlines(result.components) == tokens }
+  spec source = placed(numbered(input, 0), kinds)
+  claim every damage in result.damage { is_accurate(damage, source) }
+  claim every line in source { is_kept_or_reported(line, result) }
+  claim keeps_sound_components(tokens, result), invents_nothing(result, source)
+  claim every i in 1..result.damage.size {
+    result.damage[i - 1].first_line <= result.damage[i].first_line
+  }
+
   file = Open { component: Component { name: "" }, first_line: 0, last_line: 0 }
-  var builder = Builder { open: [file], source: proof_only(source) }
+  var builder = Builder { open: [file], unended, source: proof_only(source) }
   spec var seen = List<Token>()
   spec var done = List<Placed>()
   for line in unfolding.lines(input) {
@@ -178,8 +213,15 @@ fn Builder.begin(edit self, name: Str, line: Line) {
   claim @latest() <= line.last
   claim @follows(old self, :begin(name.bytes)), @took(old self, line, :begin(name.bytes))
 
+  // When a card loses its END, every later card seems to be inside it. So a component that never
+  // ends stops before the next that has its name, or the name of one around it.
+  key = names.key(name)
+  while @unended.has(@open[@open.size - 1].first_line) and @outermost.has(key) {
+    @abandon_from(@open.size - 1)
+  }
+
   @report_stray_lines()
-  _ = @outermost.get_or_insert(names.key(name), @open.size)
+  _ = @outermost.get_or_insert(key, @open.size)
   @open.push(Open { component: Component { name }, first_line: line.first, last_line: line.last })
 }
 
@@ -212,43 +254,13 @@ fn Builder.abandon_from(edit self, start: Size) {
   claim @open.size == start, @latest() <= (old self).latest()
   claim if start == old @open.size { identical(self, old self) } else { not @damage.is_empty() }
 
-  for index in start..@open.size {
-    // The claim on `open[..start]` is slow to prove unless both loops state it.
-    invariant have_same_heads(@open, old @open, start)
-
-    @release_siblings(index, start)
-  }
-
   while @open.size > start {
-    // As above.
     invariant have_same_heads(@open, old @open, start)
 
     edit innermost = @open[@open.size - 1]
     innermost.problems.insert(0, Problem { line: innermost.first_line, reason: :never_ended })
     @close_innermost()
   }
-}
-
-// When a card loses its END, every later card seems to be inside it. So a component that has the
-// name of one around it moves out of `open[index]`, which never ended, to be its sibling. All those
-// from `open[start]` inward never ended. Going from the outside in keeps the file's order.
-fn Builder.release_siblings(edit self, index: Size, start: Size) {
-  require 1 <= start <= index < @open.size
-  claim @lost_nothing(old self), only_gained(@open, old @open, index)
-
-  entries = @open[index].component.entries.take()
-  for entry in take entries {
-    invariant only_gained(@open, old @open, index)
-
-    var home = index
-    if entry is :component(child) and @outermost.get(names.key(child.name)) is some(namesake) {
-      if namesake <= index { home = max(namesake, start) - 1 }
-    }
-
-    @open[home].component.entries.push(entry)
-  }
-
-  proof moving_loses_nothing(old self, self, index)
 }
 
 // Moves the innermost component into its parent, or into the damage if it has problems.
@@ -272,16 +284,10 @@ fn Builder.close_innermost(edit self) {
 
   Open { component, first_line, last_line, problems } = @open.remove(@open.size - 1)
   key = names.key(component.name)
-  is_outermost = @outermost.get(key) == @open.size
+  if @outermost.get(key) == @open.size { _ = @outermost.swap_remove(key) }
+
   edit parent = @open[@open.size - 1]
-
-  // One that has the name of a component around it may yet turn out to be that one's sibling, so
-  // its lines aren't counted as its parent's.
-  if is_outermost {
-    _ = @outermost.swap_remove(key)
-    parent.last_line = last_line
-  }
-
+  parent.last_line = last_line
   if problems.is_empty() {
     parent.component.entries.push(:component(component))
   } else {

@@ -83,12 +83,8 @@ test "a misspelled END costs only its own component" {
   expect summary("<A <B >X <B p:1 >B >A") == "A(B(p)) | B 2-3 never_ended@2 unmatched_end@3"
 }
 
-test "a component that never ended covers every property that's lost with it" {
-  expect summary("<A <A >A p:1") == "A() | A 1-4 never_ended@1"
-}
-
-test "a component that never ended leaves out the lines of a sibling that it salvages" {
-  expect summary("<A <B <B p:1 >B") == "| A 1-2 never_ended@1 B(p) | B 2-2 never_ended@2"
+test "a property that follows a lost END's sibling is still reported if it's outside any component" {
+  expect summary("<A <A >A p:1") == "A() | A 1-1 never_ended@1 | stray 4-4 outside_component@4"
 }
 
 test "what follows the next sibling isn't blamed on a component that lost its END" {

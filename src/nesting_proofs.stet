@@ -147,50 +147,6 @@ spec fn have_same_heads(after: [Open], before: [Open], count: Int) -> Bool {
   }
 }
 
-// Only entries have changed, and none has been removed except from `before[index]`.
-spec fn only_gained(after: [Open], before: [Open], index: Int) -> Bool {
-  after.size == before.size and every at, open in before {
-    after[at].component.name == open.component.name
-      and after[at].first_line == open.first_line
-      and after[at].last_line == open.last_line
-      and after[at].problems == open.problems
-      and (at == index or open.component.entries.is_prefix_of(after[at].component.entries))
-  }
-}
-
-// A property stays in `open[index]`, and a component may have moved to another.
-spec fn has_a_home(open: [Open], index: Int, entry: Entry) -> Bool {
-  any at in 0..open.size {
-    (at == index or entry is :component(_)) and open[at].component.entries.has(entry)
-  }
-}
-
-proof fn moving_loses_nothing(before: Builder, after: Builder, index: Int) {
-  require 0 <= index < before.open.size, only_gained(after.open, before.open, index)
-  require every entry in before.open[index].component.entries {
-    has_a_home(after.open, index, entry)
-  }
-
-  require after.damage == before.damage
-  claim after.lost_nothing(before)
-
-  prove every line in after.source {
-    every at in 0..before.open.size {
-      if has_line(before.open[at], at == 0, line) { after.accounts_for(line) }
-    }
-  } by {
-    unfold has_line(before.open[at], at == 0, line)
-    unfold has_line(after.open[at], at == 0, line)
-    if at == index
-        and before.open[at].component.entries.first_where(entry => is_in_child([entry], line.token))
-          is some(entry) {
-      if after.open.find_where(open => open.component.entries.has(entry)) is some(home) {
-        prove has_line(after.open[home], home == 0, line)
-      }
-    }
-  }
-}
-
 // The innermost component has gone into its parent if it was sound, and otherwise into the damage.
 spec fn Builder.has_closed(self, before: Builder) -> Bool {
   size = @open.size

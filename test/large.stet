@@ -47,6 +47,10 @@ fn main() {
   wide = "N" + ";P=a,\"b:\",^^".repeat(count) + ":" + `a\,,b;`.repeat(count)
   _ = rewrite("wide line", "BEGIN:A\n{wide}\nEND:A\n", 1, 0)
   _ = rewrite("lost ENDs", "BEGIN:A\nBEGIN:A\nEND:A\n".repeat(count), count, count)
+
+  // One BEGIN stops them all, and then the cards are read as the file's own.
+  unended = List.filled_by(count, index => "BEGIN:A{index}\n").join("")
+  _ = rewrite("cut short", "BEGIN:VCARD\n" + unended + card.repeat(count), count, count + 1)
   _ = rewrite("stray ENDs", "BEGIN:A\n".repeat(count) + "END:B\n".repeat(count), 0, count)
   _ = rewrite("junk", "junk\n".repeat(count), 0, 1)
 }

@@ -81,7 +81,7 @@ fn read_items(lines: [Placed], edit at: Int, around: [Name]) -> List<Item> {
     items.push(match line.meaning {
       :flawed(flaw) => :bad(line, flawed_line(flaw).0)
       :end(_) => :bad(line, :unmatched_end)
-      :property => if around.is_empty() { :bad(line, :outside_component) } else { :property(line) }
+      :property => :property(line)
       :begin(name) => :node(read_node(name, line, lines, edit at, around))
     })
   }
@@ -101,30 +101,39 @@ fn read_node(name: Name, begin: Placed, lines: [Placed], edit at: Int, around: [
   Node { name, begin, items, end: none }
 }
 
-// With no END, a component stops at the last line that can't be a sibling's.
-fn last_line(node: Node, around: [Name]) -> Int {
-  if node.end is some(end) { return end.last }
+// Takes the items that are a component's own. With no END, it leaves those from the first that has
+// its name, or the name of one around it. `inside` has those names.
+fn own_items(edit rest: List<Item>, inside: [Name], has_end: Bool) -> List<Item> {
+  var own = List<Item>()
+  while not rest.is_empty() {
+    if not has_end and rest[0] is :node(next) and inside.has(next.name) { break }
 
-  var inside = copy around, last = node.begin.last
-  inside.push(node.name)
-  for item in node.items {
-    match item {
-      :property(line) | :bad(line, _) => last = line.last
-      :node(child) => if not inside.has(child.name) { last = last_line(child, inside) }
+    var item = rest.remove(0)
+    if edit item is :node(child) {
+      var left = child.items.take()
+      child.items = own_items(edit left, inside + [child.name], child.end is not none)
+      rest = left + rest
     }
+
+    own.push(item)
   }
 
-  last
+  own
 }
 
-// A sound component, on its way to the one that will hold it.
-data Sound { name: Name, component: Component }
+fn last_line(node: Node) -> Int {
+  if node.end is some(end) { return end.last }
 
-// Returns what a node hands to the one around it, and reports the node if it's damaged.
-fn settle(node: Node, around: [Name], edit damage: List<Damage>) -> List<Sound> {
-  var inside = copy around, problems = List<Problem>()
-  var entries = List<Entry>(), handed_out = List<Sound>()
-  inside.push(node.name)
+  item = node.items.last() else return node.begin.last
+  match item {
+    :property(line) | :bad(line, _) => line.last
+    :node(child) => last_line(child)
+  }
+}
+
+// Returns a node's component if it's sound, and otherwise reports it.
+fn settle(node: Node, edit damage: List<Damage>) -> Component? {
+  var problems = List<Problem>(), entries = List<Entry>()
   if node.end is none {
     problems.push(Problem { line: node.begin.first, reason: :never_ended })
   }
@@ -136,41 +145,36 @@ fn settle(node: Node, around: [Name], edit damage: List<Damage>) -> List<Sound> 
       }
 
       :bad(line, reason) => problems.push(Problem { line: line.first, reason })
-      :node(child) => for sound in settle(child, inside, edit damage) {
-        if node.end is none and inside.has(sound.name) {
-          handed_out.push(sound)
-        } else {
-          entries.push(:component(sound.component))
-        }
+      :node(child) => if settle(child, edit damage) is some(sound) {
+        entries.push(:component(sound))
       }
     }
   }
 
   name = spelled(node.name, node.begin.is_upper)
-  if problems.is_empty() {
-    return [Sound { name: node.name, component: Component { name, entries } }]
-  }
+  if problems.is_empty() { return Component { name, entries } }
 
   damage.push(Damage {
     name,
     first_line: node.begin.first,
-    last_line: last_line(node, around),
+    last_line: last_line(node),
     problems,
     salvaged: entries.filter_map(entry => if entry is :component(each) { each } else { none }),
   })
 
-  handed_out
+  none
 }
 
 fn modeled(lines: [Placed]) -> (List<Component>, List<Damage>) {
   var at = 0, components = List<Component>(), damage = List<Damage>()
-  for run in read_items(lines, edit at, []).chunks_by(item => item is :node(_)) {
+  var items = read_items(lines, edit at, [])
+  for run in own_items(edit items, [], true).chunks_by(item => item is :node(_)) {
     var stray = List<(Placed, Reason)>()
     for item in run {
       match item {
-        :node(node) => components += settle(node, [], edit damage).map(sound => sound.component)
+        :node(node) => if settle(node, edit damage) is some(sound) { components.push(sound) }
         :bad(line, reason) => stray.push((line, reason))
-        :property(_) => panic("a property outside any component is bad")
+        :property(line) => stray.push((line, :outside_component))
       }
     }
 
