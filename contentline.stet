@@ -68,8 +68,10 @@ pub fn parse_lossy(input: [u8], kinds: Table) -> Recovered {
   claim if result.damage.is_empty() { nesting_rules.outlines(result.components) == tokens }
 
   // Each report is about real lines of the file, by the numbers that they had before unfolding.
+  // None is about a sound component.
   spec lines = damage_rules.placed(unfolding_rules.numbered(input, 0), kinds)
   claim every damage in result.damage { damage_rules.is_accurate(damage, lines) }
+  claim damage_rules.blames_no_sound_component(result.damage, lines)
 
   // Nothing is dropped in silence, or made up.
   claim every line in lines { damage_rules.is_kept_or_reported(line, result) }

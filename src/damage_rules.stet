@@ -117,6 +117,57 @@ pub spec fn keeps_sound_components(tokens: [Token], recovered: Recovered) -> Boo
   }
 }
 
+pub spec fn tokens_in(lines: [Placed]) -> List<Token> { lines.map(line => line.token) }
+
+// The line with this number is one of a run that makes a sound component.
+pub spec fn is_in_sound_component(number: Int, file: [Placed]) -> Bool {
+  opaque
+
+  any end in 0..=file.size {
+    any start in 0..end {
+      is_one_component(tokens_in(file)[start..end]) and is_among(number, file, start, end)
+    }
+  }
+}
+
+pub spec fn is_among(number: Int, file: [Placed], start: Int, end: Int) -> Bool {
+  require 0 <= start < end <= file.size
+
+  file[start].first <= number <= file[end - 1].first
+}
+
+// No component is reported that's sound, or is inside one that is.
+pub spec fn blames_no_sound_component(damage: [Damage], file: [Placed]) -> Bool {
+  every each in damage {
+    each.name is none or not is_in_sound_component(each.first_line, file)
+  }
+}
+
+pub spec fn is_ascending(file: [Placed]) -> Bool {
+  opaque
+
+  every later in 0..file.size {
+    every earlier in 0..later { file[earlier].first < file[later].first }
+  }
+}
+
+pub proof fn numbers_ascend(input: [u8], lines_before: Int, kinds: Table) {
+  spec file = placed(unfolding_rules.numbered(input, lines_before), kinds)
+
+  decreases input.size
+
+  claim is_ascending(file), every line in file { line.first > lines_before }
+
+  end = unfolding_rules.line_end(input)
+  if end < input.size {
+    numbers_ascend(
+      input[end + 1..],
+      lines_before + 1 + unfolding_rules.count_breaks(input[..end]),
+      kinds,
+    )
+  }
+}
+
 pub spec fn says(file: [Placed], token: Token) -> Bool {
   any line in file { line.token == token }
 }

@@ -3,8 +3,8 @@
 
 import ./components { Component, Entry }
 import ./damage_rules {
-  Placed, invents_nothing, is_accurate, is_entry_from, is_from, is_kept_or_reported,
-  keeps_sound_components, placed, reason_against,
+  Placed, blames_no_sound_component, is_in_sound_component, tokens_in, invents_nothing, is_accurate,
+  is_entry_from, is_from, is_kept_or_reported, keeps_sound_components, placed, reason_against,
 }
 import ./names
 import ./nesting_rules {
@@ -90,6 +90,7 @@ pub fn build(input: [u8], kinds: Table) -> Recovered {
   claim every damage in result.damage { is_accurate(damage, source) }
   claim every line in source { is_kept_or_reported(line, result) }
   claim keeps_sound_components(tokens, result), invents_nothing(result, source)
+  claim blames_no_sound_component(result.damage, source)
   claim every i in 1..result.damage.size {
     result.damage[i - 1].first_line <= result.damage[i].first_line
   }
@@ -107,9 +108,15 @@ pub fn build(input: [u8], kinds: Table) -> Recovered {
 }
 
 fn unended_in(damage: [Damage]) -> Set<Int> {
+  claim every number in result {
+    any each in damage { each.name is not none and each.first_line == number }
+  }
+
   var found = Set<Int>()
   for each in damage {
-    if each.problems.first()?.reason == :never_ended { found.add(each.first_line) }
+    if each.name is not none and each.problems.first()?.reason == :never_ended {
+      found.add(each.first_line)
+    }
   }
 
   found
@@ -117,12 +124,17 @@ fn unended_in(damage: [Damage]) -> Set<Int> {
 
 fn read_file(input: [u8], kinds: Table, take unended: Set<Int>) -> Recovered {
   spec tokens = tokens_of(lines_in(input), kinds)
-  claim result.damage.is_empty() == is_well_formed(tokens)
-  claim if result.damage.is_empty() { outlines(result.components) == tokens }
   spec source = placed(numbered(input, 0), kinds)
+  proved require are_unsound(unended, source)
+  claim if result.damage.is_empty() {
+    is_well_formed(tokens) and outlines(result.components) == tokens
+  }
+
+  claim if is_well_formed(tokens) and (old unended).is_empty() { result.damage.is_empty() }
   claim every damage in result.damage { is_accurate(damage, source) }
   claim every line in source { is_kept_or_reported(line, result) }
   claim keeps_sound_components(tokens, result), invents_nothing(result, source)
+  claim blames_no_sound_component(result.damage, source)
   claim every i in 1..result.damage.size {
     result.damage[i - 1].first_line <= result.damage[i].first_line
   }
@@ -131,18 +143,16 @@ fn read_file(input: [u8], kinds: Table, take unended: Set<Int>) -> Recovered {
   var builder = Builder { open: [file], unended, source: proof_only(source) }
   spec var seen = List<Token>()
   spec var done = List<Placed>()
+  proof damage_rules.numbers_ascend(input, 0, kinds)
   for line in unfolding.lines(input) {
     invariant builder.source == source and builder.latest() <= _rest.lines_read
     invariant done + placed(_rest.remaining(), kinds) == source
     invariant every each in done { builder.accounts_for(each) }
-    invariant seen == tokens_in(done) and builder.follows_runs(seen)
+    invariant seen == tokens_in(done) and builder.follows_runs(seen.size)
+    invariant identical(builder.unended, old unended)
     invariant seen + tokens_of(_rest.lines_left(), kinds) == tokens
-    invariant if nested(seen) is some(nesting) {
-      builder.is_clean() and builder.nesting() == nesting
-    } else {
-      not builder.is_clean()
-    }
-
+    invariant if builder.is_clean() { nested(seen) == builder.nesting() }
+    invariant if nested(seen) is not none and builder.unended.is_empty() { builder.is_clean() }
     decreases _rest.lines_left().size
 
     bytes = line.bytes.strip_prefix(byte_order_mark) else line.bytes
@@ -154,7 +164,7 @@ fn read_file(input: [u8], kinds: Table, take unended: Set<Int>) -> Recovered {
       builder.add_problem(reason, line)
     }
 
-    proof runs_go_on(before, builder, seen, token)
+    proof runs_go_on(before, builder, seen.size)
     spec seen += [token]
   }
 
@@ -168,6 +178,7 @@ fn Builder.add_line(edit self, take parts: Parts, line: Line, kinds: Table) fail
   claim @latest() <= line.last
   claim if fails reason { reason == reason_against(token) }
   claim if succeeds { @follows(old self, token) and @took(old self, line, token) }
+  claim if succeeds { @moved_on(old self, line.first, token) }
   claim if fails {
     identical(self, old self) and (old self).nesting().after(token) is none
   }
@@ -199,6 +210,7 @@ fn Builder.add_problem(edit self, reason: Reason, line: Line) {
 
   claim @latest() <= line.last
   claim not @is_clean(), @lost_nothing(old self)
+  claim @only_closed(old self)
   claim @open[@open.size - 1].problems.last() is some(problem)
     and problem.line == line.first
     and problem.reason == reason
@@ -212,11 +224,16 @@ fn Builder.begin(edit self, name: Str, line: Line) {
   proved require @comes_next(line, :begin(name.bytes))
   claim @latest() <= line.last
   claim @follows(old self, :begin(name.bytes)), @took(old self, line, :begin(name.bytes))
+  claim @moved_on(old self, line.first, :begin(name.bytes))
 
   // When a card loses its END, every later card seems to be inside it. So a component that never
   // ends stops before the next that has its name, or the name of one around it.
   key = names.key(name)
   while @unended.has(@open[@open.size - 1].first_line) and @outermost.has(key) {
+    invariant @lost_nothing(old self) and @only_closed(old self) and @latest() <= line.first
+    invariant identical(self, old self) or ((old self).is_in_unended() and not @damage.is_empty())
+    decreases @open.size
+
     @abandon_from(@open.size - 1)
   }
 
@@ -231,6 +248,7 @@ fn Builder.end(edit self, name: Str, line: Line) fails Reason {
   claim @latest() <= line.last
   claim if fails reason { reason == :unmatched_end }
   claim if succeeds { @follows(old self, token) and @took(old self, line, token) }
+  claim if succeeds { @moved_on(old self, line.first, token) }
   claim if fails {
     identical(self, old self) and (old self).nesting().after(token) is none
   }
@@ -249,13 +267,13 @@ fn Builder.end(edit self, name: Str, line: Line) fails Reason {
 // Reports the components from `open[start]` inward as never having ended.
 fn Builder.abandon_from(edit self, start: Size) {
   require 1 <= start <= @open.size
-  claim @lost_nothing(old self)
+  claim @lost_nothing(old self), @only_closed(old self)
   claim have_same_heads(@open, old @open, start)
   claim @open.size == start, @latest() <= (old self).latest()
   claim if start == old @open.size { identical(self, old self) } else { not @damage.is_empty() }
 
   while @open.size > start {
-    invariant have_same_heads(@open, old @open, start)
+    invariant have_same_heads(@open, old @open, start) and @only_closed(old self)
 
     edit innermost = @open[@open.size - 1]
     innermost.problems.insert(0, Problem { line: innermost.first_line, reason: :never_ended })
@@ -267,7 +285,7 @@ fn Builder.abandon_from(edit self, start: Size) {
 fn Builder.close_innermost(edit self) {
   require @open.size >= 2
   spec top = (old @open)[old @open.size - 1]
-  claim @lost_nothing(old self)
+  claim @lost_nothing(old self), @only_closed(old self)
   claim every line in @source {
     if line.token == :end(names.upper(top.component.name))
         and top.first_line <= line.first
@@ -302,7 +320,8 @@ fn Builder.close_innermost(edit self) {
 fn Builder.report_stray_lines(edit self) {
   claim @nesting() == (old self).nesting(), @is_clean() == (old self).is_clean()
   claim @open[0].problems.is_empty(), @latest() == (old self).latest()
-  claim @lost_nothing(old self)
+  claim @lost_nothing(old self), @only_closed(old self), @blames_no_more(old self)
+  claim @open.size == old @open.size
 
   edit file = @open[0]
   first_line = file.problems.first()?.line else return
@@ -314,8 +333,9 @@ fn Builder.finish(take self) -> Recovered {
   claim result.damage.is_empty() == ((old self).is_clean() and old @open.size == 1)
   claim if result.damage.is_empty() { outlines(result.components) == (old self).nesting().closed }
   claim every damage in result.damage { is_accurate(damage, old @source) }
-  claim if (old self).follows_runs(tokens_in(old @source)) {
+  claim if (old self).follows_runs(old @source.size) {
     keeps_sound_components(tokens_in(old @source), result)
+      and blames_no_sound_component(result.damage, old @source)
   }
 
   claim invents_nothing(result, old @source)
@@ -330,7 +350,7 @@ fn Builder.finish(take self) -> Recovered {
   var builder = self
   builder.report_stray_lines()
   builder.abandon_from(1)
-  proof if (old self).follows_runs(tokens_in(old @source)) { runs_stay_held(old self, builder) }
+  proof if (old self).follows_runs(old @source.size) { runs_stay_held(old self, builder) }
   spec unsorted = builder
   builder.damage.sort_by_int(damage => damage.first_line)
   sound = components_in(builder.open[0].component.entries.take())

@@ -2,7 +2,8 @@
 part of nesting
 
 import ./damage_rules {
-  are_between, are_real, begins_at, contains, covers, ends_line, is_salvaged, names_line,
+  are_between, are_real, begins_at, contains, covers, ends_line, is_among, is_ascending,
+  is_salvaged, names_line,
 }
 import ./nesting_rules { Frame, Nesting, is_one_component }
 
@@ -26,17 +27,46 @@ spec fn Builder.is_clean(self) -> Bool {
   @damage.is_empty() and every open in @open { open.problems.is_empty() }
 }
 
-// A token that's in place is taken as it is, and any other leaves something to report.
+spec fn Builder.is_in_unended(self) -> Bool { @unended.has(@open[@open.size - 1].first_line) }
+
+// A token that's in place is taken as it is, and any other leaves something to report. So does a
+// BEGIN that stops a component that's known to have no END.
 spec fn Builder.follows(self, before: Builder, token: Token) -> Bool {
-  if before.nesting().after(token) is some(next) {
-    @nesting() == next
-      and @is_clean() == before.is_clean()
-      and if token is :end(_) and before.nesting().open.last() is some(top) {
-        @holds(top.outline + [token])
-      }
-  } else {
-    not @is_clean()
+  next = before.nesting().after(token) else return not @is_clean()
+  if token is :begin(_) and before.is_in_unended() and not @is_clean() {
+    return @nesting().open.last() == next.open.last()
   }
+
+  @nesting() == next
+    and @is_clean() == before.is_clean()
+    and @blames_no_more(before)
+    and if token is :end(_) and before.nesting().open.last() is some(top) {
+      @holds(top.outline + [token])
+    }
+}
+
+spec fn Builder.blames_no_more(self, before: Builder) -> Bool {
+  every each in @damage { each.name is none or before.damage.has(each) }
+}
+
+// The first `count` components were open before, and so was any that has been reported since.
+spec fn Builder.comes_from(self, before: Builder, count: Int) -> Bool {
+  count <= @open.size
+    and count <= before.open.size
+    and (every at in 0..count { @open[at].first_line == before.open[at].first_line })
+    and every each in @damage {
+      each.name is none
+        or before.damage.has(each)
+        or any at in 1..before.open.size { before.open[at].first_line == each.first_line }
+    }
+}
+
+spec fn Builder.only_closed(self, before: Builder) -> Bool { @comes_from(before, @open.size) }
+
+// Only a BEGIN opens a component, which has that line's number.
+spec fn Builder.moved_on(self, before: Builder, number: Int, token: Token) -> Bool {
+  if token is not :begin(_) { return @only_closed(before) }
+  @comes_from(before, @open.size - 1) and @open[@open.size - 1].first_line == number
 }
 
 // What an open component has noted about its lines is true. The file itself has no BEGIN.
@@ -238,29 +268,105 @@ proof fn finishing_loses_nothing(builder: Builder, sound: [Component], sorted: [
   }
 }
 
-// If the tokens are in place so far, the components that they leave open are the innermost ones.
+spec fn are_unsound(numbers: Set<Int>, source: [Placed]) -> Bool {
+  every number in numbers { not is_in_sound_component(number, source) }
+}
+
+spec fn is_sound_run(source: [Placed], start: Int, end: Int) -> Bool {
+  0 <= start < end <= source.size and is_one_component(tokens_in(source)[start..end])
+}
+
+// The components that these tokens leave open are the innermost ones.
 spec fn is_under_way(nesting: Nesting, tokens: [Token]) -> Bool {
-  if nested(tokens) is some(run) {
-    run.open.size <= nesting.open.size
-      and nesting.open[nesting.open.size - run.open.size..] == run.open
+  nested(tokens) is some(run)
+    and run.open.size <= nesting.open.size
+    and nesting.open[nesting.open.size - run.open.size..] == run.open
+}
+
+// Just the innermost `depth` components began in this run of lines, and the others before it.
+spec fn Builder.has_begun(self, depth: Int, start: Int, end: Int) -> Bool {
+  require 0 <= start < end <= @source.size
+
+  every at in 1..@open.size {
+    if at < @open.size - depth {
+      @open[at].first_line < @source[start].first
+    } else {
+      is_among(@open[at].first_line, @source, start, end)
+    }
   }
 }
 
-// What came before a run of lines makes no difference to the components in it.
-spec fn Builder.follows_runs(self, seen: [Token]) -> Bool {
+// What's true of a sound run of lines, once `count` of the file's have been read.
+spec fn Builder.follows_run(self, start: Int, end: Int, count: Int) -> Bool {
   opaque
 
-  (every start in 0..=seen.size { is_under_way(@nesting(), seen[start..]) })
-    and every end in 0..=seen.size {
-      every start in 0..end {
-        if is_one_component(seen[start..end]) { @holds(seen[start..end]) }
-      }
-    }
+  require 0 <= start < end <= @source.size
+
+  tokens = tokens_in(@source)
+  if count <= start { return @has_begun(0, start, end) }
+  if count < end {
+    return is_under_way(@nesting(), tokens[start..count])
+      and nested(tokens[start..count]) is some(run)
+      and @has_begun(run.open.size, start, end)
+  }
+
+  @holds(tokens[start..end])
+    and every at in 1..@open.size { not is_among(@open[at].first_line, @source, start, end) }
 }
 
-proof fn run_goes_on(before: Builder, after: Builder, run: [Token], token: Token) {
-  require is_under_way(before.nesting(), run)
-  require after.follows(before, token)
+// What's around a sound run of lines makes no difference to the components in it.
+spec fn Builder.follows_runs(self, count: Int) -> Bool {
+  opaque
+
+  blames_no_sound_component(@damage, @source) and every end in 0..=@source.size {
+    every start in 0..end {
+      if is_sound_run(@source, start, end) { @follows_run(start, end, count) }
+    }
+  }
+}
+
+// `after` has also read the line at `count`.
+spec fn has_read(before: Builder, after: Builder, count: Int) -> Bool {
+  0 <= count < before.source.size
+    and after.source == before.source
+    and is_ascending(before.source)
+    and are_unsound(before.unended, before.source)
+    and after.follows(before, before.source[count].token)
+    and after.moved_on(before, before.source[count].first, before.source[count].token)
+    and after.lost_no_component(before)
+}
+
+// No sound component is known to have no END, so each of its lines is taken as it is.
+proof fn run_is_not_stopped(builder: Builder, start: Int, end: Int, count: Int) {
+  require is_sound_run(builder.source, start, end), start < count < end
+  require builder.follows_run(start, end, count), are_unsound(builder.unended, builder.source)
+  claim not builder.is_in_unended()
+  claim builder.nesting().after(builder.source[count].token) is not none
+
+  tokens = tokens_in(builder.source)
+  nesting_rules.component_stays_open(tokens[start..end], count - start)
+  prove tokens[start..end][..count - start] == tokens[start..count]
+  number = builder.open[builder.open.size - 1].first_line
+  prove is_among(number, builder.source, start, end)
+  prove is_in_sound_component(number, builder.source)
+}
+
+proof fn run_begins(before: Builder, after: Builder, start: Int, end: Int) {
+  require has_read(before, after, start), is_sound_run(before.source, start, end)
+  require before.follows_run(start, end, start)
+  claim after.follows_run(start, end, start + 1)
+
+  tokens = tokens_in(before.source)
+  prove end > start + 1 by { unfold nested(tokens[start..end]) 2 }
+  nesting_rules.component_stays_open(tokens[start..end], 1)
+  prove tokens[start..end][..1] == [tokens[start]], tokens[start..start + 1] == [tokens[start]]
+  prove tokens[start] is :begin(_) by { unfold nested([tokens[start]]) 2 }
+  prove before.source[start].first <= before.source[end - 1].first
+}
+
+proof fn tokens_go_on(before: Builder, after: Builder, run: [Token], token: Token) {
+  require is_under_way(before.nesting(), run), nested(run + [token]) is not none
+  require after.follows(before, token), not before.is_in_unended()
   claim is_under_way(after.nesting(), run + [token])
   claim if is_one_component(run + [token]) { after.holds(run + [token]) }
 
@@ -268,38 +374,101 @@ proof fn run_goes_on(before: Builder, after: Builder, run: [Token], token: Token
   prove (run + [token])[..run.size] == run
 }
 
-proof fn runs_go_on(before: Builder, after: Builder, seen: [Token], token: Token) {
-  require before.follows_runs(seen), after.follows(before, token), after.lost_no_component(before)
-  require seen.size <= after.source.size, seen == after.source[..seen.size].map(line => line.token)
-  claim after.follows_runs(seen + [token])
+proof fn run_goes_on(before: Builder, after: Builder, start: Int, end: Int, count: Int) {
+  require has_read(before, after, count), is_sound_run(before.source, start, end)
+  require start < count < end, before.follows_run(start, end, count)
+  claim after.follows_run(start, end, count + 1)
 
-  longer = seen + [token]
-  prove every start in 0..=seen.size {
-    is_under_way(after.nesting(), longer[start..])
-      and if is_one_component(longer[start..]) { after.holds(longer[start..]) }
-  } by {
-    run_goes_on(before, after, seen[start..], token)
-  }
+  tokens = tokens_in(before.source)
+  run_is_not_stopped(before, start, end, count)
+  nesting_rules.component_stays_open(tokens[start..end], count - start)
+  prove tokens[start..end][..count - start] == tokens[start..count]
+  prove tokens[start..end][..count - start + 1] == tokens[start..count + 1]
+  prove tokens[start..count + 1] == tokens[start..count] + [tokens[count]]
+  tokens_go_on(before, after, tokens[start..count], tokens[count])
+  prove is_among(before.source[count].first, before.source, start, end)
+}
 
-  prove every end in 0..=seen.size {
-    every start in 0..end { longer[start..end] == seen[start..end] }
-  }
+proof fn run_is_left_alone(before: Builder, after: Builder, start: Int, end: Int, count: Int) {
+  require has_read(before, after, count), is_sound_run(before.source, start, end)
+  require count < start or end <= count, before.follows_run(start, end, count)
+  claim after.follows_run(start, end, count + 1)
 
-  prove every end in 0..=seen.size {
+  runs_are_listed(after.source, start, end)
+  prove not is_among(before.source[count].first, before.source, start, end)
+}
+
+spec fn is_between_runs(source: [Placed], count: Int) -> Bool {
+  every end in 0..=source.size {
     every start in 0..end {
-      if before.holds(seen[start..end]) { after.holds(seen[start..end]) }
+      not (start < count < end and is_sound_run(source, start, end))
     }
-  } by {
-    runs_are_listed(after.source, start, end)
   }
 }
 
-spec fn tokens_in(lines: [Placed]) -> List<Token> { lines.map(line => line.token) }
+// Between sound runs, no component that's open is in one.
+proof fn closing_blames_no_run(before: Builder, after: Builder, count: Int) {
+  require before.follows_runs(count), is_between_runs(before.source, count)
+  require after.comes_from(before, 0)
+  claim blames_no_sound_component(after.damage, before.source)
+
+  prove every at in 1..before.open.size {
+    every end in 0..=before.source.size {
+      every start in 0..end {
+        if is_sound_run(before.source, start, end) {
+          not is_among(before.open[at].first_line, before.source, start, end)
+        }
+      }
+    }
+  } by {
+    unfold before.follows_run(start, end, count)
+  }
+
+  prove every at in 1..before.open.size {
+    not is_in_sound_component(before.open[at].first_line, before.source)
+  }
+}
+
+proof fn runs_go_on(before: Builder, after: Builder, count: Int) {
+  require has_read(before, after, count), before.follows_runs(count)
+  claim after.follows_runs(count + 1)
+
+  prove every end in 0..=after.source.size {
+    every start in 0..end {
+      if is_sound_run(after.source, start, end) { after.follows_run(start, end, count + 1) }
+    }
+  } by {
+    if count == start {
+      run_begins(before, after, start, end)
+    } else if start < count < end {
+      run_goes_on(before, after, start, end, count)
+    } else {
+      run_is_left_alone(before, after, start, end, count)
+    }
+  }
+
+  prove every end in 0..=after.source.size {
+    every start in 0..end {
+      if start < count < end and is_sound_run(after.source, start, end) {
+        after.blames_no_more(before)
+      }
+    }
+  } by {
+    run_is_not_stopped(before, start, end, count)
+  }
+
+  if is_between_runs(before.source, count) { closing_blames_no_run(before, after, count) }
+}
 
 proof fn runs_stay_held(before: Builder, after: Builder) {
   spec tokens = tokens_in(after.source)
 
-  require before.follows_runs(tokens), after.lost_no_component(before)
+  require after.source == before.source, before.follows_runs(tokens.size)
+  require after.lost_no_component(before), after.only_closed(before)
+
+  claim blames_no_sound_component(after.damage, after.source) by {
+    closing_blames_no_run(before, after, tokens.size)
+  }
 
   claim every end in 0..=tokens.size {
     every start in 0..end {
@@ -307,5 +476,6 @@ proof fn runs_stay_held(before: Builder, after: Builder) {
     }
   } by {
     runs_are_listed(after.source, start, end)
+    unfold before.follows_run(start, end, tokens.size)
   }
 }

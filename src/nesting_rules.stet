@@ -112,3 +112,25 @@ pub spec fn is_one_component(tokens: [Token]) -> Bool {
     and nested(tokens[..tokens.size - 1]) is some(nesting)
     and nesting.closed.size == 0
 }
+
+proof fn start_is_nested(tokens: [Token], count: Int) {
+  require 0 <= count <= tokens.size
+  decreases tokens.size
+  claim if nested(tokens) is some(whole) {
+    nested(tokens[..count]) is some(start) and start.closed.size <= whole.closed.size
+  }
+
+  if count < tokens.size { start_is_nested(tokens[..tokens.size - 1], count) }
+}
+
+pub proof fn component_stays_open(tokens: [Token], count: Int) {
+  require is_one_component(tokens), 0 < count < tokens.size
+  claim nested(tokens[..count]) is some(start)
+    and start.open.size > 0
+    and start.after(tokens[count]) is some(next)
+    and nested(tokens[..count + 1]) == next
+
+  start_is_nested(tokens[..tokens.size - 1], count)
+  start_is_nested(tokens, count + 1)
+  nesting_keeps_tokens(tokens[..count])
+}
