@@ -345,10 +345,9 @@ proof fn run_is_not_stopped(builder: Builder, start: Int, end: Int, count: Int) 
 
   tokens = tokens_in(builder.source)
   nesting_rules.component_stays_open(tokens[start..end], count - start)
-  prove tokens[start..end][..count - start] == tokens[start..count]
-  number = builder.open[builder.open.size - 1].first_line
-  prove is_among(number, builder.source, start, end)
-  prove is_in_sound_component(number, builder.source)
+
+  // The innermost component began in this run, and `unended` has no such line.
+  prove is_in_sound_component(builder.open[builder.open.size - 1].first_line, builder.source)
 }
 
 proof fn run_begins(before: Builder, after: Builder, start: Int, end: Int) {
@@ -357,7 +356,6 @@ proof fn run_begins(before: Builder, after: Builder, start: Int, end: Int) {
   claim after.follows_run(start, end, start + 1)
 
   tokens = tokens_in(before.source)
-  prove end > start + 1 by { unfold nested(tokens[start..end]) 2 }
   nesting_rules.component_stays_open(tokens[start..end], 1)
   prove tokens[start..end][..1] == [tokens[start]], tokens[start..start + 1] == [tokens[start]]
   prove tokens[start] is :begin(_) by { unfold nested([tokens[start]]) 2 }
@@ -371,7 +369,6 @@ proof fn tokens_go_on(before: Builder, after: Builder, run: [Token], token: Toke
   claim if is_one_component(run + [token]) { after.holds(run + [token]) }
 
   nesting_rules.nesting_keeps_tokens(run)
-  prove (run + [token])[..run.size] == run
 }
 
 proof fn run_goes_on(before: Builder, after: Builder, start: Int, end: Int, count: Int) {
@@ -422,10 +419,6 @@ proof fn closing_blames_no_run(before: Builder, after: Builder, count: Int) {
     }
   } by {
     unfold before.follows_run(start, end, count)
-  }
-
-  prove every at in 1..before.open.size {
-    not is_in_sound_component(before.open[at].first_line, before.source)
   }
 }
 

@@ -132,5 +132,4 @@ pub proof fn component_stays_open(tokens: [Token], count: Int) {
 
   start_is_nested(tokens[..tokens.size - 1], count)
   start_is_nested(tokens, count + 1)
-  nesting_keeps_tokens(tokens[..count])
 }
