@@ -16,6 +16,8 @@ test folded {
   "A:€é", 6       => "A:€\r\n é\r\n"
 }
 
+test "the largest limit folds nothing" { expect folded("A:123", Int.max_value()) == "A:123\r\n" }
+
 test "a folded line fits the limit, and unfolds to itself" (text: Text, extra: u8) {
   line = "A:" + text.replace("\r", "é").replace("\n", "😀").repeat(3)
   limit = 5 + Int(extra) % 80
