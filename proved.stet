@@ -56,7 +56,7 @@ fn lines_of(input: [u8]) -> List<List<u8>> {
   found
 }
 
-// A fold after any byte of a line, even inside a character, changes none of a file's lines.
+// A fold after any byte of a line but a CR, even inside a character, changes none of the lines.
 pub fn fold_does_no_harm(before: [u8], fold: [u8], after: [u8]) -> Bool {
   proved require ends_inside_line(before), is_fold(fold)
   claim result
