@@ -53,4 +53,8 @@ fn main() {
   _ = rewrite("cut short", "BEGIN:VCARD\n" + unended + card.repeat(count), count, count + 1)
   _ = rewrite("stray ENDs", "BEGIN:A\n".repeat(count) + "END:B\n".repeat(count), 0, count)
   _ = rewrite("junk", "junk\n".repeat(count), 0, 1)
+
+  gap = "\n".repeat(5_000_000)
+  joined = rewrite("empty lines", "BEGIN:VCARD\nFN:A{gap} nn{gap}END:VCARD\n", 1, 0)
+  if joined != "BEGIN:VCARD\r\nFN:Ann\r\nEND:VCARD\r\n" { panic("empty lines: not rejoined") }
 }
