@@ -10,7 +10,9 @@ import ./src/properties { Property, Table }
 import ./src/property_rules { is_exact, is_writable }
 import ./src/rewriting_rules
 import ./src/unfolding
-import ./src/unfolding_rules { ends_inside_line, is_fold, is_line_start, numbered, unfolded }
+import ./src/unfolding_rules {
+  ends_inside_line, is_empty_line, is_fold, is_line_start, is_whole_lines, numbered, unfolded,
+}
 import ./src/values { Kind, Value }
 
 fn rewritten(value: Value, kind: Kind) -> Value {
@@ -84,6 +86,30 @@ pub fn fold_changes_no_component(
     rereading_rules.outlines_tell_files_apart(a.components, b.components)
   }
 
+  proof_only(
+    if a.damage.is_empty() {
+      b.damage.is_empty() and a.components == b.components
+    } else {
+      not b.damage.is_empty()
+    }
+  )
+}
+
+// A file and its copy with one more empty line, before or after any of its lines, are both damaged,
+// or have the same components.
+pub fn empty_line_changes_no_component(
+  dense: [u8],
+  at: Size,
+  empty: [u8],
+  spaced: [u8],
+  kinds: Table,
+) -> ProofOnly<Bool> {
+  proved require at <= dense.size, is_whole_lines(dense[..at]), is_empty_line(empty)
+  proved require spaced == dense[..at] + empty + dense[at..]
+  claim result
+
+  a = contentline.parse_lossy(dense, kinds)
+  b = contentline.parse_lossy(spaced, kinds)
   proof_only(
     if a.damage.is_empty() {
       b.damage.is_empty() and a.components == b.components

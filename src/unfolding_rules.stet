@@ -65,6 +65,13 @@ pub spec fn ends_inside_line(before: [u8]) -> Bool {
   before.size > 0 and before[before.size - 1] is not '\r' | '\n'
 }
 
+// It has nothing before its LF but any number of CRs.
+pub spec fn is_empty_line(line: [u8]) -> Bool {
+  line.last() == '\n' and every byte in line[..line.size - 1] { byte == '\r' }
+}
+
+pub spec fn is_whole_lines(input: [u8]) -> Bool { input.size == 0 or input[input.size - 1] == '\n' }
+
 pub proof fn fold_is_removed(before: [u8], fold: [u8], after: [u8]) {
   require before.size == 0 or ends_inside_line(before), is_fold(fold)
   decreases before.size

@@ -59,3 +59,79 @@ test "an indented line with only empty ones above it is read as at the start of 
     damage: [Damage { name: none, first_line: 3, last_line: 3, problems, salvaged: [] }],
   }
 }
+
+// ## Any file, with and without empty lines
+
+// None of these is empty, though some are blank, and some start as an empty line does.
+const samples = [
+  "BEGIN:A",
+  "END:A",
+  "BEGIN:B",
+  "END:",
+  "NOTE:a",
+  "X;QUOTED-PRINTABLE:=",
+  "junk",
+  " A",
+  "\tB",
+  " X:1",
+  " ",
+  "\t \r",
+  "\r X:1",
+  "\r ",
+  "\u{feff}",
+  "\u{c}",
+]
+
+type Few = Int where 0 <= it <= 3
+
+// Empty lines, each given by how many CRs it has.
+fn empty_lines(gap: [Few]) -> Text { gap.map(crs => "\r".repeat(crs) + "\n").join("") }
+
+// Each line comes with the empty lines to put before it. `ending` comes after the last line.
+fn expect_only_numbers_change(lines: [(List<Few>, List<u8>)], ending: Str) {
+  var dense = List<u8>(), spaced = List<u8>(), numbers = List<Int>()
+  for index, (gap, line) in lines {
+    if index > 0 {
+      dense.push('\n')
+      spaced.push('\n')
+    }
+
+    spaced.extend(empty_lines(gap))
+    numbers.push(spaced.count(byte => byte == '\n') + 1)
+    dense.extend(line)
+    spaced.extend(line)
+  }
+
+  var expected = contentline.parse_lossy(dense, kinds())
+  for edit damage in expected.damage {
+    damage.first_line = numbers[damage.first_line - 1]
+    damage.last_line = numbers[damage.last_line - 1]
+    for edit problem in damage.problems { problem.line = numbers[problem.line - 1] }
+  }
+
+  expect contentline.parse_lossy(concat([spaced, ending]), kinds()) == expected
+}
+
+test "empty lines change nothing but the line numbers" (
+  choices: List<(List<Few>, u8)>,
+  last_gap: List<Few>,
+) {
+  lines = choices.map(((gap, choice)) => (gap, copy samples[Int(choice) % samples.size].bytes))
+  expect_only_numbers_change(lines, "\n" + empty_lines(last_gap))
+}
+
+// Generated files seldom have a sound component.
+test "the same goes for a component with any three lines, and a gap before any of them" {
+  for code in 0..samples.size.pow(3) {
+    inside = List.filled_by(3, index => code / samples.size.pow(index) % samples.size)
+    choices = [0, 4] + inside + [1]
+    for at in 2..choices.size {
+      lines = List.filled_by(choices.size, index => {
+        gap: List<Few> = if index == at { [code % 3] } else { [] }
+        (gap, copy samples[choices[index]].bytes)
+      })
+
+      expect_only_numbers_change(lines, "")
+    }
+  }
+}
