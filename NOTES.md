@@ -6,7 +6,6 @@ SPEC.md is a brief, and leaves these open. Each has the answer that was chosen.
 - **What becomes of sound components inside a damaged one?** They come with its report. They aren't moved to the top, where an event would be written outside any calendar.
 - **What is the byte limit?** 75 bytes without the line break, as in RFC 5545 and RFC 6350. The caller can choose another.
 - **Is vCard 2.1 covered?** Only where it shares the later syntax. Other character sets and quoted-printable aren't decoded. A quoted-printable line that ends with `=`, before one that starts with a space, is taken as folded, so `hello=` and ` world` give `hello=world` with no damage.
-- **Does a continuation after a blank line belong to the line above the blank?** No, it continues the blank line, as the standards' unfolding has it. So in a double-spaced file, a value can be cut short and its rest read as a property, with no damage. It could be joined instead, or called damage.
 - **Does "escaped separators never split a value" cover parameters?** No, since the standards give them no backslash escapes. `CN=Doe\, Jo` is two values, `Doe\` and ` Jo`.
 - **Is `TYPE="work,voice"` one value or two?** One, as in RFC 5545, though RFC 6350's examples mean two.
 - **Should the caller say which components can hold which?** They can't. So what follows a lost END is taken as that component's until a sibling of the same name begins. If a calendar's only VTIMEZONE loses its END, the calendar comes back with no events, and they're all in that report's `salvaged`.
@@ -14,18 +13,21 @@ SPEC.md is a brief, and leaves these open. Each has the answer that was chosen.
 - **Should `write` refuse a value that has no written form of its own,** such as a text with a CR, or a list of one empty item? It writes the nearest one. README.md lists them.
 
 ## Rules that must always hold
-1. A fold does no harm wherever it falls, even inside a character.
+1. A fold does no harm wherever it falls after the first byte of its line, even inside a character.
 2. An escaped separator never splits a value.
 3. What I write out reads back the same, with unknown properties unchanged and in order.
 4. No written line is longer than the byte limit.
 5. Nothing is dropped in silence: damage is reported by the line numbers of my file, and sound components are kept.
 6. No value that I write can pass for another property or component.
 7. No file, however broken, crashes or hangs the parser.
+8. Putting empty lines between the lines of my file, or taking them out, changes nothing that's read from it but the line numbers in its reports.
 
 ## Other rules
 Reading:
 - A line ends with LF, after any number of CRs. A CR anywhere else is damage. Other control characters are kept.
-- Blank lines are skipped, and so is a byte order mark at the start of any line.
+- An empty line has nothing before its LF but CRs. Empty lines are skipped before folded lines are rejoined, so a line that starts with a space or a tab continues the nearest one above it that isn't empty. So does a line of nothing but spaces and tabs.
+- With only empty lines above it, an indented line is read as it would be at the very start of the file.
+- A byte order mark at the start of any rejoined line is skipped, and so is a rejoined line that has nothing else but white space. Such a line is blank but not empty, so an indented line after it continues it.
 - A name has letters, digits, `-` and `_`. It keeps its spelling, and is compared in any case. A property has at most one group.
 - BEGIN and END take a name, with or without spaces around it, and no group or parameters.
 - `\n`, `\N`, `\\`, `\,`, `\;` and `\:` are escapes. Any other backslash is an ordinary character.
@@ -39,7 +41,7 @@ Damage:
 - An END that matches nothing damages the component that it's in.
 - A component that never ended stops before the next one that has its name, or the name of one around it. What follows is read as if the END had been there. With no such component, it runs until the END that closes it, or the end of the file.
 - Lines outside any component are damage with no name, reported once for each run.
-- A problem in a folded line has the number of its first part.
+- Empty lines count in line numbers. A folded line runs from its first part to its last, without the empty lines around it, and a problem in it has the number of its first part.
 
 Writing:
 - The limit is at least 5 bytes, and a fold never falls inside a character.

@@ -5,11 +5,14 @@ import ./unfolding_rules { Numbered, count_breaks, line_end, prefixed }
 // A line with its folds removed, and the lines of the input that it came from, counted from 1.
 pub data Line { bytes: List<u8>, first: Int, last: Int }
 
-// The unfolded lines of some input, in order.
+// The unfolded lines of some input, in order. Empty lines are counted, and otherwise skipped.
 pub type Lines { rest: [u8], pub readonly lines_read: Size = 0 }
   where lines_read + rest.size <= Size.largest()
 
-pub fn lines(input: [u8]) -> Lines { Lines { rest: input } }
+pub fn lines(input: [u8]) -> Lines {
+  (lines_read, rest) = skip_empty_lines(input)
+  Lines { rest, lines_read }
+}
 
 // The bytes of each line that's still to come.
 pub spec fn Lines.lines_left(self) -> List<List<u8>> { unfolding_rules.lines_in(@rest) }
@@ -27,7 +30,7 @@ pub Lines is Iterator {
       == if result is some(line) { [line.bytes] + @lines_left() } else { [] }
     claim (old self).remaining()
       == if result is some(line) { [line.numbered()] + @remaining() } else { [] }
-    claim if result is some(line) { old @lines_read < line.first <= line.last == @lines_read }
+    claim if result is some(line) { old @lines_read < line.first <= line.last <= @lines_read }
 
     if @rest.is_empty() { return none }
 
@@ -45,10 +48,25 @@ pub Lines is Iterator {
 
       // A file that was converted to CR LF twice has two CRs before each LF.
       bytes.extend(piece.trim_end_chars("\r"))
-      @lines_read += 1
-      @rest = after else []
-      if @rest is not [' ' | '\t', ..] { return Line { bytes, first, last: @lines_read } }
+      last = @lines_read + 1
+
+      // In a file that came out double-spaced, there's an empty line inside each fold.
+      (skipped, rest) = skip_empty_lines(after else [])
+      @rest = rest
+      @lines_read = last + skipped
+      if @rest is not [' ' | '\t', ..] { return Line { bytes, first, last } }
       @rest = @rest[1..]
     }
   }
+}
+
+// Returns how many empty lines the input starts with, and what comes after them.
+fn skip_empty_lines(input: [u8]) -> (Size, [u8]) {
+  var count = 0, rest = input
+  while rest.trim_start_chars("\r").strip_prefix("\n") is some(after) {
+    rest = after
+    count += 1
+  }
+
+  (count, rest)
 }

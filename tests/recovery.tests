@@ -24,14 +24,23 @@ fn flawed_line(flaw: Flaw) -> (Reason, List<u8>) {
 
 type Few = Int where 0 <= it <= 3
 
-// How one line is put in the file.
-data Layout { blanks_before: Few, folds: Few, ending: Few, has_mark: Bool, is_upper: Bool }
+// How one line is put in the file. `gap` is the number of empty lines after each of its parts.
+data Layout {
+  blanks_before: Few,
+  folds: Few,
+  gap: Few,
+  ending: Few,
+  has_mark: Bool,
+  is_upper: Bool,
+}
 
 // A line, and the numbers of its first and last parts.
 data Placed { meaning: Meaning, is_upper: Bool, first: Int, last: Int }
 
 const endings = ["\r\n", "\n", "\r\r\n", "\r\n"]
-const blanks = ["\r\n", "\n \t\n", "\u{feff}\n"]
+
+// The spaces continue the byte order mark's line, which is blank but not empty.
+const blanks = ["\r\n", "\u{feff}\n", "\n \t\n"]
 
 fn spelled(name: Name, is_upper: Bool) -> Text {
   if is_upper { name.name.upper_ascii() } else { name.name }
@@ -51,7 +60,7 @@ fn place(edit file: List<u8>, meaning: Meaning, layout: Layout) -> Placed {
     :flawed(flaw) => flawed_line(flaw).1
   }
 
-  ending = endings[layout.ending]
+  ending = endings[layout.ending].repeat(1 + layout.gap)
   if layout.has_mark { file.extend("\u{feff}") }
   for index, byte in text {
     file.push(byte)
@@ -229,8 +238,9 @@ test "every short file is read as the model has it" {
       (
         meaning,
         Layout {
-          blanks_before: few,
+          blanks_before: [0, 1, 3][few],
           folds: 2 - few,
+          gap: code % 2,
           ending: few,
           has_mark: false,
           is_upper: few == 1,

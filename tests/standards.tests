@@ -62,10 +62,3 @@ test "a comma in a parameter separates values unless it's in quotes, even after 
 test "a fold is removed even after quoted-printable's =" {
   expect value_of("NOTE;ENCODING=QUOTED-PRINTABLE:hello=\r\n world") == :text("hello=world")
 }
-
-test "a continuation after a blank line continues the blank line" {
-  [card] = contentline.parse("BEGIN:A\nNOTE:See\n\n https://example.com\nEND:A", kinds())
-    else panic("there's one")
-  expect card.text_of("NOTE") == "See"
-  expect card.property("https")?.value == :raw("//example.com")
-}
