@@ -11,7 +11,7 @@ import ./src/property_rules { is_exact, is_writable }
 import ./src/rewriting_rules
 import ./src/unfolding
 import ./src/unfolding_rules {
-  ends_inside_line, is_empty_line, is_fold, is_line_start, is_whole_lines, numbered, unfolded,
+  ends_inside_line, is_empty_line, is_fold, is_line_start, is_whole_lines, lines_in, numbered,
 }
 import ./src/values { Kind, Value }
 
@@ -45,12 +45,11 @@ pub proof fn fields_read_back(fields: List<List<Text>>) {
 
 // The lines that the parser is given.
 fn lines_of(input: [u8]) -> List<List<u8>> {
-  require input.size > 0
-  claim result == unfolded(input)
+  claim result == lines_in(input)
 
   var found = List<List<u8>>(), lines = unfolding.lines(input)
   while lines.next() is some(line) {
-    invariant found + lines.lines_left() == unfolded(input)
+    invariant found + lines.lines_left() == lines_in(input)
 
     found.push(line.bytes)
   }
@@ -95,8 +94,17 @@ pub fn fold_changes_no_component(
   )
 }
 
-// A file and its copy with one more empty line, before or after any of its lines, are both damaged,
-// or have the same components.
+// An empty line at the start of any line, even one that continues another, changes none of the
+// lines.
+pub fn empty_line_does_no_harm(before: [u8], empty: [u8], after: [u8]) -> Bool {
+  proved require is_whole_lines(before), is_empty_line(empty)
+  claim result
+
+  proof unfolding_rules.empty_line_is_removed(before, empty, after)
+  lines_of(concat([before, empty, after])) == lines_of(concat([before, after]))
+}
+
+// So a file and its copy with one more empty line are both damaged, or have the same components.
 pub fn empty_line_changes_no_component(
   dense: [u8],
   at: Size,
@@ -108,8 +116,13 @@ pub fn empty_line_changes_no_component(
   proved require spaced == dense[..at] + empty + dense[at..]
   claim result
 
+  proof unfolding_rules.empty_line_is_removed(dense[..at], empty, dense[at..])
   a = contentline.parse_lossy(dense, kinds)
   b = contentline.parse_lossy(spaced, kinds)
+  proof if a.damage.is_empty() {
+    rereading_rules.outlines_tell_files_apart(a.components, b.components)
+  }
+
   proof_only(
     if a.damage.is_empty() {
       b.damage.is_empty() and a.components == b.components
@@ -122,12 +135,12 @@ pub fn empty_line_changes_no_component(
 // The lines that the parser is given are numbered as an editor would: whatever folds and blank
 // lines come before one, its number is one more than the line breaks before it.
 pub proof fn lines_have_their_own_numbers(before: [u8], after: [u8]) {
-  require after.size > 0, is_line_start(before, after)
+  require after.size > 0, unfolding_rules.gap(after) == 0, is_line_start(before, after)
 
   spec lines = numbered(before + after, 0)
   spec position = numbered(before, 0).size
-  claim lines.map(line => line.bytes) == unfolded(before + after)
-  claim lines[position].bytes == unfolded(after)[0]
+  claim lines.map(line => line.bytes) == lines_in(before + after)
+  claim lines[position].bytes == lines_in(after)[0]
   claim lines[position].first == before.count(byte => byte == '\n') + 1
 
   unfolding_rules.numbering_keeps_lines(before + after, 0)

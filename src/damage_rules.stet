@@ -159,7 +159,9 @@ pub proof fn numbers_ascend(input: [u8], lines_before: Int, kinds: Table) {
   claim is_ascending(file), every line in file { line.first > lines_before }
 
   end = unfolding_rules.line_end(input)
-  if end < input.size {
+  if unfolding_rules.gap(input) > 0 {
+    numbers_ascend(input[input.find_or_end('\n') + 1..], lines_before + 1, kinds)
+  } else if end < input.size {
     numbers_ascend(
       input[end + 1..],
       lines_before + 1 + unfolding_rules.count_breaks(input[..end]),

@@ -1,6 +1,6 @@
 // Folds long lines, so that none is over the byte limit.
 
-import ./unfolding_rules { lines_in, unfolded }
+import ./unfolding_rules { gap, lines_in, next_start, unfolded }
 
 // The most bytes that a written line may have, without its line break. A continuation needs room
 // for its space and a character of four bytes.
@@ -27,6 +27,7 @@ pub spec fn lines_fit(text: [u8], limit: Int) -> Bool {
 pub type Folder { pub readonly limit: LineLimit, text: Text }
   claim lines_fit(@text, @limit)
   claim @text.size == 0 or @text[@text.size - 1] == '\n'
+  claim gap(@text) == 0
   claim every line in lines_in(@text) { is_utf8(line) }
 
 // The lines that a reader gets by unfolding the text.
@@ -38,9 +39,9 @@ pub fn Folder.new(limit: LineLimit) -> Folder {
   Folder { limit, text: "" }
 }
 
-// It has no line break, and doesn't start as a continuation does.
+// It isn't empty, has no line break, and doesn't start as a continuation does.
 pub spec fn stands_alone(line: [u8]) -> Bool {
-  is_one_line(line) and line.first() is not some(' ' | '\t')
+  line.size > 0 and is_one_line(line) and line[0] is not ' ' | '\t'
 }
 
 // Adds a line and its CR LF. A fold never falls inside a character, since other readers may decode
@@ -56,18 +57,20 @@ pub fn Folder.add_line(edit self, line: Str) {
   // The first piece fits the limit as each later one does, and starts a line of its own.
   proof one_more_line(@text, piece, @limit)
   proof piece_starts_line(@text, piece)
+  proof unfolding_rules.gaps_add(@text, piece.bytes + ['\r', '\n'])
   @text.add("{piece}\r\n")
   while not rest.is_empty() {
     spec done = line.size - rest.size
 
     invariant 0 <= done and rest.bytes == line.bytes[done..]
-    invariant unfolded(@text) == (old self).lines() + [line.bytes[..done]]
+    invariant gap(@text) == 0 and unfolded(@text) == (old self).lines() + [line.bytes[..done]]
     decreases rest.size
 
     piece = rest.first_bytes(@limit - 1)
     rest = rest[piece.size..]
     proof one_more_line(@text, [' '] + piece.bytes, @limit)
     proof piece_continues_line(@text, piece)
+    proof unfolding_rules.gaps_add(@text, [' '] + piece.bytes + ['\r', '\n'])
     @text.add(" {piece}\r\n")
   }
 }
@@ -99,14 +102,18 @@ proof fn piece_unfolds_to_itself(piece: [u8]) {
 proof fn piece_starts_line(text: [u8], piece: [u8]) {
   require text.size == 0 or text[text.size - 1] == '\n', stands_alone(piece)
   decreases text.size
-  claim unfolded(text + piece + ['\r', '\n']) == lines_in(text) + [piece]
+  claim unfolded(text + piece + ['\r', '\n'])
+    == (if text.size == 0 { [] } else { unfolded(text) }) + [piece]
 
   piece_unfolds_to_itself(piece)
   if text.size > 0 {
-    end = text.find_or_end('\n')
-    prove (text + piece + ['\r', '\n']).find_or_end('\n') == end
-    next = if text.get(end + 1) is some(' ' | '\t') { end + 2 } else { end + 1 }
-    piece_starts_line(text[next..], piece)
+    prove gap(piece + ['\r', '\n']) == 0
+    unfolding_rules.next_start_moves(text, piece + ['\r', '\n'])
+    next = next_start(text)
+    piece_starts_line(
+      text[if text.get(next) is some(' ' | '\t') { next + 1 } else { next }..],
+      piece,
+    )
   }
 }
 
@@ -119,10 +126,10 @@ proof fn piece_continues_line(text: [u8], piece: [u8]) {
     == lines[..lines.size - 1] + [lines[lines.size - 1] + piece]
 
   piece_unfolds_to_itself(piece)
-  end = text.find_or_end('\n')
-  prove (text + [' '] + piece + ['\r', '\n']).find_or_end('\n') == end
-  if end + 1 < text.size {
-    next = if text[end + 1] is ' ' | '\t' { end + 2 } else { end + 1 }
-    piece_continues_line(text[next..], piece)
+  prove gap([' '] + piece + ['\r', '\n']) == 0
+  unfolding_rules.next_start_moves(text, [' '] + piece + ['\r', '\n'])
+  next = next_start(text)
+  if next < text.size {
+    piece_continues_line(text[if text[next] is ' ' | '\t' { next + 1 } else { next }..], piece)
   }
 }

@@ -183,10 +183,10 @@ proof fn unfolded_lines_have_no_lf(input: [u8]) {
   decreases input.size
   claim every line in unfolding_rules.unfolded(input) { not line.has('\n') }
 
-  end = input.find_or_end('\n')
-  if end + 1 < input.size {
-    unfolded_lines_have_no_lf(input[end + 1..])
-    unfolded_lines_have_no_lf(input[end + 2..])
+  next = unfolding_rules.next_start(input)
+  if next < input.size {
+    unfolded_lines_have_no_lf(input[next..])
+    unfolded_lines_have_no_lf(input[next + 1..])
   }
 }
 
@@ -224,7 +224,7 @@ pub proof fn read_component_is_exact(component: Component, input: [u8], kinds: T
 
   claim can_write(component), is_all_exact(component, kinds)
 
-  unfolded_lines_have_no_lf(input)
-  if input.size > 0 { unfolding_rules.numbering_keeps_lines(input, 0) }
+  unfolded_lines_have_no_lf(input[unfolding_rules.gap(input)..])
+  unfolding_rules.numbering_keeps_lines(input, 0)
   read_entries_are_exact(component, lines, kinds)
 }

@@ -1,6 +1,6 @@
 // Rejoins folded lines. This works on bytes, since a fold may fall inside a character.
 
-import ./unfolding_rules { Numbered, count_breaks, line_end, prefixed }
+import ./unfolding_rules { Numbered, count_breaks, gap, line_end, prefixed }
 
 // A line with its folds removed, and the lines of the input that it came from, counted from 1.
 pub data Line { bytes: List<u8>, first: Int, last: Int }
@@ -8,8 +8,13 @@ pub data Line { bytes: List<u8>, first: Int, last: Int }
 // The unfolded lines of some input, in order. Empty lines are counted, and otherwise skipped.
 pub type Lines { rest: [u8], pub readonly lines_read: Size = 0 }
   where lines_read + rest.size <= Size.largest()
+  claim gap(@rest) == 0
 
 pub fn lines(input: [u8]) -> Lines {
+  claim result.lines_left() == unfolding_rules.lines_in(input)
+  claim result.remaining() == unfolding_rules.numbered(input, 0)
+
+  proof unfolding_rules.numbering_skips_gap(input, 0)
   (lines_read, rest) = skip_empty_lines(input)
   Lines { rest, lines_read }
 }
@@ -49,11 +54,24 @@ pub Lines is Iterator {
       // A file that was converted to CR LF twice has two CRs before each LF.
       bytes.extend(piece.trim_end_chars("\r"))
       last = @lines_read + 1
+      spec end = at + piece.size
+      prove last == old @lines_read + 1 + count_breaks(input[..end])
+      prove if after is some(later) {
+        later == input[end + 1..] and input[end] == '\n'
+      } else {
+        end == input.size
+      }
 
       // In a file that came out double-spaced, there's an empty line inside each fold.
+      proof unfolding_rules.numbering_skips_gap(after else [], last)
       (skipped, rest) = skip_empty_lines(after else [])
       @rest = rest
       @lines_read = last + skipped
+      prove if after is some(later) {
+        input[..input.size - rest.size] == input[..end] + ['\n'] + later[..gap(later)]
+          and @lines_read == old @lines_read + count_breaks(input[..input.size - rest.size])
+      }
+
       if @rest is not [' ' | '\t', ..] { return Line { bytes, first, last } }
       @rest = @rest[1..]
     }
@@ -62,8 +80,17 @@ pub Lines is Iterator {
 
 // Returns how many empty lines the input starts with, and what comes after them.
 fn skip_empty_lines(input: [u8]) -> (Size, [u8]) {
+  claim result.0 == count_breaks(input[..gap(input)]), result.1 == input[gap(input)..]
+  claim result.0 + result.1.size <= input.size
+
   var count = 0, rest = input
   while rest.trim_start_chars("\r").strip_prefix("\n") is some(after) {
+    spec at = input.size - rest.size
+
+    invariant 0 <= count <= at and rest == input[at..] and gap(input) == at + gap(rest)
+    invariant count == count_breaks(input[..at])
+    decreases rest.size
+
     rest = after
     count += 1
   }

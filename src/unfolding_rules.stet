@@ -2,21 +2,46 @@
 
 spec fn without_crs(line: [u8]) -> [u8] { line.trim_end_chars("\r") }
 
-// The unfolded lines of some input. Empty input counts as one empty line.
+// It has nothing before its LF but any number of CRs.
+pub spec fn is_empty_line(line: [u8]) -> Bool {
+  line.last() == '\n' and every byte in line[..line.size - 1] { byte == '\r' }
+}
+
+// How many bytes of empty lines the input starts with.
+pub spec fn gap(input: [u8]) -> Int {
+  decreases input.size
+  claim 0 <= result <= input.size
+
+  end = input.find_or_end('\n')
+  if end < input.size and is_empty_line(input[..end + 1]) {
+    end + 1 + gap(input[end + 1..])
+  } else {
+    0
+  }
+}
+
+// Where the next line that isn't empty starts, after the first, or the input's size if there's
+// none.
+pub spec fn next_start(input: [u8]) -> Int {
+  end = input.find_or_end('\n')
+  if end < input.size { end + 1 + gap(input[end + 1..]) } else { end }
+}
+
+// The unfolded lines of some input that starts inside a line, so that its first is never skipped.
 pub spec fn unfolded(input: [u8]) -> List<List<u8>> {
   decreases input.size
   claim result.size >= 1
 
-  end = input.find_or_end('\n')
-  piece = without_crs(input[..end])
-  if end + 1 >= input.size { return [piece] }
-  if input[end + 1] is ' ' | '\t' { return prefixed(piece, unfolded(input[end + 2..])) }
-  [piece] + unfolded(input[end + 1..])
+  piece = without_crs(input[..input.find_or_end('\n')])
+  next = next_start(input)
+  if next == input.size { return [piece] }
+  if input[next] is ' ' | '\t' { return prefixed(piece, unfolded(input[next + 1..])) }
+  [piece] + unfolded(input[next..])
 }
 
-// The same, except that empty input has no lines.
+// The unfolded lines of a file, without its empty ones.
 pub spec fn lines_in(input: [u8]) -> List<List<u8>> {
-  if input.size == 0 { [] } else { unfolded(input) }
+  if gap(input) == input.size { [] } else { unfolded(input[gap(input)..]) }
 }
 
 // Some lines, with `start` in front of the first.
@@ -32,8 +57,9 @@ pub spec fn line_end(input: [u8]) -> Int {
   decreases input.size
   claim 0 <= result <= input.size
 
-  end = input.find_or_end('\n')
-  if input.get(end + 1) is some(' ' | '\t') { end + 2 + line_end(input[end + 2..]) } else { end }
+  next = next_start(input)
+  if input.get(next) is some(' ' | '\t') { return next + 1 + line_end(input[next + 1..]) }
+  input.find_or_end('\n')
 }
 
 pub spec fn count_breaks(input: [u8]) -> Int { input.count(byte => byte == '\n') }
@@ -46,6 +72,10 @@ pub spec fn numbered(input: [u8], lines_before: Int) -> List<Numbered> {
   decreases input.size
 
   if input.size == 0 { return [] }
+  if gap(input) > 0 {
+    return numbered(input[input.find_or_end('\n') + 1..], lines_before + 1)
+  }
+
   end = line_end(input)
   first = lines_before + 1
   last = first + count_breaks(input[..end])
@@ -65,14 +95,18 @@ pub spec fn ends_inside_line(before: [u8]) -> Bool {
   before.size > 0 and before[before.size - 1] is not '\r' | '\n'
 }
 
-// It has nothing before its LF but any number of CRs.
-pub spec fn is_empty_line(line: [u8]) -> Bool {
-  line.last() == '\n' and every byte in line[..line.size - 1] { byte == '\r' }
-}
-
 pub spec fn is_whole_lines(input: [u8]) -> Bool { input.size == 0 or input[input.size - 1] == '\n' }
 
 pub proof fn fold_is_removed(before: [u8], fold: [u8], after: [u8]) {
+  require ends_inside_line(before), is_fold(fold)
+  claim lines_in(before + fold + after) == lines_in(before + after)
+
+  gap_stays(before, fold + after)
+  gap_stays(before, after)
+  rest_is_unfolded(before[gap(before)..], fold, after)
+}
+
+proof fn rest_is_unfolded(before: [u8], fold: [u8], after: [u8]) {
   require before.size == 0 or ends_inside_line(before), is_fold(fold)
   decreases before.size
   claim unfolded(before + fold + after) == unfolded(before + after)
@@ -82,9 +116,91 @@ pub proof fn fold_is_removed(before: [u8], fold: [u8], after: [u8]) {
     fold_ends_first_piece(before, fold, after)
     start_is_kept(before, after)
   } else {
-    next = if before[end + 1] is ' ' | '\t' { end + 2 } else { end + 1 }
-    fold_is_removed(before[next..], fold, after)
+    gap_stays(before[end + 1..], fold + after)
+    gap_stays(before[end + 1..], after)
+    next = next_start(before)
+    prove next_start(before + fold + after) == next and next_start(before + after) == next
+    rest_is_unfolded(
+      before[if before[next] is ' ' | '\t' { next + 1 } else { next }..],
+      fold,
+      after,
+    )
   }
+}
+
+// Input that has more than empty lines and CRs starts with the same gap, whatever follows it.
+pub proof fn gap_stays(before: [u8], after: [u8]) {
+  require ends_inside_line(before)
+  decreases before.size
+  claim gap(before + after) == gap(before) < before.size
+
+  end = before.find_or_end('\n')
+  if end < before.size {
+    gap_stays(before[end + 1..], after)
+  } else {
+    prove (before + after)[before.size - 1] != '\r'
+  }
+}
+
+// Empty lines that come one after another make one gap.
+pub proof fn gaps_add(before: [u8], after: [u8]) {
+  require is_whole_lines(before)
+  decreases before.size
+  claim gap(before + after)
+    == if gap(before) == before.size { before.size + gap(after) } else { gap(before) }
+
+  if before.size > 0 {
+    end = before.find_or_end('\n')
+    prove (before + after).find_or_end('\n') == end
+    gaps_add(before[end + 1..], after)
+  }
+}
+
+pub proof fn empty_line_is_removed(before: [u8], empty: [u8], after: [u8]) {
+  require is_whole_lines(before), is_empty_line(empty)
+  claim lines_in(before + empty + after) == lines_in(before + after)
+
+  empty_line_is_gap(empty, after)
+  gaps_add(before, empty + after)
+  gaps_add(before, after)
+  if gap(before) < before.size {
+    later_empty_line_is_removed(before[gap(before)..], empty, after)
+  }
+}
+
+proof fn empty_line_is_gap(empty: [u8], after: [u8]) {
+  require is_empty_line(empty)
+  claim gap(empty + after) == empty.size + gap(after)
+
+  prove (empty + after).find_or_end('\n') == empty.size - 1
+}
+
+proof fn later_empty_line_is_removed(before: [u8], empty: [u8], after: [u8]) {
+  require before.last() == '\n', is_empty_line(empty)
+  decreases before.size
+  claim unfolded(before + empty + after) == unfolded(before + after)
+
+  empty_line_is_gap(empty, after)
+  next_start_moves(before, empty + after)
+  next_start_moves(before, after)
+  next = next_start(before)
+  if next < before.size {
+    later_empty_line_is_removed(
+      before[if before[next] is ' ' | '\t' { next + 1 } else { next }..],
+      empty,
+      after,
+    )
+  }
+}
+
+// What follows whole lines only matters if all but the first of them are empty.
+pub proof fn next_start_moves(before: [u8], after: [u8]) {
+  require before.last() == '\n'
+  claim (before + after).find_or_end('\n') == before.find_or_end('\n') < before.size
+  claim next_start(before + after)
+    == if next_start(before) == before.size { before.size + gap(after) } else { next_start(before) }
+
+  gaps_add(before[before.find_or_end('\n') + 1..], after)
 }
 
 proof fn fold_ends_first_piece(before: [u8], fold: [u8], after: [u8]) {
@@ -95,6 +211,7 @@ proof fn fold_ends_first_piece(before: [u8], fold: [u8], after: [u8]) {
   end = before.size + fold.size - 2
   prove folded.find_or_end('\n') == end
   prove without_crs(folded[..end]) == before
+  prove gap(folded[end + 1..]) == 0
 }
 
 pub proof fn start_is_kept(before: [u8], after: [u8]) {
@@ -109,39 +226,58 @@ pub proof fn start_is_kept(before: [u8], after: [u8]) {
 pub proof fn first_line_comes_off(input: [u8]) {
   decreases input.size
   claim unfolded(input)[1..]
-    == if line_end(input) + 1 < input.size { unfolded(input[line_end(input) + 1..]) } else { [] }
+    == if line_end(input) < input.size { lines_in(input[line_end(input) + 1..]) } else { [] }
 
-  end = input.find_or_end('\n')
-  if input.get(end + 1) is some(' ' | '\t') { first_line_comes_off(input[end + 2..]) }
+  next = next_start(input)
+  if input.get(next) is some(' ' | '\t') { first_line_comes_off(input[next + 1..]) }
 }
 
 pub proof fn numbering_keeps_lines(input: [u8], lines_before: Int) {
-  require input.size > 0
   decreases input.size
-  claim numbered(input, lines_before).map(line => line.bytes) == unfolded(input)
+  claim numbered(input, lines_before).map(line => line.bytes) == lines_in(input)
 
-  end = line_end(input)
-  first_line_comes_off(input)
-  if end + 1 < input.size {
-    numbering_keeps_lines(input[end + 1..], lines_before + 1 + count_breaks(input[..end]))
+  if gap(input) > 0 {
+    numbering_keeps_lines(input[input.find_or_end('\n') + 1..], lines_before + 1)
+  } else {
+    end = line_end(input)
+    first_line_comes_off(input)
+    if end < input.size {
+      numbering_keeps_lines(input[end + 1..], lines_before + 1 + count_breaks(input[..end]))
+    }
   }
 }
 
-// Whole lines, which what comes after them doesn't continue.
+// Empty lines are counted, and have no other effect.
+pub proof fn numbering_skips_gap(input: [u8], lines_before: Int) {
+  spec rest = input[gap(input)..]
+
+  decreases input.size
+
+  claim gap(rest) == 0
+  claim numbered(input, lines_before)
+    == numbered(rest, lines_before + count_breaks(input[..gap(input)]))
+
+  if gap(input) > 0 {
+    numbering_skips_gap(input[input.find_or_end('\n') + 1..], lines_before + 1)
+  }
+}
+
+// Whole lines, which what comes after them doesn't continue. Nothing continues empty ones.
 pub spec fn is_line_start(before: [u8], after: [u8]) -> Bool {
-  before.size == 0 or (before[before.size - 1] == '\n' and after.first() is not some(' ' | '\t'))
+  is_whole_lines(before)
+    and (gap(before) == before.size or after.get(gap(after)) is not some(' ' | '\t'))
 }
 
 proof fn first_line_stays(before: [u8], after: [u8]) {
-  require before.size > 0, is_line_start(before, after)
+  require before.last() == '\n', after.get(gap(after)) is not some(' ' | '\t')
   decreases before.size
   claim line_end(before) < before.size, before[line_end(before)] == '\n'
-  claim is_line_start(before[line_end(before) + 1..], after)
   claim line_end(before + after) == line_end(before)
   claim unfolded(before + after)[0] == unfolded(before)[0]
 
-  end = before.find_or_end('\n')
-  if before.get(end + 1) is some(' ' | '\t') { first_line_stays(before[end + 2..], after) }
+  next_start_moves(before, after)
+  next = next_start(before)
+  if before.get(next) is some(' ' | '\t') { first_line_stays(before[next + 1..], after) }
 }
 
 pub proof fn numbering_goes_on(before: [u8], after: [u8], lines_before: Int) {
@@ -150,7 +286,11 @@ pub proof fn numbering_goes_on(before: [u8], after: [u8], lines_before: Int) {
   claim numbered(before + after, lines_before)
     == numbered(before, lines_before) + numbered(after, lines_before + count_breaks(before))
 
-  if before.size > 0 {
+  gaps_add(before, after)
+  if gap(before) > 0 {
+    next_start_moves(before, after)
+    numbering_goes_on(before[before.find_or_end('\n') + 1..], after, lines_before + 1)
+  } else if before.size > 0 {
     end = line_end(before)
     first_line_stays(before, after)
     numbering_goes_on(before[end + 1..], after, lines_before + 1 + count_breaks(before[..end]))
