@@ -57,7 +57,6 @@ pub fn Folder.add_line(edit self, line: Str) {
   // The first piece fits the limit as each later one does, and starts a line of its own.
   proof one_more_line(@text, piece, @limit)
   proof piece_starts_line(@text, piece)
-  proof unfolding_rules.gaps_add(@text, piece.bytes + ['\r', '\n'])
   @text.add("{piece}\r\n")
   while not rest.is_empty() {
     spec done = line.size - rest.size
@@ -70,7 +69,6 @@ pub fn Folder.add_line(edit self, line: Str) {
     rest = rest[piece.size..]
     proof one_more_line(@text, [' '] + piece.bytes, @limit)
     proof piece_continues_line(@text, piece)
-    proof unfolding_rules.gaps_add(@text, [' '] + piece.bytes + ['\r', '\n'])
     @text.add(" {piece}\r\n")
   }
 }

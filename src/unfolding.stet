@@ -49,29 +49,18 @@ pub Lines is Iterator {
       invariant @lines_read == old @lines_read + count_breaks(input[..at])
       invariant prefixed(bytes, unfolding_rules.unfolded(@rest)) == (old self).lines_left()
 
+      proof unfolding_rules.breaks_add_up(input, at)
       (piece, after) = @rest.cut('\n')
 
       // A file that was converted to CR LF twice has two CRs before each LF.
       bytes.extend(piece.trim_end_chars("\r"))
       last = @lines_read + 1
-      spec end = at + piece.size
-      prove last == old @lines_read + 1 + count_breaks(input[..end])
-      prove if after is some(later) {
-        later == input[end + 1..] and input[end] == '\n'
-      } else {
-        end == input.size
-      }
 
       // In a file that came out double-spaced, there's an empty line inside each fold.
       proof unfolding_rules.numbering_skips_gap(after else [], last)
       (skipped, rest) = skip_empty_lines(after else [])
       @rest = rest
       @lines_read = last + skipped
-      prove if after is some(later) {
-        input[..input.size - rest.size] == input[..end] + ['\n'] + later[..gap(later)]
-          and @lines_read == old @lines_read + count_breaks(input[..input.size - rest.size])
-      }
-
       if @rest is not [' ' | '\t', ..] { return Line { bytes, first, last } }
       @rest = @rest[1..]
     }

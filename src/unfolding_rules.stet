@@ -102,11 +102,10 @@ pub proof fn fold_is_removed(before: [u8], fold: [u8], after: [u8]) {
   claim lines_in(before + fold + after) == lines_in(before + after)
 
   gap_stays(before, fold + after)
-  gap_stays(before, after)
-  rest_is_unfolded(before[gap(before)..], fold, after)
+  later_fold_is_removed(before[gap(before)..], fold, after)
 }
 
-proof fn rest_is_unfolded(before: [u8], fold: [u8], after: [u8]) {
+proof fn later_fold_is_removed(before: [u8], fold: [u8], after: [u8]) {
   require before.size == 0 or ends_inside_line(before), is_fold(fold)
   decreases before.size
   claim unfolded(before + fold + after) == unfolded(before + after)
@@ -120,7 +119,7 @@ proof fn rest_is_unfolded(before: [u8], fold: [u8], after: [u8]) {
     gap_stays(before[end + 1..], after)
     next = next_start(before)
     prove next_start(before + fold + after) == next and next_start(before + after) == next
-    rest_is_unfolded(
+    later_fold_is_removed(
       before[if before[next] is ' ' | '\t' { next + 1 } else { next }..],
       fold,
       after,
@@ -129,21 +128,17 @@ proof fn rest_is_unfolded(before: [u8], fold: [u8], after: [u8]) {
 }
 
 // Input that has more than empty lines and CRs starts with the same gap, whatever follows it.
-pub proof fn gap_stays(before: [u8], after: [u8]) {
+proof fn gap_stays(before: [u8], after: [u8]) {
   require ends_inside_line(before)
   decreases before.size
   claim gap(before + after) == gap(before) < before.size
 
   end = before.find_or_end('\n')
-  if end < before.size {
-    gap_stays(before[end + 1..], after)
-  } else {
-    prove (before + after)[before.size - 1] != '\r'
-  }
+  if end < before.size { gap_stays(before[end + 1..], after) }
 }
 
-// Empty lines that come one after another make one gap.
-pub proof fn gaps_add(before: [u8], after: [u8]) {
+// A gap goes on past whole lines only if they're all empty.
+proof fn gaps_add(before: [u8], after: [u8]) {
   require is_whole_lines(before)
   decreases before.size
   claim gap(before + after)
@@ -151,7 +146,6 @@ pub proof fn gaps_add(before: [u8], after: [u8]) {
 
   if before.size > 0 {
     end = before.find_or_end('\n')
-    prove (before + after).find_or_end('\n') == end
     gaps_add(before[end + 1..], after)
   }
 }
@@ -160,19 +154,10 @@ pub proof fn empty_line_is_removed(before: [u8], empty: [u8], after: [u8]) {
   require is_whole_lines(before), is_empty_line(empty)
   claim lines_in(before + empty + after) == lines_in(before + after)
 
-  empty_line_is_gap(empty, after)
   gaps_add(before, empty + after)
-  gaps_add(before, after)
   if gap(before) < before.size {
     later_empty_line_is_removed(before[gap(before)..], empty, after)
   }
-}
-
-proof fn empty_line_is_gap(empty: [u8], after: [u8]) {
-  require is_empty_line(empty)
-  claim gap(empty + after) == empty.size + gap(after)
-
-  prove (empty + after).find_or_end('\n') == empty.size - 1
 }
 
 proof fn later_empty_line_is_removed(before: [u8], empty: [u8], after: [u8]) {
@@ -180,7 +165,6 @@ proof fn later_empty_line_is_removed(before: [u8], empty: [u8], after: [u8]) {
   decreases before.size
   claim unfolded(before + empty + after) == unfolded(before + after)
 
-  empty_line_is_gap(empty, after)
   next_start_moves(before, empty + after)
   next_start_moves(before, after)
   next = next_start(before)
@@ -247,6 +231,19 @@ pub proof fn numbering_keeps_lines(input: [u8], lines_before: Int) {
   }
 }
 
+// From `at` to the next line that isn't empty, there's one line's LF, and then those of the gap.
+pub proof fn breaks_add_up(input: [u8], at: Int) {
+  require 0 <= at <= input.size
+
+  spec end = at + input[at..].find_or_end('\n')
+  claim count_breaks(input[..end]) == count_breaks(input[..at])
+  claim if end < input.size {
+    later = input[end + 1..]
+    count_breaks(input[..at + next_start(input[at..])])
+      == count_breaks(input[..at]) + 1 + count_breaks(later[..gap(later)])
+  }
+}
+
 // Empty lines are counted, and have no other effect.
 pub proof fn numbering_skips_gap(input: [u8], lines_before: Int) {
   spec rest = input[gap(input)..]
@@ -288,7 +285,6 @@ pub proof fn numbering_goes_on(before: [u8], after: [u8], lines_before: Int) {
 
   gaps_add(before, after)
   if gap(before) > 0 {
-    next_start_moves(before, after)
     numbering_goes_on(before[before.find_or_end('\n') + 1..], after, lines_before + 1)
   } else if before.size > 0 {
     end = line_end(before)
