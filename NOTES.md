@@ -1,16 +1,7 @@
 # Notes
 
 ## Open questions
-SPEC.md is a brief, and leaves these open. Each has the answer that was chosen.
-- **Does a damaged component spoil the one around it?** No. One bad event is left out and reported, and its calendar is kept.
-- **What becomes of sound components inside a damaged one?** They come with its report. They aren't moved to the top, where an event would be written outside any calendar.
-- **What is the byte limit?** 75 bytes without the line break, as in RFC 5545 and RFC 6350. The caller can choose another.
-- **Is vCard 2.1 covered?** Only where it shares the later syntax. Other character sets and quoted-printable aren't decoded. A quoted-printable line that ends with `=`, before one that starts with a space, is taken as folded, so `hello=` and ` world` give `hello=world` with no damage.
-- **Does "escaped separators never split a value" cover parameters?** No, since the standards give them no backslash escapes. `CN=Doe\, Jo` is two values, `Doe\` and ` Jo`.
-- **Is `TYPE="work,voice"` one value or two?** One, as in RFC 5545, though RFC 6350's examples mean two.
-- **Should the caller say which components can hold which?** They can't. So what follows a lost END is taken as that component's until a sibling of the same name begins. If a calendar's only VTIMEZONE loses its END, the calendar comes back with no events, and they're all in that report's `salvaged`.
-- **Should nesting have a limit?** It has none. A file that's nested millions deep is read and written, but `==` on its components runs out of stack and stops the caller.
-- **Should `write` refuse a value that has no written form of its own,** such as a text with a CR, or a list of one empty item? It writes the nearest one. README.md lists them.
+There are none.
 
 ## Rules that must always hold
 1. A fold does no harm wherever it falls after the first byte of its line, even inside a character.
@@ -23,6 +14,17 @@ SPEC.md is a brief, and leaves these open. Each has the answer that was chosen.
 8. Putting empty lines between the lines of my file, or taking them out, changes nothing that's read from it but the line numbers in its reports.
 
 ## Other rules
+SPEC.md is a brief, and these are decided where it's silent:
+- A damaged component doesn't spoil the one around it. One bad event is left out and reported, and its calendar is kept.
+- Sound components inside a damaged one come with its report. They aren't moved to the top, where an event would be written outside any calendar.
+- The caller doesn't say which components can hold which. So after a lost END:VTIMEZONE, the events come in that report's `salvaged`, unless another VTIMEZONE begins before them.
+- The byte limit is 75 bytes without the line break, as in RFC 5545 and RFC 6350. The caller can choose another.
+- vCard 2.1 is covered only where it shares the later syntax. Other character sets and quoted-printable aren't decoded.
+- In a quoted-printable value, `=` at the end of a line, before a line that starts with a space, is a fold.
+- Parameters have no backslash escapes, so `CN=Doe\, Jo` is two values. `TYPE="work,voice"` is one, as in RFC 5545.
+- Nesting has no limit.
+- A value with no written form of its own is written as the nearest one. README.md lists them.
+
 Reading:
 - A line ends with LF, after any number of CRs. A CR anywhere else is damage. Other control characters are kept.
 - An empty line has nothing before its LF but CRs. Empty lines are skipped before folded lines are rejoined, so a line that starts with a space or a tab continues the nearest one above it that isn't empty. So does a line of nothing but spaces and tabs.
@@ -31,7 +33,7 @@ Reading:
 - A name has letters, digits, `-` and `_`. It keeps its spelling, and is compared in any case. A property has at most one group.
 - BEGIN and END take a name, with or without spaces around it, and no group or parameters.
 - `\n`, `\N`, `\\`, `\,`, `\;` and `\:` are escapes. Any other backslash is an ordinary character.
-- Parameter values have RFC 6868's `^n`, `^'` and `^^`, and no backslash escapes.
+- Parameter values have RFC 6868's `^n`, `^'` and `^^`.
 - A bare parameter, as in `TEL;WORK:`, has no values. A spare `;` is skipped. An unquoted value may have quotes in pairs.
 - A quoted-printable value that ends with `=` is damage, and isn't written either.
 - If a table names a property twice, the later kind is used.

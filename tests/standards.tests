@@ -52,7 +52,7 @@ test values_of {
   ]
 }
 
-// ## Where exports depart from them. NOTES.md has an open question for each of these.
+// ## Where exports depart from them. README.md's limits give each of these.
 
 test "a comma in a parameter separates values unless it's in quotes, even after a backslash" {
   expect values_of(`TEL;TYPE="work,voice":555`, "TYPE") == ["work,voice"]
