@@ -85,7 +85,7 @@ pub fn parse_lossy(input: [u8], kinds: Table) -> Recovered {
 
 // Writes components with CR LF line breaks, folding each line that's over `line_limit` bytes.
 pub fn write(sound: [Component], line_limit: LineLimit = 75) -> Text fails Unwritable {
-  // No line has more than `line_limit` bytes before its CR LF.
+  // No line is empty, or has more than `line_limit` bytes before its CR LF.
   claim if succeeds { folding.lines_fit(result, line_limit) }
 
   // Unfolded, the text has a line for each property, BEGIN and END, in order, and nothing else.

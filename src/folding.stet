@@ -1,6 +1,6 @@
 // Folds long lines, so that none is over the byte limit.
 
-import ./unfolding_rules { gap, lines_in, next_start, unfolded }
+import ./unfolding_rules { gap, is_empty_line, lines_in, next_start, unfolded }
 
 // The most bytes that a written line may have, without its line break. A continuation needs room
 // for its space and a character of four bytes.
@@ -11,7 +11,7 @@ pub spec fn is_one_line(text: [u8]) -> Bool {
   every byte in text { byte != '\r' and byte != '\n' }
 }
 
-// Every line ends with CR LF, and has at most `limit` bytes before that.
+// Every line ends with CR LF, isn't empty, and has at most `limit` bytes before that.
 pub spec fn lines_fit(text: [u8], limit: Int) -> Bool {
   decreases text.size
 
@@ -19,6 +19,7 @@ pub spec fn lines_fit(text: [u8], limit: Int) -> Bool {
   end = text.find_or_end('\n')
   0 < end < text.size
     and text[end - 1] == '\r'
+    and not is_empty_line(text[..end + 1])
     and end - 1 <= limit
     and lines_fit(text[end + 1..], limit)
 }
@@ -27,7 +28,6 @@ pub spec fn lines_fit(text: [u8], limit: Int) -> Bool {
 pub type Folder { pub readonly limit: LineLimit, text: Text }
   claim lines_fit(@text, @limit)
   claim @text.size == 0 or @text[@text.size - 1] == '\n'
-  claim gap(@text) == 0
   claim every line in lines_in(@text) { is_utf8(line) }
 
 // The lines that a reader gets by unfolding the text.
@@ -62,7 +62,7 @@ pub fn Folder.add_line(edit self, line: Str) {
     spec done = line.size - rest.size
 
     invariant 0 <= done and rest.bytes == line.bytes[done..]
-    invariant gap(@text) == 0 and unfolded(@text) == (old self).lines() + [line.bytes[..done]]
+    invariant unfolded(@text) == (old self).lines() + [line.bytes[..done]]
     decreases rest.size
 
     piece = rest.first_bytes(@limit - 1)
@@ -82,7 +82,7 @@ pub fn Folder.finish(take self) -> Text {
 }
 
 proof fn one_more_line(text: [u8], line: [u8], limit: Int) {
-  require lines_fit(text, limit), is_one_line(line), line.size <= limit
+  require lines_fit(text, limit), is_one_line(line), 0 < line.size <= limit
   decreases text.size
   claim lines_fit(text + line + ['\r', '\n'], limit)
 
