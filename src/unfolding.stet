@@ -72,6 +72,9 @@ fn skip_empty_lines(input: [u8]) -> (Size, [u8]) {
   claim result.0 == count_breaks(input[..gap(input)]), result.1 == input[gap(input)..]
   claim result.0 + result.1.size <= input.size
 
+  // This runs after every line, and nearly always finds none.
+  if input is not ['\r' | '\n', ..] { return (0, input) }
+
   var count = 0, rest = input
   while rest.trim_start_chars("\r").strip_prefix("\n") is some(after) {
     spec at = input.size - rest.size
