@@ -1,7 +1,10 @@
 # Notes
 
 ## Open questions
-There are none.
+These are about the `vcard21` option, and each has been decided for now.
+- Should a damaged line still take its continuations? It does if its parameters can be read, even with a bad property name, a stray CR or bytes that aren't UTF-8. If they can't, as in `NOTE;X Y=1;QUOTED-PRINTABLE:a=`, nothing is recognized as quoted-printable, so the next line is read on its own, as it is without the option.
+- What is `ENCODING=b,QUOTED-PRINTABLE` with a CHARSET? A decoded value loses that whole ENCODING, so a CHARSET that stayed would be applied on rereading, against rule 10. So there the CHARSET is applied and dropped.
+- Is a bare `BASE64`, with no `ENCODING=`, exempt from CHARSET? It isn't, since the ticket names only ENCODING.
 
 ## Rules that must always hold
 1. A fold does no harm wherever it falls after the first byte of its line, even inside a character.
@@ -11,7 +14,10 @@ There are none.
 5. Nothing is dropped in silence: damage is reported by the line numbers of my file, and sound components are kept.
 6. No value that I write can pass for another property or component.
 7. No file, however broken, crashes or hangs the parser.
-8. Putting empty lines between the lines of my file, or taking them out, changes nothing that's read from it but the line numbers in its reports.
+8. Putting empty lines between the lines of my file, or taking them out, changes nothing that's read from it but the line numbers in its reports. The one exception is with the `vcard21` option, where an empty line straight after a soft break ends the value.
+9. Encoded text is only ever text. No encoded byte acts as a separator or ends a line, and no line that continues a value passes for a property, BEGIN or END.
+10. Whatever I read with the `vcard21` option can be written, and reads back the same, with the option or without.
+11. The option changes nothing for a file with no quoted-printable and no CHARSET, and doesn't slow it down.
 
 ## Other rules
 SPEC.md is a brief, and these are decided where it's silent:
@@ -19,7 +25,7 @@ SPEC.md is a brief, and these are decided where it's silent:
 - Sound components inside a damaged one come with its report. They aren't moved to the top, where an event would be written outside any calendar.
 - The caller doesn't say which components can hold which. So after a lost END:VTIMEZONE, the events come in that report's `salvaged`, unless another VTIMEZONE begins before them.
 - The byte limit is 75 bytes without the line break, as in RFC 5545 and RFC 6350. The caller can choose another.
-- vCard 2.1 is covered only where it shares the later syntax. Other character sets and quoted-printable aren't decoded.
+- vCard 2.1's soft breaks, quoted-printable and character sets are read only with the `vcard21` option, which goes by each property's parameters, whatever the VERSION.
 - In a quoted-printable value, `=` at the end of a line, before a line that starts with a space, is a fold.
 - Parameters have no backslash escapes, so `CN=Doe\, Jo` is two values. `TYPE="work,voice"` is one, as in RFC 5545.
 - Nesting has no limit.
@@ -35,8 +41,19 @@ Reading:
 - `\n`, `\N`, `\\`, `\,`, `\;` and `\:` are escapes. Any other backslash is an ordinary character.
 - Parameter values have RFC 6868's `^n`, `^'` and `^^`.
 - A bare parameter, as in `TEL;WORK:`, has no values. A spare `;` is skipped. An unquoted value may have quotes in pairs.
-- A quoted-printable value that ends with `=` is damage, and isn't written either.
+- A value is quoted-printable if it has `ENCODING=QUOTED-PRINTABLE`, or a parameter named `QUOTED-PRINTABLE`. Without the option, one that ends with `=` is damage. Such a value is never written.
 - If a table names a property twice, the later kind is used.
+
+Reading with the `vcard21` option:
+- Folds are rejoined first. If a quoted-printable value then ends with `=`, that's dropped, and the next rejoined line continues the value, whatever it says. A byte order mark there is a part of the value. This repeats, and may fall inside `=C3` or a character.
+- An empty line or the file's end straight after a soft break ends the value.
+- Such a property runs from its first line to its last continuation, and a problem in it has its first line's number.
+- In a text, list or fields value, `=` and two hex digits, in either case, are one byte, and any other `=` is itself. An encoded byte is never a separator or a part of a backslash escape.
+- An encoded CR LF, CR or LF is one LF. `\n` is a line break of its own, even after `=0D`.
+- A raw quoted-printable value is joined but stays encoded, with all its parameters. If it then isn't UTF-8, or still ends with `=`, that's damage.
+- CHARSET gives the set of a value's bytes, encoded or plain, unless the value is raw and quoted-printable, or its ENCODING is `b` or `BASE64`. With none, it's UTF-8, as the rest of the line always is.
+- CHARSET may be UTF-8, Windows-1252, ISO-8859-1 or US-ASCII, in any case. The last two are read as Windows-1252, whose five unassigned bytes are the characters of the same number. Any other, an empty or bare one, or more than one, even if they agree, is `bad_charset`.
+- A property loses the parameters that were applied to it: CHARSET, and each that said quoted-printable, with any other values that it had. BEGIN and END aren't properties, so those parameters still damage them.
 
 Damage:
 - An END closes the nearest open component of its name, and any that are still open inside that one are damaged.
