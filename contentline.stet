@@ -46,7 +46,9 @@ pub Damaged is Shown {
 
 // Reads a file's components, and fails if any of it is damaged. The input is bytes, since a file
 // with a fold inside a character isn't UTF-8 until it's unfolded.
-pub fn parse(input: [u8], kinds: Table) -> List<Component> fails Damaged {
+//
+// With `vcard21`, it also reads the soft breaks of vCard 2.1.
+pub fn parse(input: [u8], kinds: Table, vcard21: Bool = false) -> List<Component> fails Damaged {
   // It accepts just the files that are well formed, and returns all that their lines say, in order.
   spec tokens = nesting_rules.tokens_of(unfolding_rules.lines_in(input), kinds)
   claim succeeds == nesting_rules.is_well_formed(tokens)
@@ -54,14 +56,14 @@ pub fn parse(input: [u8], kinds: Table) -> List<Component> fails Damaged {
   claim never panics
   claim terminates
 
-  var recovered = parse_lossy(input, kinds)
+  var recovered = parse_lossy(input, kinds, vcard21)
   if not recovered.damage.is_empty() { fail Damaged { damage: recovered.damage.take() } }
   recovered.components.take()
 }
 
 // Reads a file's sound components, and reports the rest. A damaged component is left out of the one
-// around it, which is still sound.
-pub fn parse_lossy(input: [u8], kinds: Table) -> Recovered {
+// around it, which is still sound. `vcard21` is as for `parse`.
+pub fn parse_lossy(input: [u8], kinds: Table, vcard21: Bool = false) -> Recovered {
   // A file that's well formed is read whole, and any other has some damage.
   spec tokens = nesting_rules.tokens_of(unfolding_rules.lines_in(input), kinds)
   claim result.damage.is_empty() == nesting_rules.is_well_formed(tokens)
@@ -80,7 +82,7 @@ pub fn parse_lossy(input: [u8], kinds: Table) -> Recovered {
   claim never panics
   claim terminates
 
-  nesting.build(input, kinds)
+  nesting.build(input, kinds, vcard21)
 }
 
 // Writes components with CR LF line breaks, folding each line that's over `line_limit` bytes.

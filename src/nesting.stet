@@ -13,6 +13,7 @@ import ./nesting_rules {
 import ./problems { Problem, Reason }
 import ./properties { Parts, Table }
 import ./property_rules { parts_bytes }
+import ./soft_breaks
 import ./unfolding { Line }
 import ./unfolding_rules { lines_in, numbered }
 
@@ -82,7 +83,7 @@ type Builder {
 // Files that were joined together have one of these before each part.
 const byte_order_mark = "\u{feff}"
 
-pub fn build(input: [u8], kinds: Table) -> Recovered {
+pub fn build(input: [u8], kinds: Table, vcard21: Bool = false) -> Recovered {
   spec tokens = tokens_of(lines_in(input), kinds)
   claim result.damage.is_empty() == is_well_formed(tokens)
   claim if result.damage.is_empty() { outlines(result.components) == tokens }
@@ -98,13 +99,13 @@ pub fn build(input: [u8], kinds: Table) -> Recovered {
   // A component with no END stops where its sibling begins, but only the rest of the file tells
   // that it has none. So such a file is read again, once those components are known.
   unended = {
-    recovered = read_file(input, kinds, Set())
+    recovered = read_file(input, kinds, vcard21, Set())
     found = unended_in(recovered.damage)
     if found.is_empty() { return recovered }
     found
   }
 
-  read_file(input, kinds, unended)
+  read_file(input, kinds, vcard21, unended)
 }
 
 fn unended_in(damage: [Damage]) -> Set<Int> {
@@ -122,7 +123,7 @@ fn unended_in(damage: [Damage]) -> Set<Int> {
   found
 }
 
-fn read_file(input: [u8], kinds: Table, take unended: Set<Int>) -> Recovered {
+fn read_file(input: [u8], kinds: Table, vcard21: Bool, take unended: Set<Int>) -> Recovered {
   spec tokens = tokens_of(lines_in(input), kinds)
   spec source = placed(numbered(input, 0), kinds)
   proved require are_unsound(unended, source)
@@ -144,16 +145,17 @@ fn read_file(input: [u8], kinds: Table, take unended: Set<Int>) -> Recovered {
   spec var seen = List<Token>()
   spec var done = List<Placed>()
   proof damage_rules.numbers_ascend(input, 0, kinds)
-  for line in unfolding.lines(input) {
-    invariant builder.source == source and builder.latest() <= _rest.lines_read
-    invariant done + placed(_rest.remaining(), kinds) == source
+  var lines = unfolding.lines(input)
+  while soft_breaks.next_line(edit lines, vcard21) is some(line) {
+    invariant builder.source == source and builder.latest() <= lines.lines_read
+    invariant done + placed(lines.remaining(), kinds) == source
     invariant every each in done { builder.accounts_for(each) }
     invariant seen == tokens_in(done) and builder.follows_runs(seen.size)
     invariant identical(builder.unended, old unended)
-    invariant seen + tokens_of(_rest.lines_left(), kinds) == tokens
+    invariant seen + tokens_of(lines.lines_left(), kinds) == tokens
     invariant if builder.is_clean() { nested(seen) == builder.nesting() }
     invariant if nested(seen) is not none and builder.unended.is_empty() { builder.is_clean() }
-    decreases _rest.lines_left().size
+    decreases lines.lines_left().size
 
     bytes = line.bytes.strip_prefix(byte_order_mark) else line.bytes
     if bytes.trim().is_empty() { continue }

@@ -20,6 +20,12 @@ pub fn has(parameters: [Parameter], name: Str, value: Str) -> Bool {
   })
 }
 
+// vCard 2.1 has both `ENCODING=QUOTED-PRINTABLE` and a bare `QUOTED-PRINTABLE`.
+pub fn say_quoted_printable(parameters: [Parameter]) -> Bool {
+  has(parameters, "ENCODING", "QUOTED-PRINTABLE")
+    or parameters.any(parameter => names.same(parameter.name, "QUOTED-PRINTABLE"))
+}
+
 const ends_name = ascii_set("=;:")
 const ends_value = ascii_set(",;:")
 const needs_caret = ascii_set("^\"\r\n")

@@ -72,9 +72,7 @@ pub fn split_line(bytes: [u8]) -> Parts fails Reason {
 fn has_soft_break(line: Str, found: [Parameter]) -> Bool {
   claim result == (line.bytes.last() == '=' and is_quoted_printable(parameters_bytes(found)))
 
-  if not line.ends_with("=") { return false }
-  parameters.has(found, "ENCODING", "QUOTED-PRINTABLE")
-    or found.any(parameter => names.same(parameter.name, "QUOTED-PRINTABLE"))
+  line.ends_with("=") and parameters.say_quoted_printable(found)
 }
 
 fn split_name(full_name: Str) -> (Str?, Str) fails Reason {
@@ -83,6 +81,24 @@ fn split_name(full_name: Str) -> (Str?, Str) fails Reason {
   name = after else return (none, before)
   if not names.is_name(name) { fail :bad_name }
   (before, name)
+}
+
+// A line's parameters, and how many of its bytes come before its value.
+pub data Head { parameters: List<Parameter>, size: Size }
+
+// Finds the head of a line that `split_line` may refuse, for its name or for its bytes. If it isn't
+// UTF-8, the parameters have ? for each byte that isn't ASCII.
+pub fn head_of(bytes: [u8]) -> Head? {
+  if bytes.utf8() is some(line) { return head_of_text(line) }
+  masked: List<Ascii> = bytes.map(byte => Ascii.of(byte) else '?')
+  head_of_text(masked.as_str())
+}
+
+fn head_of_text(line: Str) -> Head? {
+  var rest = line[line.bytes.find_in_or_end(ends_name)..]
+  found = parameters.read_all(edit rest) catch _ { return none }
+  value = try rest.strip_prefix(":")
+  Head { parameters: found, size: line.size - value.size }
 }
 
 pub fn decode(take parts: Parts, kinds: Table) -> Property {

@@ -1,0 +1,34 @@
+// Joins the lines of a quoted-printable value. In vCard 2.1, one that ends with = goes on in the
+// next line, which has no space before it.
+
+import ./parameters
+import ./properties
+import ./unfolding { Line, Lines }
+
+// The next unfolded line. With `vcard21`, it comes with all the lines that continue its value.
+pub fn next_line(edit lines: Lines, vcard21: Bool) -> Line? {
+  var line = try lines.next()
+  if vcard21 and is_continued(line.bytes) { add_continuations(edit line, edit lines) }
+  line
+}
+
+fn is_continued(line: [u8]) -> Bool {
+  line.last() == '='
+    and properties.head_of(line) is some(head)
+    and parameters.say_quoted_printable(head.parameters)
+}
+
+// Drops the = that `line` ends with, and appends what follows it.
+fn add_continuations(edit line: Line, edit lines: Lines) {
+  loop {
+    _ = line.bytes.pop()
+
+    // An empty line was skipped. Phones write one after a soft break to end the value.
+    if lines.lines_read > line.last { return }
+
+    next = lines.next() else return
+    line.bytes.extend(next.bytes)
+    line.last = next.last
+    if next.bytes.last() != '=' { return }
+  }
+}
