@@ -6,6 +6,7 @@ import ./damage_rules {
   Placed, blames_no_sound_component, is_in_sound_component, tokens_in, invents_nothing, is_accurate,
   is_entry_from, is_from, is_kept_or_reported, keeps_sound_components, placed, reason_against,
 }
+import ./encodings { Split }
 import ./names
 import ./nesting_rules {
   Token, entries_outline, is_well_formed, nested, outlines, token_of, token_of_parts, tokens_of,
@@ -162,7 +163,18 @@ fn read_file(input: [u8], kinds: Table, vcard21: Bool, take unended: Set<Int>) -
     spec token = token_of(line.bytes, kinds) else never
     spec before = builder
     spec done += [Placed { token, first: line.first, last: line.last }]
-    builder.add_line(properties.split_line(bytes), line, kinds) catch reason {
+    {
+      if vcard21 {
+        Split { parts, decoded } = encodings.split_line(bytes)
+        builder.add_line(
+          if decoded is some(value) { Parts { ..parts, value } } else { parts },
+          line,
+          kinds,
+        )
+      } else {
+        builder.add_line(properties.split_line(bytes), line, kinds)
+      }
+    } catch reason {
       builder.add_problem(reason, line)
     }
 

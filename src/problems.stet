@@ -11,6 +11,7 @@ pub table Reason    | message: Str {
   unmatched_end     | "this END has no BEGIN"
   never_ended       | "this BEGIN has no END"
   outside_component | "the property is outside any component"
+  bad_charset       | "CHARSET has to be just one of UTF-8, Windows-1252, ISO-8859-1 and US-ASCII"
 }
 
 pub Reason is Shown {

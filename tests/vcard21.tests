@@ -1,6 +1,6 @@
 // What the `vcard21` option reads. In these files, ¶ is CR LF, ‹E9› is one byte, and QP stands for
 // ENCODING=QUOTED-PRINTABLE.
-import contentline { Component, Damage, Problem, Property, Reason, Recovered, Table, Value }
+import contentline { Component, Damage, Entry, Problem, Property, Reason, Recovered, Table, Value }
 
 fn kinds() -> Table {
   Table([("FN", :text), ("NOTE", :text), ("CATEGORIES", :list), ("N", :fields)])
@@ -118,4 +118,63 @@ test "what continues a damaged line doesn't pass for a BEGIN" {
 
 test "a line whose parameters can't be read has no soft break" {
   expect problems_of("X;A B=1;QP:a=¶junk¶") == [(2, :bad_name), (3, :no_colon)]
+}
+
+// ## Character sets
+
+// The lines of a sound card, as they're written once they've been read.
+fn rewritten(lines: Str) -> Text {
+  entries: List<Entry> = properties_of(lines).map(property => :property(property))
+  written = contentline.write([Component { name: "VCARD", entries }]).replace("\r\n", "¶")
+  written.trim_prefix("BEGIN:VCARD¶")
+    .trim_suffix("END:VCARD¶")
+    .replace("ENCODING=QUOTED-PRINTABLE", "QP")
+}
+
+test rewritten {
+  "FN;charset=windows-1252:Ren‹E9›e ‹80›¶"     => "FN:Renée €¶"
+  "FN;A=1;CHARSET=\"utf-8\";B=é:é¶"            => "FN;A=1;B=é:é¶"
+  "g.N;A=é;CHARSET=ISO-8859-1:‹93›,‹94›;‹FF›¶" => "g.N;A=é:“,”;ÿ¶"
+  `X-TOWN;CHARSET=Windows-1252:K‹F6›ln\,¶`     => `X-TOWN:Köln\,¶`
+  "FN;CHARSET=US-ASCII:é¶"                     => "FN:Ã©¶"
+  "FN;ENCODING=8BIT;CHARSET=US-ASCII:=E9=¶"    => "FN;ENCODING=8BIT:=E9=¶"
+  "X;BASE64;CHARSET=UTF-8:AA==¶"               => "X;BASE64:AA==¶"
+  "X;ENCODING=B;CHARSET=KOI8-R:AA==¶"          => "X;ENCODING=B;CHARSET=KOI8-R:AA==¶"
+  "FN;CHARSET=US-ASCII;ENCODING=base64:é¶"     => "FN;CHARSET=US-ASCII;ENCODING=base64:é¶"
+  "X;CHARSET=US-ASCII;QP:é=E9¶"                => "X;CHARSET=US-ASCII;QP:é=E9¶"
+}
+
+test "every byte is a character of Windows-1252" {
+  // From 0x80 to 0x9f, as in the WHATWG's Encoding Standard.
+  numbers = [
+    0x20ac, 0x81, 0x201a, 0x192, 0x201e, 0x2026, 0x2020, 0x2021, 0x2c6, 0x2030, 0x160, 0x2039,
+    0x152, 0x8d, 0x17d, 0x8f, 0x90, 0x2018, 0x2019, 0x201c, 0x201d, 0x2022, 0x2013, 0x2014, 0x2dc,
+    0x2122, 0x161, 0x203a, 0x153, 0x9d, 0x17e, 0x178,
+  ]
+
+  charset = each("Windows-1252", "iso-8859-1", "us-ascii")
+  for byte in 0..256 {
+    if u8(byte) is '\r' | '\n' { continue }
+    [:text(text)] = values_of("FN;CHARSET={charset}:‹{byte.hex(2)}›¶") else panic("FN is text")
+    expect text.char_list().map(char => Int(char)) == [numbers.get(byte - 0x80) else byte]
+  }
+}
+
+test problems_of {
+  "FN;CHARSET=KOI8-R:a¶"                => [(2, :bad_charset)]
+  "X;CHARSET=Shift_JIS:‹93›‹FA›¶"       => [(2, :bad_charset)]
+  "FN;CHARSET=UTF8:a¶"                  => [(2, :bad_charset)]
+  "FN;CHARSET=:a¶"                      => [(2, :bad_charset)]
+  "FN;CHARSET:a¶"                       => [(2, :bad_charset)]
+  "FN;CHARSET=UTF-8,UTF-8:a¶"           => [(2, :bad_charset)]
+  "FN;CHARSET=UTF-8;CHARSET=UTF-8:a¶"   => [(2, :bad_charset)]
+  "FN;CHARSET=UTF-8;CHARSET:a¶"         => [(2, :bad_charset)]
+  "FN:‹E9›¶"                            => [(2, :not_utf8)]
+  "FN;CHARSET=UTF-8:‹E9›¶"              => [(2, :not_utf8)]
+  "FN;CHARSET=US-ASCII;P=‹E9›:a¶"       => [(2, :not_utf8)]
+  "X;CHARSET=US-ASCII;QP:‹E9›¶"         => [(2, :not_utf8)]
+  "X;CHARSET=US-ASCII;ENCODING=b:‹E9›¶" => [(2, :not_utf8)]
+  "FN;CHARSET=US-ASCII:‹E9›\rTEL:1¶"    => [(2, :stray_cr)]
+  "F N;CHARSET=US-ASCII:‹E9›¶"          => [(2, :bad_name)]
+  "END;CHARSET=UTF-8:VCARD¶"            => [(2, :bad_delimiter)]
 }
