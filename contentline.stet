@@ -47,7 +47,8 @@ pub Damaged is Shown {
 // Reads a file's components, and fails if any of it is damaged. The input is bytes, since a file
 // with a fold inside a character isn't UTF-8 until it's unfolded.
 //
-// With `vcard21`, it also reads the soft breaks and character sets of vCard 2.1.
+// With `vcard21`, it also reads the soft breaks, quoted-printable and character sets of vCard 2.1.
+// A property that's decoded loses the parameters that were applied to it.
 pub fn parse(input: [u8], kinds: Table, vcard21: Bool = false) -> List<Component> fails Damaged {
   // It accepts just the files that are well formed, and returns all that their lines say, in order.
   spec tokens = nesting_rules.tokens_of(unfolding_rules.lines_in(input), kinds)

@@ -1,37 +1,42 @@
-// Turns a line whose value is in another character set into the parts of an ordinary one.
+// Turns a line whose value is quoted-printable, or in another character set, into the parts of an
+// ordinary one.
 
 import ./charsets { is_charset }
 import ./names
-import ./parameters { Parameter }
+import ./parameters { Parameter, says_quoted_printable }
 import ./problems { Reason }
-import ./properties { Parts }
+import ./properties { Parts, Table }
+import ./quoted_printable
 
 // Parts only borrow their value, so one that was decoded comes beside them, to be used in its
 // place. The parts are then without the parameters that were applied.
 pub data Split { parts: Parts, decoded: Text? = none }
 
 // Splits a line as `properties.split_line` does, and decodes its value if that's encoded.
-pub fn split_line(bytes: [u8]) -> Split fails Reason {
+pub fn split_line(bytes: [u8], kinds: Table) -> Split fails Reason {
   // Most lines need nothing more than this, so it's tried first.
   parts = properties.split_line(bytes) catch reason {
     head = properties.head_of(bytes) else fail reason
-    if not head.parameters.any(is_charset) { fail reason }
+    if not names_encoding(head.parameters) { fail reason }
     start = properties.split_line(bytes[..head.size])
-    if not is_encoded(start) { fail reason }
+    if not needs_decoding(start, kinds) { fail reason }
     return decode(start, bytes[head.size..])
   }
 
-  if not is_encoded(parts) { return Split { parts } }
+  if not needs_decoding(parts, kinds) { return Split { parts } }
   value = parts.value
   decode(parts, value)
 }
 
-fn is_encoded(parts: Parts) -> Bool {
+fn names_encoding(found: [Parameter]) -> Bool {
+  found.any(parameter => is_charset(parameter) or says_quoted_printable(parameter))
+}
+
+fn needs_decoding(parts: Parts, kinds: Table) -> Bool {
   // A BEGIN or an END that lost its parameters would pass for a sound one.
-  parts.parameters.any(is_charset)
-    and not names.is_reserved(parts.name)
-    and not parameters.say_quoted_printable(parts.parameters)
-    and not is_base64(parts.parameters)
+  if not names_encoding(parts.parameters) or names.is_reserved(parts.name) { return false }
+  if parts.parameters.any(says_quoted_printable) { return kinds.kind_of(parts.name) != :raw }
+  not is_base64(parts.parameters)
 }
 
 fn is_base64(found: [Parameter]) -> Bool {
@@ -40,10 +45,22 @@ fn is_base64(found: [Parameter]) -> Bool {
 
 fn decode(take parts: Parts, value: [u8]) -> Split fails Reason {
   var kept = take parts.parameters
-  charset = charsets.given_by(kept)
-  kept.retain(parameter => not is_charset(parameter))
+  is_quoted = kept.any(says_quoted_printable)
+  kept.retain(parameter => not says_quoted_printable(parameter))
 
-  decoded = charsets.decode(value, charset)
+  // This goes by the parameters that stay, so that no CHARSET is left for a rereading to apply.
+  var charset = charsets.Charset.utf8
+  if not is_base64(kept) {
+    charset = charsets.given_by(kept)
+    kept.retain(parameter => not is_charset(parameter))
+  }
+
+  decoded = if is_quoted {
+    charsets.decode(quoted_printable.unquote(value), charset)
+  } else {
+    charsets.decode(value, charset)
+  }
+
   if decoded.has('\r') { fail :stray_cr }
   Split {
     parts: Parts { group: parts.group, name: parts.name, parameters: kept, value: "" },

@@ -31,7 +31,7 @@ pub fn add_escaped(edit out: Text, text: Str) {
 
 // The character that a backslash and `code` stand for. `\:` isn't standard, but Apple's and
 // Google's exports have it.
-fn unescaped_char(code: u8) -> Ascii? {
+pub fn unescaped_char(code: u8) -> Ascii? {
   match code {
     'n' | 'N' => '\n'
     '\\' | ',' | ';' | ':' => Ascii(code)

@@ -165,7 +165,7 @@ fn read_file(input: [u8], kinds: Table, vcard21: Bool, take unended: Set<Int>) -
     spec done += [Placed { token, first: line.first, last: line.last }]
     {
       if vcard21 {
-        Split { parts, decoded } = encodings.split_line(bytes)
+        Split { parts, decoded } = encodings.split_line(bytes, kinds)
         builder.add_line(
           if decoded is some(value) { Parts { ..parts, value } } else { parts },
           line,

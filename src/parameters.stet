@@ -21,9 +21,10 @@ pub fn has(parameters: [Parameter], name: Str, value: Str) -> Bool {
 }
 
 // vCard 2.1 has both `ENCODING=QUOTED-PRINTABLE` and a bare `QUOTED-PRINTABLE`.
-pub fn say_quoted_printable(parameters: [Parameter]) -> Bool {
-  has(parameters, "ENCODING", "QUOTED-PRINTABLE")
-    or parameters.any(parameter => names.same(parameter.name, "QUOTED-PRINTABLE"))
+pub fn says_quoted_printable(parameter: Parameter) -> Bool {
+  names.same(parameter.name, "QUOTED-PRINTABLE")
+    or (names.same(parameter.name, "ENCODING")
+      and parameter.values.any(value => names.same(value, "QUOTED-PRINTABLE")))
 }
 
 const ends_name = ascii_set("=;:")

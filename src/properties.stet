@@ -72,7 +72,7 @@ pub fn split_line(bytes: [u8]) -> Parts fails Reason {
 fn has_soft_break(line: Str, found: [Parameter]) -> Bool {
   claim result == (line.bytes.last() == '=' and is_quoted_printable(parameters_bytes(found)))
 
-  line.ends_with("=") and parameters.say_quoted_printable(found)
+  line.ends_with("=") and found.any(parameters.says_quoted_printable)
 }
 
 fn split_name(full_name: Str) -> (Str?, Str) fails Reason {

@@ -15,7 +15,7 @@ pub fn next_line(edit lines: Lines, vcard21: Bool) -> Line? {
 fn is_continued(line: [u8]) -> Bool {
   line.last() == '='
     and properties.head_of(line) is some(head)
-    and parameters.say_quoted_printable(head.parameters)
+    and head.parameters.any(parameters.says_quoted_printable)
 }
 
 // Drops the = that `line` ends with, and appends what follows it.

@@ -1,6 +1,8 @@
 // What the `vcard21` option reads. In these files, ¶ is CR LF, ‹E9› is one byte, and QP stands for
 // ENCODING=QUOTED-PRINTABLE.
-import contentline { Component, Damage, Entry, Problem, Property, Reason, Recovered, Table, Value }
+import contentline {
+  Component, Damage, Entry, Parameter, Problem, Property, Reason, Recovered, Table, Value,
+}
 
 fn kinds() -> Table {
   Table([("FN", :text), ("NOTE", :text), ("CATEGORIES", :list), ("N", :fields)])
@@ -177,4 +179,88 @@ test problems_of {
   "FN;CHARSET=US-ASCII:‹E9›\rTEL:1¶"    => [(2, :stray_cr)]
   "F N;CHARSET=US-ASCII:‹E9›¶"          => [(2, :bad_name)]
   "END;CHARSET=UTF-8:VCARD¶"            => [(2, :bad_delimiter)]
+}
+
+// ## Quoted-printable
+
+test "a phone's name is decoded, and written as an ordinary property" {
+  lines = "FN;CHARSET=UTF-8;LANGUAGE=de;QP:=5A=6F=C3=¶=AB=20=4d=¶¶TEL;CELL:555¶"
+  language = Parameter { name: "LANGUAGE", values: ["de"] }
+  expect properties_of(lines) == [
+    Property { name: "FN", parameters: [language], value: :text("Zoë M") },
+    Property { name: "TEL", parameters: [Parameter { name: "CELL" }], value: :raw("555") },
+  ]
+
+  expect rewritten(lines) == "FN;LANGUAGE=de:Zoë M¶TEL;CELL:555¶"
+
+  without_option = contentline.parse_lossy(file("BEGIN:VCARD¶{lines}END:VCARD¶"), kinds())
+  expect without_option.components.is_empty()
+  expect without_option.damage.map(report => report.problems)
+    == [[Problem { line: 2, reason: :soft_break }, Problem { line: 3, reason: :no_colon }]]
+}
+
+test "the lines of a note don't pass for an END or a property" {
+  expect properties_of("NOTE;QUOTED-PRINTABLE:Call=0D=0A=¶END:VCARD=0D=¶TEL:1 + 1 = 2=3D¶")
+    == [Property { name: "NOTE", value: :text("Call\nEND:VCARD\nTEL:1 + 1 = 2=") }]
+}
+
+test "only plain separators and escapes count" {
+  expect values_of(`N;QP:Doe=3B Jr;Ann,Bea=2C B;=5Cn\;¶`)
+    == [:fields([["Doe; Jr"], ["Ann", "Bea, B"], [`\n;`]])]
+}
+
+test "a character set applies to encoded and plain bytes" {
+  lines = "FN;charset=windows-1252:Ren‹E9›e ‹80›¶CATEGORIES;CHARSET=ISO-8859-1;QP:caf=E9,=93a=94¶"
+    + `X-TOWN;CHARSET=Windows-1252:K‹F6›ln\,¶`
+  expect properties_of(lines) == [
+    Property { name: "FN", value: :text("Renée €") },
+    Property { name: "CATEGORIES", value: :list(["café", "“a”"]) },
+    Property { name: "X-TOWN", value: :raw(`Köln\,`) },
+  ]
+}
+
+test "a raw value stays encoded, and a fold isn't a soft break" {
+  lines = "X-MEMO;CHARSET=Shift_JIS;QP:=93=FA=0D=¶=0Aa¶NOTE;QP:Zo=¶ C3=A=¶B hello=¶ world¶"
+  expect values_of(lines) == [:raw("=93=FA=0D=0Aa"), :text("Zoë hello=world")]
+  expect rewritten(lines) == "X-MEMO;CHARSET=Shift_JIS;QP:=93=FA=0D=0Aa¶NOTE:Zoë hello=world¶"
+}
+
+test "a problem has the number of its property's first line" {
+  damaged = "BEGIN:VCARD¶NOTE;QP:a=¶b=¶=E9¶FN;CHARSET=KOI8-R:a¶X-A;QP:a==¶¶END:VCARD¶"
+  expect recovered(damaged + "BEGIN:VCARD¶FN:Bo¶END:VCARD¶")
+    == bo_after(8, [(2, :not_utf8), (5, :bad_charset), (6, :soft_break)])
+}
+
+fn items_of(quoted: Str) -> List<Text> {
+  [:list(items)] = values_of("CATEGORIES;QP:{quoted}¶") else panic("CATEGORIES is a list")
+  items
+}
+
+test items_of {
+  ""                               => []
+  "=,=4,=4G,==41,=+1,=3D41,=3D=¶¶" => ["=", "=4", "=4G", "=A", "=+1", "=41", "="]
+  "a==¶¶"                          => ["a="]
+  "‹C3›=a9,=C3‹A9›,=00"            => ["é", "é", "\u{0}"]
+  `\=6E,\=2C,\=5C,\=3A,\=,\`       => [`\n`, `\,`, `\\`, `\:`, `\=`, `\`]
+  `=5C,=5Cn,=5C\,,\\=6E,\\,\q`     => [`\`, `\n`, `\,`, `\n`, `\`, `\q`]
+  `\=¶,\N\:`                       => [",\n:"]
+  "=0D=0A,=0d,=0A,=0D=¶=0a"        => ["\n", "\n", "\n", "\n"]
+  `=0A=0D,=0D=0D=0A,=0D\n`         => ["\n\n", "\n\n", "\n\n"]
+}
+
+test "only the parameters that were applied are lost" {
+  expect rewritten("FN;A;quoted-printable;B;encoding=8BIT,Quoted-Printable;C:=41¶") == "FN;A;B;C:A¶"
+  expect rewritten("FN;ENCODING=b;QP;CHARSET=KOI8-R:=C3=A9¶") == "FN;ENCODING=b;CHARSET=KOI8-R:é¶"
+  expect rewritten("FN;QP,b;CHARSET=US-ASCII:=E9¶") == "FN:é¶"
+}
+
+test "a decoded value is damaged by what would damage a plain one" {
+  expect problems_of("FN;QP:a\rb¶N;QP:=C3;=A9¶FN;QP;P=‹E9›:a¶")
+    == [(2, :stray_cr), (3, :not_utf8), (4, :not_utf8)]
+}
+
+test "a BEGIN or an END isn't decoded, whatever the table says" {
+  lines = file("BEGIN:VCARD¶END;QP:=56CARD¶END:VCARD¶")
+  damage = contentline.parse_lossy(lines, Table([("END", :text)]), vcard21: true).damage
+  expect damage.map(report => report.problems) == [[Problem { line: 2, reason: :bad_delimiter }]]
 }
