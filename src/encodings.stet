@@ -12,20 +12,26 @@ import ./quoted_printable
 // place. The parts are then without the parameters that were applied.
 pub data Split { parts: Parts, decoded: Text? = none }
 
-// Splits a line as `properties.split_line` does, and decodes its value if that's encoded.
-pub fn split_line(bytes: [u8], kinds: Table) -> Split fails Reason {
+// Splits a line as `properties.split_line` does. With `vcard21`, it decodes a value that's encoded.
+pub inline fn split_line(bytes: [u8], kinds: Table, vcard21: Bool) -> Split fails Reason {
   // Most lines need nothing more than this, so it's tried first.
   parts = properties.split_line(bytes) catch reason {
-    head = properties.head_of(bytes) else fail reason
-    if not names_encoding(head.parameters) { fail reason }
-    start = properties.split_line(bytes[..head.size])
-    if not needs_decoding(start, kinds) { fail reason }
-    return decode(start, bytes[head.size..])
+    if not vcard21 or not bytes.has(';') { fail reason }
+    return split_refused_line(bytes, reason, kinds)
   }
 
-  if not needs_decoding(parts, kinds) { return Split { parts } }
+  if not vcard21 or not needs_decoding(parts, kinds) { return Split { parts } }
   value = parts.value
   decode(parts, value)
+}
+
+// A line that's refused as it stands may only have a value that isn't decoded yet.
+fn split_refused_line(bytes: [u8], reason: Reason, kinds: Table) -> Split fails Reason {
+  head = properties.head_of(bytes) else fail reason
+  if not names_encoding(head.parameters) { fail reason }
+  parts = properties.split_line(bytes[..head.size])
+  if not needs_decoding(parts, kinds) { fail reason }
+  decode(parts, bytes[head.size..])
 }
 
 fn names_encoding(found: [Parameter]) -> Bool {

@@ -164,16 +164,12 @@ fn read_file(input: [u8], kinds: Table, vcard21: Bool, take unended: Set<Int>) -
     spec before = builder
     spec done += [Placed { token, first: line.first, last: line.last }]
     {
-      if vcard21 {
-        Split { parts, decoded } = encodings.split_line(bytes, kinds)
-        builder.add_line(
-          if decoded is some(value) { Parts { ..parts, value } } else { parts },
-          line,
-          kinds,
-        )
-      } else {
-        builder.add_line(properties.split_line(bytes), line, kinds)
-      }
+      Split { parts, decoded } = encodings.split_line(bytes, kinds, vcard21)
+      builder.add_line(
+        if decoded is some(value) { Parts { ..parts, value } } else { parts },
+        line,
+        kinds,
+      )
     } catch reason {
       builder.add_problem(reason, line)
     }

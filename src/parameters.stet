@@ -32,7 +32,7 @@ const ends_value = ascii_set(",;:")
 const needs_caret = ascii_set("^\"\r\n")
 
 // Reads the parameters at the start of `rest`, and moves past them.
-pub fn read_all(edit rest: Str) -> List<Parameter> fails Reason {
+pub inline fn read_all(edit rest: Str) -> List<Parameter> fails Reason {
   spec whole = parameters_at(old rest)
   claim if succeeds { whole == (parameters_bytes(result), rest.bytes) }
   claim if fails reason { whole fails reason }

@@ -48,7 +48,7 @@ pub data Parts { group: Str?, name: Str, parameters: List<Parameter>, value: Str
 
 const ends_name = ascii_set(";:")
 
-pub fn split_line(bytes: [u8]) -> Parts fails Reason {
+pub simd fn split_line(bytes: [u8]) -> Parts fails Reason {
   claim if succeeds { parts_in(bytes) == parts_bytes(result) }
   claim if fails reason { parts_in(bytes) fails reason }
 

@@ -6,16 +6,21 @@ import ./properties
 import ./unfolding { Line, Lines }
 
 // The next unfolded line. With `vcard21`, it comes with all the lines that continue its value.
-pub fn next_line(edit lines: Lines, vcard21: Bool) -> Line? {
+pub inline fn next_line(edit lines: Lines, vcard21: Bool) -> Line? {
   var line = try lines.next()
   if vcard21 and is_continued(line.bytes) { add_continuations(edit line, edit lines) }
   line
 }
 
+const colon_or_clue = ascii_set(":\"Qq")
+
 fn is_continued(line: [u8]) -> Bool {
-  line.last() == '='
-    and properties.head_of(line) is some(head)
-    and head.parameters.any(parameters.says_quoted_printable)
+  if line.last() != '=' { return false }
+
+  // Base64 often ends with = too. With no Q or quote before the colon, its parameters needn't be
+  // read twice.
+  if line.get(line.find_in_or_end(colon_or_clue)) == ':' { return false }
+  properties.head_of(line) is some(head) and head.parameters.any(parameters.says_quoted_printable)
 }
 
 // Drops the = that `line` ends with, and appends what follows it.

@@ -30,7 +30,7 @@ pub spec fn Line.numbered(self) -> Numbered {
 pub spec fn Lines.remaining(self) -> List<Numbered> { unfolding_rules.numbered(@rest, @lines_read) }
 
 pub Lines is Iterator {
-  fn next(edit self) -> Line? {
+  inline fn next(edit self) -> Line? {
     claim (old self).lines_left()
       == if result is some(line) { [line.bytes] + @lines_left() } else { [] }
     claim (old self).remaining()
