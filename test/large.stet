@@ -19,9 +19,9 @@ const card = """
   """
 
 // Reads a file, checks how much of it is sound and damaged, and returns the sound part as written.
-fn rewrite(title: Str, file: Str, sound: Int, damaged: Int) -> Text {
+fn rewrite(title: Str, file: Str, sound: Int, damaged: Int, vcard21: Bool = false) -> Text {
   start = Clock.monotonic()
-  recovered = contentline.parse_lossy(file, Table([("NOTE", :text), ("N", :fields)]))
+  recovered = contentline.parse_lossy(file, Table([("NOTE", :text), ("N", :fields)]), vcard21)
   if (recovered.components.size, recovered.damage.size) != (sound, damaged) {
     panic("{title}: {recovered.components.size} sound and {recovered.damage.size} damaged")
   }
@@ -35,6 +35,34 @@ fn rewrite(title: Str, file: Str, sound: Int, damaged: Int) -> Text {
 
 fn check_unchanged(title: Str, file: Str, sound: Int) {
   if rewrite(title, file, sound, 0) != file { panic("{title}: the file changed") }
+}
+
+const phone_card = """
+  BEGIN:VCARD
+  VERSION:2.1
+  N;CHARSET=UTF-8;ENCODING=QUOTED-PRINTABLE:=44=6F=65;=5A=6F=C3=
+  =AB;;;
+  NOTE;CHARSET=Windows-1252;QUOTED-PRINTABLE:5 =80=0D=0A=
+
+  TEL;CELL:555-0100
+  END:VCARD
+
+  """
+
+fn check_vcard21() {
+  cards = rewrite("phone cards", phone_card.repeat(count), count, 0, vcard21: true)
+  ordinary = "BEGIN:VCARD\nVERSION:2.1\nN:Doe;Zoë;;;\nNOTE:5 €\\n\nTEL;CELL:555-0100\nEND:VCARD\n"
+  if cards != ordinary.replace("\n", "\r\n").repeat(count) { panic("phone cards: not decoded") }
+
+  note = "NOTE;ENCODING=QUOTED-PRINTABLE:" + "=C3=\r\n=A9=\r\n".repeat(1_000_000) + ".\r\n"
+  joined = rewrite("soft breaks", "BEGIN:VCARD\r\n{note}END:VCARD\r\n", 1, 0, vcard21: true)
+  if joined.replace("\r\n ", "")
+      != "BEGIN:VCARD\r\nNOTE:{"é".repeat(1_000_000)}.\r\nEND:VCARD\r\n" {
+    panic("soft breaks: not decoded")
+  }
+
+  wide = "N" + ";P;QUOTED-PRINTABLE".repeat(count) + ":" + "\\=2C,==\n".repeat(count)
+  _ = rewrite("wide and broken", "BEGIN:A\n{wide}\nEND:A\n", 1, 0, vcard21: true)
 }
 
 fn main() {
@@ -57,4 +85,6 @@ fn main() {
   gap = "\n".repeat(5_000_000)
   joined = rewrite("empty lines", "BEGIN:VCARD\nFN:A{gap} nn{gap}END:VCARD\n", 1, 0)
   if joined != "BEGIN:VCARD\r\nFN:Ann\r\nEND:VCARD\r\n" { panic("empty lines: not rejoined") }
+
+  check_vcard21()
 }
