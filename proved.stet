@@ -201,7 +201,7 @@ pub fn recovered_file_reads_back(input: [u8], kinds: Table, limit: LineLimit) ->
   recovered = contentline.parse_lossy(input, kinds)
   sound = recovered.components + recovered.damage.flat_map(damage => damage.salvaged)
   prove every component in sound { can_write(component) and is_all_exact(component, kinds) } by {
-    rewriting_rules.read_component_is_exact(component, input, kinds)
+    rewriting_rules.read_component_is_exact(component, input, kinds, false)
   }
 
   file_reads_back(sound, kinds, limit)

@@ -1,6 +1,8 @@
 // The character sets that a value's CHARSET may name.
 
+import ./encoding_rules { as_utf8, charset_in, windows_1252_text }
 import ./names
+import ./parameter_rules { parameters_bytes }
 import ./parameters { Parameter }
 import ./problems { Reason }
 
@@ -10,6 +12,9 @@ pub fn is_charset(parameter: Parameter) -> Bool { names.same(parameter.name, "CH
 
 // The set that some parameters give. A guess could garble a value in silence, so there's none.
 pub fn given_by(found: [Parameter]) -> Charset fails Reason {
+  claim if succeeds { charset_in(parameters_bytes(found)) == result }
+  claim if fails reason { charset_in(parameters_bytes(found)) fails reason }
+
   at = found.find_where(is_charset) else return :utf8
   if found[at + 1..].any(is_charset) { fail :bad_charset }
   [name] = found[at].values else fail :bad_charset
@@ -26,6 +31,9 @@ pub fn given_by(found: [Parameter]) -> Charset fails Reason {
 }
 
 pub fn decode(bytes: [u8], charset: Charset) -> Text fails Reason {
+  claim if succeeds { as_utf8(bytes, charset) == result.bytes }
+  claim if fails reason { as_utf8(bytes, charset) fails reason }
+
   match charset {
     :utf8 => bytes.utf8() else fail :not_utf8
     :windows_1252 => from_windows_1252(bytes)
@@ -33,13 +41,15 @@ pub fn decode(bytes: [u8], charset: Charset) -> Text fails Reason {
 }
 
 fn from_windows_1252(bytes: [u8]) -> Text {
+  claim result.bytes == windows_1252_text(bytes)
+
   var text = ""
   for byte in bytes { text.push_char(windows_1252_char(byte)) }
   text
 }
 
 // Every other byte is the character of the same number, even the five that are unassigned.
-table windows_1252_char(byte: u8) -> Char {
+pub table windows_1252_char(byte: u8) -> Char {
   0x80 => '€'
   0x82 => '‚'
   0x83 => 'ƒ'

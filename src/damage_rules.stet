@@ -2,18 +2,19 @@
 
 import ./components { Component, Entry }
 import ./nesting { Damage, Recovered }
-import ./nesting_rules { Token, is_one_component, outline, token_of }
+import ./nesting_rules { Token, is_one_component, outline, token_of, tokens_of }
 import ./problems { Problem, Reason }
 import ./properties { Table }
 import ./property_rules { property_bytes }
+import ./soft_break_rules { lines_read, numbered_lines }
 import ./unfolding_rules { Numbered }
 
 // A line that isn't blank, and the file's own numbers for its first and last parts.
 pub spec data Placed { token: Token, first: Int, last: Int }
 
-pub spec fn placed(lines: [Numbered], kinds: Table) -> List<Placed> {
+pub spec fn placed(lines: [Numbered], kinds: Table, vcard21: Bool) -> List<Placed> {
   lines.flat_map(line => {
-    if token_of(line.bytes, kinds) is some(token) {
+    if token_of(line.bytes, kinds, vcard21) is some(token) {
       [Placed { token, first: line.first, last: line.last }]
     } else {
       []
@@ -151,23 +152,42 @@ pub spec fn is_ascending(file: [Placed]) -> Bool {
   }
 }
 
-pub proof fn numbers_ascend(input: [u8], lines_before: Int, kinds: Table) {
-  spec file = placed(unfolding_rules.numbered(input, lines_before), kinds)
+proof fn placing_keeps_order(lines: [Numbered], last: Int, kinds: Table, vcard21: Bool) {
+  spec file = placed(lines, kinds, vcard21)
 
-  decreases input.size
+  require soft_break_rules.come_after(lines, last)
+  decreases lines.size
 
-  claim is_ascending(file), every line in file { line.first > lines_before }
+  claim is_ascending(file), every line in file { line.first > last }
 
-  end = unfolding_rules.line_end(input)
-  if unfolding_rules.gap(input) > 0 {
-    numbers_ascend(input[input.find_or_end('\n') + 1..], lines_before + 1, kinds)
-  } else if end < input.size {
-    numbers_ascend(
-      input[end + 1..],
-      lines_before + 1 + unfolding_rules.count_breaks(input[..end]),
-      kinds,
-    )
+  if lines.size > 0 {
+    placing_keeps_order(lines[1..], lines[0].last, kinds, vcard21)
+    prove file == placed(lines[..1], kinds, vcard21) + placed(lines[1..], kinds, vcard21)
   }
+}
+
+pub proof fn numbers_ascend(input: [u8], kinds: Table, vcard21: Bool) {
+  claim is_ascending(placed(numbered_lines(input, vcard21), kinds, vcard21))
+
+  soft_break_rules.numbering_keeps_order(input, 0)
+  soft_break_rules.joining_keeps_order(unfolding_rules.numbered(input, 0), 0)
+  placing_keeps_order(numbered_lines(input, vcard21), 0, kinds, vcard21)
+}
+
+proof fn placing_keeps_tokens(lines: [Numbered], kinds: Table, vcard21: Bool) {
+  decreases lines.size
+  claim tokens_in(placed(lines, kinds, vcard21))
+    == tokens_of(lines.map(line => line.bytes), kinds, vcard21)
+
+  if lines.size > 0 { placing_keeps_tokens(lines[1..], kinds, vcard21) }
+}
+
+pub proof fn numbers_change_no_token(input: [u8], kinds: Table, vcard21: Bool) {
+  claim tokens_in(placed(numbered_lines(input, vcard21), kinds, vcard21))
+    == tokens_of(lines_read(input, vcard21), kinds, vcard21)
+
+  unfolding_rules.numbering_keeps_lines(input, 0)
+  placing_keeps_tokens(numbered_lines(input, vcard21), kinds, vcard21)
 }
 
 pub spec fn says(file: [Placed], token: Token) -> Bool {

@@ -2,18 +2,29 @@
 // ordinary one.
 
 import ./charsets { is_charset }
+import ./encoding_rules { converted, has_encoding, is_encoded, parts_read, rescued }
 import ./names
+import ./parameter_rules { parameters_bytes }
 import ./parameters { Parameter, says_quoted_printable }
 import ./problems { Reason }
 import ./properties { Parts, Table }
+import ./property_rules { PartsBytes, parts_bytes }
 import ./quoted_printable
 
 // Parts only borrow their value, so one that was decoded comes beside them, to be used in its
 // place. The parts are then without the parameters that were applied.
 pub data Split { parts: Parts, decoded: Text? = none }
 
+pub spec fn Split.bytes(self) -> PartsBytes {
+  parts = parts_bytes(@parts)
+  if @decoded is some(value) { PartsBytes { ..parts, value: value.bytes } } else { parts }
+}
+
 // Splits a line as `properties.split_line` does. With `vcard21`, it decodes a value that's encoded.
 pub inline fn split_line(bytes: [u8], kinds: Table, vcard21: Bool) -> Split fails Reason {
+  claim if succeeds { parts_read(bytes, kinds, vcard21) == result.bytes() }
+  claim if fails reason { parts_read(bytes, kinds, vcard21) fails reason }
+
   // Most lines need nothing more than this, so it's tried first.
   parts = properties.split_line(bytes) catch reason {
     if not vcard21 or not bytes.has(';') { fail reason }
@@ -27,6 +38,9 @@ pub inline fn split_line(bytes: [u8], kinds: Table, vcard21: Bool) -> Split fail
 
 // A line that's refused as it stands may only have a value that isn't decoded yet.
 fn split_refused_line(bytes: [u8], reason: Reason, kinds: Table) -> Split fails Reason {
+  claim if succeeds { rescued(bytes, reason, kinds) == result.bytes() }
+  claim if fails failure { rescued(bytes, reason, kinds) fails failure }
+
   head = properties.head_of(bytes) else fail reason
   if not names_encoding(head.parameters) { fail reason }
   parts = properties.split_line(bytes[..head.size])
@@ -35,10 +49,14 @@ fn split_refused_line(bytes: [u8], reason: Reason, kinds: Table) -> Split fails 
 }
 
 fn names_encoding(found: [Parameter]) -> Bool {
+  claim result == has_encoding(parameters_bytes(found))
+
   found.any(parameter => is_charset(parameter) or says_quoted_printable(parameter))
 }
 
 fn needs_decoding(parts: Parts, kinds: Table) -> Bool {
+  claim result == is_encoded(parts.name, parameters_bytes(parts.parameters), kinds)
+
   // A BEGIN or an END that lost its parameters would pass for a sound one.
   if not names_encoding(parts.parameters) or names.is_reserved(parts.name) { return false }
   if parts.parameters.any(says_quoted_printable) { return kinds.kind_of(parts.name) != :raw }
@@ -46,19 +64,30 @@ fn needs_decoding(parts: Parts, kinds: Table) -> Bool {
 }
 
 fn is_base64(found: [Parameter]) -> Bool {
+  claim result == encoding_rules.has_base64(parameters_bytes(found))
+
   parameters.has(found, "ENCODING", "b") or parameters.has(found, "ENCODING", "BASE64")
 }
 
 fn decode(take parts: Parts, value: [u8]) -> Split fails Reason {
+  claim if succeeds { converted(parts_bytes(old parts), value) == result.bytes() }
+  claim if fails reason { converted(parts_bytes(old parts), value) fails reason }
+
+  spec all = parameters_bytes(parts.parameters)
+  spec others = all.filter(parameter => not encoding_rules.names_quoted_printable(parameter))
   var kept = take parts.parameters
   is_quoted = kept.any(says_quoted_printable)
+  prove is_quoted == property_rules.is_quoted_printable(all)
   kept.retain(parameter => not says_quoted_printable(parameter))
+  prove parameters_bytes(kept) == others
 
   // This goes by the parameters that stay, so that no CHARSET is left for a rereading to apply.
   var charset = charsets.Charset.utf8
   if not is_base64(kept) {
     charset = charsets.given_by(kept)
     kept.retain(parameter => not is_charset(parameter))
+    prove parameters_bytes(kept)
+      == others.filter(parameter => not encoding_rules.names_charset(parameter))
   }
 
   decoded = if is_quoted {

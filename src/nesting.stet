@@ -6,6 +6,7 @@ import ./damage_rules {
   Placed, blames_no_sound_component, is_in_sound_component, tokens_in, invents_nothing, is_accurate,
   is_entry_from, is_from, is_kept_or_reported, keeps_sound_components, placed, reason_against,
 }
+import ./encoding_rules
 import ./encodings { Split }
 import ./names
 import ./nesting_rules {
@@ -14,9 +15,9 @@ import ./nesting_rules {
 import ./problems { Problem, Reason }
 import ./properties { Parts, Table }
 import ./property_rules { parts_bytes }
+import ./soft_break_rules { joined_if, lines_read, numbered_lines }
 import ./soft_breaks
 import ./unfolding { Line }
-import ./unfolding_rules { lines_in, numbered }
 
 part nesting_proofs
 
@@ -85,10 +86,10 @@ type Builder {
 const byte_order_mark = "\u{feff}"
 
 pub fn build(input: [u8], kinds: Table, vcard21: Bool = false) -> Recovered {
-  spec tokens = tokens_of(lines_in(input), kinds)
+  spec tokens = tokens_of(lines_read(input, vcard21), kinds, vcard21)
   claim result.damage.is_empty() == is_well_formed(tokens)
   claim if result.damage.is_empty() { outlines(result.components) == tokens }
-  spec source = placed(numbered(input, 0), kinds)
+  spec source = placed(numbered_lines(input, vcard21), kinds, vcard21)
   claim every damage in result.damage { is_accurate(damage, source) }
   claim every line in source { is_kept_or_reported(line, result) }
   claim keeps_sound_components(tokens, result), invents_nothing(result, source)
@@ -125,8 +126,8 @@ fn unended_in(damage: [Damage]) -> Set<Int> {
 }
 
 fn read_file(input: [u8], kinds: Table, vcard21: Bool, take unended: Set<Int>) -> Recovered {
-  spec tokens = tokens_of(lines_in(input), kinds)
-  spec source = placed(numbered(input, 0), kinds)
+  spec tokens = tokens_of(lines_read(input, vcard21), kinds, vcard21)
+  spec source = placed(numbered_lines(input, vcard21), kinds, vcard21)
   proved require are_unsound(unended, source)
   claim if result.damage.is_empty() {
     is_well_formed(tokens) and outlines(result.components) == tokens
@@ -145,31 +146,32 @@ fn read_file(input: [u8], kinds: Table, vcard21: Bool, take unended: Set<Int>) -
   var builder = Builder { open: [file], unended, source: proof_only(source) }
   spec var seen = List<Token>()
   spec var done = List<Placed>()
-  proof damage_rules.numbers_ascend(input, 0, kinds)
+  proof damage_rules.numbers_ascend(input, kinds, vcard21)
+  proof damage_rules.numbers_change_no_token(input, kinds, vcard21)
   var lines = unfolding.lines(input)
   while soft_breaks.next_line(edit lines, vcard21) is some(line) {
     invariant builder.source == source and builder.latest() <= lines.lines_read
-    invariant done + placed(lines.remaining(), kinds) == source
+    invariant done + placed(joined_if(vcard21, lines.remaining()), kinds, vcard21) == source
     invariant every each in done { builder.accounts_for(each) }
     invariant seen == tokens_in(done) and builder.follows_runs(seen.size)
     invariant identical(builder.unended, old unended)
-    invariant seen + tokens_of(lines.lines_left(), kinds) == tokens
+    invariant seen.is_prefix_of(tokens)
     invariant if builder.is_clean() { nested(seen) == builder.nesting() }
     invariant if nested(seen) is not none and builder.unended.is_empty() { builder.is_clean() }
-    decreases lines.lines_left().size
+    decreases lines.remaining().size
 
     bytes = line.bytes.strip_prefix(byte_order_mark) else line.bytes
     if bytes.trim().is_empty() { continue }
-    spec token = token_of(line.bytes, kinds) else never
+    spec token = token_of(line.bytes, kinds, vcard21) else never
     spec before = builder
     spec done += [Placed { token, first: line.first, last: line.last }]
+    prove source.has(Placed { token, first: line.first, last: line.last })
     {
       Split { parts, decoded } = encodings.split_line(bytes, kinds, vcard21)
-      builder.add_line(
-        if decoded is some(value) { Parts { ..parts, value } } else { parts },
-        line,
-        kinds,
-      )
+      plain = if decoded is some(value) { Parts { ..parts, value } } else { parts }
+      prove encoding_rules.parts_read(bytes, kinds, vcard21) == parts_bytes(plain)
+      prove token == token_of_parts(parts_bytes(plain), kinds)
+      builder.add_line(plain, line, kinds)
     } catch reason {
       builder.add_problem(reason, line)
     }

@@ -1,10 +1,11 @@
 // What a file's lines mean, and how they nest when nothing is wrong. This is only for proofs.
 
 import ./components { Component, Entry }
+import ./encoding_rules { parts_read }
 import ./names { is_spelled_as_name, upper }
 import ./problems { Reason }
 import ./properties { Table }
-import ./property_rules { PartsBytes, PropertyBytes, decoded, parts_in, property_bytes }
+import ./property_rules { PartsBytes, PropertyBytes, decoded, property_bytes }
 
 // What a line says. An END has its name in upper case, since its spelling isn't kept.
 pub spec type Token = begin([u8]) | end([u8]) | property(PropertyBytes) | unreadable(Reason)
@@ -22,16 +23,16 @@ pub spec fn token_of_parts(parts: PartsBytes, kinds: Table) -> Token {
 }
 
 // A blank line says nothing.
-pub spec fn token_of(line: [u8], kinds: Table) -> Token? {
+pub spec fn token_of(line: [u8], kinds: Table, vcard21: Bool) -> Token? {
   opaque
 
   bytes = line.strip_prefix("\u{feff}") else line
   if bytes.trim().size == 0 { return none }
-  token_of_parts(parts_in(bytes), kinds) catch reason { :unreadable(reason) }
+  token_of_parts(parts_read(bytes, kinds, vcard21), kinds) catch reason { :unreadable(reason) }
 }
 
-pub spec fn tokens_of(lines: [List<u8>], kinds: Table) -> List<Token> {
-  lines.flat_map(line => if token_of(line, kinds) is some(token) { [token] } else { [] })
+pub spec fn tokens_of(lines: [List<u8>], kinds: Table, vcard21: Bool) -> List<Token> {
+  lines.flat_map(line => if token_of(line, kinds, vcard21) is some(token) { [token] } else { [] })
 }
 
 // Everything that a component holds, in order.

@@ -117,6 +117,7 @@ pub spec fn parameter_at(text: [u8]) -> (ParameterBytes, [u8]) fails Reason {
 
 pub spec fn parameters_at(text: [u8]) -> (List<ParameterBytes>, [u8]) fails Reason {
   decreases text.size
+  claim if succeeds { result.1.size <= text.size }
 
   if text.first() != ';' { return ([], text) }
   if text.get(1) is some(';' | ':') { return parameters_at(text[1..]) }

@@ -1,5 +1,6 @@
 // The parameters between a property's name and its colon.
 
+import ./encoding_rules
 import ./folding { is_one_line }
 import ./names { is_spelled_as_name }
 import ./parameter_rules {
@@ -22,6 +23,8 @@ pub fn has(parameters: [Parameter], name: Str, value: Str) -> Bool {
 
 // vCard 2.1 has both `ENCODING=QUOTED-PRINTABLE` and a bare `QUOTED-PRINTABLE`.
 pub fn says_quoted_printable(parameter: Parameter) -> Bool {
+  claim result == encoding_rules.names_quoted_printable(parameter_bytes(parameter))
+
   names.same(parameter.name, "QUOTED-PRINTABLE")
     or (names.same(parameter.name, "ENCODING")
       and parameter.values.any(value => names.same(value, "QUOTED-PRINTABLE")))

@@ -6,8 +6,8 @@ import ./parameters { Parameter }
 import ./problems { Reason, Unwritable }
 import ./parameter_rules { parameters_bytes, written_parameters }
 import ./property_rules {
-  decoded, property_bytes, is_quoted_printable, is_writable, name_part, parts_bytes, parts_in,
-  written_property,
+  decoded, head_bytes, head_in, head_in_text, property_bytes, is_quoted_printable, is_writable,
+  name_part, parts_bytes, parts_in, written_property,
 }
 import ./values { Kind, Value }
 
@@ -89,12 +89,16 @@ pub data Head { parameters: List<Parameter>, size: Size }
 // Finds the head of a line that `split_line` may refuse, for its name or for its bytes. If it isn't
 // UTF-8, the parameters have ? for each byte that isn't ASCII.
 pub fn head_of(bytes: [u8]) -> Head? {
+  claim head_bytes(result) == head_in(bytes)
+
   if bytes.utf8() is some(line) { return head_of_text(line) }
   masked: List<Ascii> = bytes.map(byte => Ascii.of(byte) else '?')
   head_of_text(masked.as_str())
 }
 
 fn head_of_text(line: Str) -> Head? {
+  claim head_bytes(result) == head_in_text(line)
+
   var rest = line[line.bytes.find_in_or_end(ends_name)..]
   found = parameters.read_all(edit rest) catch _ { return none }
   value = try rest.strip_prefix(":")

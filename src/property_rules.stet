@@ -9,7 +9,7 @@ import ./parameter_rules {
   ParameterBytes, has_value, parameters_at, parameters_bytes, reread, with_lf, written_parameters,
 }
 import ./problems { Reason }
-import ./properties { Parts, Property, Table }
+import ./properties { Head, Parts, Property, Table }
 import ./values { Kind, Value }
 
 pub spec fn escaped_value(value: Value) -> [u8] {
@@ -89,6 +89,36 @@ pub spec fn parts_in(line: [u8]) -> PartsBytes fails Reason {
   if rest.first() != ':' { fail :no_colon }
   if line.last() == '=' and is_quoted_printable(parameters) { fail :soft_break }
   PartsBytes { group, name, parameters, value: rest[1..] }
+}
+
+pub spec data HeadBytes { parameters: List<ParameterBytes>, size: Int }
+
+// A line, or if it isn't UTF-8, a copy with ? for each byte that isn't ASCII.
+pub spec fn legible(line: [u8]) -> [u8] {
+  claim result.size == line.size
+
+  if is_utf8(line) {
+    line
+  } else {
+    line.map(byte => if byte < 128 { byte } else { '?' })
+  }
+}
+
+pub spec fn head_in_text(text: [u8]) -> HeadBytes? {
+  claim if result is some(head) { 0 <= head.size <= text.size }
+
+  size = text.find_where(byte => byte is ';' | ':') else text.size
+  (parameters, rest) = parameters_at(text[size..]) catch _ { return none }
+  if rest.first() != ':' { return none }
+  HeadBytes { parameters, size: text.size - rest.size + 1 }
+}
+
+// A line's parameters and where its value starts, whatever its name and its bytes are.
+pub spec fn head_in(line: [u8]) -> HeadBytes? { head_in_text(legible(line)) }
+
+pub spec fn head_bytes(found: Head?) -> HeadBytes? {
+  head = try found
+  HeadBytes { parameters: parameters_bytes(head.parameters), size: head.size }
 }
 
 // A value and a property as a proof reads them.

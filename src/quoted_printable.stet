@@ -1,15 +1,22 @@
 // Rewrites a quoted-printable value with backslash escapes, so that it can be split and unescaped
 // as any other is. This works on bytes, since the character set applies to what's decoded.
 
+import ./encoding_rules { byte_in, unquoted }
 import ./escaping
 
 const starts_code = ascii_set("=\\")
 
 // Replaces each encoded byte with itself, escaped if it would otherwise be more than text.
 pub fn unquote(written: [u8]) -> List<u8> {
+  claim result == unquoted(written)
+
   var out = List<u8>(), rest = written
   loop {
+    invariant out + unquoted(rest) == unquoted(written)
+    decreases rest.size
+
     at = rest.find_in_or_end(starts_code)
+    prove every i in 0..at + 1 { unquoted(rest) == rest[..i] + unquoted(rest[i..]) }
     out.extend(rest[..at])
     if at == rest.size { return out }
     rest = rest[at..]
@@ -34,6 +41,8 @@ pub fn unquote(written: [u8]) -> List<u8> {
 
 // The byte that `written` starts with, if it starts with = and two hex digits.
 fn encoded_byte(written: [u8]) -> u8? {
+  claim result == byte_in(written)
+
   ['=', high, low, ..] = written else return none
   u8(16 * (try high.to_digit(16)) + (try low.to_digit(16)))
 }

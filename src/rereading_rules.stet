@@ -43,8 +43,8 @@ proof fn delimiter_is_split(keyword: [u8], name: [u8]) {
 
 proof fn delimiters_are_read(name: [u8], kinds: Table) {
   require is_spelled_as_name(name)
-  claim token_of(begin_line(name), kinds) == Token.begin(name)
-  claim token_of(end_line(name), kinds) == Token.end(upper(name))
+  claim token_of(begin_line(name), kinds, false) == Token.begin(name)
+  claim token_of(end_line(name), kinds, false) == Token.end(upper(name))
 
   delimiter_is_split("BEGIN", name)
   delimiter_is_split("END", name)
@@ -53,17 +53,17 @@ proof fn delimiters_are_read(name: [u8], kinds: Table) {
 
 proof fn property_is_read(property: Property, kinds: Table) {
   require is_writable(property), is_utf8(written_property(property))
-  claim token_of(written_property(property), kinds)
+  claim token_of(written_property(property), kinds, false)
     == Token.property(decoded(reread_parts(property), kinds))
 
   property_rules.line_reads_back(property)
-  unfold token_of(written_property(property), kinds)
+  unfold token_of(written_property(property), kinds, false)
 }
 
 proof fn component_is_read(component: Component, kinds: Table) {
   require can_write(component), every line in component_lines(component) { is_utf8(line) }
   decreases (component_lines(component).size, 0)
-  claim tokens_of(component_lines(component), kinds) == reread_outline(component, kinds)
+  claim tokens_of(component_lines(component), kinds, false) == reread_outline(component, kinds)
 
   delimiters_are_read(component.name, kinds)
   entries_are_read(component.entries, kinds)
@@ -75,7 +75,7 @@ proof fn entries_are_read(entries: [Entry], kinds: Table) {
   require every entry in entries { can_write_entry(entry) }, every line in lines { is_utf8(line) }
   decreases (lines.size, 1)
 
-  claim tokens_of(lines, kinds) == reread_entries(entries, kinds)
+  claim tokens_of(lines, kinds, false) == reread_entries(entries, kinds)
 
   if entries.size > 0 {
     prove lines == entry_lines(entries[0]) + entries[1..].flat_map(entry => entry_lines(entry))
@@ -124,7 +124,7 @@ pub proof fn file_is_read(components: [Component], kinds: Table) {
   require every line in file_lines(components) { is_utf8(line) }
   decreases components.size
 
-  claim tokens_of(file_lines(components), kinds) == tokens
+  claim tokens_of(file_lines(components), kinds, false) == tokens
   claim nested(tokens) == Nesting { closed: tokens }
 
   if components.last() is some(last) {

@@ -4,6 +4,7 @@
 import ./component_rules { can_write }
 import ./components { Component }
 import ./damage_rules { is_from, placed }
+import ./encoding_rules { parts_read }
 import ./escaping_rules {
   bytes_of, escaped, escaped_items, fields_in, is_exact_list, items_in, joined, parts_of, unescaped,
   written_fields, written_list, written_lists,
@@ -15,10 +16,11 @@ import ./parameter_rules {
 }
 import ./properties { Property, Table }
 import ./property_rules {
-  decoded, decoded_value, escaped_value, is_exact, is_writable, parts_in, property_bytes,
-  value_bytes,
+  PartsBytes, decoded, decoded_value, escaped_value, is_exact, is_writable, parts_in,
+  property_bytes, value_bytes,
 }
 import ./rereading_rules { is_all_exact }
+import ./soft_break_rules
 import ./unfolding_rules { Numbered }
 import ./values { Kind, Value }
 import ./folding { is_one_line }
@@ -144,28 +146,66 @@ proof fn read_parameters_are_exact(text: [u8]) {
   }
 }
 
-proof fn read_parts_are_exact(line: [u8]) {
+spec fn are_exact_parts(parts: PartsBytes) -> Bool {
+  is_spelled_as_name(parts.name)
+    and (if parts.group is some(group) { is_spelled_as_name(group) })
+    and are_exact(parts.parameters)
+    and is_one_line(parts.value)
+    and not (ends_with_equals(parts.value) and property_rules.is_quoted_printable(parts.parameters))
+}
+
+proof fn split_parts_are_exact(line: [u8]) {
   require not line.has('\n')
-  claim if parts_in(line) returns parts {
-    is_spelled_as_name(parts.name)
-      and (if parts.group is some(group) { is_spelled_as_name(group) })
-      and are_exact(parts.parameters)
-      and is_one_line(parts.value)
-      and not (ends_with_equals(parts.value)
-        and property_rules.is_quoted_printable(parts.parameters))
-  }
+  claim if parts_in(line) returns parts { are_exact_parts(parts) }
 
   size = line.find_where(byte => byte is ';' | ':') else line.size
   if not line.has('\r') { read_parameters_are_exact(line[size..]) }
 }
 
-proof fn read_property_is_exact(line: [u8], kinds: Table, property: Property) {
-  require not line.has('\n'), token_of(line, kinds) == Token.property(property_bytes(property))
+proof fn unquoting_adds_no_lf(written: [u8]) {
+  require not written.has('\n')
+  decreases written.size
+  claim not encoding_rules.unquoted(written).has('\n')
+
+  if written.size > 0 {
+    unquoting_adds_no_lf(written[encoding_rules.unit_size(written)..])
+  }
+}
+
+proof fn windows_1252_adds_no_lf(bytes: [u8]) {
+  require not bytes.has('\n')
+  claim not encoding_rules.windows_1252_text(bytes).has('\n')
+}
+
+proof fn converted_parts_are_exact(parts: PartsBytes, value: [u8]) {
+  require are_exact_parts(parts), not value.has('\n')
+  claim if encoding_rules.converted(parts, value) returns found { are_exact_parts(found) }
+
+  unquoting_adds_no_lf(value)
+  windows_1252_adds_no_lf(value)
+  windows_1252_adds_no_lf(encoding_rules.unquoted(value))
+}
+
+proof fn read_parts_are_exact(line: [u8], kinds: Table, vcard21: Bool) {
+  require not line.has('\n')
+  claim if parts_read(line, kinds, vcard21) returns parts { are_exact_parts(parts) }
+
+  split_parts_are_exact(line)
+  if parts_in(line) returns parts { converted_parts_are_exact(parts, parts.value) }
+  if property_rules.head_in(line) is some(head) and parts_in(line[..head.size]) returns parts {
+    split_parts_are_exact(line[..head.size])
+    converted_parts_are_exact(parts, line[head.size..])
+  }
+}
+
+proof fn read_property_is_exact(line: [u8], kinds: Table, vcard21: Bool, property: Property) {
+  require not line.has('\n'),
+    token_of(line, kinds, vcard21) == Token.property(property_bytes(property))
   claim is_writable(property), is_exact(property, kinds)
 
   bytes = line.strip_prefix("\u{feff}") else line
-  parts = parts_in(bytes)
-  read_parts_are_exact(bytes)
+  parts = parts_read(bytes, kinds, vcard21)
+  read_parts_are_exact(bytes, kinds, vcard21)
   prove property_bytes(property) == decoded(parts, kinds)
   prove every at, parameter in property.parameters {
     parameter_rules.parameter_bytes(parameter) == parts.parameters[at]
@@ -190,15 +230,21 @@ proof fn unfolded_lines_have_no_lf(input: [u8]) {
   }
 }
 
-proof fn read_entries_are_exact(component: Component, lines: [Numbered], kinds: Table) {
-  require every line in lines { not line.bytes.has('\n') }, is_from(component, placed(lines, kinds))
+proof fn read_entries_are_exact(
+  component: Component,
+  lines: [Numbered],
+  kinds: Table,
+  vcard21: Bool,
+) {
+  require every line in lines { not line.bytes.has('\n') },
+    is_from(component, placed(lines, kinds, vcard21))
   claim can_write(component), is_all_exact(component, kinds)
 
   prove is_spelled_as_name(component.name) by {
     begin = lines.first_where(
-      line => token_of(line.bytes, kinds) == Token.begin(component.name.bytes)
+      line => token_of(line.bytes, kinds, vcard21) == Token.begin(component.name.bytes)
     ) else never
-    unfold token_of(begin.bytes, kinds)
+    unfold token_of(begin.bytes, kinds, vcard21)
   }
 
   prove every entry in component.entries {
@@ -207,24 +253,30 @@ proof fn read_entries_are_exact(component: Component, lines: [Numbered], kinds: 
       :component(child) => can_write(child) and is_all_exact(child, kinds)
     }
   } by {
-    if entry is :component(child) { read_entries_are_exact(child, lines, kinds) }
+    if entry is :component(child) { read_entries_are_exact(child, lines, kinds, vcard21) }
     if entry is :property(property) {
       line = lines.first_where(
-        line => token_of(line.bytes, kinds) == Token.property(property_bytes(property))
+        line => token_of(line.bytes, kinds, vcard21) == Token.property(property_bytes(property))
       ) else never
-      read_property_is_exact(line.bytes, kinds, property)
+      read_property_is_exact(line.bytes, kinds, vcard21, property)
     }
   }
 }
 
-pub proof fn read_component_is_exact(component: Component, input: [u8], kinds: Table) {
-  spec lines = unfolding_rules.numbered(input, 0)
+pub proof fn read_component_is_exact(
+  component: Component,
+  input: [u8],
+  kinds: Table,
+  vcard21: Bool,
+) {
+  spec lines = soft_break_rules.numbered_lines(input, vcard21)
 
-  require is_from(component, placed(lines, kinds))
+  require is_from(component, placed(lines, kinds, vcard21))
 
   claim can_write(component), is_all_exact(component, kinds)
 
   unfolded_lines_have_no_lf(input[unfolding_rules.gap(input)..])
   unfolding_rules.numbering_keeps_lines(input, 0)
-  read_entries_are_exact(component, lines, kinds)
+  soft_break_rules.joining_adds_no_lf(unfolding_rules.numbered(input, 0))
+  read_entries_are_exact(component, lines, kinds, vcard21)
 }

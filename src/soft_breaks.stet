@@ -3,10 +3,23 @@
 
 import ./parameters
 import ./properties
+import ./soft_break_rules { continued, is_broken, joined, joined_if }
 import ./unfolding { Line, Lines }
 
 // The next unfolded line. With `vcard21`, it comes with all the lines that continue its value.
 pub inline fn next_line(edit lines: Lines, vcard21: Bool) -> Line? {
+  claim joined_if(vcard21, (old lines).remaining())
+    == if result is some(line) {
+      [line.numbered()] + joined_if(vcard21, lines.remaining())
+    } else {
+      []
+    }
+
+  claim if result is some(line) {
+    old lines.lines_read < line.first <= line.last <= lines.lines_read
+      and lines.remaining().size < (old lines).remaining().size
+  }
+
   var line = try lines.next()
   if vcard21 and is_continued(line.bytes) { add_continuations(edit line, edit lines) }
   line
@@ -15,17 +28,35 @@ pub inline fn next_line(edit lines: Lines, vcard21: Bool) -> Line? {
 const colon_or_clue = ascii_set(":\"Qq")
 
 fn is_continued(line: [u8]) -> Bool {
+  claim result == is_broken(line)
+
   if line.last() != '=' { return false }
 
   // Base64 often ends with = too. With no Q or quote before the colon, its parameters needn't be
   // read twice.
-  if line.get(line.find_in_or_end(colon_or_clue)) == ':' { return false }
+  at = line.find_in_or_end(colon_or_clue)
+  if line.get(at) == ':' {
+    proof soft_break_rules.plain_head_is_not_broken(line, at)
+    return false
+  }
+
   properties.head_of(line) is some(head) and head.parameters.any(parameters.says_quoted_printable)
 }
 
 // Drops the = that `line` ends with, and appends what follows it.
 fn add_continuations(edit line: Line, edit lines: Lines) {
+  proved require line.bytes.size > 0, line.last <= lines.lines_read
+  spec whole = continued((old line).numbered(), (old lines).remaining())
+  claim [line.numbered()] + joined(lines.remaining()) == whole
+  claim line.first == old line.first, old line.last <= line.last <= lines.lines_read
+  claim lines.remaining().size <= (old lines).remaining().size
+
   loop {
+    invariant line.bytes.size > 0 and continued(line.numbered(), lines.remaining()) == whole
+    invariant old line.last <= line.last <= lines.lines_read
+    invariant lines.remaining().size <= (old lines).remaining().size
+    decreases lines.remaining().size
+
     _ = line.bytes.pop()
 
     // An empty line was skipped. Phones write one after a soft break to end the value.

@@ -27,7 +27,11 @@ pub spec fn Line.numbered(self) -> Numbered {
 }
 
 // The lines that are still to come, with their numbers.
-pub spec fn Lines.remaining(self) -> List<Numbered> { unfolding_rules.numbered(@rest, @lines_read) }
+pub spec fn Lines.remaining(self) -> List<Numbered> {
+  claim if result.first() is some(next) { next.first == @lines_read + 1 }
+
+  unfolding_rules.numbered(@rest, @lines_read)
+}
 
 pub Lines is Iterator {
   inline fn next(edit self) -> Line? {

@@ -1,0 +1,222 @@
+// What joining soft breaks means. This is only for proofs.
+
+import ./names
+import ./parameter_rules {
+  ParameterBytes, parameter_at, parameters_at, value_at, values_at, without_carets,
+}
+import ./property_rules { head_in, is_quoted_printable, legible }
+import ./unfolding_rules { Numbered, lines_in, numbered }
+
+// The line ends with a soft break.
+pub spec fn is_broken(line: [u8]) -> Bool {
+  opaque
+
+  claim if result { line.size > 0 }
+
+  line.last() == '=' and head_in(line) is some(head) and is_quoted_printable(head.parameters)
+}
+
+// Some unfolded lines, once each has taken those that continue its value.
+pub spec fn joined(lines: [Numbered]) -> List<Numbered> {
+  decreases (lines.size, 0)
+
+  line = lines.first() else return []
+  if is_broken(line.bytes) { continued(line, lines[1..]) } else { [line] + joined(lines[1..]) }
+}
+
+// The same, for a line that ends with a soft break and those after it. A number that's skipped is
+// an empty line's, which ends the value.
+pub spec fn continued(line: Numbered, rest: [Numbered]) -> List<Numbered> {
+  require line.bytes.size > 0
+  decreases (rest.size, 1)
+
+  bytes = line.bytes[..line.bytes.size - 1]
+  if rest.size == 0 or rest[0].first != line.last + 1 {
+    return [Numbered { ..line, bytes }] + joined(rest)
+  }
+
+  longer = Numbered { bytes: bytes + rest[0].bytes, first: line.first, last: rest[0].last }
+  if rest[0].bytes.last() == '=' {
+    continued(longer, rest[1..])
+  } else {
+    [longer] + joined(rest[1..])
+  }
+}
+
+pub spec fn joined_if(vcard21: Bool, lines: [Numbered]) -> List<Numbered> {
+  if vcard21 { joined(lines) } else { lines }
+}
+
+// The lines that a file is read as, with their numbers and without.
+pub spec fn numbered_lines(input: [u8], vcard21: Bool) -> List<Numbered> {
+  joined_if(vcard21, numbered(input, 0))
+}
+
+pub spec fn lines_read(input: [u8], vcard21: Bool) -> List<List<u8>> {
+  if vcard21 { joined(numbered(input, 0)).map(line => line.bytes) } else { lines_in(input) }
+}
+
+// ## Joining keeps lines in order, and adds no LF
+
+// Each line starts after the one before it ends, and the first starts after line `last`.
+pub spec fn come_after(lines: [Numbered], last: Int) -> Bool {
+  decreases lines.size
+
+  line = lines.first() else return true
+  last < line.first <= line.last and come_after(lines[1..], line.last)
+}
+
+pub proof fn numbering_keeps_order(input: [u8], lines_before: Int) {
+  decreases input.size
+  claim come_after(numbered(input, lines_before), lines_before)
+
+  end = unfolding_rules.line_end(input)
+  if unfolding_rules.gap(input) > 0 {
+    numbering_keeps_order(input[input.find_or_end('\n') + 1..], lines_before + 1)
+  } else if end < input.size {
+    numbering_keeps_order(
+      input[end + 1..],
+      lines_before + 1 + unfolding_rules.count_breaks(input[..end]),
+    )
+  }
+}
+
+pub proof fn joining_keeps_order(lines: [Numbered], last: Int) {
+  require come_after(lines, last)
+  decreases lines.size
+  claim come_after(joined(lines), last)
+  claim if lines.size > 0 and lines[0].bytes.size > 0 {
+    come_after(continued(lines[0], lines[1..]), last)
+  }
+
+  if lines.size > 0 { joining_keeps_order(lines[1..], lines[0].last) }
+  if lines.size > 1 and lines[0].bytes.size > 0 {
+    joining_keeps_order(lines[2..], lines[1].last)
+    joining_keeps_order([merged(lines[0], lines[1])] + lines[2..], last)
+  }
+}
+
+spec fn merged(line: Numbered, next: Numbered) -> Numbered {
+  require line.bytes.size > 0
+
+  Numbered {
+    bytes: line.bytes[..line.bytes.size - 1] + next.bytes,
+    first: line.first,
+    last: next.last,
+  }
+}
+
+pub spec fn have_no_lf(lines: [Numbered]) -> Bool {
+  every line in lines { not line.bytes.has('\n') }
+}
+
+pub proof fn joining_adds_no_lf(lines: [Numbered]) {
+  require have_no_lf(lines)
+  decreases lines.size
+  claim have_no_lf(joined(lines))
+  claim if lines.size > 0 and lines[0].bytes.size > 0 {
+    have_no_lf(continued(lines[0], lines[1..]))
+  }
+
+  if lines.size > 0 { joining_adds_no_lf(lines[1..]) }
+  if lines.size > 1 and lines[0].bytes.size > 0 {
+    joining_adds_no_lf(lines[2..])
+    joining_adds_no_lf([merged(lines[0], lines[1])] + lines[2..])
+  }
+}
+
+// ## A line with no Q or quote before its first colon isn't quoted-printable
+
+pub spec fn has_no_clue(text: [u8]) -> Bool {
+  decreases text.size
+
+  first = text.first() else return false
+  first == ':' or (first is not '"' | 'Q' | 'q' and has_no_clue(text[1..]))
+}
+
+spec fn has_no_q(text: [u8]) -> Bool {
+  every byte in text { byte is not 'Q' | 'q' }
+}
+
+pub proof fn clue_is_found(text: [u8], at: Int) {
+  require 0 <= at < text.size,
+    text[at] == ':',
+    every byte in text[..at] { byte is not '"' | 'Q' | 'q' }
+  decreases at
+  claim has_no_clue(text)
+
+  if at > 0 { clue_is_found(text[1..], at - 1) }
+}
+
+proof fn start_has_no_clue(text: [u8], size: Int) {
+  require has_no_clue(text), 0 <= size <= text.size, not text[..size].has(':')
+  decreases size
+  claim has_no_q(text[..size]), has_no_clue(text[size..])
+
+  if size > 0 { start_has_no_clue(text[1..], size - 1) }
+}
+
+proof fn carets_add_no_q(written: [u8]) {
+  require has_no_q(written)
+  decreases written.size
+  claim has_no_q(without_carets(written))
+
+  if written.size > 0 { carets_add_no_q(written[1..]) }
+  if written.size > 1 { carets_add_no_q(written[2..]) }
+}
+
+proof fn values_have_no_q(text: [u8], mark: u8) {
+  require has_no_clue(text), mark is '=' | ','
+  decreases text.size
+  claim if values_at(text, mark) returns found {
+    has_no_clue(found.1) and every value in found.0 { has_no_q(value) }
+  }
+
+  if text.first() == mark and value_at(text[1..]) returns first {
+    prove has_no_clue(text[1..]) and text[1..].first() != '"'
+    start_has_no_clue(text[1..], first.0.size)
+    carets_add_no_q(first.0)
+    values_have_no_q(first.1, ',')
+  }
+}
+
+spec fn is_without_q(parameter: ParameterBytes) -> Bool {
+  has_no_q(parameter.name) and every value in parameter.values { has_no_q(value) }
+}
+
+proof fn parameter_has_no_q(text: [u8]) {
+  require has_no_clue(text)
+  claim if parameter_at(text) returns found { is_without_q(found.0) and has_no_clue(found.1) }
+
+  size = text.find_where(byte => byte is '=' | ';' | ':') else text.size
+  start_has_no_clue(text, size)
+  values_have_no_q(text[size..], '=')
+}
+
+proof fn parameters_have_no_q(text: [u8]) {
+  require has_no_clue(text)
+  decreases text.size
+  claim if parameters_at(text) returns found {
+    every parameter in found.0 { is_without_q(parameter) }
+  }
+
+  if text.first() == ';' {
+    parameters_have_no_q(text[1..])
+    parameter_has_no_q(text[1..])
+    if parameter_at(text[1..]) returns first { parameters_have_no_q(first.1) }
+  }
+}
+
+pub proof fn plain_head_is_not_broken(line: [u8], at: Int) {
+  require 0 <= at < line.size,
+    line[at] == ':',
+    every byte in line[..at] { byte is not '"' | 'Q' | 'q' }
+  claim not is_broken(line)
+
+  text = legible(line)
+  size = text.find_where(byte => byte is ';' | ':') else text.size
+  clue_is_found(text, at)
+  start_has_no_clue(text, size)
+  parameters_have_no_q(text[size..])
+  prove names.upper("QUOTED-PRINTABLE")[0] == 'Q'
+}
