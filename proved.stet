@@ -9,6 +9,8 @@ import ./src/problems { Reason, Unwritable }
 import ./src/properties { Property, Table }
 import ./src/property_rules { is_exact, is_writable }
 import ./src/rewriting_rules
+import ./src/redecoding_rules { is_decoded, is_ordinary, is_read_alike }
+import ./src/soft_break_rules { numbered_lines }
 import ./src/unfolding
 import ./src/unfolding_rules {
   ends_inside_line, is_empty_line, is_fold, is_line_start, is_whole_lines, lines_in, numbered,
@@ -194,15 +196,69 @@ pub fn no_value_adds_a_name(
 }
 
 // Whatever is read from any file as sound, or is salvaged, can be written and reads back the same.
-pub fn recovered_file_reads_back(input: [u8], kinds: Table, limit: LineLimit) -> ProofOnly<Bool>
-    fails Unwritable | Damaged {
+// It may be read with the option or without, and is reread without.
+pub fn recovered_file_reads_back(
+  input: [u8],
+  kinds: Table,
+  vcard21: Bool,
+  limit: LineLimit,
+) -> ProofOnly<Bool> fails Unwritable | Damaged {
   claim succeeds and result
 
-  recovered = contentline.parse_lossy(input, kinds)
+  recovered = contentline.parse_lossy(input, kinds, vcard21)
   sound = recovered.components + recovered.damage.flat_map(damage => damage.salvaged)
   prove every component in sound { can_write(component) and is_all_exact(component, kinds) } by {
-    rewriting_rules.read_component_is_exact(component, input, kinds, false)
+    rewriting_rules.read_component_is_exact(component, input, kinds, vcard21)
   }
 
   file_reads_back(sound, kinds, limit)
+}
+
+// What's read with the option also reads back the same with it, so nothing is decoded twice.
+pub fn decoded_file_reads_back(input: [u8], kinds: Table, limit: LineLimit) -> ProofOnly<Bool>
+    fails Unwritable | Damaged {
+  claim succeeds and result
+
+  recovered = contentline.parse_lossy(input, kinds, vcard21: true)
+  sound = recovered.components + recovered.damage.flat_map(damage => damage.salvaged)
+  prove every component in sound {
+    can_write(component)
+      and is_all_exact(component, kinds)
+      and every token in nesting_rules.outline(component) { is_decoded(token, kinds) }
+  } by {
+    rewriting_rules.read_component_is_exact(component, input, kinds, true)
+    redecoding_rules.read_component_is_decoded(component, numbered_lines(input, true), kinds)
+  }
+
+  written = contentline.write(sound, limit)
+  proof rereading_rules.file_is_read(sound, kinds)
+  proof rereading_rules.file_is_unchanged(sound, kinds)
+  prove nesting_rules.tokens_of(lines_in(written), kinds, false) == outlines(sound)
+  proof redecoding_rules.components_are_decoded(sound, kinds)
+  proof redecoding_rules.decoded_file_is_read_alike(written, kinds)
+  reread = contentline.parse(written, kinds, vcard21: true)
+  proof rereading_rules.outlines_tell_files_apart(reread, sound)
+  proof_only(reread == sound)
+}
+
+// With no quoted-printable and no CHARSET, each line has the same numbers and meaning with the
+// option as without. So the file is damaged both ways, or has the same components.
+pub fn option_changes_no_ordinary_file(input: [u8], kinds: Table) -> ProofOnly<Bool> {
+  proved require every line in lines_in(input) { is_ordinary(line) }
+  claim result, is_read_alike(input, kinds)
+
+  proof redecoding_rules.ordinary_file_is_read_alike(input, kinds)
+  a = contentline.parse_lossy(input, kinds)
+  b = contentline.parse_lossy(input, kinds, vcard21: true)
+  proof if a.damage.is_empty() {
+    rereading_rules.outlines_tell_files_apart(a.components, b.components)
+  }
+
+  proof_only(
+    if a.damage.is_empty() {
+      b.damage.is_empty() and a.components == b.components
+    } else {
+      not b.damage.is_empty()
+    }
+  )
 }

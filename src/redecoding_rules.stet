@@ -1,0 +1,174 @@
+// Why the option has nothing to do in an ordinary file, or in one that's written from what it read.
+// This is only for proofs.
+
+import ./components { Component }
+import ./damage_rules { Placed, is_from, placed }
+import ./encoding_rules { converted, has_encoding, is_encoded, parts_read }
+import ./nesting_rules { Token, outline, token_of, tokens_of }
+import ./properties { Table }
+import ./property_rules { PartsBytes, head_in, parts_in }
+import ./soft_break_rules { is_broken, joined, lines_read, numbered_lines }
+import ./unfolding_rules { Numbered, lines_in, numbered }
+
+spec fn without_mark(line: [u8]) -> [u8] { line.strip_prefix("\u{feff}") else line }
+
+// The line isn't continued, and says the same with the option as without.
+spec fn is_left_alone(line: [u8], kinds: Table) -> Bool {
+  not is_broken(line) and token_of(line, kinds, true) == token_of(line, kinds, false)
+}
+
+proof fn lines_are_left_alone(lines: [Numbered], kinds: Table) {
+  require every line in lines { is_left_alone(line.bytes, kinds) }
+  decreases lines.size
+  claim joined(lines) == lines, placed(lines, kinds, true) == placed(lines, kinds, false)
+
+  if lines.size > 0 { lines_are_left_alone(lines[1..], kinds) }
+}
+
+// The option reads the file as the same lines, with the same numbers and meanings.
+pub spec fn is_read_alike(input: [u8], kinds: Table) -> Bool {
+  placed(numbered_lines(input, true), kinds, true)
+      == placed(numbered_lines(input, false), kinds, false)
+    and tokens_of(lines_read(input, true), kinds, true)
+      == tokens_of(lines_read(input, false), kinds, false)
+}
+
+proof fn file_is_left_alone(input: [u8], kinds: Table) {
+  require every line in lines_in(input) { is_left_alone(line, kinds) }
+  claim is_read_alike(input, kinds)
+
+  unfolding_rules.numbering_keeps_lines(input, 0)
+  lines_are_left_alone(numbered(input, 0), kinds)
+  damage_rules.numbers_change_no_token(input, kinds, true)
+  damage_rules.numbers_change_no_token(input, kinds, false)
+}
+
+proof fn head_has_same_parameters(line: [u8]) {
+  claim if parts_in(line) returns parts {
+    head_in(line) is some(head) and head.parameters == parts.parameters and not is_broken(line)
+  }
+}
+
+proof fn mark_changes_no_parameter(line: [u8]) {
+  claim head_in(without_mark(line))?.parameters == head_in(line)?.parameters
+
+  bytes = without_mark(line)
+  if bytes.size < line.size {
+    text = property_rules.legible(line)
+    rest = property_rules.legible(bytes)
+    prove is_utf8(line) == is_utf8(bytes)
+    prove text[3..] == rest
+    size = rest.find_where(byte => byte is ';' | ':') else rest.size
+    prove (text.find_where(byte => byte is ';' | ':') else text.size) == 3 + size
+    prove text[3 + size..] == rest[size..]
+  }
+}
+
+// ## A file with no quoted-printable and no CHARSET
+
+pub spec fn is_ordinary(line: [u8]) -> Bool {
+  if head_in(line) is some(head) { not has_encoding(head.parameters) }
+}
+
+proof fn ordinary_line_is_left_alone(line: [u8], kinds: Table) {
+  require is_ordinary(line)
+  claim is_left_alone(line, kinds)
+
+  mark_changes_no_parameter(line)
+  head_has_same_parameters(without_mark(line))
+  unfold parts_read(without_mark(line), kinds, true)
+  unfold parts_read(without_mark(line), kinds, false)
+}
+
+pub proof fn ordinary_file_is_read_alike(input: [u8], kinds: Table) {
+  require every line in lines_in(input) { is_ordinary(line) }
+  claim is_read_alike(input, kinds)
+
+  prove every line in lines_in(input) { is_left_alone(line, kinds) } by {
+    ordinary_line_is_left_alone(line, kinds)
+  }
+
+  file_is_left_alone(input, kinds)
+}
+
+// ## What the option has read
+
+// It can be read, and has nothing left to decode.
+pub spec fn is_decoded(token: Token, kinds: Table) -> Bool {
+  match token {
+    :property(property) => not is_encoded(property.name, property.parameters, kinds)
+    :begin(_) | :end(_) => true
+    :unreadable(_) => false
+  }
+}
+
+proof fn converted_parts_are_decoded(parts: PartsBytes, value: [u8], kinds: Table) {
+  claim if converted(parts, value) returns found {
+    not is_encoded(found.name, found.parameters, kinds)
+  }
+}
+
+proof fn read_property_is_decoded(line: [u8], kinds: Table) {
+  claim if token_of(line, kinds, true) is some(token) and token is :property(_) {
+    is_decoded(token, kinds)
+  }
+
+  bytes = without_mark(line)
+  if parts_in(bytes) returns parts { converted_parts_are_decoded(parts, parts.value, kinds) }
+  if head_in(bytes) is some(head) and parts_in(bytes[..head.size]) returns parts {
+    converted_parts_are_decoded(parts, bytes[head.size..], kinds)
+  }
+
+  unfold parts_read(bytes, kinds, true)
+}
+
+pub proof fn read_component_is_decoded(component: Component, lines: [Numbered], kinds: Table) {
+  require is_from(component, placed(lines, kinds, true))
+  claim every token in outline(component) { is_decoded(token, kinds) }
+
+  prove every line in lines {
+    if token_of(line.bytes, kinds, true) is some(token) and token is :property(_) {
+      is_decoded(token, kinds)
+    }
+  } by {
+    read_property_is_decoded(line.bytes, kinds)
+  }
+
+  prove every entry in component.entries {
+    match entry {
+      :property(property) => is_decoded(:property(property_rules.property_bytes(property)), kinds)
+      :component(child) => every token in outline(child) { is_decoded(token, kinds) }
+    }
+  } by {
+    if entry is :component(child) { read_component_is_decoded(child, lines, kinds) }
+  }
+}
+
+pub proof fn components_are_decoded(components: [Component], kinds: Table) {
+  require every component in components {
+    every token in outline(component) { is_decoded(token, kinds) }
+  }
+
+  claim every token in nesting_rules.outlines(components) { is_decoded(token, kinds) }
+}
+
+proof fn decoded_line_is_left_alone(line: [u8], kinds: Table) {
+  require if token_of(line, kinds, false) is some(token) { is_decoded(token, kinds) }
+  claim is_left_alone(line, kinds)
+
+  mark_changes_no_parameter(line)
+  head_has_same_parameters(without_mark(line))
+  unfold parts_read(without_mark(line), kinds, true)
+  unfold parts_read(without_mark(line), kinds, false)
+}
+
+pub proof fn decoded_file_is_read_alike(input: [u8], kinds: Table) {
+  require every token in tokens_of(lines_in(input), kinds, false) { is_decoded(token, kinds) }
+  claim is_read_alike(input, kinds)
+
+  prove every line in lines_in(input) { is_left_alone(line, kinds) } by {
+    decoded_line_is_left_alone(line, kinds)
+  }
+
+  file_is_left_alone(input, kinds)
+}
