@@ -1,10 +1,12 @@
 // Laws that take more than one call. This isn't a `pub module`, so the package's users don't see
 // it.
 import ./contentline { Component, Damaged, LineLimit }
+import ./src/charsets { Charset }
+import ./src/encoded_text_rules { bytes_said, in_charset, respelled }
 import ./src/component_rules { can_write }
 import ./src/nesting_rules { outlines }
 import ./src/rereading_rules { is_all_exact, names_in }
-import ./src/escaping_rules { is_exact_list }
+import ./src/escaping_rules { is_exact_list, parts_of, unescaped }
 import ./src/problems { Reason, Unwritable }
 import ./src/properties { Property, Table }
 import ./src/property_rules { is_exact, is_writable }
@@ -16,6 +18,7 @@ import ./src/unfolding_rules {
   ends_inside_line, is_empty_line, is_fold, is_line_start, is_whole_lines, lines_in, numbered,
 }
 import ./src/values { Kind, Value }
+import ./src/encoding_rules
 
 fn rewritten(value: Value, kind: Kind) -> Value {
   var written = ""
@@ -43,6 +46,24 @@ pub proof fn fields_read_back(fields: List<List<Text>>) {
   claim rewritten(:fields(fields), :fields) == :fields(fields)
 
   escaping_rules.fields_read_back(fields)
+}
+
+// A quoted-printable value is split just where its plain separators are, whatever is encoded in it.
+// Each part is again such a value, so this covers the items of a field.
+pub proof fn no_encoded_byte_separates(written: [u8], charset: Charset, separator: u8) {
+  require separator is ',' | ';'
+  claim if encoding_rules.as_utf8(encoding_rules.unquoted(written), charset) returns text {
+    parts_of(text, separator) == parts_of(written, separator).map(part => respelled(part, charset))
+  }
+
+  encoded_text_rules.decoding_keeps_parts(written, charset, separator)
+}
+
+// In a text or an item, each encoded byte is text. None is an escape, or a part of one.
+pub proof fn no_encoded_byte_escapes(written: [u8], charset: Charset) {
+  claim unescaped(respelled(written, charset)) == in_charset(bytes_said(written), charset)
+
+  encoded_text_rules.decoding_keeps_text(written, charset)
 }
 
 // The lines that the parser is given.

@@ -1,0 +1,242 @@
+// Why encoded text is only ever text, though it's decoded before a value is split and unescaped.
+// This is only for proofs.
+
+import ./charsets { Charset, windows_1252_char }
+import ./encoding_rules {
+  byte_in, starts_with_escape, unit_size, unquoted, unquoted_unit, windows_1252_text,
+}
+import ./escaping_rules { part_size, parts_of, unescaped }
+
+// What a quoted-printable text says, read in one pass. An encoded byte is itself, or a line break.
+pub spec fn bytes_said(written: [u8]) -> [u8] {
+  decreases written.size
+
+  first = written.first() else return []
+  if byte_in(written) is some(byte) {
+    rest = bytes_said(written[3..])
+    if byte != '\r' { return [byte] + rest }
+    return if byte_in(written[3..]) == '\n' { rest } else { ['\n'] + rest }
+  }
+
+  if not starts_with_escape(written) { return [first] + bytes_said(written[1..]) }
+  [if written[1] is 'n' | 'N' { '\n' } else { written[1] }] + bytes_said(written[2..])
+}
+
+pub spec fn in_charset(bytes: [u8], charset: Charset) -> [u8] {
+  if charset == :windows_1252 { windows_1252_text(bytes) } else { bytes }
+}
+
+// ## Quoted-printable
+
+proof fn unit_is_unescaped(written: [u8], rest: [u8]) {
+  require written.size > 0
+  claim unescaped(unquoted_unit(written) + rest).size >= unescaped(rest).size
+  claim if unescaped(rest) == bytes_said(written[unit_size(written)..]) {
+    unescaped(unquoted_unit(written) + rest) == bytes_said(written)
+  }
+
+  unit = unquoted_unit(written)
+  prove (unit + rest)[unit.size..] == rest
+}
+
+proof fn unquoting_keeps_text(written: [u8]) {
+  decreases written.size
+  claim unescaped(unquoted(written)) == bytes_said(written)
+
+  if written.size > 0 {
+    rest = written[unit_size(written)..]
+    unquoting_keeps_text(rest)
+    unit_is_unescaped(written, unquoted(rest))
+  }
+}
+
+// A separator that isn't escaped is never inside an encoded byte or an escape.
+proof fn unit_has_no_separator(written: [u8], separator: u8) {
+  require separator is ',' | ';', written.size > 0, written[0] != separator
+
+  spec size = unit_size(written)
+  claim part_size(written, separator) == size + part_size(written[size..], separator)
+
+  unfold part_size(written, separator) 3
+  unfold part_size(written[1..], separator) 2
+}
+
+proof fn unit_stays(written: [u8], end: Int) {
+  require written.size > 0, unit_size(written) <= end <= written.size
+  require end == written.size or written[end] is ',' | ';'
+  claim unit_size(written[..end]) == unit_size(written)
+  claim unquoted_unit(written[..end]) == unquoted_unit(written)
+
+  prove byte_in(written[..end]) == byte_in(written)
+
+  if end >= 3 { prove byte_in(written[..end][3..]) == byte_in(written[3..]) }
+}
+
+proof fn unit_is_passed_over(written: [u8], rest: [u8], separator: u8) {
+  require separator is ',' | ';', written.size > 0, written[0] != separator
+
+  spec unit = unquoted_unit(written)
+  claim part_size(unit + rest, separator) == unit.size + part_size(rest, separator)
+
+  prove (unit + rest)[unit.size..] == rest
+}
+
+proof fn unquoting_keeps_first_part(written: [u8], separator: u8) {
+  require separator is ',' | ';'
+
+  spec end = part_size(written, separator)
+
+  decreases written.size
+
+  claim unquoted(written) == unquoted(written[..end]) + unquoted(written[end..])
+  claim part_size(unquoted(written), separator) == unquoted(written[..end]).size
+
+  if written.size > 0 and written[0] != separator {
+    size = unit_size(written)
+    rest = written[size..]
+    unit_has_no_separator(written, separator)
+    unit_stays(written, end)
+    unquoting_keeps_first_part(rest, separator)
+    unit_is_passed_over(written, unquoted(rest), separator)
+    prove written[..end][size..] == rest[..end - size], written[end..] == rest[end - size..]
+    prove unquoted(written[..end]) == unquoted_unit(written) + unquoted(rest[..end - size])
+  }
+}
+
+proof fn unquoting_keeps_parts(written: [u8], separator: u8) {
+  require separator is ',' | ';'
+  decreases written.size
+  claim parts_of(unquoted(written), separator)
+    == parts_of(written, separator).map(part => unquoted(part))
+
+  end = part_size(written, separator)
+  unquoting_keeps_first_part(written, separator)
+  if end < written.size {
+    prove unquoted(written[end..]) == [separator] + unquoted(written[end + 1..])
+    prove unquoted(written)[unquoted(written[..end]).size + 1..] == unquoted(written[end + 1..])
+    unquoting_keeps_parts(written[end + 1..], separator)
+  }
+}
+
+// ## Windows-1252
+
+spec fn char_bytes(byte: u8) -> [u8] {
+  opaque
+
+  claim if byte < 128 {
+    result == [byte]
+  } else {
+    result.size > 0 and every each in result { each >= 128 }
+  }
+
+  "{windows_1252_char(byte)}".bytes
+}
+
+proof fn first_char_comes_off(bytes: [u8]) {
+  require bytes.size > 0
+  claim windows_1252_text(bytes) == char_bytes(bytes[0]) + windows_1252_text(bytes[1..])
+}
+
+proof fn high_bytes_are_text(high: [u8], rest: [u8], separator: u8) {
+  require separator < 128, every byte in high { byte >= 128 }
+  decreases high.size
+  claim unescaped(high + rest) == high + unescaped(rest)
+  claim part_size(high + rest, separator) == high.size + part_size(rest, separator)
+
+  if high.size > 0 {
+    prove (high + rest)[1..] == high[1..] + rest
+    high_bytes_are_text(high[1..], rest, separator)
+  }
+}
+
+proof fn windows_1252_keeps_text(bytes: [u8]) {
+  decreases bytes.size
+  claim unescaped(windows_1252_text(bytes)) == windows_1252_text(unescaped(bytes))
+
+  if bytes.size > 0 {
+    text = windows_1252_text(bytes)
+    first_char_comes_off(bytes)
+    first_char_comes_off(unescaped(bytes))
+    if bytes.size > 1 { first_char_comes_off(bytes[1..]) }
+    if starts_with_escape(bytes) {
+      windows_1252_keeps_text(bytes[2..])
+      prove text[2..] == windows_1252_text(bytes[2..])
+      prove unescaped(bytes)[1..] == unescaped(bytes[2..])
+    } else {
+      windows_1252_keeps_text(bytes[1..])
+      prove unescaped(bytes)[1..] == unescaped(bytes[1..])
+      if bytes[0] >= 128 {
+        high_bytes_are_text(char_bytes(bytes[0]), windows_1252_text(bytes[1..]), ',')
+      } else {
+        prove text[1..] == windows_1252_text(bytes[1..]) and not starts_with_escape(text)
+      }
+    }
+  }
+}
+
+proof fn windows_1252_keeps_first_part(bytes: [u8], separator: u8) {
+  require separator is ',' | ';'
+
+  spec end = part_size(bytes, separator)
+
+  decreases bytes.size
+
+  claim part_size(windows_1252_text(bytes), separator) == windows_1252_text(bytes[..end]).size
+
+  if bytes.size > 0 { first_char_comes_off(bytes) }
+  if bytes.size > 0 and bytes[0] != separator {
+    step = if bytes[0] == '\\' and bytes.size > 1 { 2 } else { 1 }
+    rest = windows_1252_text(bytes[step..])
+    last = char_bytes(bytes[step - 1])
+    first_char_comes_off(bytes[step - 1..])
+    first_char_comes_off(bytes[..end])
+    first_char_comes_off(bytes[step - 1..end])
+    windows_1252_keeps_first_part(bytes[step..], separator)
+    high_bytes_are_text(last[1..], rest, separator)
+    prove windows_1252_text(bytes)[step..] == last[1..] + rest
+    prove bytes[step..][..end - step] == bytes[step - 1..end][1..]
+    prove windows_1252_text(bytes[..end]).size
+      == step - 1 + last.size + windows_1252_text(bytes[step..][..end - step]).size
+  }
+}
+
+proof fn windows_1252_keeps_parts(bytes: [u8], separator: u8) {
+  require separator is ',' | ';'
+  decreases bytes.size
+  claim parts_of(windows_1252_text(bytes), separator)
+    == parts_of(bytes, separator).map(part => windows_1252_text(part))
+
+  end = part_size(bytes, separator)
+  windows_1252_keeps_first_part(bytes, separator)
+  prove windows_1252_text(bytes)
+    == windows_1252_text(bytes[..end]) + windows_1252_text(bytes[end..])
+  if end < bytes.size {
+    first_char_comes_off(bytes[end..])
+    prove windows_1252_text(bytes)[windows_1252_text(bytes[..end]).size + 1..]
+      == windows_1252_text(bytes[end + 1..])
+    windows_1252_keeps_parts(bytes[end + 1..], separator)
+  }
+}
+
+// ## Both together
+
+// A quoted-printable value, as it's given to the code that splits and unescapes.
+pub spec fn respelled(written: [u8], charset: Charset) -> [u8] {
+  in_charset(unquoted(written), charset)
+}
+
+pub proof fn decoding_keeps_text(written: [u8], charset: Charset) {
+  claim unescaped(respelled(written, charset)) == in_charset(bytes_said(written), charset)
+
+  unquoting_keeps_text(written)
+  windows_1252_keeps_text(unquoted(written))
+}
+
+pub proof fn decoding_keeps_parts(written: [u8], charset: Charset, separator: u8) {
+  require separator is ',' | ';'
+  claim parts_of(respelled(written, charset), separator)
+    == parts_of(written, separator).map(part => respelled(part, charset))
+
+  unquoting_keeps_parts(written, separator)
+  windows_1252_keeps_parts(unquoted(written), separator)
+}
