@@ -96,14 +96,15 @@ pub fn fold_changes_no_component(
   fold: [u8],
   folded: [u8],
   kinds: Table,
+  vcard21: Bool,
 ) -> ProofOnly<Bool> {
   proved require at <= plain.size, ends_inside_line(plain[..at]), is_fold(fold)
   proved require folded == plain[..at] + fold + plain[at..]
   claim result
 
-  proof unfolding_rules.fold_is_removed(plain[..at], fold, plain[at..])
-  a = contentline.parse_lossy(plain, kinds)
-  b = contentline.parse_lossy(folded, kinds)
+  proof soft_break_rules.fold_changes_no_line(plain[..at], fold, plain[at..], vcard21)
+  a = contentline.parse_lossy(plain, kinds, vcard21)
+  b = contentline.parse_lossy(folded, kinds, vcard21)
   proof if a.damage.is_empty() {
     rereading_rules.outlines_tell_files_apart(a.components, b.components)
   }
@@ -127,7 +128,8 @@ pub fn empty_line_does_no_harm(before: [u8], empty: [u8], after: [u8]) -> Bool {
   lines_of(concat([before, empty, after])) == lines_of(concat([before, after]))
 }
 
-// So a file and its copy with one more empty line are both damaged, or have the same components.
+// So without the option, a file and its copy with one more empty line are both damaged, or have the
+// same components.
 pub fn empty_line_changes_no_component(
   dense: [u8],
   at: Size,

@@ -5,7 +5,7 @@ import ./parameter_rules {
   ParameterBytes, parameter_at, parameters_at, value_at, values_at, without_carets,
 }
 import ./property_rules { head_in, is_quoted_printable, legible }
-import ./unfolding_rules { Numbered, lines_in, numbered }
+import ./unfolding_rules { Numbered, adjoining, adjoining_in, gap, line_end, lines_in, numbered }
 
 // The line ends with a soft break.
 pub spec fn is_broken(line: [u8]) -> Bool {
@@ -123,6 +123,88 @@ pub proof fn joining_adds_no_lf(lines: [Numbered]) {
     joining_adds_no_lf(lines[2..])
     joining_adds_no_lf([merged(lines[0], lines[1])] + lines[2..])
   }
+}
+
+// ## A fold changes no joined line
+
+// The numbers only matter for whether each line comes straight before another.
+spec fn steps_in(lines: [Numbered]) -> List<Bool> {
+  decreases lines.size
+
+  line = lines.first() else return []
+  [lines.size > 1 and lines[1].first == line.last + 1] + steps_in(lines[1..])
+}
+
+spec fn bytes_in(lines: [Numbered]) -> List<List<u8>> { lines.map(line => line.bytes) }
+
+proof fn joining_goes_by_steps(a: [Numbered], b: [Numbered]) {
+  require bytes_in(a) == bytes_in(b), steps_in(a) == steps_in(b)
+  decreases a.size
+  claim bytes_in(joined(a)) == bytes_in(joined(b))
+  claim if a.size > 0 and a[0].bytes.size > 0 {
+    bytes_in(continued(a[0], a[1..])) == bytes_in(continued(b[0], b[1..]))
+  }
+
+  if a.size > 0 {
+    prove a[0].bytes == b[0].bytes and steps_in(a)[0] == steps_in(b)[0]
+    joining_goes_by_steps(a[1..], b[1..])
+  }
+
+  if a.size > 1 and a[0].bytes.size > 0 {
+    longer_a = [merged(a[0], a[1])] + a[2..]
+    longer_b = [merged(b[0], b[1])] + b[2..]
+    prove a[1].bytes == b[1].bytes and bytes_in(a[2..]) == bytes_in(b[2..])
+    prove steps_in(longer_a) == steps_in(a[1..]) and steps_in(longer_b) == steps_in(b[1..])
+    joining_goes_by_steps(a[2..], b[2..])
+    joining_goes_by_steps(longer_a, longer_b)
+  }
+}
+
+proof fn first_step_comes_off(input: [u8]) {
+  spec rest = if line_end(input) < input.size { input[line_end(input) + 1..] } else { [] }
+
+  decreases input.size
+
+  claim adjoining(input) == [rest.size > 0 and gap(rest) == 0] + adjoining_in(rest)
+
+  next = unfolding_rules.next_start(input)
+  if input.get(next) is some(' ' | '\t') { first_step_comes_off(input[next + 1..]) }
+}
+
+proof fn numbering_keeps_steps(input: [u8], lines_before: Int) {
+  spec lines = numbered(input, lines_before)
+
+  decreases input.size
+
+  claim steps_in(lines) == adjoining_in(input)
+  claim if lines.size > 0 {
+    lines[0].first > lines_before and (lines[0].first == lines_before + 1) == (gap(input) == 0)
+  }
+
+  claim if input.size > 0 and gap(input) == 0 { lines.size > 0 }
+
+  end = line_end(input)
+  first_step_comes_off(input)
+  if gap(input) > 0 {
+    numbering_keeps_steps(input[input.find_or_end('\n') + 1..], lines_before + 1)
+  } else if end < input.size {
+    numbering_keeps_steps(
+      input[end + 1..],
+      lines_before + 1 + unfolding_rules.count_breaks(input[..end]),
+    )
+  }
+}
+
+pub proof fn fold_changes_no_line(before: [u8], fold: [u8], after: [u8], vcard21: Bool) {
+  require unfolding_rules.ends_inside_line(before), unfolding_rules.is_fold(fold)
+  claim lines_read(before + fold + after, vcard21) == lines_read(before + after, vcard21)
+
+  unfolding_rules.fold_is_removed(before, fold, after)
+  unfolding_rules.numbering_keeps_lines(before + fold + after, 0)
+  unfolding_rules.numbering_keeps_lines(before + after, 0)
+  numbering_keeps_steps(before + fold + after, 0)
+  numbering_keeps_steps(before + after, 0)
+  joining_goes_by_steps(numbered(before + fold + after, 0), numbered(before + after, 0))
 }
 
 // ## A line with no Q or quote before its first colon isn't quoted-printable

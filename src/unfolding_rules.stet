@@ -44,6 +44,20 @@ pub spec fn lines_in(input: [u8]) -> List<List<u8>> {
   if gap(input) == input.size { [] } else { unfolded(input[gap(input)..]) }
 }
 
+// For each of those lines, whether another comes straight after it, with no empty line between.
+pub spec fn adjoining(input: [u8]) -> List<Bool> {
+  decreases input.size
+
+  next = next_start(input)
+  if next == input.size { return [false] }
+  if input[next] is ' ' | '\t' { return adjoining(input[next + 1..]) }
+  [next == input.find_or_end('\n') + 1] + adjoining(input[next..])
+}
+
+pub spec fn adjoining_in(input: [u8]) -> List<Bool> {
+  if gap(input) == input.size { [] } else { adjoining(input[gap(input)..]) }
+}
+
 // Some lines, with `start` in front of the first.
 pub spec fn prefixed(start: [u8], lines: [List<u8>]) -> List<List<u8>> {
   require lines.size >= 1
@@ -100,6 +114,7 @@ pub spec fn is_whole_lines(input: [u8]) -> Bool { input.size == 0 or input[input
 pub proof fn fold_is_removed(before: [u8], fold: [u8], after: [u8]) {
   require ends_inside_line(before), is_fold(fold)
   claim lines_in(before + fold + after) == lines_in(before + after)
+  claim adjoining_in(before + fold + after) == adjoining_in(before + after)
 
   gap_stays(before, fold + after)
   later_fold_is_removed(before[gap(before)..], fold, after)
@@ -109,6 +124,7 @@ proof fn later_fold_is_removed(before: [u8], fold: [u8], after: [u8]) {
   require before.size == 0 or ends_inside_line(before), is_fold(fold)
   decreases before.size
   claim unfolded(before + fold + after) == unfolded(before + after)
+  claim adjoining(before + fold + after) == adjoining(before + after)
 
   end = before.find_or_end('\n')
   if end == before.size {
@@ -190,6 +206,7 @@ pub proof fn next_start_moves(before: [u8], after: [u8]) {
 proof fn fold_ends_first_piece(before: [u8], fold: [u8], after: [u8]) {
   require not before.has('\n'), before.size == 0 or ends_inside_line(before), is_fold(fold)
   claim unfolded(before + fold + after) == prefixed(before, unfolded(after))
+  claim adjoining(before + fold + after) == adjoining(after)
 
   folded = before + fold + after
   end = before.size + fold.size - 2
@@ -201,6 +218,7 @@ proof fn fold_ends_first_piece(before: [u8], fold: [u8], after: [u8]) {
 pub proof fn start_is_kept(before: [u8], after: [u8]) {
   require not before.has('\n'), before.size == 0 or ends_inside_line(before)
   claim unfolded(before + after) == prefixed(before, unfolded(after))
+  claim adjoining(before + after) == adjoining(after)
 
   plain = before + after
   end = after.find_or_end('\n')
