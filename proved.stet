@@ -256,7 +256,6 @@ pub fn decoded_file_reads_back(input: [u8], kinds: Table, limit: LineLimit) -> P
   written = contentline.write(sound, limit)
   proof rereading_rules.file_is_read(sound, kinds)
   proof rereading_rules.file_is_unchanged(sound, kinds)
-  prove nesting_rules.tokens_of(lines_in(written), kinds, false) == outlines(sound)
   proof redecoding_rules.components_are_decoded(sound, kinds)
   proof redecoding_rules.decoded_file_is_read_alike(written, kinds)
   reread = contentline.parse(written, kinds, vcard21: true)

@@ -34,9 +34,6 @@ proof fn unit_is_unescaped(written: [u8], rest: [u8]) {
   claim if unescaped(rest) == bytes_said(written[unit_size(written)..]) {
     unescaped(unquoted_unit(written) + rest) == bytes_said(written)
   }
-
-  unit = unquoted_unit(written)
-  prove (unit + rest)[unit.size..] == rest
 }
 
 proof fn unquoting_keeps_text(written: [u8]) {
@@ -56,9 +53,6 @@ proof fn unit_has_no_separator(written: [u8], separator: u8) {
 
   spec size = unit_size(written)
   claim part_size(written, separator) == size + part_size(written[size..], separator)
-
-  unfold part_size(written, separator) 3
-  unfold part_size(written[1..], separator) 2
 }
 
 proof fn unit_stays(written: [u8], end: Int) {
@@ -66,19 +60,6 @@ proof fn unit_stays(written: [u8], end: Int) {
   require end == written.size or written[end] is ',' | ';'
   claim unit_size(written[..end]) == unit_size(written)
   claim unquoted_unit(written[..end]) == unquoted_unit(written)
-
-  prove byte_in(written[..end]) == byte_in(written)
-
-  if end >= 3 { prove byte_in(written[..end][3..]) == byte_in(written[3..]) }
-}
-
-proof fn unit_is_passed_over(written: [u8], rest: [u8], separator: u8) {
-  require separator is ',' | ';', written.size > 0, written[0] != separator
-
-  spec unit = unquoted_unit(written)
-  claim part_size(unit + rest, separator) == unit.size + part_size(rest, separator)
-
-  prove (unit + rest)[unit.size..] == rest
 }
 
 proof fn unquoting_keeps_first_part(written: [u8], separator: u8) {
@@ -97,9 +78,6 @@ proof fn unquoting_keeps_first_part(written: [u8], separator: u8) {
     unit_has_no_separator(written, separator)
     unit_stays(written, end)
     unquoting_keeps_first_part(rest, separator)
-    unit_is_passed_over(written, unquoted(rest), separator)
-    prove written[..end][size..] == rest[..end - size], written[end..] == rest[end - size..]
-    prove unquoted(written[..end]) == unquoted_unit(written) + unquoted(rest[..end - size])
   }
 }
 
@@ -111,11 +89,7 @@ proof fn unquoting_keeps_parts(written: [u8], separator: u8) {
 
   end = part_size(written, separator)
   unquoting_keeps_first_part(written, separator)
-  if end < written.size {
-    prove unquoted(written[end..]) == [separator] + unquoted(written[end + 1..])
-    prove unquoted(written)[unquoted(written[..end]).size + 1..] == unquoted(written[end + 1..])
-    unquoting_keeps_parts(written[end + 1..], separator)
-  }
+  if end < written.size { unquoting_keeps_parts(written[end + 1..], separator) }
 }
 
 // ## Windows-1252
@@ -143,10 +117,7 @@ proof fn high_bytes_are_text(high: [u8], rest: [u8], separator: u8) {
   claim unescaped(high + rest) == high + unescaped(rest)
   claim part_size(high + rest, separator) == high.size + part_size(rest, separator)
 
-  if high.size > 0 {
-    prove (high + rest)[1..] == high[1..] + rest
-    high_bytes_are_text(high[1..], rest, separator)
-  }
+  if high.size > 0 { high_bytes_are_text(high[1..], rest, separator) }
 }
 
 proof fn windows_1252_keeps_text(bytes: [u8]) {
@@ -183,20 +154,14 @@ proof fn windows_1252_keeps_first_part(bytes: [u8], separator: u8) {
 
   claim part_size(windows_1252_text(bytes), separator) == windows_1252_text(bytes[..end]).size
 
-  if bytes.size > 0 { first_char_comes_off(bytes) }
   if bytes.size > 0 and bytes[0] != separator {
     step = if bytes[0] == '\\' and bytes.size > 1 { 2 } else { 1 }
     rest = windows_1252_text(bytes[step..])
     last = char_bytes(bytes[step - 1])
-    first_char_comes_off(bytes[step - 1..])
     first_char_comes_off(bytes[..end])
     first_char_comes_off(bytes[step - 1..end])
     windows_1252_keeps_first_part(bytes[step..], separator)
     high_bytes_are_text(last[1..], rest, separator)
-    prove windows_1252_text(bytes)[step..] == last[1..] + rest
-    prove bytes[step..][..end - step] == bytes[step - 1..end][1..]
-    prove windows_1252_text(bytes[..end]).size
-      == step - 1 + last.size + windows_1252_text(bytes[step..][..end - step]).size
   }
 }
 
@@ -208,12 +173,8 @@ proof fn windows_1252_keeps_parts(bytes: [u8], separator: u8) {
 
   end = part_size(bytes, separator)
   windows_1252_keeps_first_part(bytes, separator)
-  prove windows_1252_text(bytes)
-    == windows_1252_text(bytes[..end]) + windows_1252_text(bytes[end..])
   if end < bytes.size {
     first_char_comes_off(bytes[end..])
-    prove windows_1252_text(bytes)[windows_1252_text(bytes[..end]).size + 1..]
-      == windows_1252_text(bytes[end + 1..])
     windows_1252_keeps_parts(bytes[end + 1..], separator)
   }
 }

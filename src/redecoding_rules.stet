@@ -40,7 +40,6 @@ proof fn file_is_left_alone(input: [u8], kinds: Table) {
   unfolding_rules.numbering_keeps_lines(input, 0)
   lines_are_left_alone(numbered(input, 0), kinds)
   damage_rules.numbers_change_no_token(input, kinds, true)
-  damage_rules.numbers_change_no_token(input, kinds, false)
 }
 
 proof fn head_has_same_parameters(line: [u8]) {
@@ -57,10 +56,8 @@ proof fn mark_changes_no_parameter(line: [u8]) {
     text = property_rules.legible(line)
     rest = property_rules.legible(bytes)
     prove is_utf8(line) == is_utf8(bytes)
-    prove text[3..] == rest
     size = rest.find_where(byte => byte is ';' | ':') else rest.size
     prove (text.find_where(byte => byte is ';' | ':') else text.size) == 3 + size
-    prove text[3 + size..] == rest[size..]
   }
 }
 
@@ -76,8 +73,6 @@ proof fn ordinary_line_is_left_alone(line: [u8], kinds: Table) {
 
   mark_changes_no_parameter(line)
   head_has_same_parameters(without_mark(line))
-  unfold parts_read(without_mark(line), kinds, true)
-  unfold parts_read(without_mark(line), kinds, false)
 }
 
 pub proof fn ordinary_file_is_read_alike(input: [u8], kinds: Table) {
@@ -118,8 +113,6 @@ proof fn read_property_is_decoded(line: [u8], kinds: Table) {
   if head_in(bytes) is some(head) and parts_in(bytes[..head.size]) returns parts {
     converted_parts_are_decoded(parts, bytes[head.size..], kinds)
   }
-
-  unfold parts_read(bytes, kinds, true)
 }
 
 pub proof fn read_component_is_decoded(component: Component, lines: [Numbered], kinds: Table) {

@@ -57,7 +57,6 @@ proof fn property_is_read(property: Property, kinds: Table) {
     == Token.property(decoded(reread_parts(property), kinds))
 
   property_rules.line_reads_back(property)
-  unfold token_of(written_property(property), kinds, false)
 }
 
 proof fn component_is_read(component: Component, kinds: Table) {

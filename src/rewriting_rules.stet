@@ -193,7 +193,6 @@ proof fn read_parts_are_exact(line: [u8], kinds: Table, vcard21: Bool) {
   split_parts_are_exact(line)
   if parts_in(line) returns parts { converted_parts_are_exact(parts, parts.value) }
   if property_rules.head_in(line) is some(head) and parts_in(line[..head.size]) returns parts {
-    split_parts_are_exact(line[..head.size])
     converted_parts_are_exact(parts, line[head.size..])
   }
 }

@@ -201,7 +201,6 @@ pub proof fn fold_changes_no_line(before: [u8], fold: [u8], after: [u8], vcard21
 
   unfolding_rules.fold_is_removed(before, fold, after)
   unfolding_rules.numbering_keeps_lines(before + fold + after, 0)
-  unfolding_rules.numbering_keeps_lines(before + after, 0)
   numbering_keeps_steps(before + fold + after, 0)
   numbering_keeps_steps(before + after, 0)
   joining_goes_by_steps(numbered(before + fold + after, 0), numbered(before + after, 0))
@@ -255,7 +254,6 @@ proof fn values_have_no_q(text: [u8], mark: u8) {
   }
 
   if text.first() == mark and value_at(text[1..]) returns first {
-    prove has_no_clue(text[1..]) and text[1..].first() != '"'
     start_has_no_clue(text[1..], first.0.size)
     carets_add_no_q(first.0)
     values_have_no_q(first.1, ',')
