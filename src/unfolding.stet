@@ -34,6 +34,7 @@ pub spec fn Lines.remaining(self) -> List<Numbered> {
 }
 
 pub Lines is Iterator {
+  // Reading is a few percent slower if this isn't inlined.
   inline fn next(edit self) -> Line? {
     claim (old self).lines_left()
       == if result is some(line) { [line.bytes] + @lines_left() } else { [] }
