@@ -1,10 +1,7 @@
 # Notes
 
 ## Open questions
-These are about the `vcard21` option, and each has been decided for now.
-- Should a damaged line still take its continuations? It does if its parameters can be read, even with a bad property name, a stray CR or bytes that aren't UTF-8. If they can't, as in `NOTE;X Y=1;QUOTED-PRINTABLE:a=`, nothing is recognized as quoted-printable, so the next line is read on its own, as it is without the option.
-- What is `ENCODING=b,QUOTED-PRINTABLE` with a CHARSET? A decoded value loses that whole ENCODING, so a CHARSET that stayed would be applied on rereading, against rule 10. So there the CHARSET is applied and dropped.
-- Is a bare `BASE64`, with no `ENCODING=`, exempt from CHARSET? It isn't, since the ticket names only ENCODING.
+- Without the `vcard21` option, should the line after a soft break be among a report's properties? For now it is, if it reads as one, so `NOTE;QUOTED-PRINTABLE:a=` and `TEL:1` give a `soft_break` and a TEL. Rule 9 came with the option, and is taken to be about it: without it, that line is read on its own, and can already be a BEGIN or END. Leaving it out would lose the real property after a phone's soft break and empty line, since by rule 8 the empty line can't count.
 
 ## Rules that must always hold
 1. A fold does no harm wherever it falls after the first byte of its line, even inside a character.
@@ -18,6 +15,7 @@ These are about the `vcard21` option, and each has been decided for now.
 9. Encoded text is only ever text. No encoded byte acts as a separator or ends a line, and no line that continues a value passes for a property, BEGIN or END.
 10. Whatever I read with the `vcard21` option can be written, and reads back the same, with the option or without.
 11. The option changes nothing for a file with no quoted-printable and no CHARSET, and doesn't slow it down.
+12. A report's properties can be written in a component of my own, and read back the same.
 
 ## Other rules
 SPEC.md is a brief, and these are decided where it's silent:
@@ -41,17 +39,19 @@ Reading:
 - `\n`, `\N`, `\\`, `\,`, `\;` and `\:` are escapes. Any other backslash is an ordinary character.
 - Parameter values have RFC 6868's `^n`, `^'` and `^^`.
 - A bare parameter, as in `TEL;WORK:`, has no values. A spare `;` is skipped. An unquoted value may have quotes in pairs.
-- A value is quoted-printable if it has `ENCODING=QUOTED-PRINTABLE`, or a parameter named `QUOTED-PRINTABLE`. Without the option, one that ends with `=` is damage. Such a value is never written.
+- A value is quoted-printable if it has `ENCODING=QUOTED-PRINTABLE`, or a parameter named `QUOTED-PRINTABLE`. Without the option, one that ends with `=` is damage, whose message names the option. Such a value is never written.
 - If a table names a property twice, the later kind is used.
 
 Reading with the `vcard21` option:
 - Folds are rejoined first. If a quoted-printable value then ends with `=`, that's dropped, and the next rejoined line continues the value, whatever it says. A byte order mark there is a part of the value. This repeats, and may fall inside `=C3` or a character.
 - An empty line or the file's end straight after a soft break ends the value.
+- A damaged line still takes its continuations if its parameters can be read, even with a bad property name, a stray CR or bytes that aren't UTF-8. If they can't, as in `NOTE;X Y=1;QUOTED-PRINTABLE:a=`, nothing is recognized as quoted-printable, so the next line is read on its own, as it is without the option.
 - Such a property runs from its first line to its last continuation, and a problem in it has its first line's number.
 - In a text, list or fields value, `=` and two hex digits, in either case, are one byte, and any other `=` is itself. An encoded byte is never a separator or a part of a backslash escape.
 - An encoded CR LF, CR or LF is one LF. `\n` is a line break of its own, even after `=0D`.
 - A raw quoted-printable value is joined but stays encoded, with all its parameters. If it then isn't UTF-8, or still ends with `=`, that's damage.
 - CHARSET gives the set of a value's bytes, encoded or plain, unless the value is raw and quoted-printable, or its ENCODING is `b` or `BASE64`. With none, it's UTF-8, as the rest of the line always is.
+- A bare `BASE64`, with no `ENCODING=`, isn't exempt from CHARSET. Nor is `ENCODING=b,QUOTED-PRINTABLE`: a decoded value loses that whole ENCODING, so a CHARSET that stayed would be applied on rereading, against rule 10.
 - CHARSET may be UTF-8, Windows-1252, ISO-8859-1 or US-ASCII, in any case. The last two are read as Windows-1252, whose five unassigned bytes are the characters of the same number. Any other, an empty or bare one, or more than one, even if they agree, is `bad_charset`.
 - A property loses the parameters that were applied to it: CHARSET, and each that said quoted-printable, with any other values that it had. BEGIN and END aren't properties, so those parameters still damage them.
 
@@ -59,7 +59,9 @@ Damage:
 - An END closes the nearest open component of its name, and any that are still open inside that one are damaged.
 - An END that matches nothing damages the component that it's in.
 - A component that never ended stops before the next one that has its name, or the name of one around it. What follows is read as if the END had been there. With no such component, it runs until the END that closes it, or the end of the file.
-- Lines outside any component are damage with no name, reported once for each run.
+- Lines outside any component are damage with no name, reported once for each run. Such a report has no properties.
+- A report has its component's own properties that could be read, from before and after the damage, in the file's order. They're decoded as any others are. A line that's reported as a problem gives none.
+- The properties of a nested component stay with it, or in its own report. A component that never ended has those up to where it stops.
 - Empty lines count in line numbers. A folded line runs from its first part to its last, without the empty lines around it, and a problem in it has the number of its first part.
 
 Writing:
