@@ -6,7 +6,7 @@ pub table Reason    | message: Str {
   no_colon          | "the line has no colon before a value"
   bad_name          | "a name is empty, or has something other than letters, digits, - and _"
   bad_quotes        | "a parameter has a quote that's unclosed or out of place"
-  soft_break        | "the value goes on to the next line by quoted-printable, which isn't supported"
+  soft_break        | "the quoted-printable value ends with =, and soft breaks need the vcard21 option"
   bad_delimiter     | "a BEGIN or END line has to have a component's name, and nothing else"
   unmatched_end     | "this END has no BEGIN"
   never_ended       | "this BEGIN has no END"
