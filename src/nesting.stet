@@ -13,7 +13,7 @@ import ./nesting_rules {
   Token, entries_outline, is_well_formed, nested, outlines, token_of, token_of_parts, tokens_of,
 }
 import ./problems { Problem, Reason }
-import ./properties { Parts, Table }
+import ./properties { Parts, Property, Table }
 import ./property_rules { parts_bytes }
 import ./soft_break_rules { joined_if, lines_read, numbered_lines }
 import ./soft_breaks
@@ -30,6 +30,8 @@ pub data Damage {
   last_line: Int,
   // There's at least one, and they're in the order of their lines.
   problems: List<Problem>,
+  // Its own properties that could be read, in order. Lines outside any component give none.
+  properties: List<Property> = [],
   // The sound components that were directly inside it.
   salvaged: List<Component>,
 }
@@ -322,7 +324,8 @@ fn Builder.close_innermost(edit self) {
     parent.component.entries.push(:component(component))
   } else {
     Component { name, entries } = take component
-    @damage.push(Damage { name, first_line, last_line, problems, salvaged: components_in(entries) })
+    (own, salvaged) = separate(entries)
+    @damage.push(Damage { name, first_line, last_line, problems, properties: own, salvaged })
   }
 
   proof closing_loses_nothing(old self, self)
@@ -365,28 +368,32 @@ fn Builder.finish(take self) -> Recovered {
   proof if (old self).follows_runs(old @source.size) { runs_stay_held(old self, builder) }
   spec unsorted = builder
   builder.damage.sort_by_int(damage => damage.first_line)
-  sound = components_in(builder.open[0].component.entries.take())
+  (_, sound) = separate(builder.open[0].component.entries.take())
   proof finishing_loses_nothing(unsorted, sound, builder.damage)
   Recovered { components: sound, damage: builder.damage.take() }
 }
 
-fn components_in(take entries: List<Entry>) -> List<Component> {
+// The properties and the components among some entries, each in order.
+fn separate(take entries: List<Entry>) -> (List<Property>, List<Component>) {
   claim if every entry in old entries { entry is :component(_) } {
-    outlines(result) == entries_outline(old entries)
+    outlines(result.1) == entries_outline(old entries)
   }
 
   claim every entry in old entries {
-    if entry is :component(child) { result.has(child) }
+    if entry is :component(child) { result.1.has(child) }
   }
 
-  claim every child in result {
+  claim every child in result.1 {
     any entry in old entries { entry is :component(each) and each == child }
   }
 
-  var found = List<Component>()
+  var own = List<Property>(), children = List<Component>()
   for entry in take entries {
-    if take entry is :component(component) { found.push(component) }
+    match take entry {
+      :property(property) => own.push(property)
+      :component(child) => children.push(child)
+    }
   }
 
-  found
+  (own, children)
 }

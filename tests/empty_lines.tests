@@ -34,9 +34,12 @@ test "a rejoined line runs from its first part to its last" {
   file = "BEGIN:VCARD\n\nFN:A\n\n nn\n\nju\n\n nk\n\nEND:VC\n\n ARD\n\n"
     + "BEGIN:VCARD\nFN:Bo\nEND:VCARD\n"
   problems = [Problem { line: 7, reason: :no_colon }]
+  properties = [Property { name: "FN", value: :text("Ann") }]
   expect contentline.parse_lossy(file, kinds()) == Recovered {
     components: [component("VCARD", [("FN", :text("Bo"))])],
-    damage: [Damage { name: "VCARD", first_line: 1, last_line: 13, problems, salvaged: [] }],
+    damage: [
+      Damage { name: "VCARD", first_line: 1, last_line: 13, problems, properties, salvaged: [] },
+    ],
   }
 }
 

@@ -168,6 +168,7 @@ fn settle(node: Node, edit damage: List<Damage>) -> Component? {
     first_line: node.begin.first,
     last_line: last_line(node),
     problems,
+    properties: entries.filter_map(entry => if entry is :property(each) { each } else { none }),
     salvaged: entries.filter_map(entry => if entry is :component(each) { each } else { none }),
   })
 
@@ -193,6 +194,7 @@ fn modeled(lines: [Placed]) -> (List<Component>, List<Damage>) {
       first_line: stray[0].0.first,
       last_line: stray[stray.size - 1].0.last,
       problems: stray.map(((line, reason)) => Problem { line: line.first, reason }),
+      properties: [],
       salvaged: [],
     })
   }

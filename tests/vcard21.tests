@@ -48,7 +48,7 @@ fn problems_of(lines: Str) -> List<(Int, Reason)> {
 }
 
 // Bo's card, after a damaged one.
-fn bo_after(last_line: Int, problems: [(Int, Reason)]) -> Recovered {
+fn bo_after(last_line: Int, problems: [(Int, Reason)], properties: [Property] = []) -> Recovered {
   bo = Property { name: "FN", value: :text("Bo") }
   Recovered {
     components: [Component { name: "VCARD", entries: [:property(bo)] }],
@@ -58,6 +58,7 @@ fn bo_after(last_line: Int, problems: [(Int, Reason)]) -> Recovered {
         first_line: 1,
         last_line,
         problems: problems.map(((line, reason)) => Problem { line, reason }),
+        properties,
         salvaged: [],
       },
     ],
@@ -93,7 +94,7 @@ test values_of {
 
 test "a soft break can take a card's END" {
   expect recovered("BEGIN:VCARD¶NOTE;QP:a=¶END:VCARD¶BEGIN:VCARD¶FN:Bo¶END:VCARD¶")
-    == bo_after(3, [(1, :never_ended)])
+    == bo_after(3, [(1, :never_ended)], [Property { name: "NOTE", value: :text("aEND:VCARD") }])
 }
 
 test "the file's end ends a value" {
