@@ -71,6 +71,17 @@ test "nesting of any depth is read and written" {
   expect write(parse(file, Table())) == file
 }
 
+// The sound components, those that were salvaged, and one made of each report's properties.
+fn all_read(recovered: Recovered) -> List<Component> {
+  var found = copy recovered.components
+  for damage in recovered.damage {
+    found.extend(damage.salvaged)
+    found.push(Component { name: "MINE", entries: damage.properties.map(each => :property(each)) })
+  }
+
+  found
+}
+
 // The pieces that files are generated from. Random bytes would seldom make a property.
 const heads = [
   "BEGIN:A", "BEGIN:B", "END:A", "END:B", "FN:", "N:", "CATEGORIES:", "g.X:", "X;", "FN;VALUE=uri:",
@@ -92,7 +103,7 @@ test "whatever is sound is written within the limit, and reads back the same" (
   }
 
   recovered = parse_lossy(file + "END:C\r\n", kinds())
-  sound = recovered.components + recovered.damage.flat_map(damage => damage.salvaged)
+  sound = all_read(recovered)
   limit = 5 + Int(extra) % 80
   written = write(sound, limit)
   expect written.split_text("\r\n").all(line => line.size <= limit)
@@ -196,7 +207,7 @@ fn expect_survived(file: [u8]) {
     expect damage.problems.all(problem => damage.first_line <= problem.line <= damage.last_line)
   }
 
-  sound = recovered.components + recovered.damage.flat_map(damage => damage.salvaged)
+  sound = all_read(recovered)
   expect parse(write(sound), kinds()) == sound
 }
 

@@ -112,7 +112,7 @@ fn numbers_in(component: Component) -> List<Int> {
   })
 }
 
-test "every property is kept once or reported, and every bad line is reported" (steps: List<Step>) {
+test "every property comes back once or is a problem, as each bad line is" (steps: List<Step>) {
   lines = List.filled_by(steps.size, index => match steps[index] {
     :begin(letter) => "<{letter.name}"
     :end(letter) => ">{letter.name}"
@@ -123,13 +123,18 @@ test "every property is kept once or reported, and every bad line is reported" (
   recovered = built(lines.join(" "))
   sound = recovered.components.flat_map(component => numbers_in(component))
   salvaged = recovered.damage.flat_map(damage => damage.salvaged.flat_map(each => numbers_in(each)))
+  listed = recovered.damage.flat_map(damage => damage.properties).map(each => each.name)
   reported = recovered.damage.flat_map(damage => damage.problems)
   expect sound.is_sorted()
   for index, step in steps {
     line = index + 1
-    kept = (sound + salvaged).count(number => number == line)
+    kept = (sound + salvaged).count(each => each == line) + listed.count(name => name == "{line}")
+    is_stray = reported.has(Problem { line, reason: :outside_component })
     is_covered = recovered.damage.any(damage => damage.first_line <= line <= damage.last_line)
-    if step is :property { expect kept == 1 or (kept == 0 and is_covered) }
+    if step is :property {
+      expect if is_stray { kept == 0 and is_covered } else { kept == 1 }
+    }
+
     if step is :junk {
       expect is_covered and reported.has(Problem { line, reason: :no_colon })
     }

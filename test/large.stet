@@ -1,5 +1,5 @@
 // Reads and writes large files, and files that are shaped to make a careless parser slow.
-import contentline { Table }
+import contentline { Property, Table }
 
 const count = 200_000
 
@@ -65,6 +65,21 @@ fn check_vcard21() {
   _ = rewrite("wide and broken", "BEGIN:A\n{wide}\nEND:A\n", 1, 0, vcard21: true)
 }
 
+// The card never ends, and every other line of it is damaged.
+fn check_report_properties(vcard21: Bool) {
+  file = "BEGIN:VCARD\r\n" + "X-A:1\r\noops\r\n".repeat(1_000_000)
+  start = Clock.monotonic()
+  [report] = contentline.parse_lossy(file, Table(), vcard21).damage else panic("not one report")
+  elapsed = Clock.monotonic() - start
+  Console.print("a report's properties: {file.size} bytes in {elapsed}")
+  if elapsed > time_limit { panic("a report's properties: too slow") }
+
+  expected = Property { name: "X-A", value: :raw("1") }
+  if report.properties != List.filled(1_000_000, expected) {
+    panic("a report's properties: not the file's")
+  }
+}
+
 fn main() {
   check_unchanged("cards", card.replace("\n", "\r\n").repeat(count), count)
   check_unchanged("deep", "BEGIN:A\r\n".repeat(count) + "END:A\r\n".repeat(count), 1)
@@ -87,4 +102,6 @@ fn main() {
   if joined != "BEGIN:VCARD\r\nFN:Ann\r\nEND:VCARD\r\n" { panic("empty lines: not rejoined") }
 
   check_vcard21()
+  check_report_properties(vcard21: false)
+  check_report_properties(vcard21: true)
 }

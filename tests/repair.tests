@@ -1,7 +1,7 @@
 // A report tells its reader where to mend the file, so its lines have to agree with what came back.
 // This doesn't say where a component that never ended stops. Wherever that is, putting an END there
-// has to leave every sound component where it was.
-import contentline { Component, Damage, Recovered, Table }
+// has to leave every sound component, and every report's properties, where they were.
+import contentline { Component, Damage, Property, Recovered, Table }
 
 const samples = ["BEGIN:A", "BEGIN:B", "BEGIN:C", "END:A", "END:B", "END:C", "X:", "junk"]
 
@@ -29,8 +29,8 @@ fn with_ends(lines: [Text], damage: [Damage]) -> List<Text> {
   mended
 }
 
-fn salvage_of(recovered: Recovered) -> List<(Text?, List<Component>)> {
-  recovered.damage.map(report => (report.name, report.salvaged))
+fn salvage_of(recovered: Recovered) -> List<(Text?, List<Property>, List<Component>)> {
+  recovered.damage.map(report => (report.name, report.properties, report.salvaged))
 }
 
 fn expect_mendable(choices: [Int]) {

@@ -241,7 +241,11 @@ fn file_of(lines: [(u8, List<u8>, List<u8>)], parameters: [Str]) -> List<u8> {
 
 fn expect_read_back(file: [u8], limit: Int) {
   read = recovered(file)
-  sound = read.components + read.damage.flat_map(report => report.salvaged)
+  rebuilt = read.damage.map(report => {
+    contentline.Component { name: "MINE", entries: report.properties.map(each => :property(each)) }
+  })
+
+  sound = read.components + read.damage.flat_map(report => report.salvaged) + rebuilt
   written = contentline.write(sound, limit)
   expect contentline.parse(written, kinds()) == sound
   expect contentline.parse(written, kinds(), vcard21: true) == sound
