@@ -4,7 +4,7 @@ import ./components { Component, Entry }
 import ./nesting { Damage, Recovered }
 import ./nesting_rules { Token, is_one_component, outline, token_of, tokens_of }
 import ./problems { Problem, Reason }
-import ./properties { Table }
+import ./properties { Property, Table }
 import ./property_rules { property_bytes }
 import ./soft_break_rules { lines_read, numbered_lines }
 import ./unfolding_rules { Numbered }
@@ -54,17 +54,27 @@ pub spec fn are_between(problems: [Problem], first: Int, last: Int) -> Bool {
   every problem in problems { first <= problem.line <= last }
 }
 
+// A line in this range says just what the property does.
+pub spec fn is_said_between(property: Property, first: Int, last: Int, file: [Placed]) -> Bool {
+  any line in file {
+    line.token == :property(property_bytes(property)) and first <= line.first and line.last <= last
+  }
+}
+
 // It runs from its BEGIN, or from its first stray line, to the end of a line, and has real problems
-// in that range.
+// and properties in that range. Stray lines give no properties.
 pub spec fn is_accurate(damage: Damage, file: [Placed]) -> Bool {
   damage.problems.size > 0
     and are_real(damage.problems, file)
     and are_between(damage.problems, damage.first_line, damage.last_line)
     and ends_line(damage.last_line, file)
+    and (every property in damage.properties {
+      is_said_between(property, damage.first_line, damage.last_line, file)
+    })
     and if damage.name is some(name) {
       begins_at(name, damage.first_line, file)
     } else {
-      damage.first_line == damage.problems[0].line
+      damage.first_line == damage.problems[0].line and damage.properties.is_empty()
     }
 }
 
@@ -75,13 +85,16 @@ pub spec fn names_line(problems: [Problem], line: Placed) -> Bool {
 }
 
 // A line that can't be read has a problem of its own. Any other may instead be in the range of a
-// damaged component, or in one that was salvaged.
+// damaged component, whose report lists it if it's a property, or in one that was salvaged.
 pub spec fn covers(damage: Damage, line: Placed) -> Bool {
   names_line(damage.problems, line)
     or (line.token is not :unreadable(_)
       and damage.name is not none
       and damage.first_line <= line.first
-      and line.last <= damage.last_line)
+      and line.last <= damage.last_line
+      and if line.token is :property(said) {
+        any property in damage.properties { property_bytes(property) == said }
+      })
     or has_token(damage.salvaged, line.token)
 }
 

@@ -380,7 +380,14 @@ fn separate(take entries: List<Entry>) -> (List<Property>, List<Component>) {
   }
 
   claim every entry in old entries {
-    if entry is :component(child) { result.1.has(child) }
+    match entry {
+      :property(property) => result.0.has(property)
+      :component(child) => result.1.has(child)
+    }
+  }
+
+  claim every property in result.0 {
+    any entry in old entries { entry is :property(each) and each == property }
   }
 
   claim every child in result.1 {

@@ -3,7 +3,7 @@ part of nesting
 
 import ./damage_rules {
   are_between, are_real, begins_at, contains, covers, ends_line, is_among, is_ascending,
-  is_salvaged, names_line,
+  is_said_between, is_salvaged, names_line,
 }
 import ./nesting_rules { Frame, Nesting, is_one_component }
 
@@ -76,6 +76,11 @@ spec fn has_true_lines(open: Open, is_file: Bool, source: [Placed]) -> Bool {
     and are_between(open.problems, open.first_line, open.last_line)
     and (is_file or begins_at(open.component.name, open.first_line, source))
     and ((is_file and open.problems.is_empty()) or ends_line(open.last_line, source))
+    and every entry in open.component.entries {
+      if entry is :property(property) {
+        is_said_between(property, open.first_line, open.last_line, source)
+      }
+    }
 }
 
 // No open component has a line after this one.
@@ -206,7 +211,10 @@ spec fn Builder.has_closed(self, before: Builder) -> Bool {
     and report.first_line == top.first_line
     and report.last_line == top.last_line
     and every entry in top.component.entries {
-      if entry is :component(child) { report.salvaged.has(child) }
+      match entry {
+        :property(property) => report.properties.has(property)
+        :component(child) => report.salvaged.has(child)
+      }
     }
 }
 
