@@ -4,12 +4,13 @@ import ./contentline { Component, Damaged, LineLimit }
 import ./src/charsets { Charset }
 import ./src/encoded_text_rules { bytes_said, in_charset, respelled }
 import ./src/component_rules { can_write }
+import ./src/names { is_spelled_as_name }
 import ./src/nesting_rules { outlines }
 import ./src/rereading_rules { is_all_exact, names_in }
 import ./src/escaping_rules { is_exact_list, parts_of, unescaped }
 import ./src/problems { Reason, Unwritable }
 import ./src/properties { Property, Table }
-import ./src/property_rules { is_exact, is_writable }
+import ./src/property_rules { is_exact, is_writable, property_bytes }
 import ./src/rewriting_rules
 import ./src/redecoding_rules { is_decoded, is_ordinary, is_read_alike }
 import ./src/soft_break_rules { numbered_lines }
@@ -253,6 +254,19 @@ pub fn decoded_file_reads_back(input: [u8], kinds: Table, limit: LineLimit) -> P
     redecoding_rules.read_component_is_decoded(component, numbered_lines(input, true), kinds)
   }
 
+  reads_back_with_option(sound, kinds, limit)
+}
+
+fn reads_back_with_option(sound: [Component], kinds: Table, limit: LineLimit) -> ProofOnly<Bool>
+    fails Unwritable | Damaged {
+  proved require every component in sound {
+    can_write(component)
+      and is_all_exact(component, kinds)
+      and every token in nesting_rules.outline(component) { is_decoded(token, kinds) }
+  }
+
+  claim succeeds and result
+
   written = contentline.write(sound, limit)
   proof rereading_rules.file_is_read(sound, kinds)
   proof rereading_rules.file_is_unchanged(sound, kinds)
@@ -261,6 +275,42 @@ pub fn decoded_file_reads_back(input: [u8], kinds: Table, limit: LineLimit) -> P
   reread = contentline.parse(written, kinds, vcard21: true)
   proof rereading_rules.outlines_tell_files_apart(reread, sound)
   proof_only(reread == sound)
+}
+
+// Any report's properties can be written in a component of any name, and read back the same. If
+// they were read with the option, that's with it or without.
+pub fn report_properties_read_back(
+  input: [u8],
+  kinds: Table,
+  vcard21: Bool,
+  index: Size,
+  name: Str,
+  limit: LineLimit,
+) -> ProofOnly<Bool> fails Unwritable | Damaged {
+  proved require is_spelled_as_name(name)
+  claim succeeds and result
+
+  recovered = contentline.parse_lossy(input, kinds, vcard21)
+  report = recovered.damage.get(index) else return proof_only(true)
+  own = Component { name, entries: report.properties.map(property => :property(property)) }
+  prove every property in report.properties {
+    is_writable(property) and is_exact(property, kinds)
+  } by {
+    rewriting_rules.said_property_is_exact(property, input, kinds, vcard21)
+  }
+
+  without_option = file_reads_back([own], kinds, limit)
+  if not vcard21 { return without_option }
+
+  prove every property in report.properties {
+    is_decoded(:property(property_bytes(property)), kinds)
+  } by {
+    lines = numbered_lines(input, true)
+    redecoding_rules.said_property_is_decoded(:property(property_bytes(property)), lines, kinds)
+  }
+
+  with_option = reads_back_with_option([own], kinds, limit)
+  proof_only(without_option and with_option)
 }
 
 // With no quoted-printable and no CHARSET, each line has the same numbers and meaning with the

@@ -2,7 +2,7 @@
 // This is only for proofs.
 
 import ./components { Component }
-import ./damage_rules { Placed, is_from, placed }
+import ./damage_rules { Placed, is_from, placed, says }
 import ./encoding_rules { converted, has_encoding, is_encoded, parts_read }
 import ./nesting_rules { Token, outline, token_of, tokens_of }
 import ./properties { Table }
@@ -115,17 +115,17 @@ proof fn read_property_is_decoded(line: [u8], kinds: Table) {
   }
 }
 
+pub proof fn said_property_is_decoded(token: Token, lines: [Numbered], kinds: Table) {
+  require token is :property(_), says(placed(lines, kinds, true), token)
+  claim is_decoded(token, kinds)
+
+  line = lines.first_where(line => token_of(line.bytes, kinds, true) == token) else never
+  read_property_is_decoded(line.bytes, kinds)
+}
+
 pub proof fn read_component_is_decoded(component: Component, lines: [Numbered], kinds: Table) {
   require is_from(component, placed(lines, kinds, true))
   claim every token in outline(component) { is_decoded(token, kinds) }
-
-  prove every line in lines {
-    if token_of(line.bytes, kinds, true) is some(token) and token is :property(_) {
-      is_decoded(token, kinds)
-    }
-  } by {
-    read_property_is_decoded(line.bytes, kinds)
-  }
 
   prove every entry in component.entries {
     match entry {
@@ -134,6 +134,9 @@ pub proof fn read_component_is_decoded(component: Component, lines: [Numbered], 
     }
   } by {
     if entry is :component(child) { read_component_is_decoded(child, lines, kinds) }
+    if entry is :property(property) {
+      said_property_is_decoded(:property(property_rules.property_bytes(property)), lines, kinds)
+    }
   }
 }
 

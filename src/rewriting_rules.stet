@@ -3,7 +3,7 @@
 
 import ./component_rules { can_write }
 import ./components { Component }
-import ./damage_rules { is_from, placed }
+import ./damage_rules { is_from, placed, says }
 import ./encoding_rules { parts_read }
 import ./escaping_rules {
   bytes_of, escaped, escaped_items, fields_in, is_exact_list, items_in, joined, parts_of, unescaped,
@@ -229,6 +229,14 @@ proof fn unfolded_lines_have_no_lf(input: [u8]) {
   }
 }
 
+proof fn read_lines_have_no_lf(input: [u8], vcard21: Bool) {
+  claim every line in soft_break_rules.numbered_lines(input, vcard21) { not line.bytes.has('\n') }
+
+  unfolded_lines_have_no_lf(input[unfolding_rules.gap(input)..])
+  unfolding_rules.numbering_keeps_lines(input, 0)
+  soft_break_rules.joining_adds_no_lf(unfolding_rules.numbered(input, 0))
+}
+
 proof fn read_entries_are_exact(
   component: Component,
   lines: [Numbered],
@@ -274,8 +282,19 @@ pub proof fn read_component_is_exact(
 
   claim can_write(component), is_all_exact(component, kinds)
 
-  unfolded_lines_have_no_lf(input[unfolding_rules.gap(input)..])
-  unfolding_rules.numbering_keeps_lines(input, 0)
-  soft_break_rules.joining_adds_no_lf(unfolding_rules.numbered(input, 0))
+  read_lines_have_no_lf(input, vcard21)
   read_entries_are_exact(component, lines, kinds, vcard21)
+}
+
+pub proof fn said_property_is_exact(property: Property, input: [u8], kinds: Table, vcard21: Bool) {
+  spec lines = soft_break_rules.numbered_lines(input, vcard21)
+  spec token = Token.property(property_bytes(property))
+
+  require says(placed(lines, kinds, vcard21), token)
+
+  claim is_writable(property), is_exact(property, kinds)
+
+  read_lines_have_no_lf(input, vcard21)
+  line = lines.first_where(line => token_of(line.bytes, kinds, vcard21) == token) else never
+  read_property_is_exact(line.bytes, kinds, vcard21, property)
 }
