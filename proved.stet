@@ -270,7 +270,6 @@ fn reads_back_with_option(sound: [Component], kinds: Table, limit: LineLimit) ->
   written = contentline.write(sound, limit)
   proof rereading_rules.file_is_read(sound, kinds)
   proof rereading_rules.file_is_unchanged(sound, kinds)
-  proof redecoding_rules.components_are_decoded(sound, kinds)
   proof redecoding_rules.decoded_file_is_read_alike(written, kinds)
   reread = contentline.parse(written, kinds, vcard21: true)
   proof rereading_rules.outlines_tell_files_apart(reread, sound)

@@ -140,14 +140,6 @@ pub proof fn read_component_is_decoded(component: Component, lines: [Numbered], 
   }
 }
 
-pub proof fn components_are_decoded(components: [Component], kinds: Table) {
-  require every component in components {
-    every token in outline(component) { is_decoded(token, kinds) }
-  }
-
-  claim every token in nesting_rules.outlines(components) { is_decoded(token, kinds) }
-}
-
 proof fn decoded_line_is_left_alone(line: [u8], kinds: Table) {
   require if token_of(line, kinds, false) is some(token) { is_decoded(token, kinds) }
   claim is_left_alone(line, kinds)
