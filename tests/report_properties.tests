@@ -110,9 +110,3 @@ test "with the option, what continues a value isn't among them, even if that val
   expect recovered(card, true).damage
     == [report("VCARD", (1, 6), (4, :not_utf8), [text("NOTE", "aTEL:1")])]
 }
-
-// This is the open question in NOTES.md.
-test "without the option, the line after a soft break is read on its own" {
-  expect recovered("BEGIN:VCARD¶NOTE;QUOTED-PRINTABLE:a=¶TEL:1¶END:VCARD¶", false).damage
-    == [report("VCARD", (1, 4), (2, :soft_break), [text("TEL", "1")])]
-}

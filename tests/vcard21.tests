@@ -1,28 +1,11 @@
-// What the `vcard21` option reads. In these files, ¶ is CR LF, ‹E9› is one byte, and QP stands for
-// ENCODING=QUOTED-PRINTABLE.
+// What the `vcard21` option reads. The files are in the notation of notation.tests.
 import contentline {
   Component, Damage, Entry, Parameter, Problem, Property, Reason, Recovered, Table, Value,
 }
+import ./notation { file }
 
 fn kinds() -> Table {
   Table([("FN", :text), ("NOTE", :text), ("CATEGORIES", :list), ("N", :fields)])
-}
-
-fn file(short: Str) -> List<u8> {
-  var bytes = List<u8>()
-  for part in short
-      .replace("¶", "\r\n")
-      .replace("QP", "ENCODING=QUOTED-PRINTABLE")
-      .split_text("‹") {
-    (digits, after) = part.cut_text("›")
-    if after is not none {
-      bytes.push(u8(digits.parse_digits(16) else panic("it's hex")))
-    }
-
-    bytes.extend(after else part)
-  }
-
-  bytes
 }
 
 fn recovered(short: Str) -> Recovered {

@@ -1,0 +1,49 @@
+// No line that continues a quoted-printable value comes back as a property. The files are in the
+// notation of notation.tests.
+import contentline { Damage, Damaged, Problem, Property, Reason, Recovered, Table }
+import ./notation { file }
+
+fn kinds() -> Table { Table([("FN", :text), ("NOTE", :text), ("TEL", :text)]) }
+fn card(lines: Str) -> List<u8> { file("BEGIN:VCARD¶{lines}END:VCARD¶") }
+fn text(name: Str, value: Str) -> Property { Property { name, value: :text(value) } }
+
+fn recovered(lines: Str, vcard21: Bool = false) -> Recovered {
+  contentline.parse_lossy(card(lines), kinds(), vcard21)
+}
+
+// What comes of a file that's one damaged card.
+fn damaged(last_line: Int, found: [(Int, Reason)], properties: [Property] = []) -> Recovered {
+  problems = found.map(((line, reason)) => Problem { line, reason })
+  report = Damage { name: "VCARD", first_line: 1, last_line, problems, properties, salvaged: [] }
+  Recovered { components: [], damage: [report] }
+}
+
+// ## Without the option
+
+test "the rest of a note isn't among a report's properties" {
+  lines = "FN:Al¶NOTE;QP:Her boss=0D=0A=¶FN:Bo=0D=0A=¶TEL:555-0199¶TEL:1¶"
+  expected = damaged(7, [(3, :soft_break)], [text("FN", "Al"), text("TEL", "1")])
+  expect recovered(lines) == expected
+  expect contentline.parse(card(lines), kinds()) fails Damaged { damage: expected.damage }
+}
+
+test "that holds whatever the first line's problem is, and across an empty line" {
+  expect recovered("NOTE;QP:Zo‹EB›=¶¶TEL:2¶TEL:1¶")
+    == damaged(6, [(2, :not_utf8)], [text("TEL", "1")])
+}
+
+test "a continuation is reported if it can't be read, and counts if it's a BEGIN or an END" {
+  expect recovered("NOTE;QP:a=¶") == damaged(3, [(2, :soft_break)])
+  expect recovered("NOTE;QP:a=¶b=¶TEL:2¶") == damaged(5, [(2, :soft_break), (3, :no_colon)])
+  expect recovered("NOTE;QP:a=¶BEGIN:A¶TEL:1¶END:A¶").damage.map(report => report.salvaged)
+    == [contentline.parse(file("BEGIN:A¶TEL:1¶END:A¶"), kinds())]
+}
+
+test "a continuation is in its report's range, and is a problem outside any component" {
+  expect contentline.parse_lossy(file("BEGIN:VCARD¶NOTE;QP:a=¶TEL:2¶"), kinds())
+    == damaged(3, [(1, :never_ended), (2, :soft_break)])
+
+  stray = contentline.parse_lossy(file("NOTE;QP:a=¶TEL:2¶"), kinds())
+  expect stray.damage.flat_map(report => report.problems.map(problem => problem.reason))
+    == [:soft_break, :outside_component]
+}
