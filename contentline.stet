@@ -77,7 +77,7 @@ pub fn parse_lossy(input: [u8], kinds: Table, vcard21: Bool = false) -> Recovere
   claim every damage in result.damage { damage_rules.is_accurate(damage, lines) }
   claim damage_rules.blames_no_sound_component(result.damage, lines)
 
-  // Nothing is dropped in silence, or made up.
+  // Nothing is dropped in silence, or made up. No property is from a line that continues a value.
   claim every line in lines { damage_rules.is_kept_or_reported(line, result) }
   claim damage_rules.keeps_sound_components(tokens, result)
   claim damage_rules.invents_nothing(result, lines)

@@ -6,20 +6,39 @@ import ./nesting_rules { Token, is_one_component, outline, token_of, tokens_of }
 import ./problems { Problem, Reason }
 import ./properties { Property, Table }
 import ./property_rules { property_bytes }
-import ./soft_break_rules { lines_read, numbered_lines }
+import ./soft_break_rules { is_broken, lines_read, numbered_lines }
 import ./unfolding_rules { Numbered }
 
-// A line that isn't blank, and the file's own numbers for its first and last parts.
-pub spec data Placed { token: Token, first: Int, last: Int }
+// A line that isn't blank, and the file's own numbers for its first and last parts. A continuation
+// comes after a soft break. With `vcard21` there are none, since they've been joined.
+pub spec data Placed { token: Token, first: Int, last: Int, is_continuation: Bool }
 
 pub spec fn placed(lines: [Numbered], kinds: Table, vcard21: Bool) -> List<Placed> {
-  lines.flat_map(line => {
-    if token_of(line.bytes, kinds, vcard21) is some(token) {
-      [Placed { token, first: line.first, last: line.last }]
-    } else {
-      []
-    }
-  })
+  placed_from(lines, kinds, vcard21, false)
+}
+
+// The same for the rest of a file, whose first line may be a continuation.
+pub spec fn placed_from(
+  lines: [Numbered],
+  kinds: Table,
+  vcard21: Bool,
+  is_continuation: Bool,
+) -> List<Placed> {
+  decreases lines.size
+  claim every each in result {
+    any line in lines { token_of(line.bytes, kinds, vcard21) == each.token }
+  }
+
+  line = lines.first() else return []
+  goes_on = if is_continuation { line.bytes.last() == '=' } else { is_broken(line.bytes) }
+  rest = placed_from(lines[1..], kinds, vcard21, goes_on and not vcard21)
+  token = token_of(line.bytes, kinds, vcard21) else return rest
+  [Placed { token, first: line.first, last: line.last, is_continuation }] + rest
+}
+
+// A continuation may count as a BEGIN or an END, but is never a property.
+pub spec fn Placed.says(self, token: Token) -> Bool {
+  @token == token and not (@is_continuation and token is :property(_))
 }
 
 // The one thing that can be wrong with a line.
@@ -57,7 +76,7 @@ pub spec fn are_between(problems: [Problem], first: Int, last: Int) -> Bool {
 // A line in this range says just what the property does.
 pub spec fn is_said_between(property: Property, first: Int, last: Int, file: [Placed]) -> Bool {
   any line in file {
-    line.token == :property(property_bytes(property)) and first <= line.first and line.last <= last
+    line.says(:property(property_bytes(property))) and first <= line.first and line.last <= last
   }
 }
 
@@ -85,14 +104,15 @@ pub spec fn names_line(problems: [Problem], line: Placed) -> Bool {
 }
 
 // A line that can't be read has a problem of its own. Any other may instead be in the range of a
-// damaged component, whose report lists it if it's a property, or in one that was salvaged.
+// damaged component, whose report lists it if it's a property and no continuation, or in one that
+// was salvaged.
 pub spec fn covers(damage: Damage, line: Placed) -> Bool {
   names_line(damage.problems, line)
     or (line.token is not :unreadable(_)
       and damage.name is not none
       and damage.first_line <= line.first
       and line.last <= damage.last_line
-      and if line.token is :property(said) {
+      and if line.token is :property(said) and not line.is_continuation {
         any property in damage.properties { property_bytes(property) == said }
       })
     or has_token(damage.salvaged, line.token)
@@ -165,8 +185,14 @@ pub spec fn is_ascending(file: [Placed]) -> Bool {
   }
 }
 
-proof fn placing_keeps_order(lines: [Numbered], last: Int, kinds: Table, vcard21: Bool) {
-  spec file = placed(lines, kinds, vcard21)
+proof fn placing_keeps_order(
+  lines: [Numbered],
+  last: Int,
+  kinds: Table,
+  vcard21: Bool,
+  is_continuation: Bool,
+) {
+  spec file = placed_from(lines, kinds, vcard21, is_continuation)
 
   require soft_break_rules.come_after(lines, last)
   decreases lines.size
@@ -174,8 +200,8 @@ proof fn placing_keeps_order(lines: [Numbered], last: Int, kinds: Table, vcard21
   claim is_ascending(file), every line in file { line.first > last }
 
   if lines.size > 0 {
-    placing_keeps_order(lines[1..], lines[0].last, kinds, vcard21)
-    prove file == placed(lines[..1], kinds, vcard21) + placed(lines[1..], kinds, vcard21)
+    placing_keeps_order(lines[1..], lines[0].last, kinds, vcard21, false)
+    placing_keeps_order(lines[1..], lines[0].last, kinds, vcard21, true)
   }
 }
 
@@ -184,15 +210,23 @@ pub proof fn numbers_ascend(input: [u8], kinds: Table, vcard21: Bool) {
 
   soft_break_rules.numbering_keeps_order(input, 0)
   soft_break_rules.joining_keeps_order(unfolding_rules.numbered(input, 0), 0)
-  placing_keeps_order(numbered_lines(input, vcard21), 0, kinds, vcard21)
+  placing_keeps_order(numbered_lines(input, vcard21), 0, kinds, vcard21, false)
 }
 
-proof fn placing_keeps_tokens(lines: [Numbered], kinds: Table, vcard21: Bool) {
+proof fn placing_keeps_tokens(
+  lines: [Numbered],
+  kinds: Table,
+  vcard21: Bool,
+  is_continuation: Bool,
+) {
   decreases lines.size
-  claim tokens_in(placed(lines, kinds, vcard21))
+  claim tokens_in(placed_from(lines, kinds, vcard21, is_continuation))
     == tokens_of(lines.map(line => line.bytes), kinds, vcard21)
 
-  if lines.size > 0 { placing_keeps_tokens(lines[1..], kinds, vcard21) }
+  if lines.size > 0 {
+    placing_keeps_tokens(lines[1..], kinds, vcard21, false)
+    placing_keeps_tokens(lines[1..], kinds, vcard21, true)
+  }
 }
 
 pub proof fn numbers_change_no_token(input: [u8], kinds: Table, vcard21: Bool) {
@@ -200,11 +234,11 @@ pub proof fn numbers_change_no_token(input: [u8], kinds: Table, vcard21: Bool) {
     == tokens_of(lines_read(input, vcard21), kinds, vcard21)
 
   unfolding_rules.numbering_keeps_lines(input, 0)
-  placing_keeps_tokens(numbered_lines(input, vcard21), kinds, vcard21)
+  placing_keeps_tokens(numbered_lines(input, vcard21), kinds, vcard21, false)
 }
 
 pub spec fn says(file: [Placed], token: Token) -> Bool {
-  any line in file { line.token == token }
+  any line in file { line.says(token) }
 }
 
 // Its BEGIN and each of its properties is a line of the file, however deep.

@@ -166,8 +166,8 @@ fn read_file(input: [u8], kinds: Table, vcard21: Bool, take unended: Set<Int>) -
     if bytes.trim().is_empty() { continue }
     spec token = token_of(line.bytes, kinds, vcard21) else never
     spec before = builder
-    spec done += [Placed { token, first: line.first, last: line.last }]
-    prove source.has(Placed { token, first: line.first, last: line.last })
+    spec done += [Placed { token, first: line.first, last: line.last, is_continuation: false }]
+    prove source.has(Placed { token, first: line.first, last: line.last, is_continuation: false })
     {
       Split { parts, decoded } = encodings.split_line(bytes, kinds, vcard21)
       plain = if decoded is some(value) { Parts { ..parts, value } } else { parts }

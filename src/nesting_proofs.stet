@@ -88,7 +88,7 @@ spec fn Builder.latest(self) -> Int { @open[@open.size - 1].last_line }
 
 spec fn Builder.comes_next(self, line: Line, token: Token) -> Bool {
   @latest() <= line.first <= line.last
-    and @source.has(Placed { token, first: line.first, last: line.last })
+    and @source.has(Placed { token, first: line.first, last: line.last, is_continuation: false })
 }
 
 // What a line says is in one of the components among these entries.
@@ -170,7 +170,8 @@ spec fn Builder.lost_no_line(self, before: Builder) -> Bool {
 }
 
 spec fn Builder.took(self, before: Builder, line: Line, token: Token) -> Bool {
-  @lost_nothing(before) and @accounts_for(Placed { token, first: line.first, last: line.last })
+  @lost_nothing(before)
+    and @accounts_for(Placed { token, first: line.first, last: line.last, is_continuation: false })
 }
 
 // The first `count` of each have the same names, first lines and problems.

@@ -35,7 +35,7 @@ data Layout {
 }
 
 // A line, and the numbers of its first and last parts.
-data Placed { meaning: Meaning, is_upper: Bool, first: Int, last: Int }
+data Placed { meaning: Meaning, is_upper: Bool, first: Int, last: Int, is_continuation: Bool }
 
 const endings = ["\r\n", "\n", "\r\r\n", "\r\n"]
 
@@ -49,7 +49,7 @@ fn spelled(name: Name, is_upper: Bool) -> Text {
 fn next_number(file: [u8]) -> Int { file.count(byte => byte == '\n') + 1 }
 
 // Appends a line to the file. A property's name is the number of its first line.
-fn place(edit file: List<u8>, meaning: Meaning, layout: Layout) -> Placed {
+fn place(edit file: List<u8>, meaning: Meaning, layout: Layout, previous: Meaning?) -> Placed {
   for index in 0..layout.blanks_before { file.extend(blanks[index]) }
 
   first = next_number(file)
@@ -71,7 +71,10 @@ fn place(edit file: List<u8>, meaning: Meaning, layout: Layout) -> Placed {
 
   last = next_number(file)
   file.extend(ending)
-  Placed { meaning, is_upper: layout.is_upper, first, last }
+
+  // A soft break reaches across an empty line, but the second blank one would be what continues it.
+  is_continuation = previous == :flawed(:soft_break) and layout.blanks_before < 2
+  Placed { meaning, is_upper: layout.is_upper, first, last, is_continuation }
 }
 
 // ## The model
@@ -149,6 +152,7 @@ fn settle(node: Node, edit damage: List<Damage>) -> Component? {
 
   for item in node.items {
     match item {
+      :property(line) if line.is_continuation => {}
       :property(line) => {
         entries.push(:property(Property { name: "{line.first}", value: :raw("😀") }))
       }
@@ -206,7 +210,10 @@ fn modeled(lines: [Placed]) -> (List<Component>, List<Damage>) {
 
 fn expect_as_modeled(steps: [(Meaning, Layout)], has_last_break: Bool) {
   var file = List<u8>(), lines = List<Placed>()
-  for (meaning, layout) in steps { lines.push(place(edit file, meaning, layout)) }
+  for (meaning, layout) in steps {
+    lines.push(place(edit file, meaning, layout, lines.last()?.meaning))
+  }
+
   if not has_last_break { _ = file.pop() }
 
   recovered = contentline.parse_lossy(file, Table())

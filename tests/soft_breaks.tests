@@ -47,3 +47,51 @@ test "a continuation is in its report's range, and is a problem outside any comp
   expect stray.damage.flat_map(report => report.problems.map(problem => problem.reason))
     == [:soft_break, :outside_component]
 }
+
+// ## Any value, continued by any lines
+
+// All but the first three of these are damaged, even with the option.
+const first_lines = [
+  "NOTE;QP:a",
+  "\u{feff}g.NOTE;P=\"a:b\";QP:",
+  "X;QUOTED-PRINTABLE:=",
+  "NOTE;QP:‹EB›",
+  "NOTE;P=‹EB›;QP:",
+  "NOTE;QP:\ra",
+  "NO TE;QP:a",
+  "NOTE;CHARSET=x;QP:a",
+  "END;QP:VCARD",
+]
+
+const continuations = [
+  "TEL:2",
+  "TEL;QP:2",
+  "TEL;ENCODING=b:=2",
+  "\u{feff}TEL:2",
+  "junk",
+  "\u{feff}",
+]
+
+fn chosen(samples: [Str], choice: u8) -> Text { samples[Int(choice) % samples.size] }
+
+test "a card has just its own phone numbers, whatever continues its other values" (
+  values: List<(u8, List<u8>)>,
+  vcard21: Bool,
+) {
+  var lines = "", own = List<Property>()
+  for index, (first, others) in values {
+    lines.add(chosen(first_lines, first))
+    for other in others { lines.add("=¶{chosen(continuations, other)}") }
+
+    // The = that ends a plain value is no soft break.
+    lines.add("=¶TEL:2¶TEL:own {index}=¶TEL:own¶")
+    own.extend([text("TEL", "own {index}="), text("TEL", "own")])
+  }
+
+  read = recovered(lines, vcard21)
+  kept = read.components
+    .flat_map(sound => sound.entries)
+    .filter_map(entry => if entry is :property(property) { property } else { none })
+  listed = read.damage.flat_map(report => report.properties)
+  expect (kept + listed).filter(property => property.name == "TEL") == own
+}
