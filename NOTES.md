@@ -1,7 +1,7 @@
 # Notes
 
 ## Open questions
-- Without the `vcard21` option, should the line after a soft break be among a report's properties? For now it is, if it reads as one, so `NOTE;QUOTED-PRINTABLE:a=` and `TEL:1` give a `soft_break` and a TEL. Rule 9 came with the option, and is taken to be about it: without it, that line is read on its own, and can already be a BEGIN or END. Leaving it out would lose the real property after a phone's soft break and empty line, since by rule 8 the empty line can't count.
+None.
 
 ## Rules that must always hold
 1. A fold does no harm wherever it falls after the first byte of its line, even inside a character.
@@ -12,7 +12,7 @@
 6. No value that I write can pass for another property or component.
 7. No file, however broken, crashes or hangs the parser.
 8. Putting empty lines between the lines of my file, or taking them out, changes nothing that's read from it but the line numbers in its reports. The one exception is with the `vcard21` option, where an empty line straight after a soft break ends the value.
-9. Encoded text is only ever text. No encoded byte acts as a separator or ends a line, and no line that continues a value passes for a property, BEGIN or END.
+9. Encoded text is only ever text. No encoded byte acts as a separator or ends a line, and no line that continues a quoted-printable value comes back as a property, in a component or a report, apart from the limits that README.md gives for the `vcard21` option. With the option, none passes for a BEGIN or END either.
 10. Whatever I read with the `vcard21` option can be written, and reads back the same, with the option or without.
 11. The option changes nothing for a file with no quoted-printable and no CHARSET, and doesn't slow it down.
 12. A report's properties can be written in a component of my own, and read back the same.
@@ -61,6 +61,7 @@ Damage:
 - A component that never ended stops before the next one that has its name, or the name of one around it. What follows is read as if the END had been there. With no such component, it runs until the END that closes it, or the end of the file.
 - Lines outside any component are damage with no name, reported once for each run. Such a report has no properties.
 - A report has its component's own properties that could be read, from before and after the damage, in the file's order. They're decoded as any others are. A line that's reported as a problem gives none.
+- Without the option, the next line after a soft break that isn't empty continues the value, and so does the next after any continuation that ends with `=`. That holds whatever the first line's problem, if its parameters can be read. A continuation gives no property, but is in its report's range. It's still a problem if it can't be read or is outside any component, and still counts if it's a BEGIN or END.
 - The properties of a nested component stay with it, or in its own report. A component that never ended has those up to where it stops.
 - Empty lines count in line numbers. A folded line runs from its first part to its last, without the empty lines around it, and a problem in it has the number of its first part.
 

@@ -4,7 +4,8 @@
 import ./components { Component, Entry }
 import ./damage_rules {
   Placed, blames_no_sound_component, is_in_sound_component, tokens_in, invents_nothing, is_accurate,
-  is_entry_from, is_from, is_kept_or_reported, keeps_sound_components, placed, reason_against,
+  is_entry_from, is_from, is_kept_or_reported, keeps_sound_components, placed, placed_from,
+  reason_against,
 }
 import ./encoding_rules
 import ./encodings { Split }
@@ -15,6 +16,7 @@ import ./nesting_rules {
 import ./problems { Problem, Reason }
 import ./properties { Parts, Property, Table }
 import ./property_rules { parts_bytes }
+import ./redecoding_rules
 import ./soft_break_rules { joined_if, lines_read, numbered_lines }
 import ./soft_breaks
 import ./unfolding { Line }
@@ -30,7 +32,8 @@ pub data Damage {
   last_line: Int,
   // There's at least one, and they're in the order of their lines.
   problems: List<Problem>,
-  // Its own properties that could be read, in order. Lines outside any component give none.
+  // Its own properties that could be read, in order. Lines outside any component give none, and nor
+  // do those that continue a quoted-printable value.
   properties: List<Property> = [],
   // The sound components that were directly inside it.
   salvaged: List<Component>,
@@ -151,9 +154,15 @@ fn read_file(input: [u8], kinds: Table, vcard21: Bool, take unended: Set<Int>) -
   proof damage_rules.numbers_ascend(input, kinds, vcard21)
   proof damage_rules.numbers_change_no_token(input, kinds, vcard21)
   var lines = unfolding.lines(input)
-  while soft_breaks.next_line(edit lines, vcard21) is some(line) {
+
+  // Without `vcard21`, the lines of a quoted-printable value come one at a time.
+  var is_after_soft_break = false
+  while soft_breaks.next_line(edit lines, vcard21) is some(next) {
     invariant builder.source == source and builder.latest() <= lines.lines_read
-    invariant done + placed(joined_if(vcard21, lines.remaining()), kinds, vcard21) == source
+    invariant done
+        + placed_from(joined_if(vcard21, lines.remaining()), kinds, vcard21, is_after_soft_break)
+      == source
+    invariant if is_after_soft_break { not vcard21 and builder.is_in_damaged() }
     invariant every each in done { builder.accounts_for(each) }
     invariant seen == tokens_in(done) and builder.follows_runs(seen.size)
     invariant identical(builder.unended, old unended)
@@ -162,12 +171,15 @@ fn read_file(input: [u8], kinds: Table, vcard21: Bool, take unended: Set<Int>) -
     invariant if nested(seen) is not none and builder.unended.is_empty() { builder.is_clean() }
     decreases lines.remaining().size
 
+    line = Line { ..next, is_continuation: is_after_soft_break }
+    is_after_soft_break = line.is_continuation and line.bytes.last() == '='
+    proof redecoding_rules.soft_break_is_damage(line.bytes, kinds)
     bytes = line.bytes.strip_prefix(byte_order_mark) else line.bytes
     if bytes.trim().is_empty() { continue }
     spec token = token_of(line.bytes, kinds, vcard21) else never
     spec before = builder
-    spec done += [Placed { token, first: line.first, last: line.last, is_continuation: false }]
-    prove source.has(Placed { token, first: line.first, last: line.last, is_continuation: false })
+    spec done += [placed_line(line, token)]
+    prove source.has(placed_line(line, token))
     {
       Split { parts, decoded } = encodings.split_line(bytes, kinds, vcard21)
       plain = if decoded is some(value) { Parts { ..parts, value } } else { parts }
@@ -176,6 +188,9 @@ fn read_file(input: [u8], kinds: Table, vcard21: Bool, take unended: Set<Int>) -
       builder.add_line(plain, line, kinds)
     } catch reason {
       builder.add_problem(reason, line)
+
+      // A value's first soft break is always refused, so a sound line needn't be looked at again.
+      if not vcard21 and soft_breaks.is_continued(line.bytes) { is_after_soft_break = true }
     }
 
     proof runs_go_on(before, builder, seen.size)
@@ -189,6 +204,7 @@ fn read_file(input: [u8], kinds: Table, vcard21: Bool, take unended: Set<Int>) -
 fn Builder.add_line(edit self, take parts: Parts, line: Line, kinds: Table) fails Reason {
   spec token = token_of_parts(parts_bytes(old parts), kinds)
   proved require @comes_next(line, token)
+  proved require if line.is_continuation { @is_in_damaged() }
   claim @latest() <= line.last
   claim if fails reason { reason == reason_against(token) }
   claim if succeeds { @follows(old self, token) and @took(old self, line, token) }
@@ -202,8 +218,11 @@ fn Builder.add_line(edit self, take parts: Parts, line: Line, kinds: Table) fail
   if @open.size == 1 { fail :outside_component }
 
   edit innermost = @open[@open.size - 1]
-  innermost.component.entries.push(:property(properties.decode(parts, kinds)))
   innermost.last_line = line.last
+
+  // The rest of a value may look like a property. Its soft break has damaged this component.
+  if line.is_continuation { return }
+  innermost.component.entries.push(:property(properties.decode(parts, kinds)))
 }
 
 // The name of the component that a BEGIN or END line delimits.

@@ -29,13 +29,18 @@ spec fn Builder.is_clean(self) -> Bool {
 
 spec fn Builder.is_in_unended(self) -> Bool { @unended.has(@open[@open.size - 1].first_line) }
 
+spec fn Builder.is_in_damaged(self) -> Bool { not @open[@open.size - 1].problems.is_empty() }
+
 // A token that's in place is taken as it is, and any other leaves something to report. So does a
-// BEGIN that stops a component that's known to have no END.
+// BEGIN that stops a component that's known to have no END. A damaged component may skip a
+// property.
 spec fn Builder.follows(self, before: Builder, token: Token) -> Bool {
   next = before.nesting().after(token) else return not @is_clean()
   if token is :begin(_) and before.is_in_unended() and not @is_clean() {
     return @nesting().open.last() == next.open.last()
   }
+
+  if token is :property(_) and before.is_in_damaged() { return @is_in_damaged() }
 
   @nesting() == next
     and @is_clean() == before.is_clean()
@@ -86,9 +91,12 @@ spec fn has_true_lines(open: Open, is_file: Bool, source: [Placed]) -> Bool {
 // No open component has a line after this one.
 spec fn Builder.latest(self) -> Int { @open[@open.size - 1].last_line }
 
+spec fn placed_line(line: Line, token: Token) -> Placed {
+  Placed { token, first: line.first, last: line.last, is_continuation: line.is_continuation }
+}
+
 spec fn Builder.comes_next(self, line: Line, token: Token) -> Bool {
-  @latest() <= line.first <= line.last
-    and @source.has(Placed { token, first: line.first, last: line.last, is_continuation: false })
+  @latest() <= line.first <= line.last and @source.has(placed_line(line, token))
 }
 
 // What a line says is in one of the components among these entries.
@@ -98,13 +106,15 @@ spec fn is_in_child(entries: [Entry], token: Token) -> Bool {
   }
 }
 
-// The line is this component's BEGIN or one of its properties, and is in its range.
+// The line is this component's BEGIN, one of its properties or the rest of a damaged one, and is in
+// its range.
 spec fn is_own_line(open: Open, line: Placed) -> Bool {
   open.first_line <= line.first and line.last <= open.last_line and match line.token {
     :begin(name) => name == open.component.name.bytes
-    :property(said) => any entry in open.component.entries {
-      entry is :property(property) and property_rules.property_bytes(property) == said
-    }
+    :property(said) => (line.is_continuation and not open.problems.is_empty())
+      or any entry in open.component.entries {
+        entry is :property(property) and property_rules.property_bytes(property) == said
+      }
 
     else => false
   }
@@ -170,8 +180,7 @@ spec fn Builder.lost_no_line(self, before: Builder) -> Bool {
 }
 
 spec fn Builder.took(self, before: Builder, line: Line, token: Token) -> Bool {
-  @lost_nothing(before)
-    and @accounts_for(Placed { token, first: line.first, last: line.last, is_continuation: false })
+  @lost_nothing(before) and @accounts_for(placed_line(line, token))
 }
 
 // The first `count` of each have the same names, first lines and problems.
@@ -349,11 +358,12 @@ spec fn has_read(before: Builder, after: Builder, count: Int) -> Bool {
 proof fn run_is_not_stopped(builder: Builder, start: Int, end: Int, count: Int) {
   require is_sound_run(builder.source, start, end), start < count < end
   require builder.follows_run(start, end, count), are_unsound(builder.unended, builder.source)
-  claim not builder.is_in_unended()
+  claim not builder.is_in_unended(), not builder.is_in_damaged()
   claim builder.nesting().after(builder.source[count].token) is not none
 
   tokens = tokens_in(builder.source)
   nesting_rules.component_stays_open(tokens[start..end], count - start)
+  nesting_rules.nesting_keeps_tokens(tokens[start..count])
 
   // The innermost component began in this run, and `unended` has no such line.
   prove is_in_sound_component(builder.open[builder.open.size - 1].first_line, builder.source)
@@ -373,7 +383,7 @@ proof fn run_begins(before: Builder, after: Builder, start: Int, end: Int) {
 
 proof fn tokens_go_on(before: Builder, after: Builder, run: [Token], token: Token) {
   require is_under_way(before.nesting(), run), nested(run + [token]) is not none
-  require after.follows(before, token), not before.is_in_unended()
+  require after.follows(before, token), not before.is_in_unended(), not before.is_in_damaged()
   claim is_under_way(after.nesting(), run + [token])
   claim if is_one_component(run + [token]) { after.holds(run + [token]) }
 

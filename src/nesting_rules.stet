@@ -101,6 +101,7 @@ pub proof fn nesting_keeps_tokens(tokens: [Token]) {
   decreases tokens.size
   claim if nested(tokens) is some(nesting) {
     nesting.closed + nesting.open.flat_map(frame => frame.outline) == tokens
+      and every frame in nesting.open { frame.is_sound }
   }
 
   if tokens.size > 0 { nesting_keeps_tokens(tokens[..tokens.size - 1]) }

@@ -79,10 +79,14 @@ pub spec fn without_carets(written: [u8]) -> [u8] {
   [first] + without_carets(written[1..])
 }
 
+pub spec fn is_end_of(rest: [u8], text: [u8]) -> Bool {
+  rest.size <= text.size and text[text.size - rest.size..] == rest
+}
+
 // Each of these reads from the start of `text`, and also returns what's left.
 
 pub spec fn value_at(text: [u8]) -> ([u8], [u8]) fails Reason {
-  claim if succeeds { result.1.size <= text.size }
+  claim if succeeds { is_end_of(result.1, text) }
 
   if text.first() == '"' {
     end = 1 + text[1..].find_or_end('"')
@@ -98,7 +102,7 @@ pub spec fn value_at(text: [u8]) -> ([u8], [u8]) fails Reason {
 
 pub spec fn values_at(text: [u8], mark: u8) -> (List<List<u8>>, [u8]) fails Reason {
   decreases text.size
-  claim if succeeds { result.1.size <= text.size }
+  claim if succeeds { is_end_of(result.1, text) }
 
   if text.first() != mark { return ([], text) }
   (value, after) = value_at(text[1..])
@@ -107,7 +111,7 @@ pub spec fn values_at(text: [u8], mark: u8) -> (List<List<u8>>, [u8]) fails Reas
 }
 
 pub spec fn parameter_at(text: [u8]) -> (ParameterBytes, [u8]) fails Reason {
-  claim if succeeds { result.1.size <= text.size }
+  claim if succeeds { is_end_of(result.1, text) }
 
   size = text.find_where(byte => byte is '=' | ';' | ':') else text.size
   if not is_spelled_as_name(text[..size]) { fail :bad_name }
@@ -117,7 +121,7 @@ pub spec fn parameter_at(text: [u8]) -> (ParameterBytes, [u8]) fails Reason {
 
 pub spec fn parameters_at(text: [u8]) -> (List<ParameterBytes>, [u8]) fails Reason {
   decreases text.size
-  claim if succeeds { result.1.size <= text.size }
+  claim if succeeds { is_end_of(result.1, text) }
 
   if text.first() != ';' { return ([], text) }
   if text.get(1) is some(';' | ':') { return parameters_at(text[1..]) }

@@ -6,7 +6,8 @@ import ./escaping_rules {
 import ./folding { is_one_line }
 import ./names { is_spelled_as_name, upper }
 import ./parameter_rules {
-  ParameterBytes, has_value, parameters_at, parameters_bytes, reread, with_lf, written_parameters,
+  ParameterBytes, has_value, is_end_of, parameters_at, parameters_bytes, reread, with_lf,
+  written_parameters,
 }
 import ./problems { Reason }
 import ./properties { Head, Parts, Property, Table }
@@ -229,6 +230,10 @@ proof fn rereading_adds_no_encoding(property: Property) {
       if upper(with_lf(value)) == upper("QUOTED-PRINTABLE") { with_lf(value) == value.bytes }
     }
   }
+}
+
+pub proof fn value_ends_line(line: [u8]) {
+  claim if parts_in(line) returns parts { is_end_of([':'] + parts.value, line) }
 }
 
 proof fn name_reads_back(property: Property) {

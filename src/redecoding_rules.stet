@@ -61,6 +61,18 @@ proof fn mark_changes_no_parameter(line: [u8]) {
   }
 }
 
+// Without the option, a value's first soft break damages its component, and no line that passes one
+// on is blank, or leaves that component.
+pub proof fn soft_break_is_damage(line: [u8], kinds: Table) {
+  spec token = token_of(line, kinds, false)
+  claim if is_broken(line) { line.last() == '=' and token is some(:unreadable(_)) }
+  claim if line.last() == '=' { token is some(:property(_) | :unreadable(_)) }
+
+  mark_changes_no_parameter(line)
+  head_has_same_parameters(without_mark(line))
+  property_rules.value_ends_line(without_mark(line))
+}
+
 // ## A file with no quoted-printable and no CHARSET
 
 pub spec fn is_ordinary(line: [u8]) -> Bool {

@@ -92,10 +92,6 @@ proof fn read_fields_are_exact(written: [u8], fields: [List<Text>]) {
   read_list_is_exact(parts[parts.size - 1], fields[fields.size - 1])
 }
 
-spec fn is_end_of(rest: [u8], text: [u8]) -> Bool {
-  rest.size <= text.size and text[text.size - rest.size..] == rest
-}
-
 spec fn have_no_cr(values: [List<u8>]) -> Bool {
   every value in values { not value.has('\r') }
 }
@@ -112,7 +108,7 @@ proof fn carets_add_no_cr(written: [u8]) {
 proof fn read_values_are_exact(text: [u8], mark: u8) {
   require is_one_line(text)
   decreases text.size
-  claim if values_at(text, mark) returns found { have_no_cr(found.0) and is_end_of(found.1, text) }
+  claim if values_at(text, mark) returns found { have_no_cr(found.0) }
 
   if text.first() == mark and value_at(text[1..]) returns first {
     carets_add_no_cr(first.0)
@@ -128,7 +124,7 @@ spec fn are_exact(parameters: [ParameterBytes]) -> Bool {
 
 proof fn read_parameter_is_exact(text: [u8]) {
   require is_one_line(text)
-  claim if parameter_at(text) returns found { are_exact([found.0]) and is_end_of(found.1, text) }
+  claim if parameter_at(text) returns found { are_exact([found.0]) }
 
   size = text.find_where(byte => byte is '=' | ';' | ':') else text.size
   read_values_are_exact(text[size..], '=')
@@ -137,7 +133,7 @@ proof fn read_parameter_is_exact(text: [u8]) {
 proof fn read_parameters_are_exact(text: [u8]) {
   require is_one_line(text)
   decreases text.size
-  claim if parameters_at(text) returns found { are_exact(found.0) and is_end_of(found.1, text) }
+  claim if parameters_at(text) returns found { are_exact(found.0) }
 
   if text.size > 0 {
     read_parameters_are_exact(text[1..])

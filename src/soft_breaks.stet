@@ -27,7 +27,8 @@ pub inline fn next_line(edit lines: Lines, vcard21: Bool) -> Line? {
 
 const colon_or_clue = ascii_set(":\"Qq")
 
-fn is_continued(line: [u8]) -> Bool {
+// Whether a line that starts a property ends with a soft break.
+pub fn is_continued(line: [u8]) -> Bool {
   claim result == is_broken(line)
 
   if line.last() != '=' { return false }
