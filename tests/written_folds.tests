@@ -23,3 +23,34 @@ test "a fold comes before a run of =, unless that fills its line" {
   expect folded("X;QUOTED-PRINTABLE:=====a", 5)
     == ["X;QUO", " TED-", " PRIN", " TABL", " E:", " ====", " =a"]
 }
+
+const heads = ["X;QP:", "X;P==;quoted-printable:", "X:", "X;ENCODING=b;P=QUOTED-PRINTABLE:"]
+const pieces = ["=D0", "=", "====", "a", " ", "é", "😀"]
+
+test "each fold is as late as it can be without looking like a soft break" (
+  choices: List<u8>,
+  extra: u8,
+) {
+  limit = 5 + Int(extra) % 40
+  value = choices.map(choice => pieces[Int(choice) % pieces.size]).join("")
+  for index, head in heads {
+    is_quoted_printable = index < 2
+    lines = folded("{head}{value}.", limit)
+    expect lines.all(line => line.size <= limit)
+    for at in 1..lines.size {
+      line = lines[at - 1]
+      expect line != " "
+
+      // What would have had to fit on this line for the fold to come later.
+      rest = lines[at..].map(each => each[1..]).join("")
+      var needed = 0
+      if is_quoted_printable and line.ends_with("=") {
+        expect line.trim_end_chars("=") == " "
+      } else if is_quoted_printable {
+        needed = rest.bytes.skip(0, "=")
+      }
+
+      expect line.size + needed + rest[needed..].char_list()[0].utf8_size() > limit
+    }
+  }
+}
