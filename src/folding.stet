@@ -44,14 +44,28 @@ pub spec fn stands_alone(line: [u8]) -> Bool {
   line.size > 0 and is_one_line(line) and line[0] is not ' ' | '\t'
 }
 
-// Adds a line and its CR LF. A fold never falls inside a character, since other readers may decode
-// before they unfold.
-pub fn Folder.add_line(edit self, line: Str) {
+// What goes on a line that has `room` bytes for it. A fold never falls inside a character, since
+// other readers may decode before they unfold.
+fn first_piece(text: Str, room: Int, is_quoted_printable: Bool) -> Str {
+  proved require room >= 4, text.size > 0
+  claim 0 < result.size <= min(room, text.size), text.is_boundary(result.size)
+  claim result.bytes == text.bytes[..result.size]
+
+  piece = text.first_bytes(room)
+  if not is_quoted_printable or piece.size == text.size { return piece }
+
+  // Other readers take a fold after = for a soft break. Only a line of nothing else may end so.
+  shorter = piece.trim_end_chars("=")
+  if shorter.is_empty() { piece } else { shorter }
+}
+
+// Adds a line and its CR LF.
+pub fn Folder.add_line(edit self, line: Str, is_quoted_printable: Bool = false) {
   proved require stands_alone(line)
   claim @limit == old @limit
   claim @lines() == (old self).lines() + [line.bytes]
 
-  var piece = line.first_bytes(@limit)
+  var piece = first_piece(line, @limit, is_quoted_printable)
   var rest = line[piece.size..]
 
   // The first piece fits the limit as each later one does, and starts a line of its own.
@@ -65,7 +79,7 @@ pub fn Folder.add_line(edit self, line: Str) {
     invariant unfolded(@text) == (old self).lines() + [line.bytes[..done]]
     decreases rest.size
 
-    piece = rest.first_bytes(@limit - 1)
+    piece = first_piece(rest, @limit - 1, is_quoted_printable)
     rest = rest[piece.size..]
     proof one_more_line(@text, [' '] + piece.bytes, @limit)
     proof piece_continues_line(@text, piece)

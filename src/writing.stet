@@ -6,6 +6,7 @@ import ./component_rules {
 import ./components { Component, Entry }
 import ./folding { Folder, LineLimit }
 import ./names
+import ./parameters { says_quoted_printable }
 import ./problems { Unwritable }
 import ./properties
 import ./unfolding_rules { lines_in }
@@ -71,7 +72,10 @@ fn add_component(edit folder: Folder, component: Component) fails Unwritable {
 
     stack.push(Pending { name: pending.name, entries: pending.entries[1..] })
     match pending.entries[0] {
-      :property(property) => folder.add_line(properties.encode(property))
+      :property(property) => {
+        folder.add_line(properties.encode(property), property.parameters.any(says_quoted_printable))
+      }
+
       :component(child) => {
         folder.add_line(delimiter("BEGIN", child.name))
         stack.push(Pending { name: child.name, entries: child.entries })
