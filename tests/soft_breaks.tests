@@ -1,6 +1,8 @@
 // No line that continues a quoted-printable value comes back as a property. The files are in the
 // notation of notation.tests.
-import contentline { Damage, Damaged, Problem, Property, Reason, Recovered, Table }
+import contentline {
+  Component, Damage, Damaged, Parameter, Problem, Property, Reason, Recovered, Table,
+}
 import ./notation { file }
 
 fn kinds() -> Table { Table([("FN", :text), ("NOTE", :text), ("TEL", :text)]) }
@@ -9,6 +11,12 @@ fn text(name: Str, value: Str) -> Property { Property { name, value: :text(value
 
 fn recovered(lines: Str, vcard21: Bool = false) -> Recovered {
   contentline.parse_lossy(card(lines), kinds(), vcard21)
+}
+
+// What comes of a file that's one sound card.
+fn sound(properties: [Property]) -> Recovered {
+  entries: List<contentline.Entry> = properties.map(property => :property(property))
+  Recovered { components: [Component { name: "VCARD", entries }], damage: [] }
 }
 
 // What comes of a file that's one damaged card.
@@ -46,6 +54,34 @@ test "a continuation is in its report's range, and is a problem outside any comp
   stray = contentline.parse_lossy(file("NOTE;QP:a=¶TEL:2¶"), kinds())
   expect stray.damage.flat_map(report => report.problems.map(problem => problem.reason))
     == [:soft_break, :outside_component]
+}
+
+// ## Spaces after a soft break
+
+test "spaces and tabs after an = don't hide a soft break" {
+  lines = "NOTE;QP:Call= ¶TEL:=→ ¶2¶TEL:1¶"
+  expect recovered(lines, vcard21: true) == sound([text("NOTE", "CallTEL:2"), text("TEL", "1")])
+  expect recovered(lines) == damaged(6, [(2, :soft_break), (4, :no_colon)], [text("TEL", "1")])
+}
+
+fn note_of(value: Str) -> Text? {
+  recovered("NOTE;QP:{value}¶", vcard21: true).components[0].text_of("NOTE")
+}
+
+test note_of {
+  "a = ¶b "        => "a b "
+  "a=¶  ¶TEL:1"    => "aTEL:1"
+  "a= = ¶= ¶TEL:1" => "a= TEL:1"
+  "a= ¶¶TEL:1"     => "a"
+  "a= =¶¶TEL:1"    => "a= "
+  "a=‹0C›¶TEL:1"   => "a=\u{c}"
+}
+
+test "a value that still ends with = and a space is neither written nor read" {
+  encoding = Parameter { name: "ENCODING", values: ["QUOTED-PRINTABLE"] }
+  label = Property { name: "LABEL", parameters: [encoding], value: :raw(each("a=", "a= ", "a=\t")) }
+  expect contentline.write(sound([label]).components) fails :soft_break("LABEL")
+  expect recovered("LABEL;QP:a= =¶¶", vcard21: true) == damaged(4, [(2, :soft_break)])
 }
 
 // ## Any value, continued by any lines
@@ -90,7 +126,7 @@ test "a card has just its own phone numbers, whatever continues its other values
 
   read = recovered(lines, vcard21)
   kept = read.components
-    .flat_map(sound => sound.entries)
+    .flat_map(each => each.entries)
     .filter_map(entry => if entry is :property(property) { property } else { none })
   listed = read.damage.flat_map(report => report.properties)
   expect (kept + listed).filter(property => property.name == "TEL") == own

@@ -53,6 +53,7 @@ fn bo_after(last_line: Int, problems: [(Int, Reason)], properties: [Property] = 
 test values_of {
   "X;QP:a=¶b=¶c¶Y:d¶"           => [:raw("abc"), :raw("d")]
   "X;quoted-printable:a=\nb¶"   => [:raw("ab")]
+  "X;QP:a= ¶Y:b¶"               => [:raw("aY:b")]
   "X;QP:=¶=¶a¶"                 => [:raw("a")]
   "X;QP:a==¶41¶"                => [:raw("a=41")]
   "X;QP:‹C3›=¶‹A9›¶"            => [:raw("é")]
@@ -70,7 +71,6 @@ test values_of {
   "X;QP:a=¶ ¶b¶ =¶c¶"           => [:raw("abc")]
   "X;QUOTED-¶ PRINTABLE:a=¶b¶"  => [:raw("ab")]
   // These aren't soft breaks.
-  "X;QP:a= ¶Y:b¶"               => [:raw("a= "), :raw("b")]
   "X;ENCODING=b:AA==¶Y:b¶"      => [:raw("AA=="), :raw("b")]
   "X;P=\";QP\":a;QP:=¶Y:b¶"     => [:raw("a;ENCODING=QUOTED-PRINTABLE:="), :raw("b")]
 }
