@@ -108,19 +108,23 @@ const continuations = [
   "\u{feff}",
 ]
 
+const soft_breaks = ["=¶", "=\n", "= ¶", "=→¶", "= → \r¶", "=¶  ¶"]
+
 fn chosen(samples: [Str], choice: u8) -> Text { samples[Int(choice) % samples.size] }
 
 test "a card has just its own phone numbers, whatever continues its other values" (
-  values: List<(u8, List<u8>)>,
+  values: List<(u8, List<(u8, u8)>, u8)>,
   vcard21: Bool,
 ) {
   var lines = "", own = List<Property>()
-  for index, (first, others) in values {
+  for index, (first, others, last_break) in values {
     lines.add(chosen(first_lines, first))
-    for other in others { lines.add("=¶{chosen(continuations, other)}") }
+    for (soft_break, other) in others {
+      lines.add(chosen(soft_breaks, soft_break) + chosen(continuations, other))
+    }
 
     // The = that ends a plain value is no soft break.
-    lines.add("=¶TEL:2¶TEL:own {index}=¶TEL:own¶")
+    lines.add("{chosen(soft_breaks, last_break)}TEL:2¶TEL:own {index}=¶TEL:own¶")
     own.extend([text("TEL", "own {index}="), text("TEL", "own")])
   }
 

@@ -123,10 +123,12 @@ test "so is every value of three pieces" {
 test "any text comes back from its encoding, wherever that's broken" (
   text: Text,
   breaks: List<u8>,
+  padding: List<u8>,
 ) {
+  soft_break = "={chosen([" ", "\t"], padding).utf8_lossy()}\r\n"
   var lines = ""
   for index, char in text.bytes.map(byte => "={byte.hex(2)}").join("").char_list() {
-    if breaks.any(at => Int(at) % 64 == index % 64) { lines.add("=\r\n") }
+    if breaks.any(at => Int(at) % 64 == index % 64) { lines.add(soft_break) }
     lines.push_char(char)
   }
 
@@ -218,7 +220,9 @@ const tail_pieces = [
   `\`,
   ",",
   ";",
+  " ",
   "=\n",
+  "=\t\n",
   "\n",
   "\n ",
   "\r",
