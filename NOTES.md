@@ -39,11 +39,12 @@ Reading:
 - `\n`, `\N`, `\\`, `\,`, `\;` and `\:` are escapes. Any other backslash is an ordinary character.
 - Parameter values have RFC 6868's `^n`, `^'` and `^^`.
 - A bare parameter, as in `TEL;WORK:`, has no values. A spare `;` is skipped. An unquoted value may have quotes in pairs.
+- Once folds are rejoined, a quoted-printable value or its continuation counts as ending with `=` if only spaces and tabs follow that. This goes for every rule here, in writing too.
 - A value is quoted-printable if it has `ENCODING=QUOTED-PRINTABLE`, or a parameter named `QUOTED-PRINTABLE`. Without the option, one that ends with `=` is damage, whose message names the option. Such a value is never written.
 - If a table names a property twice, the later kind is used.
 
 Reading with the `vcard21` option:
-- Folds are rejoined first. If a quoted-printable value then ends with `=`, that's dropped, and the next rejoined line continues the value, whatever it says. A byte order mark there is a part of the value. This repeats, and may fall inside `=C3` or a character.
+- Folds are rejoined first. If a quoted-printable value then ends with `=`, that's dropped with any spaces and tabs after it, and the next rejoined line continues the value, whatever it says. A byte order mark there is a part of the value. This repeats, and may fall inside `=C3` or a character.
 - An empty line or the file's end straight after a soft break ends the value.
 - A damaged line still takes its continuations if its parameters can be read, even with a bad property name, a stray CR or bytes that aren't UTF-8. If they can't, as in `NOTE;X Y=1;QUOTED-PRINTABLE:a=`, nothing is recognized as quoted-printable, so the next line is read on its own, as it is without the option.
 - Such a property runs from its first line to its last continuation, and a problem in it has its first line's number.

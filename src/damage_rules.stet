@@ -3,6 +3,7 @@
 import ./components { Component, Entry }
 import ./nesting { Damage, Recovered }
 import ./nesting_rules { Token, is_one_component, outline, token_of, tokens_of }
+import ./padding { has_final_equals }
 import ./problems { Problem, Reason }
 import ./properties { Property, Table }
 import ./property_rules { property_bytes }
@@ -30,7 +31,7 @@ pub spec fn placed_from(
   }
 
   line = lines.first() else return []
-  goes_on = if is_continuation { line.bytes.last() == '=' } else { is_broken(line.bytes) }
+  goes_on = if is_continuation { has_final_equals(line.bytes) } else { is_broken(line.bytes) }
   rest = placed_from(lines[1..], kinds, vcard21, goes_on and not vcard21)
   token = token_of(line.bytes, kinds, vcard21) else return rest
   [Placed { token, first: line.first, last: line.last, is_continuation }] + rest

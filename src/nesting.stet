@@ -13,6 +13,7 @@ import ./names
 import ./nesting_rules {
   Token, entries_outline, is_well_formed, nested, outlines, token_of, token_of_parts, tokens_of,
 }
+import ./padding
 import ./problems { Problem, Reason }
 import ./properties { Parts, Property, Table }
 import ./property_rules { parts_bytes }
@@ -172,7 +173,7 @@ fn read_file(input: [u8], kinds: Table, vcard21: Bool, take unended: Set<Int>) -
     decreases lines.remaining().size
 
     line = Line { ..next, is_continuation: is_after_soft_break }
-    is_after_soft_break = line.is_continuation and line.bytes.last() == '='
+    is_after_soft_break = line.is_continuation and padding.ends_with_equals(line.bytes)
     proof redecoding_rules.soft_break_is_damage(line.bytes, kinds)
     bytes = line.bytes.strip_prefix(byte_order_mark) else line.bytes
     if bytes.trim().is_empty() { continue }
@@ -193,6 +194,7 @@ fn read_file(input: [u8], kinds: Table, vcard21: Bool, take unended: Set<Int>) -
       if not vcard21 and soft_breaks.is_continued(line.bytes) { is_after_soft_break = true }
     }
 
+    prove builder.took(before, line, token)
     proof runs_go_on(before, builder, seen.size)
     spec seen += [token]
   }

@@ -2,6 +2,7 @@
 
 import ./folding { stands_alone }
 import ./names { is_spelled_as_name }
+import ./padding { ends_with_equals, has_final_equals }
 import ./parameters { Parameter }
 import ./problems { Reason, Unwritable }
 import ./parameter_rules { parameters_bytes, written_parameters }
@@ -70,9 +71,9 @@ pub simd fn split_line(bytes: [u8]) -> Parts fails Reason {
 // In vCard 2.1, a quoted-printable value that ends with = goes on in the next line, which has no
 // space before it. That line could pass for a property.
 fn has_soft_break(line: Str, found: [Parameter]) -> Bool {
-  claim result == (line.bytes.last() == '=' and is_quoted_printable(parameters_bytes(found)))
+  claim result == (has_final_equals(line) and is_quoted_printable(parameters_bytes(found)))
 
-  line.ends_with("=") and found.any(parameters.says_quoted_printable)
+  ends_with_equals(line) and found.any(parameters.says_quoted_printable)
 }
 
 fn split_name(full_name: Str) -> (Str?, Str) fails Reason {
@@ -155,6 +156,7 @@ pub fn encode(property: Property) -> Text fails Unwritable {
     else => values.add_value(edit line, property.value)
   }
 
+  proof property_rules.written_value_ends_line(property)
   if has_soft_break(line, property.parameters) { fail :soft_break(property.name) }
   line
 }

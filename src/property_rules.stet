@@ -5,6 +5,7 @@ import ./escaping_rules {
 }
 import ./folding { is_one_line }
 import ./names { is_spelled_as_name, upper }
+import ./padding { ending_of_both, has_final_equals }
 import ./parameter_rules {
   ParameterBytes, has_value, is_end_of, parameters_at, parameters_bytes, reread, with_lf,
   written_parameters,
@@ -53,7 +54,7 @@ pub spec fn is_writable(property: Property) -> Bool {
     and (if property.group is some(group) { is_spelled_as_name(group) })
     and (every parameter in property.parameters { is_spelled_as_name(parameter.name) })
     and (if property.value is :raw(written) { is_one_line(written) })
-    and not (value_part(property).last() == '='
+    and not (has_final_equals(value_part(property))
       and is_quoted_printable(parameters_bytes(property.parameters)))
 }
 
@@ -88,7 +89,7 @@ pub spec fn parts_in(line: [u8]) -> PartsBytes fails Reason {
   (group, name) = group_and_name(line[..size])
   (parameters, rest) = parameters_at(line[size..])
   if rest.first() != ':' { fail :no_colon }
-  if line.last() == '=' and is_quoted_printable(parameters) { fail :soft_break }
+  if has_final_equals(line) and is_quoted_printable(parameters) { fail :soft_break }
   PartsBytes { group, name, parameters, value: rest[1..] }
 }
 
@@ -233,7 +234,21 @@ proof fn rereading_adds_no_encoding(property: Property) {
 }
 
 pub proof fn value_ends_line(line: [u8]) {
-  claim if parts_in(line) returns parts { is_end_of([':'] + parts.value, line) }
+  claim if parts_in(line) returns parts { has_final_equals(parts.value) == has_final_equals(line) }
+
+  if parts_in(line) returns parts {
+    prove is_end_of([':'] + parts.value, line)
+    ending_of_both(line[..line.size - parts.value.size], parts.value)
+  }
+}
+
+pub proof fn written_value_ends_line(property: Property) {
+  claim has_final_equals(written_property(property)) == has_final_equals(value_part(property))
+
+  ending_of_both(
+    name_part(property) + written_parameters(property.parameters) + [':'],
+    value_part(property),
+  )
 }
 
 proof fn name_reads_back(property: Property) {
@@ -251,6 +266,7 @@ pub proof fn line_reads_back(property: Property) {
   size = name_part(property).size
   rest = [':'] + value_part(property)
   value_is_one_line(property)
+  written_value_ends_line(property)
   name_reads_back(property)
   parameter_rules.parameters_read_back(property.parameters, rest)
   if is_quoted_printable(reread_parts(property).parameters) { rereading_adds_no_encoding(property) }

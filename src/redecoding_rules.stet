@@ -5,6 +5,7 @@ import ./components { Component }
 import ./damage_rules { Placed, is_from, placed, says }
 import ./encoding_rules { converted, has_encoding, is_encoded, parts_read }
 import ./nesting_rules { Token, outline, token_of, tokens_of }
+import ./padding { ending_of_both, has_final_equals }
 import ./properties { Table }
 import ./property_rules { PartsBytes, head_in, parts_in }
 import ./soft_break_rules { is_broken, joined, lines_read, numbered_lines }
@@ -65,11 +66,12 @@ proof fn mark_changes_no_parameter(line: [u8]) {
 // on is blank, or leaves that component.
 pub proof fn soft_break_is_damage(line: [u8], kinds: Table) {
   spec token = token_of(line, kinds, false)
-  claim if is_broken(line) { line.last() == '=' and token is some(:unreadable(_)) }
-  claim if line.last() == '=' { token is some(:property(_) | :unreadable(_)) }
+  claim if is_broken(line) { has_final_equals(line) and token is some(:unreadable(_)) }
+  claim if has_final_equals(line) { token is some(:property(_) | :unreadable(_)) }
 
   mark_changes_no_parameter(line)
   head_has_same_parameters(without_mark(line))
+  ending_of_both("\u{feff}", without_mark(line))
   property_rules.value_ends_line(without_mark(line))
 }
 
@@ -156,8 +158,7 @@ proof fn decoded_line_is_left_alone(line: [u8], kinds: Table) {
   require if token_of(line, kinds, false) is some(token) { is_decoded(token, kinds) }
   claim is_left_alone(line, kinds)
 
-  mark_changes_no_parameter(line)
-  head_has_same_parameters(without_mark(line))
+  soft_break_is_damage(line, kinds)
   unfold parts_read(without_mark(line), kinds, true)
   unfold parts_read(without_mark(line), kinds, false)
 }

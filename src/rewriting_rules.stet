@@ -11,6 +11,7 @@ import ./escaping_rules {
 }
 import ./names { is_spelled_as_name, upper }
 import ./nesting_rules { Token, token_of }
+import ./padding { ending_of_both, has_final_equals, is_padding }
 import ./parameter_rules {
   ParameterBytes, parameter_at, parameters_at, value_at, values_at, without_carets,
 }
@@ -26,23 +27,36 @@ import ./values { Kind, Value }
 import ./folding { is_one_line }
 
 // `write` refuses some values that end with =, so rewriting mustn't make one.
-spec fn ends_with_equals(text: [u8]) -> Bool { text.last() == '=' }
-
 proof fn unescaping_adds_nothing(written: [u8]) {
   require is_one_line(written)
   decreases written.size
   claim not unescaped(written).has('\r'), (unescaped(written).size == 0) == (written.size == 0)
-  claim if ends_with_equals(unescaped(written)) { ends_with_equals(written) }
+  claim if has_final_equals(unescaped(written)) { has_final_equals(written) }
+  claim if is_padding(unescaped(written)) { is_padding(written) }
 
-  if written.size > 0 { unescaping_adds_nothing(written[1..]) }
-  if written.size > 1 { unescaping_adds_nothing(written[2..]) }
+  if written.size > 0 {
+    unescaping_adds_nothing(written[1..])
+    ending_of_both(written[..1], written[1..])
+    ending_of_both(unescaped(written)[..1], unescaped(written)[1..])
+  }
+
+  if written.size > 1 {
+    unescaping_adds_nothing(written[2..])
+    ending_of_both(written[..2], written[2..])
+  }
 }
 
 proof fn escaping_adds_no_equals(text: [u8]) {
   decreases text.size
-  claim if ends_with_equals(escaped(text)) { ends_with_equals(text) }
+  claim if has_final_equals(escaped(text)) { has_final_equals(text) }
+  claim if is_padding(escaped(text)) { is_padding(text) }
 
-  if text.size > 0 { escaping_adds_no_equals(text[1..]) }
+  if text.size > 0 {
+    rest = escaped(text[1..])
+    escaping_adds_no_equals(text[1..])
+    ending_of_both(text[..1], text[1..])
+    ending_of_both(escaped(text)[..escaped(text).size - rest.size], rest)
+  }
 }
 
 proof fn splitting_adds_nothing(written: [u8], separator: u8) {
@@ -53,16 +67,32 @@ proof fn splitting_adds_nothing(written: [u8], separator: u8) {
 
   claim parts.size > 0, every part in parts { is_one_line(part) }
   claim if parts.size == 1 { parts[0] == written }
-  claim if ends_with_equals(parts[parts.size - 1]) { ends_with_equals(written) }
+  claim if has_final_equals(parts[parts.size - 1]) { has_final_equals(written) }
 
   end = escaping_rules.part_size(written, separator)
-  if end < written.size { splitting_adds_nothing(written[end + 1..], separator) }
+  if end < written.size {
+    splitting_adds_nothing(written[end + 1..], separator)
+    ending_of_both(written[..end + 1], written[end + 1..])
+  }
+}
+
+proof fn joining_adds_no_equals(parts: [List<u8>], separator: u8) {
+  require separator is ',' | ';'
+  decreases parts.size
+  claim if has_final_equals(joined(parts, separator)) {
+    parts.last() is some(last) and has_final_equals(last)
+  }
+
+  if parts.size > 1 {
+    joining_adds_no_equals(parts[1..], separator)
+    ending_of_both(parts[0] + [separator], joined(parts[1..], separator))
+  }
 }
 
 proof fn read_list_is_exact(written: [u8], items: [Text]) {
   require is_one_line(written), bytes_of(items) == items_in(written)
   claim is_exact_list(items)
-  claim if ends_with_equals(written_list(items)) { ends_with_equals(written) }
+  claim if has_final_equals(written_list(items)) { has_final_equals(written) }
 
   if written.size > 0 {
     parts = parts_of(written, ',')
@@ -73,13 +103,14 @@ proof fn read_list_is_exact(written: [u8], items: [Text]) {
 
     unescaping_adds_nothing(parts[parts.size - 1])
     escaping_adds_no_equals(items[items.size - 1])
+    joining_adds_no_equals(escaped_items(items), ',')
   }
 }
 
 proof fn read_fields_are_exact(written: [u8], fields: [List<Text>]) {
   require is_one_line(written), fields.map(field => bytes_of(field)) == fields_in(written)
   claim fields.size > 0, every field in fields { is_exact_list(field) }
-  claim if ends_with_equals(written_fields(fields)) { ends_with_equals(written) }
+  claim if has_final_equals(written_fields(fields)) { has_final_equals(written) }
 
   parts = parts_of(written, ';')
   splitting_adds_nothing(written, ';')
@@ -90,6 +121,7 @@ proof fn read_fields_are_exact(written: [u8], fields: [List<Text>]) {
   }
 
   read_list_is_exact(parts[parts.size - 1], fields[fields.size - 1])
+  joining_adds_no_equals(written_lists(fields), ';')
 }
 
 spec fn have_no_cr(values: [List<u8>]) -> Bool {
@@ -147,7 +179,7 @@ spec fn are_exact_parts(parts: PartsBytes) -> Bool {
     and (if parts.group is some(group) { is_spelled_as_name(group) })
     and are_exact(parts.parameters)
     and is_one_line(parts.value)
-    and not (ends_with_equals(parts.value) and property_rules.is_quoted_printable(parts.parameters))
+    and not (has_final_equals(parts.value) and property_rules.is_quoted_printable(parts.parameters))
 }
 
 proof fn split_parts_are_exact(line: [u8]) {
@@ -155,6 +187,7 @@ proof fn split_parts_are_exact(line: [u8]) {
   claim if parts_in(line) returns parts { are_exact_parts(parts) }
 
   size = line.find_where(byte => byte is ';' | ':') else line.size
+  property_rules.value_ends_line(line)
   if not line.has('\r') { read_parameters_are_exact(line[size..]) }
 }
 

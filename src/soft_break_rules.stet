@@ -1,6 +1,7 @@
 // What joining soft breaks means. This is only for proofs.
 
 import ./names
+import ./padding { has_final_equals }
 import ./parameter_rules {
   ParameterBytes, parameter_at, parameters_at, value_at, values_at, without_carets,
 }
@@ -11,10 +12,12 @@ import ./unfolding_rules { Numbered, adjoining, adjoining_in, gap, line_end, lin
 pub spec fn is_broken(line: [u8]) -> Bool {
   opaque
 
-  claim if result { line.size > 0 }
+  claim if result { line.has('=') }
 
-  line.last() == '=' and head_in(line) is some(head) and is_quoted_printable(head.parameters)
+  has_final_equals(line) and head_in(line) is some(head) and is_quoted_printable(head.parameters)
 }
+
+spec fn before_soft_break(line: [u8]) -> [u8] { line[..line.find_last('=') else line.size] }
 
 // Some unfolded lines, once each has taken those that continue its value.
 pub spec fn joined(lines: [Numbered]) -> List<Numbered> {
@@ -27,16 +30,15 @@ pub spec fn joined(lines: [Numbered]) -> List<Numbered> {
 // The same, for a line that ends with a soft break and those after it. A number that's skipped is
 // an empty line's, which ends the value.
 pub spec fn continued(line: Numbered, rest: [Numbered]) -> List<Numbered> {
-  require line.bytes.size > 0
   decreases (rest.size, 1)
 
-  bytes = line.bytes[..line.bytes.size - 1]
+  bytes = before_soft_break(line.bytes)
   if rest.size == 0 or rest[0].first != line.last + 1 {
     return [Numbered { ..line, bytes }] + joined(rest)
   }
 
   longer = Numbered { bytes: bytes + rest[0].bytes, first: line.first, last: rest[0].last }
-  if rest[0].bytes.last() == '=' {
+  if has_final_equals(rest[0].bytes) {
     continued(longer, rest[1..])
   } else {
     [longer] + joined(rest[1..])
@@ -85,25 +87,17 @@ pub proof fn joining_keeps_order(lines: [Numbered], last: Int) {
   require come_after(lines, last)
   decreases lines.size
   claim come_after(joined(lines), last)
-  claim if lines.size > 0 and lines[0].bytes.size > 0 {
-    come_after(continued(lines[0], lines[1..]), last)
-  }
+  claim if lines.size > 0 { come_after(continued(lines[0], lines[1..]), last) }
 
   if lines.size > 0 { joining_keeps_order(lines[1..], lines[0].last) }
-  if lines.size > 1 and lines[0].bytes.size > 0 {
+  if lines.size > 1 {
     joining_keeps_order(lines[2..], lines[1].last)
     joining_keeps_order([merged(lines[0], lines[1])] + lines[2..], last)
   }
 }
 
 spec fn merged(line: Numbered, next: Numbered) -> Numbered {
-  require line.bytes.size > 0
-
-  Numbered {
-    bytes: line.bytes[..line.bytes.size - 1] + next.bytes,
-    first: line.first,
-    last: next.last,
-  }
+  Numbered { bytes: before_soft_break(line.bytes) + next.bytes, first: line.first, last: next.last }
 }
 
 pub spec fn have_no_lf(lines: [Numbered]) -> Bool {
@@ -114,12 +108,10 @@ pub proof fn joining_adds_no_lf(lines: [Numbered]) {
   require have_no_lf(lines)
   decreases lines.size
   claim have_no_lf(joined(lines))
-  claim if lines.size > 0 and lines[0].bytes.size > 0 {
-    have_no_lf(continued(lines[0], lines[1..]))
-  }
+  claim if lines.size > 0 { have_no_lf(continued(lines[0], lines[1..])) }
 
   if lines.size > 0 { joining_adds_no_lf(lines[1..]) }
-  if lines.size > 1 and lines[0].bytes.size > 0 {
+  if lines.size > 1 {
     joining_adds_no_lf(lines[2..])
     joining_adds_no_lf([merged(lines[0], lines[1])] + lines[2..])
   }
@@ -141,7 +133,7 @@ proof fn joining_goes_by_steps(a: [Numbered], b: [Numbered]) {
   require bytes_in(a) == bytes_in(b), steps_in(a) == steps_in(b)
   decreases a.size
   claim bytes_in(joined(a)) == bytes_in(joined(b))
-  claim if a.size > 0 and a[0].bytes.size > 0 {
+  claim if a.size > 0 {
     bytes_in(continued(a[0], a[1..])) == bytes_in(continued(b[0], b[1..]))
   }
 
@@ -150,7 +142,7 @@ proof fn joining_goes_by_steps(a: [Numbered], b: [Numbered]) {
     joining_goes_by_steps(a[1..], b[1..])
   }
 
-  if a.size > 1 and a[0].bytes.size > 0 {
+  if a.size > 1 {
     longer_a = [merged(a[0], a[1])] + a[2..]
     longer_b = [merged(b[0], b[1])] + b[2..]
     prove a[1].bytes == b[1].bytes and bytes_in(a[2..]) == bytes_in(b[2..])

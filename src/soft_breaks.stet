@@ -1,6 +1,7 @@
 // Joins the lines of a quoted-printable value. In vCard 2.1, one that ends with = goes on in the
 // next line, which has no space before it.
 
+import ./padding { ends_with_equals }
 import ./parameters
 import ./properties
 import ./soft_break_rules { continued, is_broken, joined, joined_if }
@@ -31,7 +32,7 @@ const colon_or_clue = ascii_set(":\"Qq")
 pub fn is_continued(line: [u8]) -> Bool {
   claim result == is_broken(line)
 
-  if line.last() != '=' { return false }
+  if not ends_with_equals(line) { return false }
 
   // Base64 often ends with = too. With no Q or quote before the colon, its parameters needn't be
   // read twice.
@@ -44,21 +45,21 @@ pub fn is_continued(line: [u8]) -> Bool {
   properties.head_of(line) is some(head) and head.parameters.any(parameters.says_quoted_printable)
 }
 
-// Drops the = that `line` ends with, and appends what follows it.
+// Drops the = that `line` ends with and any padding after it, and appends the next line.
 fn add_continuations(edit line: Line, edit lines: Lines) {
-  proved require line.bytes.size > 0, line.last <= lines.lines_read
+  proved require line.bytes.has('='), line.last <= lines.lines_read
   spec whole = continued((old line).numbered(), (old lines).remaining())
   claim [line.numbered()] + joined(lines.remaining()) == whole
   claim line.first == old line.first, old line.last <= line.last <= lines.lines_read
   claim lines.remaining().size <= (old lines).remaining().size
 
   loop {
-    invariant line.bytes.size > 0 and continued(line.numbered(), lines.remaining()) == whole
+    invariant line.bytes.has('=') and continued(line.numbered(), lines.remaining()) == whole
     invariant old line.last <= line.last <= lines.lines_read
     invariant lines.remaining().size <= (old lines).remaining().size
     decreases lines.remaining().size
 
-    _ = line.bytes.pop()
+    line.bytes.truncate(line.bytes.find_last('=') else never)
 
     // An empty line was skipped. Phones write one after a soft break to end the value.
     if lines.lines_read > line.last { return }
@@ -66,6 +67,6 @@ fn add_continuations(edit line: Line, edit lines: Lines) {
     next = lines.next() else return
     line.bytes.extend(next.bytes)
     line.last = next.last
-    if next.bytes.last() != '=' { return }
+    if not ends_with_equals(next.bytes) { return }
   }
 }
