@@ -84,6 +84,40 @@ test "a value that still ends with = and a space is neither written nor read" {
   expect recovered("LABEL;QP:a= =¶¶", vcard21: true) == damaged(4, [(2, :soft_break)])
 }
 
+// ## Spaces beside QUOTED-PRINTABLE
+
+test "spaces and tabs around an encoding don't hide it, inside its quotes or outside" {
+  encoding = each(" # ", "→#", `" # "`, ` "#"`, `"#"→`, `8BIT, "#" ,x`)
+  lines = "NOTE;ENCODING={encoding.replace("#", "QUOTED-PRINTABLE")}:a=¶TEL:1¶"
+  expect recovered(lines, vcard21: true) == sound([text("NOTE", "aTEL:1")])
+  expect recovered(lines) == damaged(4, [(2, :soft_break)])
+}
+
+test "an encoding that's kept keeps its spaces" {
+  encoding = each(" QUOTED-PRINTABLE ", `" QUOTED-PRINTABLE "`, ` "QUOTED-PRINTABLE" `)
+  read = recovered("LABEL;ENCODING={encoding}:a=¶TEL:1¶", vcard21: true)
+  expect contentline.write(read.components).bytes
+    == card("LABEL;ENCODING= QUOTED-PRINTABLE :aTEL:1¶")
+}
+
+fn reasons_for(parameters: Str) -> List<Reason> {
+  damage = recovered("NOTE;{parameters}:a=¶junk¶", vcard21: true).damage
+  damage.flat_map(report => report.problems.map(problem => problem.reason))
+}
+
+// Spaces count in a name or any other value, so the junk is a line of its own.
+test reasons_for {
+  " QUOTED-PRINTABLE"             => [:bad_name, :no_colon]
+  "ENCODING =QUOTED-PRINTABLE"    => [:bad_name, :no_colon]
+  "ENCODING=QUOTED- PRINTABLE"    => [:no_colon]
+  `ENCODING=QUOTED-"PRINTABLE"`   => [:no_colon]
+  `ENCODING="QUOTED-PRINTABLE" x` => [:bad_quotes, :no_colon]
+  `ENCODING="b" `                 => [:bad_quotes, :no_colon]
+  `P="QUOTED-PRINTABLE" `         => [:bad_quotes, :no_colon]
+  "ENCODING= b;CHARSET=x"         => [:bad_charset, :no_colon]
+  "CHARSET= UTF-8"                => [:bad_charset, :no_colon]
+}
+
 // ## Any value, continued by any lines
 
 // All but the first three of these are damaged, even with the option.
