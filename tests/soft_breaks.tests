@@ -146,8 +146,28 @@ const soft_breaks = ["=¶", "=\n", "= ¶", "=→¶", "= → \r¶", "=¶  ¶"]
 
 fn chosen(samples: [Str], choice: u8) -> Text { samples[Int(choice) % samples.size] }
 
+// A way to write ENCODING=QUOTED-PRINTABLE, with padding on each side of each quote.
+data Spelling { gaps: [u8; 4], has_quotes: Bool, is_lower: Bool }
+
+fn Spelling.written(self) -> Text {
+  gaps = @gaps.map(gap => chosen(["", " ", "→", " → "], gap))
+  quote = if @has_quotes { "\"" } else { "" }
+  upper = "ENCODING={gaps[0]}{quote}{gaps[1]}QUOTED-PRINTABLE{gaps[2]}{quote}{gaps[3]}"
+  if @is_lower { upper.lower_ascii() } else { upper }
+}
+
+test "no spelling of the encoding lets a written line end with =" (spelling: Spelling) {
+  var cards = contentline.parse(card("LABEL;{spelling.written()}:{"=41".repeat(40)}¶"), kinds())
+  for limit in 73..=75 { expect not contentline.write(cards, limit).contains("=\r\n") }
+
+  edit label = cards[0].property("LABEL") else panic("it was read")
+  label.value = :raw("a=")
+  expect contentline.write(cards) fails :soft_break("LABEL")
+}
+
 test "a card has just its own phone numbers, whatever continues its other values" (
   values: List<(u8, List<(u8, u8)>, u8)>,
+  spelling: Spelling,
   vcard21: Bool,
 ) {
   var lines = "", own = List<Property>()
@@ -162,7 +182,7 @@ test "a card has just its own phone numbers, whatever continues its other values
     own.extend([text("TEL", "own {index}="), text("TEL", "own")])
   }
 
-  read = recovered(lines, vcard21)
+  read = recovered(lines.replace("QP", spelling.written()), vcard21)
   kept = read.components
     .flat_map(each => each.entries)
     .filter_map(entry => if entry is :property(property) { property } else { none })
