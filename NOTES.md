@@ -41,6 +41,7 @@ Reading:
 - A bare parameter, as in `TEL;WORK:`, has no values. A spare `;` is skipped. An unquoted value may have quotes in pairs.
 - Once folds are rejoined, a quoted-printable value or its continuation counts as ending with `=` if only spaces and tabs follow that. This goes for every rule here, in writing too.
 - A value is quoted-printable if it has `ENCODING=QUOTED-PRINTABLE`, or a parameter named `QUOTED-PRINTABLE`. Without the option, one that ends with `=` is damage, whose message names the option. Such a value is never written.
+- Spaces and tabs around a value of ENCODING don't hide that it's QUOTED-PRINTABLE, whether they're inside its quotes or outside. They stay in the value, so `ENCODING= "QUOTED-PRINTABLE"` is written as `ENCODING= QUOTED-PRINTABLE`. Around any other value, such as `ENCODING= b`, they count.
 - If a table names a property twice, the later kind is used.
 
 Reading with the `vcard21` option:

@@ -2,7 +2,7 @@
 
 import ./charsets { Charset, windows_1252_char }
 import ./names { upper }
-import ./parameter_rules { ParameterBytes, has_value }
+import ./parameter_rules { ParameterBytes, has_value, means_quoted_printable }
 import ./problems { Reason }
 import ./properties { Table }
 import ./property_rules { PartsBytes, head_in, is_quoted_printable, parts_in }
@@ -90,7 +90,7 @@ pub spec fn as_utf8(bytes: [u8], charset: Charset) -> [u8] fails Reason {
 pub spec fn names_quoted_printable(parameter: ParameterBytes) -> Bool {
   upper(parameter.name) == upper("QUOTED-PRINTABLE")
     or (upper(parameter.name) == upper("ENCODING")
-      and any value in parameter.values { upper(value) == upper("QUOTED-PRINTABLE") })
+      and any value in parameter.values { means_quoted_printable(value) })
 }
 
 pub spec fn has_encoding(parameters: [ParameterBytes]) -> Bool {

@@ -1,4 +1,4 @@
-// The spaces and tabs that may come after the = of a soft break.
+// The spaces and tabs that may come after the = of a soft break, or around QUOTED-PRINTABLE.
 
 pub const chars = ascii_set(" \t")
 

@@ -3,6 +3,7 @@
 
 import ./folding { is_one_line }
 import ./names { is_spelled_as_name, upper }
+import ./padding
 import ./parameters { Parameter }
 import ./problems { Reason }
 
@@ -66,6 +67,25 @@ pub spec fn has_value(parameters: [ParameterBytes], name: [u8], value: [u8]) -> 
   }
 }
 
+pub spec fn means_quoted_printable(value: [u8]) -> Bool {
+  opaque
+
+  claim if result { value.has('Q') or value.has('q') }
+  claim if result { is_one_line(value) }
+
+  upper(value.trim_chars(padding.chars)) == upper("QUOTED-PRINTABLE")
+}
+
+// "QUOTED-PRINTABLE" with any padding inside or outside its quotes, once those are taken out.
+pub spec fn unquoted_encoding(written: [u8]) -> [u8]? {
+  (before, rest) = written.cut('"')
+  (inside, after) = (try rest).cut('"')
+  value = before + inside + (try after)
+  if means_quoted_printable(inside) and means_quoted_printable(value) { value } else { none }
+}
+
+pub spec fn is_named_encoding(name: [u8]) -> Bool { upper(name) == upper("ENCODING") }
+
 pub spec fn without_carets(written: [u8]) -> [u8] {
   decreases written.size
 
@@ -100,14 +120,24 @@ pub spec fn value_at(text: [u8]) -> ([u8], [u8]) fails Reason {
   (text[..size], text[size..])
 }
 
-pub spec fn values_at(text: [u8], mark: u8) -> (List<List<u8>>, [u8]) fails Reason {
+pub spec fn decoded_value_at(text: [u8], is_encoding: Bool) -> ([u8], [u8]) fails Reason {
+  claim if succeeds { is_end_of(result.1, text) }
+
+  size = text.find_where(byte => byte is ',' | ';' | ':') else text.size
+  if is_encoding and unquoted_encoding(text[..size]) is some(value) { return (value, text[size..]) }
+  (written, rest) = value_at(text)
+  (without_carets(written), rest)
+}
+
+pub spec fn values_at(text: [u8], mark: u8, is_encoding: Bool) -> (List<List<u8>>, [u8])
+    fails Reason {
   decreases text.size
   claim if succeeds { is_end_of(result.1, text) }
 
   if text.first() != mark { return ([], text) }
-  (value, after) = value_at(text[1..])
-  (others, rest) = values_at(after, ',')
-  ([without_carets(value)] + others, rest)
+  (value, after) = decoded_value_at(text[1..], is_encoding)
+  (others, rest) = values_at(after, ',', is_encoding)
+  ([value] + others, rest)
 }
 
 pub spec fn parameter_at(text: [u8]) -> (ParameterBytes, [u8]) fails Reason {
@@ -115,7 +145,7 @@ pub spec fn parameter_at(text: [u8]) -> (ParameterBytes, [u8]) fails Reason {
 
   size = text.find_where(byte => byte is '=' | ';' | ':') else text.size
   if not is_spelled_as_name(text[..size]) { fail :bad_name }
-  (values, rest) = values_at(text[size..], '=')
+  (values, rest) = values_at(text[size..], '=', is_named_encoding(text[..size]))
   (ParameterBytes { name: text[..size], values }, rest)
 }
 
@@ -152,28 +182,29 @@ proof fn carets_read_back(value: [u8]) {
   decreases value.size
   claim without_carets(with_carets(value)) == with_lf(value)
   claim is_one_line(with_carets(value)), not with_carets(value).has('"')
-  claim if not has_separator(value) { not has_separator(with_carets(value)) }
+  claim has_separator(with_carets(value)) == has_separator(value)
 
   if value.size > 0 { carets_read_back(value[1..]) }
 }
 
-proof fn value_reads_back(value: [u8], rest: [u8]) {
+proof fn value_reads_back(value: [u8], rest: [u8], is_encoding: Bool) {
   require rest.first() is some(',' | ';' | ':')
-  claim value_at(written_value(value) + rest) == (with_carets(value), rest)
+  claim decoded_value_at(written_value(value) + rest, is_encoding) == (with_lf(value), rest)
 
   carets_read_back(value)
+  prove value_at(written_value(value) + rest) == (with_carets(value), rest)
 }
 
-proof fn values_read_back(values: [Text], mark: u8, rest: [u8]) {
+proof fn values_read_back(values: [Text], mark: u8, rest: [u8], is_encoding: Bool) {
   require mark is '=' | ',', rest.first() is some(';' | ':')
   decreases values.size
-  claim values_at(written_values(values, mark) + rest, mark)
+  claim values_at(written_values(values, mark) + rest, mark, is_encoding)
     == (values.map(value => with_lf(value)), rest)
   claim is_one_line(written_values(values, mark))
 
   if values.size > 0 {
-    values_read_back(values[1..], ',', rest)
-    value_reads_back(values[0], written_values(values[1..], ',') + rest)
+    values_read_back(values[1..], ',', rest, is_encoding)
+    value_reads_back(values[0], written_values(values[1..], ',') + rest, is_encoding)
     carets_read_back(values[0])
   }
 }
@@ -183,7 +214,7 @@ proof fn parameter_reads_back(parameter: Parameter, rest: [u8]) {
   claim parameter_at(written_parameter(parameter)[1..] + rest) == (reread(parameter), rest)
   claim is_one_line(written_parameter(parameter))
 
-  values_read_back(parameter.values, '=', rest)
+  values_read_back(parameter.values, '=', rest, is_named_encoding(parameter.name))
 }
 
 pub proof fn parameters_read_back(parameters: [Parameter], rest: [u8]) {

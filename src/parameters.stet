@@ -3,9 +3,11 @@
 import ./encoding_rules
 import ./folding { is_one_line }
 import ./names { is_spelled_as_name }
+import ./padding
 import ./parameter_rules {
-  ParameterBytes, has_value, parameter_at, parameter_bytes, parameters_at, value_at, values_at,
-  without_carets, parameters_bytes, with_carets, written_parameter, written_values,
+  ParameterBytes, decoded_value_at, has_value, parameter_at, parameter_bytes, parameters_at,
+  unquoted_encoding, value_at, values_at, without_carets, parameters_bytes, with_carets,
+  written_parameter, written_values,
 }
 import ./problems { Reason, Unwritable }
 
@@ -27,7 +29,13 @@ pub fn says_quoted_printable(parameter: Parameter) -> Bool {
 
   names.same(parameter.name, "QUOTED-PRINTABLE")
     or (names.same(parameter.name, "ENCODING")
-      and parameter.values.any(value => names.same(value, "QUOTED-PRINTABLE")))
+      and parameter.values.any(value => spells_quoted_printable(value)))
+}
+
+fn spells_quoted_printable(value: Str) -> Bool {
+  claim result == parameter_rules.means_quoted_printable(value)
+
+  names.same(value.trim_chars(padding.chars), "QUOTED-PRINTABLE")
 }
 
 const ends_name = ascii_set("=;:")
@@ -69,9 +77,10 @@ fn read_parameter(edit rest: Str) -> Parameter fails Reason {
   name = read_until(edit rest, ends_name)
   if not names.is_name(name) { fail :bad_name }
 
+  is_encoding = names.same(name, "ENCODING")
   var values = List<Text>()
   while rest.strip_prefix(if values.is_empty() { "=" } else { "," }) is some(after) {
-    spec others = values_at(rest, if values.is_empty() { '=' } else { ',' })
+    spec others = values_at(rest, if values.is_empty() { '=' } else { ',' }, is_encoding)
 
     invariant if others returns left {
       whole
@@ -84,10 +93,37 @@ fn read_parameter(edit rest: Str) -> Parameter fails Reason {
     invariant if others fails reason { whole fails reason }
 
     rest = after
-    values.push(decode_carets(read_value(edit rest)))
+    values.push(read_decoded_value(edit rest, is_encoding))
   }
 
   Parameter { name, values }
+}
+
+fn read_decoded_value(edit rest: Str, is_encoding: Bool) -> Text fails Reason {
+  spec whole = decoded_value_at(old rest, is_encoding)
+  claim if succeeds { whole == (result.bytes, rest.bytes) }
+  claim if fails reason { whole fails reason }
+
+  if is_encoding {
+    size = rest.bytes.find_in_or_end(ends_value)
+    if unquote_encoding(rest[..size]) is some(value) {
+      rest = rest[size..]
+      return value
+    }
+  }
+
+  decode_carets(read_value(edit rest))
+}
+
+// Only the encoding "QUOTED-PRINTABLE" may have padding outside its quotes, since missing it would
+// hide a soft break. The padding is kept. This is none for any other value.
+fn unquote_encoding(written: Str) -> Text? {
+  claim (if result is some(value) { some(value.bytes) } else { none }) == unquoted_encoding(written)
+
+  (before, rest) = written.cut('"')
+  (inside, after) = (try rest).cut('"')
+  value = before + inside + (try after)
+  if spells_quoted_printable(inside) and spells_quoted_printable(value) { value } else { none }
 }
 
 // Reads one value, without the quotes around it.

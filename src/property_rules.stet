@@ -1,5 +1,6 @@
 // How a property is written as a line, and how a line is read. This is only for proofs.
 
+import ./encoding_rules { names_quoted_printable }
 import ./escaping_rules {
   bytes_of, escaped, fields_in, is_exact_list, items_in, unescaped, written_fields, written_list,
 }
@@ -43,8 +44,7 @@ pub spec fn written_property(property: Property) -> [u8] {
 }
 
 pub spec fn is_quoted_printable(parameters: [ParameterBytes]) -> Bool {
-  has_value(parameters, "ENCODING", "QUOTED-PRINTABLE")
-    or any parameter in parameters { upper(parameter.name) == upper("QUOTED-PRINTABLE") }
+  any parameter in parameters { names_quoted_printable(parameter) }
 }
 
 pub spec fn is_writable(property: Property) -> Bool {
@@ -228,7 +228,7 @@ proof fn rereading_adds_no_encoding(property: Property) {
 
   prove every parameter in property.parameters {
     every value in parameter.values {
-      if upper(with_lf(value)) == upper("QUOTED-PRINTABLE") { with_lf(value) == value.bytes }
+      if parameter_rules.means_quoted_printable(with_lf(value)) { with_lf(value) == value.bytes }
     }
   }
 }

@@ -13,7 +13,8 @@ import ./names { is_spelled_as_name, upper }
 import ./nesting_rules { Token, token_of }
 import ./padding { ending_of_both, has_final_equals, is_padding }
 import ./parameter_rules {
-  ParameterBytes, parameter_at, parameters_at, value_at, values_at, without_carets,
+  ParameterBytes, decoded_value_at, is_named_encoding, parameter_at, parameters_at, value_at,
+  values_at, without_carets,
 }
 import ./properties { Property, Table }
 import ./property_rules {
@@ -137,14 +138,14 @@ proof fn carets_add_no_cr(written: [u8]) {
   if written.size > 1 { carets_add_no_cr(written[2..]) }
 }
 
-proof fn read_values_are_exact(text: [u8], mark: u8) {
+proof fn read_values_are_exact(text: [u8], mark: u8, is_encoding: Bool) {
   require is_one_line(text)
   decreases text.size
-  claim if values_at(text, mark) returns found { have_no_cr(found.0) }
+  claim if values_at(text, mark, is_encoding) returns found { have_no_cr(found.0) }
 
-  if text.first() == mark and value_at(text[1..]) returns first {
-    carets_add_no_cr(first.0)
-    read_values_are_exact(first.1, ',')
+  if text.first() == mark and decoded_value_at(text[1..], is_encoding) returns first {
+    if value_at(text[1..]) returns written { carets_add_no_cr(written.0) }
+    read_values_are_exact(first.1, ',', is_encoding)
   }
 }
 
@@ -159,7 +160,7 @@ proof fn read_parameter_is_exact(text: [u8]) {
   claim if parameter_at(text) returns found { are_exact([found.0]) }
 
   size = text.find_where(byte => byte is '=' | ';' | ':') else text.size
-  read_values_are_exact(text[size..], '=')
+  read_values_are_exact(text[size..], '=', is_named_encoding(text[..size]))
 }
 
 proof fn read_parameters_are_exact(text: [u8]) {

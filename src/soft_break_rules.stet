@@ -3,7 +3,8 @@
 import ./names
 import ./padding { has_final_equals }
 import ./parameter_rules {
-  ParameterBytes, parameter_at, parameters_at, value_at, values_at, without_carets,
+  ParameterBytes, decoded_value_at, is_named_encoding, parameter_at, parameters_at, value_at,
+  values_at, without_carets,
 }
 import ./property_rules { head_in, is_quoted_printable, legible }
 import ./unfolding_rules { Numbered, adjoining, adjoining_in, gap, line_end, lines_in, numbered }
@@ -238,17 +239,27 @@ proof fn carets_add_no_q(written: [u8]) {
   if written.size > 1 { carets_add_no_q(written[2..]) }
 }
 
-proof fn values_have_no_q(text: [u8], mark: u8) {
+proof fn value_has_no_q(text: [u8], is_encoding: Bool) {
+  require has_no_clue(text)
+  claim if decoded_value_at(text, is_encoding) returns found {
+    has_no_q(found.0) and has_no_clue(found.1)
+  }
+
+  size = text.find_where(byte => byte is ',' | ';' | ':') else text.size
+  start_has_no_clue(text, size)
+  carets_add_no_q(text[..size])
+}
+
+proof fn values_have_no_q(text: [u8], mark: u8, is_encoding: Bool) {
   require has_no_clue(text), mark is '=' | ','
   decreases text.size
-  claim if values_at(text, mark) returns found {
+  claim if values_at(text, mark, is_encoding) returns found {
     has_no_clue(found.1) and every value in found.0 { has_no_q(value) }
   }
 
-  if text.first() == mark and value_at(text[1..]) returns first {
-    start_has_no_clue(text[1..], first.0.size)
-    carets_add_no_q(first.0)
-    values_have_no_q(first.1, ',')
+  if text.first() == mark and decoded_value_at(text[1..], is_encoding) returns first {
+    value_has_no_q(text[1..], is_encoding)
+    values_have_no_q(first.1, ',', is_encoding)
   }
 }
 
@@ -262,7 +273,7 @@ proof fn parameter_has_no_q(text: [u8]) {
 
   size = text.find_where(byte => byte is '=' | ';' | ':') else text.size
   start_has_no_clue(text, size)
-  values_have_no_q(text[size..], '=')
+  values_have_no_q(text[size..], '=', is_named_encoding(text[..size]))
 }
 
 proof fn parameters_have_no_q(text: [u8]) {
