@@ -21,3 +21,34 @@ test "a sound event is written even if a time zone before it lost its END" {
     "BEGIN:VCALENDAR¶VERSION:2.0¶BEGIN:VEVENT¶UID:1¶END:VEVENT¶END:VCALENDAR¶",
   ]
 }
+
+table Kind  | inner: Str {
+  vevent    | "VALARM"
+  vtodo     | "VALARM"
+  vtimezone | "STANDARD"
+}
+
+type State = sound | garbled | unended
+
+test "just the sound parts of a cut calendar are written, whatever is around them" (
+  parts: List<(Kind, State)>,
+) {
+  var file = "BEGIN:VCALENDAR¶VERSION:2.0¶", expected = List<Text>()
+  for index, (kind, state) in parts {
+    var part = "BEGIN:{kind.name}¶UID:{index}¶BEGIN:{kind.inner}¶END:{kind.inner}¶"
+    if state == :garbled { part.add("junk¶") }
+    if state != :unended { part.add("END:{kind.name}¶") }
+    if state == :sound { expected.push(part.replace("¶", "\r\n")) }
+    file.add(part)
+  }
+
+  written =
+    printed(file).first_where(text => text.starts_with("BEGIN:")) else panic("it prints a calendar")
+  [calendar] = contentline.parse(written.replace("¶", "\r\n"), Table()) else panic("there's one")
+  found = calendar.entries.filter_map(entry => {
+    if entry is :component(part) { contentline.write([part]) } else { none }
+  })
+
+  expect calendar.property("VERSION")?.value == :raw("2.0")
+  expect found.sorted() == expected.sorted()
+}
