@@ -1,17 +1,32 @@
 // README.md's sample, which rebuilds a calendar that was cut short.
 import contentline { Component, Table }
 
+// These go directly in a calendar, unlike an event's alarm or a time zone's rule.
+const calendar_parts: List<Text> = ["VEVENT", "VTODO", "VJOURNAL", "VFREEBUSY", "VTIMEZONE"]
+
 fn rebuild(file: [u8]) {
-  for report in contentline.parse_lossy(file, Table([("SUMMARY", :text)])).damage {
+  var recovered = contentline.parse_lossy(file, Table([("SUMMARY", :text)]))
+  var calendars = recovered.components.take()
+  for report in recovered.damage {
     name = report.name else continue  // These lines are outside any component.
-    var rebuilt = Component { name, entries: report.properties.map(each => :property(each)) }
-    if name.equals_no_case_ascii("VCALENDAR") {
-      for event in report.salvaged { rebuilt.entries.push(:component(event)) }
-      Console.print(contentline.write([rebuilt]))  // It has VERSION, PRODID and the first event.
+    rebuilt = Component { name, entries: report.properties.map(each => :property(each)) }
+    is_calendar = name.equals_no_case_ascii("VCALENDAR")
+    if is_calendar {
+      calendars.push(rebuilt)  // Its report comes before those from inside it.
     } else {
       Console.print("Left out: {rebuilt.text_of("SUMMARY") else name}")  // Left out: Lun
     }
+
+    // After a lost END, the sound events are in the report on the component that lost it.
+    edit calendar = calendars.last() else continue
+    for part in report.salvaged {
+      if is_calendar or calendar_parts.has(part.name.upper_ascii()) {
+        calendar.entries.push(:component(part))
+      }
+    }
   }
+
+  Console.print(contentline.write(calendars))  // It has VERSION, PRODID and the first event.
 }
 
 fn main() {
