@@ -65,6 +65,20 @@ fn check_vcard21() {
   _ = rewrite("wide and broken", "BEGIN:A\n{wide}\nEND:A\n", 1, 0, vcard21: true)
 }
 
+// Long runs of padding and of =, which are looked at from their ends.
+fn check_soft_breaks() {
+  gap = " \t".repeat(1_000_000)
+  note = "NOTE;ENCODING={gap}\"QUOTED-PRINTABLE\"{gap}:{gap}={gap}\n" + "A:1= \n".repeat(1_000_000)
+  file = "BEGIN:A\n{note}A:1\nEND:A\n"
+  _ = rewrite("continuations", file, 0, 1)
+  joined = rewrite("padded soft breaks", file, 1, 0, vcard21: true)
+  if joined.replace("\r\n ", "") != "BEGIN:A\r\nNOTE:{gap}{"A:1".repeat(1_000_001)}\r\nEND:A\r\n" {
+    panic("padded soft breaks: not joined")
+  }
+
+  _ = rewrite("a run of =", "BEGIN:A\nX;QUOTED-PRINTABLE:{"=".repeat(20_000_000)}a\nEND:A\n", 1, 0)
+}
+
 // The card never ends, and every other line of it is damaged.
 fn check_report_properties(vcard21: Bool) {
   file = "BEGIN:VCARD\r\n" + "X-A:1\r\noops\r\n".repeat(1_000_000)
@@ -102,6 +116,7 @@ fn main() {
   if joined != "BEGIN:VCARD\r\nFN:Ann\r\nEND:VCARD\r\n" { panic("empty lines: not rejoined") }
 
   check_vcard21()
+  check_soft_breaks()
   check_report_properties(vcard21: false)
   check_report_properties(vcard21: true)
 }
