@@ -1,7 +1,7 @@
 # Notes
 
 ## Open questions
-None.
+- Should a written fold also come before an `=` that only spaces and tabs follow on its line? For now it moves only when it's straight after the `=`. So the raw quoted-printable value `a= b` can be folded after its space, where another reader may see a soft break. A value that's properly encoded has no such `=`.
 
 ## Rules that must always hold
 1. A fold does no harm wherever it falls after the first byte of its line, even inside a character.
@@ -14,7 +14,7 @@ None.
 8. Putting empty lines between the lines of my file, or taking them out, changes nothing that's read from it but the line numbers in its reports. The one exception is with the `vcard21` option, where an empty line straight after a soft break ends the value.
 9. Encoded text is only ever text. No encoded byte acts as a separator or ends a line, and no line that continues a quoted-printable value comes back as a property, in a component or a report, apart from the limits that README.md gives for the `vcard21` option. With the option, none passes for a BEGIN or END either.
 10. Whatever I read with the `vcard21` option can be written, and reads back the same, with the option or without.
-11. The option changes nothing for a file with no quoted-printable and no CHARSET, and doesn't slow it down.
+11. The option changes nothing for a file with no quoted-printable and no CHARSET, and doesn't slow down an ordinary one.
 12. A report's properties can be written in a component of my own, and read back the same.
 
 ## Other rules
