@@ -159,7 +159,6 @@ proof fn windows_1252_keeps_first_part(bytes: [u8], separator: u8) {
     rest = windows_1252_text(bytes[step..])
     last = char_bytes(bytes[step - 1])
     first_char_comes_off(bytes[..end])
-    first_char_comes_off(bytes[step - 1..end])
     windows_1252_keeps_first_part(bytes[step..], separator)
     high_bytes_are_text(last[1..], rest, separator)
   }

@@ -194,7 +194,13 @@ fn read_file(input: [u8], kinds: Table, vcard21: Bool, take unended: Set<Int>) -
       if not vcard21 and soft_breaks.is_continued(line.bytes) { is_after_soft_break = true }
     }
 
+    // Whichever way the line was read, nothing is lost, and one that's in place adds no damage.
     prove builder.took(before, line, token)
+    prove builder.follows(before, token)
+    prove if nested(seen + [token]) is not none {
+      nested(seen) is some(nesting) and nesting.after(token) is not none
+    }
+
     proof runs_go_on(before, builder, seen.size)
     spec seen += [token]
   }

@@ -376,9 +376,6 @@ proof fn run_begins(before: Builder, after: Builder, start: Int, end: Int) {
 
   tokens = tokens_in(before.source)
   nesting_rules.component_stays_open(tokens[start..end], 1)
-  prove tokens[start..end][..1] == [tokens[start]], tokens[start..start + 1] == [tokens[start]]
-  prove tokens[start] is :begin(_) by { unfold nested([tokens[start]]) 2 }
-  prove before.source[start].first <= before.source[end - 1].first
 }
 
 proof fn tokens_go_on(before: Builder, after: Builder, run: [Token], token: Token) {

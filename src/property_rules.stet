@@ -8,8 +8,7 @@ import ./folding { is_one_line }
 import ./names { is_spelled_as_name, upper }
 import ./padding { ending_of_both, has_final_equals }
 import ./parameter_rules {
-  ParameterBytes, has_value, is_end_of, parameters_at, parameters_bytes, reread, with_lf,
-  written_parameters,
+  ParameterBytes, has_value, parameters_at, parameters_bytes, reread, with_lf, written_parameters,
 }
 import ./problems { Reason }
 import ./properties { Head, Parts, Property, Table }
@@ -237,7 +236,6 @@ pub proof fn value_ends_line(line: [u8]) {
   claim if parts_in(line) returns parts { has_final_equals(parts.value) == has_final_equals(line) }
 
   if parts_in(line) returns parts {
-    prove is_end_of([':'] + parts.value, line)
     ending_of_both(line[..line.size - parts.value.size], parts.value)
   }
 }
@@ -271,7 +269,6 @@ pub proof fn line_reads_back(property: Property) {
   parameter_rules.parameters_read_back(property.parameters, rest)
   if is_quoted_printable(reread_parts(property).parameters) { rereading_adds_no_encoding(property) }
   prove line.find_where(byte => byte is ';' | ':') == size
-  prove line[..size] == name_part(property)
   prove line[size..] == written_parameters(property.parameters) + rest
 }
 

@@ -3,7 +3,7 @@
 
 import ./components { Component }
 import ./damage_rules { Placed, is_from, placed, says }
-import ./encoding_rules { converted, has_encoding, is_encoded, parts_read }
+import ./encoding_rules { converted, has_encoding, is_encoded }
 import ./nesting_rules { Token, outline, token_of, tokens_of }
 import ./padding { ending_of_both, has_final_equals }
 import ./properties { Table }
@@ -159,8 +159,6 @@ proof fn decoded_line_is_left_alone(line: [u8], kinds: Table) {
   claim is_left_alone(line, kinds)
 
   soft_break_is_damage(line, kinds)
-  unfold parts_read(without_mark(line), kinds, true)
-  unfold parts_read(without_mark(line), kinds, false)
 }
 
 pub proof fn decoded_file_is_read_alike(input: [u8], kinds: Table) {

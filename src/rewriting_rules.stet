@@ -115,8 +115,6 @@ proof fn read_fields_are_exact(written: [u8], fields: [List<Text>]) {
 
   parts = parts_of(written, ';')
   splitting_adds_nothing(written, ';')
-  prove fields.size == parts.size,
-    every i in 0..fields.size { bytes_of(fields[i]) == items_in(parts[i]) }
   prove every i in 0..fields.size { is_exact_list(fields[i]) } by {
     read_list_is_exact(parts[i], fields[i])
   }
@@ -276,13 +274,6 @@ proof fn read_entries_are_exact(
   require every line in lines { not line.bytes.has('\n') },
     is_from(component, placed(lines, kinds, vcard21))
   claim can_write(component), is_all_exact(component, kinds)
-
-  prove is_spelled_as_name(component.name) by {
-    begin = lines.first_where(
-      line => token_of(line.bytes, kinds, vcard21) == Token.begin(component.name.bytes)
-    ) else never
-    unfold token_of(begin.bytes, kinds, vcard21)
-  }
 
   prove every entry in component.entries {
     match entry {

@@ -3,8 +3,8 @@
 import ./names
 import ./padding { has_final_equals }
 import ./parameter_rules {
-  ParameterBytes, decoded_value_at, is_named_encoding, parameter_at, parameters_at, value_at,
-  values_at, without_carets,
+  ParameterBytes, decoded_value_at, is_named_encoding, parameter_at, parameters_at, values_at,
+  without_carets,
 }
 import ./property_rules { head_in, is_quoted_printable, legible }
 import ./unfolding_rules { Numbered, adjoining, adjoining_in, gap, line_end, lines_in, numbered }
@@ -301,5 +301,4 @@ pub proof fn plain_head_is_not_broken(line: [u8], at: Int) {
   clue_is_found(text, at)
   start_has_no_clue(text, size)
   parameters_have_no_q(text[size..])
-  prove names.upper("QUOTED-PRINTABLE")[0] == 'Q'
 }
