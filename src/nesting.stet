@@ -180,7 +180,7 @@ fn read_file(input: [u8], kinds: Table, vcard21: Bool, take unended: Set<Int>) -
     spec token = token_of(line.bytes, kinds, vcard21) else never
     spec before = builder
     spec done += [placed_line(line, token)]
-    prove source.has(placed_line(line, token))
+    prove source[seen.size] == placed_line(line, token)
     {
       Split { parts, decoded } = encodings.split_line(bytes, kinds, vcard21)
       plain = if decoded is some(value) { Parts { ..parts, value } } else { parts }
