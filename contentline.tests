@@ -1,3 +1,5 @@
+import ./tests/helpers { all_read, assembled, chosen }
+
 fn kinds() -> Table {
   Table([("FN", :text), ("NOTE", :text), ("SUMMARY", :text), ("CATEGORIES", :list), ("N", :fields)])
 }
@@ -71,17 +73,6 @@ test "nesting of any depth is read and written" {
   expect write(parse(file, Table())) == file
 }
 
-// The sound components, those that were salvaged, and one made of each report's properties.
-fn all_read(recovered: Recovered) -> List<Component> {
-  var found = copy recovered.components
-  for damage in recovered.damage {
-    found.extend(damage.salvaged)
-    found.push(Component { name: "MINE", entries: damage.properties.map(each => :property(each)) })
-  }
-
-  found
-}
-
 // The pieces that files are generated from. Random bytes would seldom make a property.
 const heads = [
   "BEGIN:A", "BEGIN:B", "END:A", "END:B", "FN:", "N:", "CATEGORIES:", "g.X:", "X;", "FN;VALUE=uri:",
@@ -96,7 +87,7 @@ test "whatever is sound is written within the limit, and reads back the same" (
 ) {
   var file = "BEGIN:C\r\n"
   for (head, tail) in lines {
-    line = heads[Int(head) % heads.size] + tail.map(n => pieces[Int(n) % pieces.size]).join("")
+    line = chosen(heads, head) + assembled(pieces, tail)
 
     // Each line also comes in a component of its own, where the others can't damage it.
     file.add("BEGIN:D\r\n{line}\r\nEND:D\r\n{line}\r\n")

@@ -1,45 +1,31 @@
 // Empty lines are skipped before folded lines are rejoined, and still count in line numbers.
-import contentline { Component, Damage, Problem, Property, Recovered, Table, Value }
-
-fn kinds() -> Table {
-  Table([("FN", :text), ("NOTE", :text), ("DESCRIPTION", :text)])
-}
-
-fn component(name: Str, properties: [(Str, Value)]) -> Component {
-  Component {
-    name,
-    entries: properties.map(((name_of, value)) => :property(Property { name: name_of, value })),
-  }
-}
+import contentline { Recovered }
+import ./helpers { chosen, component, kinds, recovered, report, text }
 
 test "a line is rejoined across an empty one, whatever the line breaks are" {
   ending = each("\n", "\r\n", "\r\r\n")
   file = "BEGIN:VCARD\n\nNOTE:See\n\n https://x.example/a\n\nEND:VCARD\n".replace("\n", ending)
   expect contentline.parse(file, kinds())
-    == [component("VCARD", [("NOTE", :text("Seehttps://x.example/a"))])]
+    == [component("VCARD", [text("NOTE", "Seehttps://x.example/a")])]
 }
 
 test "the rest of a description can't cancel an event" {
   file = "BEGIN:VEVENT\nDESCRIPTION:Bring the old \n\n\n\tSTATUS:CANCELLED\nEND:VEVENT\n"
   expect contentline.parse(file, kinds())
-    == [component("VEVENT", [("DESCRIPTION", :text("Bring the old STATUS:CANCELLED"))])]
+    == [component("VEVENT", [text("DESCRIPTION", "Bring the old STATUS:CANCELLED")])]
 }
 
 test "a character is rejoined across an empty line" {
   file = concat(["BEGIN:VCARD\n\nFN:Zo", [0xc3], "\n\n ", [0xab], " Doe\n\nEND:VCARD\n"])
-  expect contentline.parse(file, kinds()) == [component("VCARD", [("FN", :text("Zoë Doe"))])]
+  expect contentline.parse(file, kinds()) == [component("VCARD", [text("FN", "Zoë Doe")])]
 }
 
 test "a rejoined line runs from its first part to its last" {
   file = "BEGIN:VCARD\n\nFN:A\n\n nn\n\nju\n\n nk\n\nEND:VC\n\n ARD\n\n"
     + "BEGIN:VCARD\nFN:Bo\nEND:VCARD\n"
-  problems = [Problem { line: 7, reason: :no_colon }]
-  properties = [Property { name: "FN", value: :text("Ann") }]
-  expect contentline.parse_lossy(file, kinds()) == Recovered {
-    components: [component("VCARD", [("FN", :text("Bo"))])],
-    damage: [
-      Damage { name: "VCARD", first_line: 1, last_line: 13, problems, properties, salvaged: [] },
-    ],
+  expect recovered(file) == Recovered {
+    components: [component("VCARD", [text("FN", "Bo")])],
+    damage: [report("VCARD", (1, 13), [(7, :no_colon)], [text("FN", "Ann")])],
   }
 }
 
@@ -52,14 +38,13 @@ test "an empty line after a folded photo joins nothing" {
 
 test "a line of spaces adds to the line above an empty one" {
   expect contentline.parse("BEGIN:VCARD\nFN:a\n\n   \nEND:VCARD\n", kinds())
-    == [component("VCARD", [("FN", :text("a  "))])]
+    == [component("VCARD", [text("FN", "a  ")])]
 }
 
 test "an indented line with only empty ones above it is read as at the start of the file" {
-  problems = [Problem { line: 3, reason: :bad_name }]
-  expect contentline.parse_lossy("\n\n X:1\nBEGIN:VCARD\nEND:VCARD\n", kinds()) == Recovered {
+  expect recovered("\n\n X:1\nBEGIN:VCARD\nEND:VCARD\n") == Recovered {
     components: [component("VCARD", [])],
-    damage: [Damage { name: none, first_line: 3, last_line: 3, problems, salvaged: [] }],
+    damage: [report(none, (3, 3), [(3, :bad_name)])],
   }
 }
 
@@ -105,21 +90,21 @@ fn expect_only_numbers_change(lines: [(List<Few>, List<u8>)], ending: Str) {
     spaced.extend(line)
   }
 
-  var expected = contentline.parse_lossy(dense, kinds())
+  var expected = recovered(dense)
   for edit damage in expected.damage {
     damage.first_line = numbers[damage.first_line - 1]
     damage.last_line = numbers[damage.last_line - 1]
     for edit problem in damage.problems { problem.line = numbers[problem.line - 1] }
   }
 
-  expect contentline.parse_lossy(concat([spaced, ending]), kinds()) == expected
+  expect recovered(concat([spaced, ending])) == expected
 }
 
 test "empty lines change nothing but the line numbers" (
   choices: List<(List<Few>, u8)>,
   last_gap: List<Few>,
 ) {
-  lines = choices.map(((gap, choice)) => (gap, copy samples[Int(choice) % samples.size].bytes))
+  lines = choices.map(((gap, choice)) => (gap, chosen(samples, choice).into_bytes()))
   expect_only_numbers_change(lines, "\n" + empty_lines(last_gap))
 }
 

@@ -1,58 +1,39 @@
-// No line that continues a quoted-printable value comes back as a property. The files are in the
-// notation of notation.tests.
-import contentline {
-  Component, Damage, Damaged, Parameter, Problem, Property, Reason, Recovered, Table,
-}
-import ./notation { file }
-
-fn kinds() -> Table { Table([("FN", :text), ("NOTE", :text), ("TEL", :text)]) }
-fn card(lines: Str) -> List<u8> { file("BEGIN:VCARD¶{lines}END:VCARD¶") }
-fn text(name: Str, value: Str) -> Property { Property { name, value: :text(value) } }
-
-fn recovered(lines: Str, vcard21: Bool = false) -> Recovered {
-  contentline.parse_lossy(card(lines), kinds(), vcard21)
-}
-
-// What comes of a file that's one sound card.
-fn sound(properties: [Property]) -> Recovered {
-  entries: List<contentline.Entry> = properties.map(property => :property(property))
-  Recovered { components: [Component { name: "VCARD", entries }], damage: [] }
-}
-
-// What comes of a file that's one damaged card.
-fn damaged(last_line: Int, found: [(Int, Reason)], properties: [Property] = []) -> Recovered {
-  problems = found.map(((line, reason)) => Problem { line, reason })
-  report = Damage { name: "VCARD", first_line: 1, last_line, problems, properties, salvaged: [] }
-  Recovered { components: [], damage: [report] }
+// No line that continues a quoted-printable value comes back as a property.
+import contentline { Damaged, Parameter, Property, Reason }
+import ./helpers {
+  card, chosen, component, file, kinds, nothing_but, problems_of, recovered, report, sound_card,
+  text,
 }
 
 // ## Without the option
 
 test "the rest of a note isn't among a report's properties" {
   lines = "FN:Al¶NOTE;QP:Her boss=0D=0A=¶FN:Bo=0D=0A=¶TEL:555-0199¶TEL:1¶"
-  expected = damaged(7, [(3, :soft_break)], [text("FN", "Al"), text("TEL", "1")])
-  expect recovered(lines) == expected
+  expected =
+    nothing_but(report("VCARD", (1, 7), [(3, :soft_break)], [text("FN", "Al"), text("TEL", "1")]))
+  expect recovered(card(lines)) == expected
   expect contentline.parse(card(lines), kinds()) fails Damaged { damage: expected.damage }
 }
 
 test "that holds whatever the first line's problem is, and across an empty line" {
-  expect recovered("NOTE;QP:Zo‹EB›=¶¶TEL:2¶TEL:1¶")
-    == damaged(6, [(2, :not_utf8)], [text("TEL", "1")])
+  expect recovered(card("NOTE;QP:Zo‹EB›=¶¶TEL:2¶TEL:1¶"))
+    == nothing_but(report("VCARD", (1, 6), [(2, :not_utf8)], [text("TEL", "1")]))
 }
 
 test "a continuation is reported if it can't be read, and counts if it's a BEGIN or an END" {
-  expect recovered("NOTE;QP:a=¶") == damaged(3, [(2, :soft_break)])
-  expect recovered("NOTE;QP:a=¶b=¶TEL:2¶") == damaged(5, [(2, :soft_break), (3, :no_colon)])
-  expect recovered("NOTE;QP:a=¶BEGIN:A¶TEL:1¶END:A¶").damage.map(report => report.salvaged)
+  expect recovered(card("NOTE;QP:a=¶")) == nothing_but(report("VCARD", (1, 3), [(2, :soft_break)]))
+  expect recovered(card("NOTE;QP:a=¶b=¶TEL:2¶"))
+    == nothing_but(report("VCARD", (1, 5), [(2, :soft_break), (3, :no_colon)]))
+  expect recovered(card("NOTE;QP:a=¶BEGIN:A¶TEL:1¶END:A¶")).damage.map(damage => damage.salvaged)
     == [contentline.parse(file("BEGIN:A¶TEL:1¶END:A¶"), kinds())]
 }
 
 test "a continuation is in its report's range, and is a problem outside any component" {
-  expect contentline.parse_lossy(file("BEGIN:VCARD¶NOTE;QP:a=¶TEL:2¶"), kinds())
-    == damaged(3, [(1, :never_ended), (2, :soft_break)])
+  expect recovered(file("BEGIN:VCARD¶NOTE;QP:a=¶TEL:2¶"))
+    == nothing_but(report("VCARD", (1, 3), [(1, :never_ended), (2, :soft_break)]))
 
-  stray = contentline.parse_lossy(file("NOTE;QP:a=¶TEL:2¶"), kinds())
-  expect stray.damage.flat_map(report => report.problems.map(problem => problem.reason))
+  stray = recovered(file("NOTE;QP:a=¶TEL:2¶"))
+  expect stray.damage.flat_map(damage => damage.problems.map(problem => problem.reason))
     == [:soft_break, :outside_component]
 }
 
@@ -60,12 +41,14 @@ test "a continuation is in its report's range, and is a problem outside any comp
 
 test "spaces and tabs after an = don't hide a soft break" {
   lines = "NOTE;QP:Call= ¶TEL:=→ ¶2¶TEL:1¶"
-  expect recovered(lines, vcard21: true) == sound([text("NOTE", "CallTEL:2"), text("TEL", "1")])
-  expect recovered(lines) == damaged(6, [(2, :soft_break), (4, :no_colon)], [text("TEL", "1")])
+  expect recovered(card(lines), vcard21: true)
+    == sound_card([text("NOTE", "CallTEL:2"), text("TEL", "1")])
+  expect recovered(card(lines))
+    == nothing_but(report("VCARD", (1, 6), [(2, :soft_break), (4, :no_colon)], [text("TEL", "1")]))
 }
 
 fn note_of(value: Str) -> Text? {
-  recovered("NOTE;QP:{value}¶", vcard21: true).components[0].text_of("NOTE")
+  recovered(card("NOTE;QP:{value}¶"), vcard21: true).components[0].text_of("NOTE")
 }
 
 test note_of {
@@ -80,8 +63,9 @@ test note_of {
 test "a value that still ends with = and a space is neither written nor read" {
   encoding = Parameter { name: "ENCODING", values: ["QUOTED-PRINTABLE"] }
   label = Property { name: "LABEL", parameters: [encoding], value: :raw(each("a=", "a= ", "a=\t")) }
-  expect contentline.write(sound([label]).components) fails :soft_break("LABEL")
-  expect recovered("LABEL;QP:a= =¶¶", vcard21: true) == damaged(4, [(2, :soft_break)])
+  expect contentline.write([component("VCARD", [label])]) fails :soft_break("LABEL")
+  expect recovered(card("LABEL;QP:a= =¶¶"), vcard21: true)
+    == nothing_but(report("VCARD", (1, 4), [(2, :soft_break)]))
 }
 
 // ## Spaces beside QUOTED-PRINTABLE
@@ -89,20 +73,19 @@ test "a value that still ends with = and a space is neither written nor read" {
 test "spaces and tabs around an encoding don't hide it, inside its quotes or outside" {
   encoding = each(" # ", "→#", `" # "`, ` "#"`, `"#"→`, `8BIT, "#" ,x`)
   lines = "NOTE;ENCODING={encoding.replace("#", "QUOTED-PRINTABLE")}:a=¶TEL:1¶"
-  expect recovered(lines, vcard21: true) == sound([text("NOTE", "aTEL:1")])
-  expect recovered(lines) == damaged(4, [(2, :soft_break)])
+  expect recovered(card(lines), vcard21: true) == sound_card([text("NOTE", "aTEL:1")])
+  expect recovered(card(lines)) == nothing_but(report("VCARD", (1, 4), [(2, :soft_break)]))
 }
 
 test "an encoding that's kept keeps its spaces" {
   encoding = each(" QUOTED-PRINTABLE ", `" QUOTED-PRINTABLE "`, ` "QUOTED-PRINTABLE" `)
-  read = recovered("LABEL;ENCODING={encoding}:a=¶TEL:1¶", vcard21: true)
+  read = recovered(card("LABEL;ENCODING={encoding}:a=¶TEL:1¶"), vcard21: true)
   expect contentline.write(read.components).bytes
     == card("LABEL;ENCODING= QUOTED-PRINTABLE :aTEL:1¶")
 }
 
 fn reasons_for(parameters: Str) -> List<Reason> {
-  damage = recovered("NOTE;{parameters}:a=¶junk¶", vcard21: true).damage
-  damage.flat_map(report => report.problems.map(problem => problem.reason))
+  problems_of("NOTE;{parameters}:a=¶junk¶").map(((_, reason)) => reason)
 }
 
 // Spaces count in a name or any other value, so the junk is a line of its own.
@@ -144,8 +127,6 @@ const continuations = [
 
 const soft_breaks = ["=¶", "=\n", "= ¶", "=→¶", "= → \r¶", "=¶  ¶"]
 
-fn chosen(samples: [Str], choice: u8) -> Text { samples[Int(choice) % samples.size] }
-
 // A way to write ENCODING=QUOTED-PRINTABLE, with padding on each side of each quote.
 data Spelling { gaps: [u8; 4], has_quotes: Bool, is_lower: Bool }
 
@@ -182,10 +163,10 @@ test "a card has just its own phone numbers, whatever continues its other values
     own.extend([text("TEL", "own {index}="), text("TEL", "own")])
   }
 
-  read = recovered(lines.replace("QP", spelling.written()), vcard21)
+  read = recovered(card(lines.replace("QP", spelling.written())), vcard21)
   kept = read.components
     .flat_map(each => each.entries)
     .filter_map(entry => if entry is :property(property) { property } else { none })
-  listed = read.damage.flat_map(report => report.properties)
+  listed = read.damage.flat_map(damage => damage.properties)
   expect (kept + listed).filter(property => property.name == "TEL") == own
 }

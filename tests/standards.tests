@@ -37,11 +37,11 @@ test value_of {
   `RRULE:FREQ=YEARLY;BYDAY=-1SU,1MO`                         => :raw("FREQ=YEARLY;BYDAY=-1SU,1MO")
 }
 
-fn values_of(lines: Str, parameter: Str) -> List<Text> {
+fn parameter_of(lines: Str, parameter: Str) -> List<Text> {
   property_of(lines).parameter_values(parameter)
 }
 
-test values_of {
+test parameter_of {
   `ATTENDEE;MEMBER="mailto:a@example.com","mailto:b@example.com":mailto:c@example.com`,
     "MEMBER" => ["mailto:a@example.com", "mailto:b@example.com"]
   `ATTENDEE;CN=George Herman ^'Babe^' Ruth:mailto:babe@example.com`, "CN" => [
@@ -55,8 +55,8 @@ test values_of {
 // ## Where exports depart from them. README.md's limits give each of these.
 
 test "a comma in a parameter separates values unless it's in quotes, even after a backslash" {
-  expect values_of(`TEL;TYPE="work,voice":555`, "TYPE") == ["work,voice"]
-  expect values_of(`ATTENDEE;CN=Doe\, Jo:mailto:jo@example.com`, "CN") == [`Doe\`, " Jo"]
+  expect parameter_of(`TEL;TYPE="work,voice":555`, "TYPE") == ["work,voice"]
+  expect parameter_of(`ATTENDEE;CN=Doe\, Jo:mailto:jo@example.com`, "CN") == [`Doe\`, " Jo"]
 }
 
 test "a fold is removed even after quoted-printable's =" {

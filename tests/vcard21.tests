@@ -1,51 +1,7 @@
-// What the `vcard21` option reads. The files are in the notation of notation.tests.
-import contentline {
-  Component, Damage, Entry, Parameter, Problem, Property, Reason, Recovered, Table, Value,
-}
-import ./notation { file }
-
-fn kinds() -> Table {
-  Table([("FN", :text), ("NOTE", :text), ("CATEGORIES", :list), ("N", :fields)])
-}
-
-fn recovered(short: Str) -> Recovered {
-  contentline.parse_lossy(file(short), kinds(), vcard21: true)
-}
-
-// The properties of a sound card with these lines.
-fn properties_of(lines: Str) -> List<Property> {
-  cards = contentline.parse(file("BEGIN:VCARD¶{lines}END:VCARD¶"), kinds(), vcard21: true)
-  expect cards.size == 1
-  cards[0].entries.map(entry => match entry {
-    :property(property) => property
-    :component(_) => panic("no sample has a nested component")
-  })
-}
-
-fn values_of(lines: Str) -> List<Value> { properties_of(lines).map(property => property.value) }
-
-// What's wrong with a card that has these lines, from line 2 on.
-fn problems_of(lines: Str) -> List<(Int, Reason)> {
-  damage = recovered("BEGIN:VCARD¶{lines}END:VCARD¶").damage
-  damage.flat_map(report => report.problems).map(problem => (problem.line, problem.reason))
-}
-
-// Bo's card, after a damaged one.
-fn bo_after(last_line: Int, problems: [(Int, Reason)], properties: [Property] = []) -> Recovered {
-  bo = Property { name: "FN", value: :text("Bo") }
-  Recovered {
-    components: [Component { name: "VCARD", entries: [:property(bo)] }],
-    damage: [
-      Damage {
-        name: "VCARD",
-        first_line: 1,
-        last_line,
-        problems: problems.map(((line, reason)) => Problem { line, reason }),
-        properties,
-        salvaged: [],
-      },
-    ],
-  }
+// What the `vcard21` option reads.
+import contentline { Parameter, Problem, Property, Reason, Recovered, Table }
+import ./helpers {
+  card, component, file, problems_of, properties_of, raw, recovered, report, text, values_of,
 }
 
 // ## Soft breaks
@@ -76,14 +32,16 @@ test values_of {
 }
 
 test "a soft break can take a card's END" {
-  expect recovered("BEGIN:VCARD¶NOTE;QP:a=¶END:VCARD¶BEGIN:VCARD¶FN:Bo¶END:VCARD¶")
-    == bo_after(3, [(1, :never_ended)], [Property { name: "NOTE", value: :text("aEND:VCARD") }])
+  expect recovered(card("NOTE;QP:a=¶") + card("FN:Bo¶"), vcard21: true) == Recovered {
+    components: [component("VCARD", [text("FN", "Bo")])],
+    damage: [report("VCARD", (1, 3), [(1, :never_ended)], [text("NOTE", "aEND:VCARD")])],
+  }
 }
 
 test "the file's end ends a value" {
-  [report] =
-    recovered("BEGIN:VCARD¶X;QP:a=¶b=" + each("", "¶", "¶¶")).damage else panic("there's one")
-  expect report.last_line == 3 and report.problems == [Problem { line: 1, reason: :never_ended }]
+  input = file("BEGIN:VCARD¶X;QP:a=¶b=" + each("", "¶", "¶¶"))
+  [damage] = recovered(input, vcard21: true).damage else panic("there's one")
+  expect damage.last_line == 3 and damage.problems == [Problem { line: 1, reason: :never_ended }]
 }
 
 test "a raw value that still ends with = is damage" {
@@ -110,8 +68,7 @@ test "a line whose parameters can't be read has no soft break" {
 
 // The lines of a sound card, as they're written once they've been read.
 fn rewritten(lines: Str) -> Text {
-  entries: List<Entry> = properties_of(lines).map(property => :property(property))
-  written = contentline.write([Component { name: "VCARD", entries }]).replace("\r\n", "¶")
+  written = contentline.write([component("VCARD", properties_of(lines))]).replace("\r\n", "¶")
   written.trim_prefix("BEGIN:VCARD¶")
     .trim_suffix("END:VCARD¶")
     .replace("ENCODING=QUOTED-PRINTABLE", "QP")
@@ -141,8 +98,8 @@ test "every byte is a character of Windows-1252" {
   charset = each("Windows-1252", "iso-8859-1", "us-ascii")
   for byte in 0..256 {
     if u8(byte) is '\r' | '\n' { continue }
-    [:text(text)] = values_of("FN;CHARSET={charset}:‹{byte.hex(2)}›¶") else panic("FN is text")
-    expect text.char_list().map(char => Int(char)) == [numbers.get(byte - 0x80) else byte]
+    [:text(name)] = values_of("FN;CHARSET={charset}:‹{byte.hex(2)}›¶") else panic("FN is text")
+    expect name.char_list().map(char => Int(char)) == [numbers.get(byte - 0x80) else byte]
   }
 }
 
@@ -172,20 +129,20 @@ test "a phone's name is decoded, and written as an ordinary property" {
   language = Parameter { name: "LANGUAGE", values: ["de"] }
   expect properties_of(lines) == [
     Property { name: "FN", parameters: [language], value: :text("Zoë M") },
-    Property { name: "TEL", parameters: [Parameter { name: "CELL" }], value: :raw("555") },
+    Property { name: "TEL", parameters: [Parameter { name: "CELL" }], value: :text("555") },
   ]
 
   expect rewritten(lines) == "FN;LANGUAGE=de:Zoë M¶TEL;CELL:555¶"
 
-  without_option = contentline.parse_lossy(file("BEGIN:VCARD¶{lines}END:VCARD¶"), kinds())
+  without_option = recovered(card(lines))
   expect without_option.components.is_empty()
-  expect without_option.damage.map(report => report.problems)
+  expect without_option.damage.map(each => each.problems)
     == [[Problem { line: 2, reason: :soft_break }, Problem { line: 3, reason: :no_colon }]]
 }
 
 test "the lines of a note don't pass for an END or a property" {
   expect properties_of("NOTE;QUOTED-PRINTABLE:Call=0D=0A=¶END:VCARD=0D=¶TEL:1 + 1 = 2=3D¶")
-    == [Property { name: "NOTE", value: :text("Call\nEND:VCARD\nTEL:1 + 1 = 2=") }]
+    == [text("NOTE", "Call\nEND:VCARD\nTEL:1 + 1 = 2=")]
 }
 
 test "only plain separators and escapes count" {
@@ -197,9 +154,9 @@ test "a character set applies to encoded and plain bytes" {
   lines = "FN;charset=windows-1252:Ren‹E9›e ‹80›¶CATEGORIES;CHARSET=ISO-8859-1;QP:caf=E9,=93a=94¶"
     + `X-TOWN;CHARSET=Windows-1252:K‹F6›ln\,¶`
   expect properties_of(lines) == [
-    Property { name: "FN", value: :text("Renée €") },
+    text("FN", "Renée €"),
     Property { name: "CATEGORIES", value: :list(["café", "“a”"]) },
-    Property { name: "X-TOWN", value: :raw(`Köln\,`) },
+    raw("X-TOWN", `Köln\,`),
   ]
 }
 
@@ -210,9 +167,11 @@ test "a raw value stays encoded, and a fold isn't a soft break" {
 }
 
 test "a problem has the number of its property's first line" {
-  damaged = "BEGIN:VCARD¶NOTE;QP:a=¶b=¶=E9¶FN;CHARSET=KOI8-R:a¶X-A;QP:a==¶¶END:VCARD¶"
-  expect recovered(damaged + "BEGIN:VCARD¶FN:Bo¶END:VCARD¶")
-    == bo_after(8, [(2, :not_utf8), (5, :bad_charset), (6, :soft_break)])
+  damaged = card("NOTE;QP:a=¶b=¶=E9¶FN;CHARSET=KOI8-R:a¶X-A;QP:a==¶¶")
+  expect recovered(damaged + card("FN:Bo¶"), vcard21: true) == Recovered {
+    components: [component("VCARD", [text("FN", "Bo")])],
+    damage: [report("VCARD", (1, 8), [(2, :not_utf8), (5, :bad_charset), (6, :soft_break)])],
+  }
 }
 
 fn items_of(quoted: Str) -> List<Text> {
@@ -246,5 +205,5 @@ test "a decoded value is damaged by what would damage a plain one" {
 test "a BEGIN or an END isn't decoded, whatever the table says" {
   lines = file("BEGIN:VCARD¶END;QP:=56CARD¶END:VCARD¶")
   damage = contentline.parse_lossy(lines, Table([("END", :text)]), vcard21: true).damage
-  expect damage.map(report => report.problems) == [[Problem { line: 2, reason: :bad_delimiter }]]
+  expect damage.map(each => each.problems) == [[Problem { line: 2, reason: :bad_delimiter }]]
 }

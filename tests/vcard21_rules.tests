@@ -1,15 +1,14 @@
 // The rules of the `vcard21` option, on generated files and against a plain model.
-import contentline { Component, Kind, Property, Recovered, Table, Value }
+import contentline { Kind, Property, Recovered, Table, Value }
+import ./helpers { all_read, assembled, chosen, component, file }
 
-fn kinds() -> Table {
+// Each property is named after its kind.
+fn own_kinds() -> Table {
   Table([("text", :text), ("list", :list), ("fields", :fields)])
 }
 
-fn recovered(file: [u8]) -> Recovered { contentline.parse_lossy(file, kinds(), vcard21: true) }
-
-// Each number chooses a piece. `~` stands for a byte that isn't UTF-8.
-fn chosen(pieces: [Str], choices: [u8]) -> List<u8> {
-  concat(choices.map(choice => pieces[Int(choice) % pieces.size].bytes)).replace("~", [0xe9])
+fn with_option(input: [u8]) -> Recovered {
+  contentline.parse_lossy(input, own_kinds(), vcard21: true)
 }
 
 // ## A model of decoding, which marks each byte as plain or as text before it splits
@@ -88,32 +87,31 @@ const value_pieces = [
   "=0A",
   "=C3",
   "=A9",
-  "~",
+  "‹E9›",
 ]
 
 fn expect_as_modeled(value: [u8], kind: Kind, is_latin: Bool) {
   // The last soft break lets the value itself end with =.
   charset = if is_latin { ";CHARSET=ISO-8859-1" } else { "" }
-  read = recovered(concat(["BEGIN:A\n{kind.name};QUOTED-PRINTABLE{charset}:", value, "=\n\nEND:A"]))
+  read =
+    with_option(concat(["BEGIN:A\n{kind.name};QUOTED-PRINTABLE{charset}:", value, "=\n\nEND:A"]))
   expected = modeled(value, kind, is_latin) catch _ {
     expect read.damage.flat_map(report => report.problems.map(each => each.reason)) == [:not_utf8]
     return
   }
 
-  expect read.components == [
-    Component { name: "A", entries: [:property(Property { name: kind.name, value: expected })] },
-  ]
+  expect read.components == [component("A", [Property { name: kind.name, value: expected }])]
 }
 
 test "a value is decoded as the model has it" (choices: List<u8>, is_latin: Bool) {
   for kind in [Kind.text, :list, :fields] {
-    expect_as_modeled(chosen(value_pieces, choices), kind, is_latin)
+    expect_as_modeled(file(assembled(value_pieces, choices)), kind, is_latin)
   }
 }
 
 test "so is every value of three pieces" {
   for code in 0..16.pow(3) {
-    value = chosen(value_pieces, [u8(code % 16), u8(code / 16 % 16), u8(code / 256)])
+    value = file(assembled(value_pieces, [u8(code % 16), u8(code / 16 % 16), u8(code / 256)]))
     for kind in [Kind.text, :list, :fields] { expect_as_modeled(value, kind, code % 3 == 0) }
   }
 }
@@ -125,7 +123,7 @@ test "any text comes back from its encoding, wherever that's broken" (
   breaks: List<u8>,
   padding: List<u8>,
 ) {
-  soft_break = "={chosen([" ", "\t"], padding).utf8_lossy()}\r\n"
+  soft_break = "={assembled([" ", "\t"], padding)}\r\n"
   var lines = ""
   for index, char in text.bytes.map(byte => "={byte.hex(2)}").join("").char_list() {
     if breaks.any(at => Int(at) % 64 == index % 64) { lines.add(soft_break) }
@@ -135,7 +133,7 @@ test "any text comes back from its encoding, wherever that's broken" (
   whole = text.replace("\r\n", "\n").replace("\r", "\n")
   [card] = contentline.parse(
     "BEGIN:A\nfields;QUOTED-PRINTABLE:{lines}\nEND:A",
-    kinds(),
+    own_kinds(),
     vcard21: true,
   ) else panic("there's one")
   value = Value.fields([if whole.is_empty() { [] } else { [whole] }])
@@ -150,11 +148,11 @@ const samples = [
   "X:1",
   "junk",
   "\u{feff}",
-  "~",
+  "‹E9›",
   "text;QUOTED-PRINTABLE:=41",
   "X;QUOTED-PRINTABLE:a",
   "text;QUOTED-PRINTABLE;CHARSET=KOI8-R:a",
-  "text;P=~;QUOTED-PRINTABLE:a",
+  "text;P=‹E9›;QUOTED-PRINTABLE:a",
 ]
 
 // tests/recovery.tests has a model of how folded lines are numbered and reported.
@@ -163,14 +161,14 @@ test "lines that continue a value are read and reported as if they'd been folded
 ) {
   var broken = List<u8>(), folded = List<u8>()
   for (first, others) in lines {
-    line = chosen(samples, [first])
+    line = file(chosen(samples, first))
     parts = [line]
-      + if line.contains("QUOTED") { others.map(each => chosen(samples, [each])) } else { [] }
+      + if line.contains("QUOTED") { others.map(each => file(chosen(samples, each))) } else { [] }
     broken.extend(concat([parts.join("=\r\n".bytes), "\r\n"]))
     folded.extend(concat([parts.join("\r\n ".bytes), "\r\n"]))
   }
 
-  expect recovered(broken) == recovered(folded)
+  expect with_option(broken) == with_option(folded)
 }
 
 const phone_card = """
@@ -188,14 +186,14 @@ const phone_card = """
   """
 
 test "a fold does no harm, and nor does an empty line that doesn't follow a soft break" {
-  expected = recovered(phone_card)
+  expected = with_option(phone_card)
   expect expected.damage.is_empty() and expected.components[0].entries.size == 3
   for at in 1..phone_card.size {
     (before, after) = (phone_card[..at], phone_card[at..])
     if not before.ends_with("\n") {
-      for fold in ["\r\n ", "\n\n\t"] { expect recovered(before + fold + after) == expected }
+      for fold in ["\r\n ", "\n\n\t"] { expect with_option(before + fold + after) == expected }
     } else if not before.ends_with("=\n") {
-      expect recovered(before + "\r\n" + after) == expected
+      expect with_option(before + "\r\n" + after) == expected
     }
   }
 }
@@ -216,7 +214,7 @@ const tail_pieces = [
   "=0D",
   "=E9",
   "é",
-  "~",
+  "‹E9›",
   `\`,
   ",",
   ";",
@@ -232,27 +230,16 @@ const tail_pieces = [
 // Each line comes in a component of its own, where the others can't damage it.
 fn file_of(lines: [(u8, List<u8>, List<u8>)], parameters: [Str]) -> List<u8> {
   lines.flat_map(((name, head, tail)) => {
-    concat([
-      "BEGIN:A\n",
-      chosen(names, [name]),
-      chosen(parameters, head.first_items(3)),
-      ":",
-      chosen(tail_pieces, tail),
-      "\n\nEND:A\n",
-    ])
+    start = chosen(names, name) + assembled(parameters, head.first_items(3))
+    file("BEGIN:A\n{start}:{assembled(tail_pieces, tail)}\n\nEND:A\n")
   })
 }
 
-fn expect_read_back(file: [u8], limit: Int) {
-  read = recovered(file)
-  rebuilt = read.damage.map(report => {
-    contentline.Component { name: "MINE", entries: report.properties.map(each => :property(each)) }
-  })
-
-  sound = read.components + read.damage.flat_map(report => report.salvaged) + rebuilt
+fn expect_read_back(input: [u8], limit: Int) {
+  sound = all_read(with_option(input))
   written = contentline.write(sound, limit)
-  expect contentline.parse(written, kinds()) == sound
-  expect contentline.parse(written, kinds(), vcard21: true) == sound
+  expect contentline.parse(written, own_kinds()) == sound
+  expect contentline.parse(written, own_kinds(), vcard21: true) == sound
 }
 
 test "what's read can be written, and reads back the same with the option or without" (
@@ -263,11 +250,11 @@ test "what's read can be written, and reads back the same with the option or wit
 }
 
 test "the same goes for a phone's card that's cut at any byte, or has any byte replaced" {
-  file = phone_card.bytes
-  for at in 0..file.size {
-    expect_read_back(file[..at], 75)
+  input = phone_card.bytes
+  for at in 0..input.size {
+    expect_read_back(input[..at], 75)
     for byte in concat(["\r\n \"\\;:=,", [0x81, 0xc3]]) {
-      expect_read_back(concat([file[..at], [byte], file[at + 1..]]), 5 + at % 40)
+      expect_read_back(concat([input[..at], [byte], input[at + 1..]]), 5 + at % 40)
     }
   }
 }
@@ -276,6 +263,6 @@ test "the option changes nothing in a file with no quoted-printable and no CHARS
   lines: List<(u8, List<u8>, List<u8>)>,
   bytes: List<u8>,
 ) {
-  file = file_of(lines, plain_parameters) + bytes
-  expect recovered(file) == contentline.parse_lossy(file, kinds())
+  input = file_of(lines, plain_parameters) + bytes
+  expect with_option(input) == contentline.parse_lossy(input, own_kinds())
 }

@@ -1,7 +1,6 @@
-// A fold that's written in a quoted-printable property doesn't look like a soft break. The files
-// are in the notation of notation.tests.
+// A fold that's written in a quoted-printable property doesn't look like a soft break.
 import contentline { LineLimit, Table }
-import ./notation { file }
+import ./helpers { assembled, file }
 
 // The lines that a property is written as. They have to read back the same.
 fn folded(line: Str, limit: LineLimit) -> List<Text> {
@@ -32,7 +31,7 @@ test "each fold is as late as it can be without looking like a soft break" (
   extra: u8,
 ) {
   limit = 5 + Int(extra) % 40
-  value = choices.map(choice => pieces[Int(choice) % pieces.size]).join("")
+  value = assembled(pieces, choices)
   for index, head in heads {
     is_quoted_printable = index < 2
     lines = folded("{head}{value}.", limit)
