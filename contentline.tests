@@ -174,13 +174,6 @@ test "messages say what's wrong and where" {
   expect "{Unwritable.reserved_name("END")}" == "a property can't be named END"
 }
 
-test "the message for a soft break names the option that reads it" {
-  damage = parse_lossy("BEGIN:A\nNOTE;QUOTED-PRINTABLE:a=\nb\nEND:A\n", kinds()).damage[0]
-  expect "{damage}"
-    == "A at lines 1-4 (line 2: the quoted-printable value ends with =, "
-      + "and soft breaks need the vcard21 option)"
-}
-
 // Whatever the bytes are, reading them returns, its reports are about lines that the file has, and
 // what it calls sound can be written and read back.
 fn expect_survived(file: [u8]) {

@@ -67,9 +67,3 @@ test "after a lost BEGIN, properties count as those of the component around them
   expect recovered(file("BEGIN:VCALENDAR¶PRODID:x¶UID:1¶END:VEVENT¶END:VCALENDAR¶")).damage
     == [report("VCALENDAR", (1, 5), [(4, :unmatched_end)], [raw("PRODID", "x"), raw("UID", "1")])]
 }
-
-test "with the option, what continues a value isn't among them, even if that value is damaged" {
-  input = card("NOTE;QUOTED-PRINTABLE:a=¶TEL:1¶FN;QUOTED-PRINTABLE:=E9=¶TEL:2¶")
-  expect recovered(input, vcard21: true).damage
-    == [report("VCARD", (1, 6), [(4, :not_utf8)], [text("NOTE", "aTEL:1")])]
-}

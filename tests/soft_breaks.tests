@@ -1,11 +1,103 @@
-// No line that continues a quoted-printable value comes back as a property.
-import contentline { Damaged, Parameter, Property, Reason }
+// Examples of reading soft breaks go here: which lines continue a quoted-printable value, and that
+// none of those comes back as a property.
+import contentline { Damaged, Parameter, Problem, Property, Reason, Recovered }
 import ./helpers {
-  card, chosen, component, file, kinds, nothing_but, problems_of, recovered, report, sound_card,
-  text,
+  card, chosen, component, file, kinds, nothing_but, problems_of, properties_of, recovered, report,
+  sound_card, text, values_of,
+}
+
+// ## With the option
+
+test values_of {
+  "X;QP:a=¶b=¶c¶Y:d¶"           => [:raw("abc"), :raw("d")]
+  "X;quoted-printable:a=\nb¶"   => [:raw("ab")]
+  "X;QP:a= ¶Y:b¶"               => [:raw("aY:b")]
+  "X;QP:=¶=¶a¶"                 => [:raw("a")]
+  "X;QP:a==¶41¶"                => [:raw("a=41")]
+  "X;QP:‹C3›=¶‹A9›¶"            => [:raw("é")]
+  "X;QP:a=¶END:VCARD=¶BEGIN:A¶" => [:raw("aEND:VCARDBEGIN:A")]
+  "X;QP:a=¶\u{feff}b¶"          => [:raw("a\u{feff}b")]
+  "\u{feff}X;QP:a=¶b¶"          => [:raw("ab")]
+  "X;P=\"a:b\";QP:a=¶b¶"        => [:raw("ab")]
+  // An empty line ends the value, but only straight after a soft break.
+  "X;QP:a=¶¶Y:b¶"               => [:raw("a"), :raw("b")]
+  "X;QP:a=¶b=¶\r¶Y:c¶"          => [:raw("ab"), :raw("c")]
+  "X;QP:a¶¶ b=¶c¶"              => [:raw("abc")]
+  // Folds come first.
+  "X;QP:a=¶ b¶"                 => [:raw("a=b")]
+  "X;QP:a=¶¶ b¶"                => [:raw("a=b")]
+  "X;QP:a=¶ ¶b¶ =¶c¶"           => [:raw("abc")]
+  "X;QUOTED-¶ PRINTABLE:a=¶b¶"  => [:raw("ab")]
+  // These aren't soft breaks.
+  "X;ENCODING=b:AA==¶Y:b¶"      => [:raw("AA=="), :raw("b")]
+  "X;P=\";QP\":a;QP:=¶Y:b¶"     => [:raw("a;ENCODING=QUOTED-PRINTABLE:="), :raw("b")]
+}
+
+test "a soft break can take a card's END" {
+  expect recovered(card("NOTE;QP:a=¶") + card("FN:Bo¶"), vcard21: true) == Recovered {
+    components: [component("VCARD", [text("FN", "Bo")])],
+    damage: [report("VCARD", (1, 3), [(1, :never_ended)], [text("NOTE", "aEND:VCARD")])],
+  }
+}
+
+test "the file's end ends a value" {
+  input = file("BEGIN:VCARD¶X;QP:a=¶b=" + each("", "¶", "¶¶"))
+  [damage] = recovered(input, vcard21: true).damage else panic("there's one")
+  expect damage.last_line == 3 and damage.problems == [Problem { line: 1, reason: :never_ended }]
+}
+
+test "a raw value that still ends with = is damage" {
+  expect problems_of("X;QP:a=¶b==¶¶junk¶") == [(2, :soft_break), (5, :no_colon)]
+}
+
+test "what continues a damaged line doesn't pass for a BEGIN" {
+  (start, reason) = each<(Str, Reason)>(
+    ("X;QP:‹E9›", :not_utf8),
+    ("X;P=‹E9›;QP:", :not_utf8),
+    ("X;QP:\r", :stray_cr),
+    ("X Y;QP:", :bad_name),
+    ("END;QP:VCARD", :bad_delimiter),
+  )
+
+  expect problems_of("{start}=¶BEGIN:VCARD¶") == [(2, reason)]
+}
+
+test "a line whose parameters can't be read has no soft break" {
+  expect problems_of("X;A B=1;QP:a=¶junk¶") == [(2, :bad_name), (3, :no_colon)]
+}
+
+test "the lines of a note don't pass for an END or a property" {
+  expect properties_of("NOTE;QUOTED-PRINTABLE:Call=0D=0A=¶END:VCARD=0D=¶TEL:1 + 1 = 2=3D¶")
+    == [text("NOTE", "Call\nEND:VCARD\nTEL:1 + 1 = 2=")]
+}
+
+test "a problem has the number of its property's first line" {
+  damaged = card("NOTE;QP:a=¶b=¶=E9¶FN;CHARSET=KOI8-R:a¶X-A;QP:a==¶¶")
+  expect recovered(damaged + card("FN:Bo¶"), vcard21: true) == Recovered {
+    components: [component("VCARD", [text("FN", "Bo")])],
+    damage: [report("VCARD", (1, 8), [(2, :not_utf8), (5, :bad_charset), (6, :soft_break)])],
+  }
+}
+
+test "what continues a value isn't among a report's properties, even if that value is damaged" {
+  input = card("NOTE;QUOTED-PRINTABLE:a=¶TEL:1¶FN;QUOTED-PRINTABLE:=E9=¶TEL:2¶")
+  expect recovered(input, vcard21: true).damage
+    == [report("VCARD", (1, 6), [(4, :not_utf8)], [text("NOTE", "aTEL:1")])]
 }
 
 // ## Without the option
+
+test "the message for a soft break names the option that reads it" {
+  damage = recovered("BEGIN:A\nNOTE;QUOTED-PRINTABLE:a=\nb\nEND:A\n").damage[0]
+  expect "{damage}"
+    == "A at lines 1-4 (line 2: the quoted-printable value ends with =, "
+      + "and soft breaks need the vcard21 option)"
+}
+
+test "a fold is removed even after quoted-printable's =" {
+  [contact] = contentline.parse(card("NOTE;QP:hello=¶ world¶"), kinds()) else panic("there's one")
+  expect contact.entries.size == 1 and contact.text_of("NOTE") == "hello=world"
+}
 
 test "the rest of a note isn't among a report's properties" {
   lines = "FN:Al¶NOTE;QP:Her boss=0D=0A=¶FN:Bo=0D=0A=¶TEL:555-0199¶TEL:1¶"

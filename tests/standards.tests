@@ -58,7 +58,3 @@ test "a comma in a parameter separates values unless it's in quotes, even after 
   expect parameter_of(`TEL;TYPE="work,voice":555`, "TYPE") == ["work,voice"]
   expect parameter_of(`ATTENDEE;CN=Doe\, Jo:mailto:jo@example.com`, "CN") == [`Doe\`, " Jo"]
 }
-
-test "a fold is removed even after quoted-printable's =" {
-  expect value_of("NOTE;ENCODING=QUOTED-PRINTABLE:hello=\r\n world") == :text("hello=world")
-}

@@ -1,67 +1,7 @@
-// What the `vcard21` option reads.
-import contentline { Parameter, Problem, Property, Reason, Recovered, Table }
+// How the `vcard21` option decodes a value. Which lines make up one is in soft_breaks.tests.
+import contentline { Parameter, Problem, Property, Table }
 import ./helpers {
-  card, component, file, problems_of, properties_of, raw, recovered, report, text, values_of,
-}
-
-// ## Soft breaks
-
-test values_of {
-  "X;QP:a=¶b=¶c¶Y:d¶"           => [:raw("abc"), :raw("d")]
-  "X;quoted-printable:a=\nb¶"   => [:raw("ab")]
-  "X;QP:a= ¶Y:b¶"               => [:raw("aY:b")]
-  "X;QP:=¶=¶a¶"                 => [:raw("a")]
-  "X;QP:a==¶41¶"                => [:raw("a=41")]
-  "X;QP:‹C3›=¶‹A9›¶"            => [:raw("é")]
-  "X;QP:a=¶END:VCARD=¶BEGIN:A¶" => [:raw("aEND:VCARDBEGIN:A")]
-  "X;QP:a=¶\u{feff}b¶"          => [:raw("a\u{feff}b")]
-  "\u{feff}X;QP:a=¶b¶"          => [:raw("ab")]
-  "X;P=\"a:b\";QP:a=¶b¶"        => [:raw("ab")]
-  // An empty line ends the value, but only straight after a soft break.
-  "X;QP:a=¶¶Y:b¶"               => [:raw("a"), :raw("b")]
-  "X;QP:a=¶b=¶\r¶Y:c¶"          => [:raw("ab"), :raw("c")]
-  "X;QP:a¶¶ b=¶c¶"              => [:raw("abc")]
-  // Folds come first.
-  "X;QP:a=¶ b¶"                 => [:raw("a=b")]
-  "X;QP:a=¶¶ b¶"                => [:raw("a=b")]
-  "X;QP:a=¶ ¶b¶ =¶c¶"           => [:raw("abc")]
-  "X;QUOTED-¶ PRINTABLE:a=¶b¶"  => [:raw("ab")]
-  // These aren't soft breaks.
-  "X;ENCODING=b:AA==¶Y:b¶"      => [:raw("AA=="), :raw("b")]
-  "X;P=\";QP\":a;QP:=¶Y:b¶"     => [:raw("a;ENCODING=QUOTED-PRINTABLE:="), :raw("b")]
-}
-
-test "a soft break can take a card's END" {
-  expect recovered(card("NOTE;QP:a=¶") + card("FN:Bo¶"), vcard21: true) == Recovered {
-    components: [component("VCARD", [text("FN", "Bo")])],
-    damage: [report("VCARD", (1, 3), [(1, :never_ended)], [text("NOTE", "aEND:VCARD")])],
-  }
-}
-
-test "the file's end ends a value" {
-  input = file("BEGIN:VCARD¶X;QP:a=¶b=" + each("", "¶", "¶¶"))
-  [damage] = recovered(input, vcard21: true).damage else panic("there's one")
-  expect damage.last_line == 3 and damage.problems == [Problem { line: 1, reason: :never_ended }]
-}
-
-test "a raw value that still ends with = is damage" {
-  expect problems_of("X;QP:a=¶b==¶¶junk¶") == [(2, :soft_break), (5, :no_colon)]
-}
-
-test "what continues a damaged line doesn't pass for a BEGIN" {
-  (start, reason) = each<(Str, Reason)>(
-    ("X;QP:‹E9›", :not_utf8),
-    ("X;P=‹E9›;QP:", :not_utf8),
-    ("X;QP:\r", :stray_cr),
-    ("X Y;QP:", :bad_name),
-    ("END;QP:VCARD", :bad_delimiter),
-  )
-
-  expect problems_of("{start}=¶BEGIN:VCARD¶") == [(2, reason)]
-}
-
-test "a line whose parameters can't be read has no soft break" {
-  expect problems_of("X;A B=1;QP:a=¶junk¶") == [(2, :bad_name), (3, :no_colon)]
+  card, component, file, problems_of, properties_of, raw, recovered, text, values_of,
 }
 
 // ## Character sets
@@ -140,11 +80,6 @@ test "a phone's name is decoded, and written as an ordinary property" {
     == [[Problem { line: 2, reason: :soft_break }, Problem { line: 3, reason: :no_colon }]]
 }
 
-test "the lines of a note don't pass for an END or a property" {
-  expect properties_of("NOTE;QUOTED-PRINTABLE:Call=0D=0A=¶END:VCARD=0D=¶TEL:1 + 1 = 2=3D¶")
-    == [text("NOTE", "Call\nEND:VCARD\nTEL:1 + 1 = 2=")]
-}
-
 test "only plain separators and escapes count" {
   expect values_of(`N;QP:Doe=3B Jr;Ann,Bea=2C B;=5Cn\;¶`)
     == [:fields([["Doe; Jr"], ["Ann", "Bea, B"], [`\n;`]])]
@@ -164,14 +99,6 @@ test "a raw value stays encoded, and a fold isn't a soft break" {
   lines = "X-MEMO;CHARSET=Shift_JIS;QP:=93=FA=0D=¶=0Aa¶NOTE;QP:Zo=¶ C3=A=¶B hello=¶ world¶"
   expect values_of(lines) == [:raw("=93=FA=0D=0Aa"), :text("Zoë hello=world")]
   expect rewritten(lines) == "X-MEMO;CHARSET=Shift_JIS;QP:=93=FA=0D=0Aa¶NOTE:Zoë hello=world¶"
-}
-
-test "a problem has the number of its property's first line" {
-  damaged = card("NOTE;QP:a=¶b=¶=E9¶FN;CHARSET=KOI8-R:a¶X-A;QP:a==¶¶")
-  expect recovered(damaged + card("FN:Bo¶"), vcard21: true) == Recovered {
-    components: [component("VCARD", [text("FN", "Bo")])],
-    damage: [report("VCARD", (1, 8), [(2, :not_utf8), (5, :bad_charset), (6, :soft_break)])],
-  }
 }
 
 fn items_of(quoted: Str) -> List<Text> {
