@@ -45,6 +45,7 @@ pub fn kinds() -> Table {
     ("DESCRIPTION", :text),
     ("CATEGORIES", :list),
     ("N", :fields),
+    ("ORG", :fields),
   ])
 }
 

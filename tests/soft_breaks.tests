@@ -33,6 +33,13 @@ test values_of {
   "X;P=\";QP\":a;QP:=¶Y:b¶"     => [:raw("a;ENCODING=QUOTED-PRINTABLE:="), :raw("b")]
 }
 
+test "a soft break before a space is a fold, which can give a wrong character or lose the card" {
+  expect recovered(card("NOTE;CHARSET=Windows-1252;QP:It will=¶ be¶"), vcard21: true)
+    == sound_card([text("NOTE", "It will¾")])
+  expect recovered(card("NOTE;QP:It will=¶ be¶"), vcard21: true)
+    == nothing_but(report("VCARD", (1, 4), [(2, :not_utf8)]))
+}
+
 test "a soft break can take a card's END" {
   expect recovered(card("NOTE;QP:a=¶") + card("FN:Bo¶"), vcard21: true) == Recovered {
     components: [component("VCARD", [text("FN", "Bo")])],

@@ -23,6 +23,10 @@ test "a fold comes before a run of =, unless that fills its line" {
     == ["X;QUO", " TED-", " PRIN", " TABL", " E:", " ====", " =a"]
 }
 
+test "a fold may come after a space that follows an =" {
+  expect folded("X;QUOTED-PRINTABLE:a= b", 22) == ["X;QUOTED-PRINTABLE:a= ", " b"]
+}
+
 const heads = ["X;QP:", "X;P==;quoted-printable:", "X:", "X;ENCODING=b;P=QUOTED-PRINTABLE:"]
 const pieces = ["=D0", "=", "====", "a", " ", "é", "😀"]
 
