@@ -8,21 +8,12 @@ import ./parameter_rules { parameters_bytes }
 import ./parameters { Parameter, says_quoted_printable }
 import ./problems { Reason }
 import ./properties { Parts, Table }
-import ./property_rules { PartsBytes, parts_bytes }
+import ./property_rules { parts_bytes }
 import ./quoted_printable
 
-// Parts only borrow their value, so one that was decoded comes beside them, to be used in its
-// place. The parts are then without the parameters that were applied.
-pub data Split { parts: Parts, decoded: Text? = none }
-
-pub spec fn Split.bytes(self) -> PartsBytes {
-  parts = parts_bytes(@parts)
-  if @decoded is some(value) { PartsBytes { ..parts, value: value.bytes } } else { parts }
-}
-
 // Splits a line as `properties.split_line` does. With `vcard21`, it decodes a value that's encoded.
-pub inline fn split_line(bytes: [u8], kinds: Table, vcard21: Bool) -> Split fails Reason {
-  claim if succeeds { parts_read(bytes, kinds, vcard21) == result.bytes() }
+pub inline fn split_line(bytes: [u8], kinds: Table, vcard21: Bool) -> Parts fails Reason {
+  claim if succeeds { parts_read(bytes, kinds, vcard21) == parts_bytes(result) }
   claim if fails reason { parts_read(bytes, kinds, vcard21) fails reason }
 
   // Most lines need nothing more than this, so it's tried first.
@@ -31,14 +22,16 @@ pub inline fn split_line(bytes: [u8], kinds: Table, vcard21: Bool) -> Split fail
     return split_refused_line(bytes, reason, kinds)
   }
 
-  if not vcard21 or not needs_decoding(parts, kinds) { return Split { parts } }
-  value = parts.value
+  if not vcard21 or not needs_decoding(parts, kinds) { return parts }
+
+  // This borrows from the line and not from `parts`, which can then be taken without a copy.
+  :borrowed(value) = parts.value else never
   decode(parts, value)
 }
 
 // A line that's refused as it stands may only have a value that isn't decoded yet.
-fn split_refused_line(bytes: [u8], reason: Reason, kinds: Table) -> Split fails Reason {
-  claim if succeeds { rescued(bytes, reason, kinds) == result.bytes() }
+fn split_refused_line(bytes: [u8], reason: Reason, kinds: Table) -> Parts fails Reason {
+  claim if succeeds { rescued(bytes, reason, kinds) == parts_bytes(result) }
   claim if fails failure { rescued(bytes, reason, kinds) fails failure }
 
   head = properties.head_of(bytes) else fail reason
@@ -69,8 +62,11 @@ fn is_base64(found: [Parameter]) -> Bool {
   parameters.has(found, "ENCODING", "b") or parameters.has(found, "ENCODING", "BASE64")
 }
 
-fn decode(take parts: Parts, value: [u8]) -> Split fails Reason {
-  claim if succeeds { converted(parts_bytes(old parts), value) == result.bytes() }
+fn decode(take parts: Parts, value: [u8]) -> Parts fails Reason {
+  claim if succeeds {
+    converted(parts_bytes(old parts), value) == parts_bytes(result)
+  }
+
   claim if fails reason { converted(parts_bytes(old parts), value) fails reason }
 
   spec all = parameters_bytes(parts.parameters)
@@ -97,8 +93,5 @@ fn decode(take parts: Parts, value: [u8]) -> Split fails Reason {
   }
 
   if decoded.has('\r') { fail :stray_cr }
-  Split {
-    parts: Parts { group: parts.group, name: parts.name, parameters: kept, value: "" },
-    decoded,
-  }
+  Parts { group: parts.group, name: parts.name, parameters: kept, value: :converted(decoded) }
 }

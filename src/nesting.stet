@@ -8,7 +8,7 @@ import ./damage_rules {
   reason_against,
 }
 import ./encoding_rules
-import ./encodings { Split }
+import ./encodings
 import ./names
 import ./nesting_rules {
   Token, entries_outline, is_well_formed, nested, outlines, token_of, token_of_parts, tokens_of,
@@ -182,11 +182,10 @@ fn read_file(input: [u8], kinds: Table, vcard21: Bool, take unended: Set<Int>) -
     spec done += [placed_line(line, token)]
     prove source[seen.size] == placed_line(line, token)
     {
-      Split { parts, decoded } = encodings.split_line(bytes, kinds, vcard21)
-      plain = if decoded is some(value) { Parts { ..parts, value } } else { parts }
-      prove encoding_rules.parts_read(bytes, kinds, vcard21) == parts_bytes(plain)
-      prove token == token_of_parts(parts_bytes(plain), kinds)
-      builder.add_line(plain, line, kinds)
+      parts = encodings.split_line(bytes, kinds, vcard21)
+      prove encoding_rules.parts_read(bytes, kinds, vcard21) == parts_bytes(parts)
+      prove token == token_of_parts(parts_bytes(parts), kinds)
+      builder.add_line(parts, line, kinds)
     } catch reason {
       builder.add_problem(reason, line)
 
@@ -235,7 +234,7 @@ fn Builder.add_line(edit self, take parts: Parts, line: Line, kinds: Table) fail
 
 // The name of the component that a BEGIN or END line delimits.
 fn delimited_name(parts: Parts) -> Str fails Reason {
-  name = parts.value.trim()
+  name = parts.value.text().trim()
 
   // A component has nowhere to keep a group or parameters, so they'd be lost.
   if parts.group is not none or not parts.parameters.is_empty() { fail :bad_delimiter }

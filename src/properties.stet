@@ -44,13 +44,25 @@ pub fn Table.kind_of(self, name: Str) -> Kind {
   @kinds.get(names.key(name)) else :raw
 }
 
-// A line in its parts, with its value as it was written.
-pub data Parts { group: Str?, name: Str, parameters: List<Parameter>, value: Str }
+// A line in its parts.
+pub data Parts { group: Str?, name: Str, parameters: List<Parameter>, value: EscapedValue }
+
+// A value that still has its backslash escapes. It's borrowed from its line, unless it was
+// converted from quoted-printable or a character set.
+pub type EscapedValue = borrowed(Str) | converted(Text)
+
+pub fn EscapedValue.text(self) -> Str {
+  match self {
+    :borrowed(text) => text
+    :converted(text) => text
+  }
+}
 
 const ends_name = ascii_set(";:")
 
 pub simd fn split_line(bytes: [u8]) -> Parts fails Reason {
   claim if succeeds { parts_in(bytes) == parts_bytes(result) }
+  claim if succeeds { result.value is :borrowed(_) }
   claim if fails reason { parts_in(bytes) fails reason }
 
   line = bytes.utf8() else fail :not_utf8
@@ -65,7 +77,7 @@ pub simd fn split_line(bytes: [u8]) -> Parts fails Reason {
   found = parameters.read_all(edit rest)
   value = rest.strip_prefix(":") else fail :no_colon
   if has_soft_break(line, found) { fail :soft_break }
-  Parts { group, name, parameters: found, value }
+  Parts { group, name, parameters: found, value: :borrowed(value) }
 }
 
 // In vCard 2.1, a quoted-printable value that ends with = goes on in the next line, which has no
@@ -109,7 +121,7 @@ fn head_of_text(line: Str) -> Head? {
 pub fn decode(take parts: Parts, kinds: Table) -> Property {
   claim property_bytes(result) == decoded(parts_bytes(old parts), kinds)
 
-  value = values.decode(parts.value, kinds.kind_of(parts.name))
+  value = values.decode(parts.value.text(), kinds.kind_of(parts.name))
   Property { group: parts.group, name: parts.name, parameters: take parts.parameters, value }
 }
 

@@ -65,7 +65,7 @@ pub spec fn parts_bytes(parts: Parts) -> PartsBytes {
     group: if parts.group is some(group) { group.bytes } else { none },
     name: parts.name.bytes,
     parameters: parameters_bytes(parts.parameters),
-    value: parts.value.bytes,
+    value: parts.value.text().bytes,
   }
 }
 
