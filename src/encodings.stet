@@ -1,5 +1,5 @@
 // Turns a line whose value is quoted-printable, or in another character set, into the parts of an
-// ordinary one.
+// ordinary one. It also skips byte order marks.
 
 import ./charsets { is_charset }
 import ./encoding_rules { converted, has_encoding, is_encoded, parts_read, rescued }
@@ -10,6 +10,15 @@ import ./problems { Reason }
 import ./properties { Parts, Table }
 import ./property_rules { parts_bytes }
 import ./quoted_printable
+
+// Files that were joined together have one of these before each part.
+const byte_order_mark = "\u{feff}"
+
+// A line without its byte order mark, or none if it's blank.
+pub fn content_of(line: [u8]) -> [u8]? {
+  content = line.strip_prefix(byte_order_mark) else line
+  if content.all(byte => byte.is_space()) { none } else { content }
+}
 
 // Splits a line as `properties.split_line` does. With `vcard21`, it decodes a value that's encoded.
 pub inline fn split_line(bytes: [u8], kinds: Table, vcard21: Bool) -> Parts fails Reason {

@@ -7,20 +7,18 @@ import ./damage_rules {
   is_entry_from, is_from, is_kept_or_reported, keeps_sound_components, placed, placed_from,
   reason_against,
 }
-import ./encoding_rules
 import ./encodings
 import ./names
 import ./nesting_rules {
   Token, entries_outline, is_well_formed, nested, outlines, token_of, token_of_parts, tokens_of,
 }
-import ./padding
 import ./problems { Problem, Reason }
 import ./properties { Parts, Property, Table }
 import ./property_rules { parts_bytes }
 import ./redecoding_rules
 import ./soft_break_rules { joined_if, lines_read, numbered_lines }
-import ./soft_breaks
-import ./unfolding { Line }
+import ./soft_breaks { Position, Tracker }
+import ./unfolding
 
 part nesting_proofs
 
@@ -88,9 +86,6 @@ type Builder {
     every component in damage.salvaged { is_from(component, @source) }
   }
 
-// Files that were joined together have one of these before each part.
-const byte_order_mark = "\u{feff}"
-
 pub fn build(input: [u8], kinds: Table, vcard21: Bool = false) -> Recovered {
   spec tokens = tokens_of(lines_read(input, vcard21), kinds, vcard21)
   claim result.damage.is_empty() == is_well_formed(tokens)
@@ -154,16 +149,13 @@ fn read_file(input: [u8], kinds: Table, vcard21: Bool, take unended: Set<Int>) -
   spec var done = List<Placed>()
   proof damage_rules.numbers_ascend(input, kinds, vcard21)
   proof damage_rules.numbers_change_no_token(input, kinds, vcard21)
-  var lines = unfolding.lines(input)
+  var lines = unfolding.lines(input), tracker = Tracker(vcard21)
+  while soft_breaks.next_line(edit lines, vcard21) is some(line) {
+    spec rest = joined_if(vcard21, lines.remaining())
 
-  // Without `vcard21`, the lines of a quoted-printable value come one at a time.
-  var is_after_soft_break = false
-  while soft_breaks.next_line(edit lines, vcard21) is some(next) {
     invariant builder.source == source and builder.latest() <= lines.lines_read
-    invariant done
-        + placed_from(joined_if(vcard21, lines.remaining()), kinds, vcard21, is_after_soft_break)
-      == source
-    invariant if is_after_soft_break { not vcard21 and builder.is_in_damaged() }
+    invariant done + placed_from(rest, kinds, vcard21, tracker.is_after_soft_break) == source
+    invariant if tracker.is_after_soft_break { not vcard21 and builder.is_in_damaged() }
     invariant every each in done { builder.accounts_for(each) }
     invariant seen == tokens_in(done) and builder.follows_runs(seen.size)
     invariant identical(builder.unended, old unended)
@@ -172,63 +164,92 @@ fn read_file(input: [u8], kinds: Table, vcard21: Bool, take unended: Set<Int>) -
     invariant if nested(seen) is not none and builder.unended.is_empty() { builder.is_clean() }
     decreases lines.remaining().size
 
-    line = Line { ..next, is_continuation: is_after_soft_break }
-    is_after_soft_break = line.is_continuation and padding.ends_with_equals(line.bytes)
-    proof redecoding_rules.soft_break_is_damage(line.bytes, kinds)
-    bytes = line.bytes.strip_prefix(byte_order_mark) else line.bytes
-    if bytes.trim().is_empty() { continue }
-    spec token = token_of(line.bytes, kinds, vcard21) else never
     spec before = builder
-    spec done += [placed_line(line, token)]
-    prove source[seen.size] == placed_line(line, token)
-    {
-      parts = encodings.split_line(bytes, kinds, vcard21)
-      prove encoding_rules.parts_read(bytes, kinds, vcard21) == parts_bytes(parts)
-      prove token == token_of_parts(parts_bytes(parts), kinds)
-      builder.add_line(parts, line, kinds)
-    } catch reason {
-      builder.add_problem(reason, line)
-
-      // A value's first soft break is always refused, so a sound line needn't be looked at again.
-      if not vcard21 and soft_breaks.is_continued(line.bytes) { is_after_soft_break = true }
+    spec said = token_of(line.bytes, kinds, vcard21)
+    proof redecoding_rules.soft_break_is_damage(line.bytes, kinds)
+    prove if said is some(token) {
+      source.get(seen.size) == tracker.position_of(line).placed(token)
     }
 
-    // Whichever way the line was read, nothing is lost, and one that's in place adds no damage.
-    prove builder.took(before, line, token)
-    prove builder.follows(before, token)
-    prove if nested(seen + [token]) is not none {
-      nested(seen) is some(nesting) and nesting.after(token) is not none
+    position = tracker.position_of(line)
+    has_problem = builder.read_line(line.bytes, position, kinds, vcard21)
+    tracker.pass(line.bytes, has_problem)
+
+    proof if said is some(token) {
+      prove if nested(seen + [token]) is not none {
+        nested(seen) is some(nesting) and nesting.after(token) is not none
+      }
+
+      runs_go_on(before, builder, seen.size)
     }
 
-    proof runs_go_on(before, builder, seen.size)
-    spec seen += [token]
+    spec done += if said is some(token) { [position.placed(token)] } else { [] }
+    spec seen += if said is some(token) { [token] } else { [] }
   }
 
   proof nesting_rules.nesting_keeps_tokens(tokens)
   builder.finish()
 }
 
-fn Builder.add_line(edit self, take parts: Parts, line: Line, kinds: Table) fails Reason {
+// Adds what a line says, or its problem. Returns whether it had one. Without `inline`, a call for
+// each line adds about 2% to the work of reading.
+inline fn Builder.read_line(
+  edit self,
+  line: [u8],
+  position: Position,
+  kinds: Table,
+  vcard21: Bool,
+) -> Bool {
+  spec said = token_of(line, kinds, vcard21)
+  proved require if said is some(token) { @comes_next(position, token) }
+  proved require if position.is_continuation { @is_in_damaged() }
+  claim if said is none { identical(self, old self) }
+  claim if said is some(:unreadable(_)) { result and @is_in_damaged() }
+  claim if said is some(:property(_)) and (old self).is_in_damaged() { @is_in_damaged() }
+  claim @source == old @source, identical(@unended, old @unended)
+
+  // Whichever way the line is read, nothing is lost, and one that's in place adds no damage.
+  claim if said is some(token) {
+    @took(old self, position, token) and @follows(old self, token)
+  }
+
+  claim if said is some(token) {
+    @moved_on(old self, position.first, token) and @latest() <= position.last
+  }
+
+  content = encodings.content_of(line) else return false
+  @add_line(encodings.split_line(content, kinds, vcard21), position, kinds) catch reason {
+    @add_problem(reason, position)
+    return true
+  }
+
+  false
+}
+
+fn Builder.add_line(edit self, take parts: Parts, position: Position, kinds: Table) fails Reason {
   spec token = token_of_parts(parts_bytes(old parts), kinds)
-  proved require @comes_next(line, token)
-  proved require if line.is_continuation { @is_in_damaged() }
-  claim @latest() <= line.last
+  proved require @comes_next(position, token)
+  proved require if position.is_continuation { @is_in_damaged() }
+  claim @latest() <= position.last
   claim if fails reason { reason == reason_against(token) }
-  claim if succeeds { @follows(old self, token) and @took(old self, line, token) }
-  claim if succeeds { @moved_on(old self, line.first, token) }
+  claim if succeeds {
+    @follows(old self, token) and @took(old self, position, token)
+  }
+
+  claim if succeeds { @moved_on(old self, position.first, token) }
   claim if fails {
     identical(self, old self) and (old self).nesting().after(token) is none
   }
 
-  if names.same(parts.name, "BEGIN") { return @begin(delimited_name(parts), line) }
-  if names.same(parts.name, "END") { return @end(delimited_name(parts), line) }
+  if names.same(parts.name, "BEGIN") { return @begin(delimited_name(parts), position) }
+  if names.same(parts.name, "END") { return @end(delimited_name(parts), position) }
   if @open.size == 1 { fail :outside_component }
 
   edit innermost = @open[@open.size - 1]
-  innermost.last_line = line.last
+  innermost.last_line = position.last
 
   // The rest of a value may look like a property. Its soft break has damaged this component.
-  if line.is_continuation { return }
+  if position.is_continuation { return }
   innermost.component.entries.push(:property(properties.decode(parts, kinds)))
 }
 
@@ -242,35 +263,37 @@ fn delimited_name(parts: Parts) -> Str fails Reason {
   name
 }
 
-fn Builder.add_problem(edit self, reason: Reason, line: Line) {
-  proved require @latest() <= line.first <= line.last
+fn Builder.add_problem(edit self, reason: Reason, position: Position) {
+  proved require @latest() <= position.first <= position.last
   proved require any each in @source {
-    each.first == line.first and each.last == line.last and reason_against(each.token) == reason
+    each.first == position.first
+      and each.last == position.last
+      and reason_against(each.token) == reason
   }
 
-  claim @latest() <= line.last
+  claim @latest() <= position.last
   claim not @is_clean(), @lost_nothing(old self)
   claim @only_closed(old self)
   claim @open[@open.size - 1].problems.last() is some(problem)
-    and problem.line == line.first
+    and problem.line == position.first
     and problem.reason == reason
 
   edit innermost = @open[@open.size - 1]
-  innermost.problems.push(Problem { line: line.first, reason })
-  innermost.last_line = line.last
+  innermost.problems.push(Problem { line: position.first, reason })
+  innermost.last_line = position.last
 }
 
-fn Builder.begin(edit self, name: Str, line: Line) {
-  proved require @comes_next(line, :begin(name.bytes))
-  claim @latest() <= line.last
-  claim @follows(old self, :begin(name.bytes)), @took(old self, line, :begin(name.bytes))
-  claim @moved_on(old self, line.first, :begin(name.bytes))
+fn Builder.begin(edit self, name: Str, position: Position) {
+  proved require @comes_next(position, :begin(name.bytes))
+  claim @latest() <= position.last
+  claim @follows(old self, :begin(name.bytes)), @took(old self, position, :begin(name.bytes))
+  claim @moved_on(old self, position.first, :begin(name.bytes))
 
   // When a card loses its END, every later card seems to be inside it. So a component that never
   // ends stops before the next that has its name, or the name of one around it.
   key = names.key(name)
   while @unended.has(@open[@open.size - 1].first_line) and @outermost.has(key) {
-    invariant @lost_nothing(old self) and @only_closed(old self) and @latest() <= line.first
+    invariant @lost_nothing(old self) and @only_closed(old self) and @latest() <= position.first
     invariant identical(self, old self) or ((old self).is_in_unended() and not @damage.is_empty())
     decreases @open.size
 
@@ -279,16 +302,23 @@ fn Builder.begin(edit self, name: Str, line: Line) {
 
   @report_stray_lines()
   _ = @outermost.get_or_insert(key, @open.size)
-  @open.push(Open { component: Component { name }, first_line: line.first, last_line: line.last })
+  @open.push(Open {
+    component: Component { name },
+    first_line: position.first,
+    last_line: position.last,
+  })
 }
 
-fn Builder.end(edit self, name: Str, line: Line) fails Reason {
+fn Builder.end(edit self, name: Str, position: Position) fails Reason {
   spec token = Token.end(names.upper(name))
-  proved require @comes_next(line, token)
-  claim @latest() <= line.last
+  proved require @comes_next(position, token)
+  claim @latest() <= position.last
   claim if fails reason { reason == :unmatched_end }
-  claim if succeeds { @follows(old self, token) and @took(old self, line, token) }
-  claim if succeeds { @moved_on(old self, line.first, token) }
+  claim if succeeds {
+    @follows(old self, token) and @took(old self, position, token)
+  }
+
+  claim if succeeds { @moved_on(old self, position.first, token) }
   claim if fails {
     identical(self, old self) and (old self).nesting().after(token) is none
   }
@@ -296,11 +326,10 @@ fn Builder.end(edit self, name: Str, line: Line) fails Reason {
   // This damages the innermost component. If a BEGIN was lost, it has another's properties.
   if not @outermost.has(names.key(name)) { fail :unmatched_end }
 
-  position = @open[1..].find_last_where(open => names.same(open.component.name, name)) else never
-
-  index = position + 1
+  found = @open[1..].find_last_where(open => names.same(open.component.name, name)) else never
+  index = found + 1
   @abandon_from(index + 1)
-  @open[index].last_line = line.last
+  @open[index].last_line = position.last
   @close_innermost()
 }
 

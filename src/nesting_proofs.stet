@@ -91,12 +91,8 @@ spec fn has_true_lines(open: Open, is_file: Bool, source: [Placed]) -> Bool {
 // No open component has a line after this one.
 spec fn Builder.latest(self) -> Int { @open[@open.size - 1].last_line }
 
-spec fn placed_line(line: Line, token: Token) -> Placed {
-  Placed { token, first: line.first, last: line.last, is_continuation: line.is_continuation }
-}
-
-spec fn Builder.comes_next(self, line: Line, token: Token) -> Bool {
-  @latest() <= line.first <= line.last and @source.has(placed_line(line, token))
+spec fn Builder.comes_next(self, position: Position, token: Token) -> Bool {
+  @latest() <= position.first <= position.last and @source.has(position.placed(token))
 }
 
 // What a line says is in one of the components among these entries.
@@ -179,8 +175,8 @@ spec fn Builder.lost_no_line(self, before: Builder) -> Bool {
   }
 }
 
-spec fn Builder.took(self, before: Builder, line: Line, token: Token) -> Bool {
-  @lost_nothing(before) and @accounts_for(placed_line(line, token))
+spec fn Builder.took(self, before: Builder, position: Position, token: Token) -> Bool {
+  @lost_nothing(before) and @accounts_for(position.placed(token))
 }
 
 // The first `count` of each have the same names, first lines and problems.

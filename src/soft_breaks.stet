@@ -1,7 +1,10 @@
-// Joins the lines of a quoted-printable value. In vCard 2.1, one that ends with = goes on in the
-// next line, which has no space before it.
+// Decides which lines continue a quoted-printable value. In vCard 2.1, one that ends with = goes on
+// in the next line, which has no space before it. With `vcard21`, `next_line` joins such lines.
+// Without it they come one at a time, and a Tracker marks them.
 
-import ./padding { ends_with_equals }
+import ./damage_rules { Placed }
+import ./nesting_rules { Token }
+import ./padding { ends_with_equals, has_final_equals }
 import ./parameters
 import ./properties
 import ./soft_break_rules { continued, is_broken, joined, joined_if }
@@ -24,6 +27,42 @@ pub inline fn next_line(edit lines: Lines, vcard21: Bool) -> Line? {
   var line = try lines.next()
   if vcard21 and is_continued(line.bytes) { add_continuations(edit line, edit lines) }
   line
+}
+
+// The file's own numbers for a line's first and last parts. A continuation follows a soft break,
+// and wasn't joined to it.
+pub data Position { first: Int, last: Int, is_continuation: Bool }
+
+pub spec fn Position.placed(self, token: Token) -> Placed {
+  Placed { token, first: @first, last: @last, is_continuation: @is_continuation }
+}
+
+// Follows the soft breaks that aren't joined. It has to be given every line, even a blank one.
+pub type Tracker { pub readonly vcard21: Bool, pub readonly is_after_soft_break: Bool = false }
+
+pub fn Tracker.new(vcard21: Bool) -> Tracker { Tracker { vcard21 } }
+
+// Where the next line is.
+pub fn Tracker.position_of(self, line: Line) -> Position {
+  Position { first: line.first, last: line.last, is_continuation: @is_after_soft_break }
+}
+
+// Moves past a line. A value's first soft break is always a problem, so the parameters of a line
+// that has none needn't be read again.
+pub fn Tracker.pass(edit self, line: [u8], has_problem: Bool) {
+  proved require if not @vcard21 and is_broken(line) { has_problem }
+  claim @is_after_soft_break
+    == if old @is_after_soft_break {
+      has_final_equals(line)
+    } else {
+      not @vcard21 and is_broken(line)
+    }
+
+  @is_after_soft_break = if @is_after_soft_break {
+    ends_with_equals(line)
+  } else {
+    has_problem and not @vcard21 and is_continued(line)
+  }
 }
 
 const colon_or_clue = ascii_set(":\"Qq")

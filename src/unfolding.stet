@@ -2,9 +2,8 @@
 
 import ./unfolding_rules { Numbered, count_breaks, gap, line_end, prefixed }
 
-// A line with its folds removed, and the lines of the input that it came from, counted from 1. Its
-// reader sets `is_continuation` if it follows a soft break and wasn't joined to it.
-pub data Line { bytes: List<u8>, first: Int, last: Int, is_continuation: Bool = false }
+// A line with its folds removed, and the lines of the input that it came from, counted from 1.
+pub data Line { bytes: List<u8>, first: Int, last: Int }
 
 // The unfolded lines of some input, in order. Empty lines are counted, and otherwise skipped.
 pub type Lines { rest: [u8], pub readonly lines_read: Size = 0 }
