@@ -17,7 +17,7 @@ import ./src/nesting_rules
 import ./src/parameters
 import ./src/problems
 import ./src/properties
-import ./src/soft_break_rules { lines_read, numbered_lines }
+import ./src/soft_break_rules { content_lines, numbered_lines }
 import ./src/unfolding_rules
 import ./src/values
 import ./src/writing
@@ -52,7 +52,7 @@ pub Damaged is Shown {
 // A property that's decoded loses the parameters that were applied to it.
 pub fn parse(input: [u8], kinds: Table, vcard21: Bool = false) -> List<Component> fails Damaged {
   // It accepts just the files that are well formed, and returns all that their lines say, in order.
-  spec tokens = nesting_rules.tokens_of(lines_read(input, vcard21), kinds, vcard21)
+  spec tokens = nesting_rules.tokens_of(content_lines(input, vcard21), kinds, vcard21)
   claim succeeds == nesting_rules.is_well_formed(tokens)
   claim if succeeds { nesting_rules.outlines(result) == tokens }
   claim never panics
@@ -67,7 +67,7 @@ pub fn parse(input: [u8], kinds: Table, vcard21: Bool = false) -> List<Component
 // around it, which is still sound. `vcard21` is as for `parse`.
 pub fn parse_lossy(input: [u8], kinds: Table, vcard21: Bool = false) -> Recovered {
   // A file that's well formed is read whole, and any other has some damage.
-  spec tokens = nesting_rules.tokens_of(lines_read(input, vcard21), kinds, vcard21)
+  spec tokens = nesting_rules.tokens_of(content_lines(input, vcard21), kinds, vcard21)
   claim result.damage.is_empty() == nesting_rules.is_well_formed(tokens)
   claim if result.damage.is_empty() { nesting_rules.outlines(result.components) == tokens }
 

@@ -53,7 +53,7 @@ pub proof fn fields_read_back(fields: List<List<Text>>) {
 // Each part is again such a value, so this covers the items of a field.
 pub proof fn no_encoded_byte_separates(written: [u8], charset: Charset, separator: u8) {
   require separator is ',' | ';'
-  claim if encoding_rules.as_utf8(encoding_rules.unquoted(written), charset) returns text {
+  claim if encoding_rules.as_utf8(encoding_rules.backslash_form(written), charset) returns text {
     parts_of(text, separator) == parts_of(written, separator).map(part => respelled(part, charset))
   }
 
@@ -119,7 +119,7 @@ pub fn fold_changes_no_component(
   )
 }
 
-// An empty line at the start of any line, even one that continues another, changes none of the
+// An empty line at the start of any line, even a folded part of another, changes none of the
 // lines.
 pub fn empty_line_does_no_harm(before: [u8], empty: [u8], after: [u8]) -> Bool {
   proved require is_whole_lines(before), is_empty_line(empty)

@@ -7,7 +7,7 @@ import ./padding { has_final_equals }
 import ./problems { Problem, Reason }
 import ./properties { Property, Table }
 import ./property_rules { property_bytes }
-import ./soft_break_rules { is_broken, lines_read, numbered_lines }
+import ./soft_break_rules { has_soft_break, content_lines, numbered_lines }
 import ./unfolding_rules { Numbered }
 
 // A line that isn't blank, and the file's own numbers for its first and last parts. A continuation
@@ -31,7 +31,7 @@ pub spec fn placed_from(
   }
 
   line = lines.first() else return []
-  goes_on = if is_continuation { has_final_equals(line.bytes) } else { is_broken(line.bytes) }
+  goes_on = if is_continuation { has_final_equals(line.bytes) } else { has_soft_break(line.bytes) }
   rest = placed_from(lines[1..], kinds, vcard21, goes_on and not vcard21)
   token = token_of(line.bytes, kinds, vcard21) else return rest
   [Placed { token, first: line.first, last: line.last, is_continuation }] + rest
@@ -232,7 +232,7 @@ proof fn placing_keeps_tokens(
 
 pub proof fn numbers_change_no_token(input: [u8], kinds: Table, vcard21: Bool) {
   claim tokens_in(placed(numbered_lines(input, vcard21), kinds, vcard21))
-    == tokens_of(lines_read(input, vcard21), kinds, vcard21)
+    == tokens_of(content_lines(input, vcard21), kinds, vcard21)
 
   unfolding_rules.numbering_keeps_lines(input, 0)
   placing_keeps_tokens(numbered_lines(input, vcard21), kinds, vcard21, false)

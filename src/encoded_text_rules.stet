@@ -3,7 +3,7 @@
 
 import ./charsets { Charset, windows_1252_char }
 import ./encoding_rules {
-  byte_in, starts_with_escape, unit_size, unquoted, unquoted_unit, windows_1252_text,
+  byte_in, starts_with_escape, unit_size, backslash_form, unit_backslash_form, windows_1252_text,
 }
 import ./escaping_rules { part_size, parts_of, unescaped }
 
@@ -30,20 +30,20 @@ pub spec fn in_charset(bytes: [u8], charset: Charset) -> [u8] {
 
 proof fn unit_is_unescaped(written: [u8], rest: [u8]) {
   require written.size > 0
-  claim unescaped(unquoted_unit(written) + rest).size >= unescaped(rest).size
+  claim unescaped(unit_backslash_form(written) + rest).size >= unescaped(rest).size
   claim if unescaped(rest) == bytes_said(written[unit_size(written)..]) {
-    unescaped(unquoted_unit(written) + rest) == bytes_said(written)
+    unescaped(unit_backslash_form(written) + rest) == bytes_said(written)
   }
 }
 
-proof fn unquoting_keeps_text(written: [u8]) {
+proof fn backslash_form_keeps_text(written: [u8]) {
   decreases written.size
-  claim unescaped(unquoted(written)) == bytes_said(written)
+  claim unescaped(backslash_form(written)) == bytes_said(written)
 
   if written.size > 0 {
     rest = written[unit_size(written)..]
-    unquoting_keeps_text(rest)
-    unit_is_unescaped(written, unquoted(rest))
+    backslash_form_keeps_text(rest)
+    unit_is_unescaped(written, backslash_form(rest))
   }
 }
 
@@ -59,37 +59,37 @@ proof fn unit_stays(written: [u8], end: Int) {
   require written.size > 0, unit_size(written) <= end <= written.size
   require end == written.size or written[end] is ',' | ';'
   claim unit_size(written[..end]) == unit_size(written)
-  claim unquoted_unit(written[..end]) == unquoted_unit(written)
+  claim unit_backslash_form(written[..end]) == unit_backslash_form(written)
 }
 
-proof fn unquoting_keeps_first_part(written: [u8], separator: u8) {
+proof fn backslash_form_keeps_first_part(written: [u8], separator: u8) {
   require separator is ',' | ';'
 
   spec end = part_size(written, separator)
 
   decreases written.size
 
-  claim unquoted(written) == unquoted(written[..end]) + unquoted(written[end..])
-  claim part_size(unquoted(written), separator) == unquoted(written[..end]).size
+  claim backslash_form(written) == backslash_form(written[..end]) + backslash_form(written[end..])
+  claim part_size(backslash_form(written), separator) == backslash_form(written[..end]).size
 
   if written.size > 0 and written[0] != separator {
     size = unit_size(written)
     rest = written[size..]
     unit_has_no_separator(written, separator)
     unit_stays(written, end)
-    unquoting_keeps_first_part(rest, separator)
+    backslash_form_keeps_first_part(rest, separator)
   }
 }
 
-proof fn unquoting_keeps_parts(written: [u8], separator: u8) {
+proof fn backslash_form_keeps_parts(written: [u8], separator: u8) {
   require separator is ',' | ';'
   decreases written.size
-  claim parts_of(unquoted(written), separator)
-    == parts_of(written, separator).map(part => unquoted(part))
+  claim parts_of(backslash_form(written), separator)
+    == parts_of(written, separator).map(part => backslash_form(part))
 
   end = part_size(written, separator)
-  unquoting_keeps_first_part(written, separator)
-  if end < written.size { unquoting_keeps_parts(written[end + 1..], separator) }
+  backslash_form_keeps_first_part(written, separator)
+  if end < written.size { backslash_form_keeps_parts(written[end + 1..], separator) }
 }
 
 // ## Windows-1252
@@ -182,14 +182,14 @@ proof fn windows_1252_keeps_parts(bytes: [u8], separator: u8) {
 
 // A quoted-printable value, as it's given to the code that splits and unescapes.
 pub spec fn respelled(written: [u8], charset: Charset) -> [u8] {
-  in_charset(unquoted(written), charset)
+  in_charset(backslash_form(written), charset)
 }
 
 pub proof fn decoding_keeps_text(written: [u8], charset: Charset) {
   claim unescaped(respelled(written, charset)) == in_charset(bytes_said(written), charset)
 
-  unquoting_keeps_text(written)
-  windows_1252_keeps_text(unquoted(written))
+  backslash_form_keeps_text(written)
+  windows_1252_keeps_text(backslash_form(written))
 }
 
 pub proof fn decoding_keeps_parts(written: [u8], charset: Charset, separator: u8) {
@@ -197,6 +197,6 @@ pub proof fn decoding_keeps_parts(written: [u8], charset: Charset, separator: u8
   claim parts_of(respelled(written, charset), separator)
     == parts_of(written, separator).map(part => respelled(part, charset))
 
-  unquoting_keeps_parts(written, separator)
-  windows_1252_keeps_parts(unquoted(written), separator)
+  backslash_form_keeps_parts(written, separator)
+  windows_1252_keeps_parts(backslash_form(written), separator)
 }

@@ -2,7 +2,7 @@
 
 import ./charsets { Charset, windows_1252_char }
 import ./names { upper }
-import ./parameter_rules { ParameterBytes, has_value, means_quoted_printable }
+import ./parameter_rules { ParameterBytes, has_value, is_quoted_printable_parameter }
 import ./problems { Reason }
 import ./properties { Table }
 import ./property_rules { PartsBytes, head_in, is_quoted_printable, parts_in }
@@ -32,7 +32,7 @@ pub spec fn unit_size(written: [u8]) -> Int {
 }
 
 // How the later syntax writes it.
-pub spec fn unquoted_unit(written: [u8]) -> [u8] {
+pub spec fn unit_backslash_form(written: [u8]) -> [u8] {
   require written.size > 0
 
   if byte_in(written) is some(byte) {
@@ -46,24 +46,24 @@ pub spec fn unquoted_unit(written: [u8]) -> [u8] {
 }
 
 // A quoted-printable value in the later syntax.
-pub spec fn unquoted(written: [u8]) -> [u8] {
+pub spec fn backslash_form(written: [u8]) -> [u8] {
   decreases written.size
 
   if written.size == 0 {
     []
   } else {
-    unquoted_unit(written) + unquoted(written[unit_size(written)..])
+    unit_backslash_form(written) + backslash_form(written[unit_size(written)..])
   }
 }
 
 // ## Character sets
 
-pub spec fn names_charset(parameter: ParameterBytes) -> Bool {
+pub spec fn is_charset(parameter: ParameterBytes) -> Bool {
   upper(parameter.name) == upper("CHARSET")
 }
 
 pub spec fn charset_in(parameters: [ParameterBytes]) -> Charset fails Reason {
-  found = parameters.filter(parameter => names_charset(parameter))
+  found = parameters.filter(parameter => is_charset(parameter))
   if found.size == 0 { return :utf8 }
   if found.size > 1 or found[0].values.size != 1 { fail :bad_charset }
   name = upper(found[0].values[0])
@@ -87,14 +87,8 @@ pub spec fn as_utf8(bytes: [u8], charset: Charset) -> [u8] fails Reason {
 
 // ## A line
 
-pub spec fn names_quoted_printable(parameter: ParameterBytes) -> Bool {
-  upper(parameter.name) == upper("QUOTED-PRINTABLE")
-    or (upper(parameter.name) == upper("ENCODING")
-      and any value in parameter.values { means_quoted_printable(value) })
-}
-
 pub spec fn has_encoding(parameters: [ParameterBytes]) -> Bool {
-  is_quoted_printable(parameters) or any parameter in parameters { names_charset(parameter) }
+  is_quoted_printable(parameters) or any parameter in parameters { is_charset(parameter) }
 }
 
 pub spec fn has_base64(parameters: [ParameterBytes]) -> Bool {
@@ -115,15 +109,17 @@ pub spec fn is_encoded(name: [u8], parameters: [ParameterBytes], kinds: Table) -
 
 // The parts of the ordinary line that says the same.
 pub spec fn converted(parts: PartsBytes, value: [u8]) -> PartsBytes fails Reason {
-  others = parts.parameters.filter(parameter => not names_quoted_printable(parameter))
+  others = parts.parameters.filter(parameter => not is_quoted_printable_parameter(parameter))
   charset: Charset = if has_base64(others) { :utf8 } else { charset_in(others) }
-  text =
-    as_utf8(if is_quoted_printable(parts.parameters) { unquoted(value) } else { value }, charset)
+  text = as_utf8(
+    if is_quoted_printable(parts.parameters) { backslash_form(value) } else { value },
+    charset,
+  )
   if text.has('\r') { fail :stray_cr }
   parameters = if has_base64(others) {
     others
   } else {
-    others.filter(parameter => not names_charset(parameter))
+    others.filter(parameter => not is_charset(parameter))
   }
 
   PartsBytes { group: parts.group, name: parts.name, parameters, value: text }

@@ -2,10 +2,10 @@
 // ordinary one. It also skips byte order marks.
 
 import ./charsets { is_charset }
-import ./encoding_rules { converted, has_encoding, is_encoded, parts_read, rescued }
+import ./encoding_rules { converted, is_encoded, parts_read, rescued }
 import ./names
 import ./parameter_rules { parameters_bytes }
-import ./parameters { Parameter, says_quoted_printable }
+import ./parameters { Parameter, is_quoted_printable_parameter }
 import ./problems { Reason }
 import ./properties { Parts, Table }
 import ./property_rules { parts_bytes }
@@ -44,24 +44,27 @@ fn split_refused_line(bytes: [u8], reason: Reason, kinds: Table) -> Parts fails 
   claim if fails failure { rescued(bytes, reason, kinds) fails failure }
 
   head = properties.head_of(bytes) else fail reason
-  if not names_encoding(head.parameters) { fail reason }
+  if not has_encoding(head.parameters) { fail reason }
   parts = properties.split_line(bytes[..head.size])
   if not needs_decoding(parts, kinds) { fail reason }
   decode(parts, bytes[head.size..])
 }
 
-fn names_encoding(found: [Parameter]) -> Bool {
-  claim result == has_encoding(parameters_bytes(found))
+fn has_encoding(found: [Parameter]) -> Bool {
+  claim result == encoding_rules.has_encoding(parameters_bytes(found))
 
-  found.any(parameter => is_charset(parameter) or says_quoted_printable(parameter))
+  found.any(parameter => is_charset(parameter) or is_quoted_printable_parameter(parameter))
 }
 
 fn needs_decoding(parts: Parts, kinds: Table) -> Bool {
   claim result == is_encoded(parts.name, parameters_bytes(parts.parameters), kinds)
 
   // A BEGIN or an END that lost its parameters would pass for a sound one.
-  if not names_encoding(parts.parameters) or names.is_reserved(parts.name) { return false }
-  if parts.parameters.any(says_quoted_printable) { return kinds.kind_of(parts.name) != :raw }
+  if not has_encoding(parts.parameters) or names.is_reserved(parts.name) { return false }
+  if parts.parameters.any(is_quoted_printable_parameter) {
+    return kinds.kind_of(parts.name) != :raw
+  }
+
   not is_base64(parts.parameters)
 }
 
@@ -79,11 +82,12 @@ fn decode(take parts: Parts, value: [u8]) -> Parts fails Reason {
   claim if fails reason { converted(parts_bytes(old parts), value) fails reason }
 
   spec all = parameters_bytes(parts.parameters)
-  spec others = all.filter(parameter => not encoding_rules.names_quoted_printable(parameter))
+  spec others =
+    all.filter(parameter => not parameter_rules.is_quoted_printable_parameter(parameter))
   var kept = take parts.parameters
-  is_quoted = kept.any(says_quoted_printable)
-  prove is_quoted == property_rules.is_quoted_printable(all)
-  kept.retain(parameter => not says_quoted_printable(parameter))
+  is_quoted_printable = kept.any(is_quoted_printable_parameter)
+  prove is_quoted_printable == property_rules.is_quoted_printable(all)
+  kept.retain(parameter => not is_quoted_printable_parameter(parameter))
   prove parameters_bytes(kept) == others
 
   // This goes by the parameters that stay, so that no CHARSET is left for a rereading to apply.
@@ -92,11 +96,11 @@ fn decode(take parts: Parts, value: [u8]) -> Parts fails Reason {
     charset = charsets.given_by(kept)
     kept.retain(parameter => not is_charset(parameter))
     prove parameters_bytes(kept)
-      == others.filter(parameter => not encoding_rules.names_charset(parameter))
+      == others.filter(parameter => not encoding_rules.is_charset(parameter))
   }
 
-  decoded = if is_quoted {
-    charsets.decode(quoted_printable.unquote(value), charset)
+  decoded = if is_quoted_printable {
+    charsets.decode(quoted_printable.to_backslash_form(value), charset)
   } else {
     charsets.decode(value, charset)
   }

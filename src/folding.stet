@@ -2,7 +2,7 @@
 
 import ./unfolding_rules { gap, is_empty_line, lines_in, next_start, unfolded }
 
-// The most bytes that a written line may have, without its line break. A continuation needs room
+// The most bytes that a written line may have, without its line break. A folded part needs room
 // for its space and a character of four bytes.
 pub type LineLimit = Int where it >= 5
 
@@ -39,7 +39,7 @@ pub fn Folder.new(limit: LineLimit) -> Folder {
   Folder { limit, text: "" }
 }
 
-// It isn't empty, has no line break, and doesn't start as a continuation does.
+// It isn't empty, has no line break, and doesn't start as a folded part does.
 pub spec fn stands_alone(line: [u8]) -> Bool {
   line.size > 0 and is_one_line(line) and line[0] is not ' ' | '\t'
 }
@@ -82,7 +82,7 @@ pub fn Folder.add_line(edit self, line: Str, is_quoted_printable: Bool = false) 
     piece = first_piece(rest, @limit - 1, is_quoted_printable)
     rest = rest[piece.size..]
     proof one_more_line(@text, [' '] + piece.bytes, @limit)
-    proof piece_continues_line(@text, piece)
+    proof piece_extends_line(@text, piece)
     @text.add(" {piece}\r\n")
   }
 }
@@ -129,7 +129,7 @@ proof fn piece_starts_line(text: [u8], piece: [u8]) {
   }
 }
 
-proof fn piece_continues_line(text: [u8], piece: [u8]) {
+proof fn piece_extends_line(text: [u8], piece: [u8]) {
   require text.size > 0, text[text.size - 1] == '\n', is_one_line(piece)
   decreases text.size
 
@@ -142,6 +142,6 @@ proof fn piece_continues_line(text: [u8], piece: [u8]) {
   unfolding_rules.next_start_moves(text, [' '] + piece + ['\r', '\n'])
   next = next_start(text)
   if next < text.size {
-    piece_continues_line(text[if text[next] is ' ' | '\t' { next + 1 } else { next }..], piece)
+    piece_extends_line(text[if text[next] is ' ' | '\t' { next + 1 } else { next }..], piece)
   }
 }

@@ -16,7 +16,7 @@ import ./problems { Problem, Reason }
 import ./properties { Parts, Property, Table }
 import ./property_rules { parts_bytes }
 import ./redecoding_rules
-import ./soft_break_rules { joined_if, lines_read, numbered_lines }
+import ./soft_break_rules { joined_if, content_lines, numbered_lines }
 import ./soft_breaks { Position, Tracker }
 import ./unfolding
 
@@ -87,7 +87,7 @@ type Builder {
   }
 
 pub fn build(input: [u8], kinds: Table, vcard21: Bool = false) -> Recovered {
-  spec tokens = tokens_of(lines_read(input, vcard21), kinds, vcard21)
+  spec tokens = tokens_of(content_lines(input, vcard21), kinds, vcard21)
   claim result.damage.is_empty() == is_well_formed(tokens)
   claim if result.damage.is_empty() { outlines(result.components) == tokens }
   spec source = placed(numbered_lines(input, vcard21), kinds, vcard21)
@@ -127,7 +127,7 @@ fn unended_in(damage: [Damage]) -> Set<Int> {
 }
 
 fn read_file(input: [u8], kinds: Table, vcard21: Bool, take unended: Set<Int>) -> Recovered {
-  spec tokens = tokens_of(lines_read(input, vcard21), kinds, vcard21)
+  spec tokens = tokens_of(content_lines(input, vcard21), kinds, vcard21)
   spec source = placed(numbered_lines(input, vcard21), kinds, vcard21)
   proved require are_unsound(unended, source)
   claim if result.damage.is_empty() {
@@ -153,7 +153,7 @@ fn read_file(input: [u8], kinds: Table, vcard21: Bool, take unended: Set<Int>) -
   while soft_breaks.next_line(edit lines, vcard21) is some(line) {
     spec rest = joined_if(vcard21, lines.remaining())
 
-    invariant builder.source == source and builder.latest() <= lines.lines_read
+    invariant builder.source == source and builder.latest() <= lines.lines_before
     invariant done + placed_from(rest, kinds, vcard21, tracker.is_after_soft_break) == source
     invariant if tracker.is_after_soft_break { not vcard21 and builder.is_in_damaged() }
     invariant every each in done { builder.accounts_for(each) }

@@ -1,5 +1,5 @@
 // Builds from a file whose lines are given with spaces between them. `<A` is short for BEGIN:A,
-// `>A` for END:A, and `~` for the space that starts a continuation.
+// `>A` for END:A, and `~` for the space of a fold.
 fn built(lines: Str) -> Recovered {
   file = lines.replace(" ", "\r\n").replace("<", "BEGIN:").replace(">", "END:").replace("~", " ")
   build(file, Table())

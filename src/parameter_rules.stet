@@ -67,7 +67,7 @@ pub spec fn has_value(parameters: [ParameterBytes], name: [u8], value: [u8]) -> 
   }
 }
 
-pub spec fn means_quoted_printable(value: [u8]) -> Bool {
+pub spec fn is_quoted_printable_word(value: [u8]) -> Bool {
   opaque
 
   claim if result { value.has('Q') or value.has('q') }
@@ -76,12 +76,18 @@ pub spec fn means_quoted_printable(value: [u8]) -> Bool {
   upper(value.trim_chars(padding.chars)) == upper("QUOTED-PRINTABLE")
 }
 
+pub spec fn is_quoted_printable_parameter(parameter: ParameterBytes) -> Bool {
+  upper(parameter.name) == upper("QUOTED-PRINTABLE")
+    or (upper(parameter.name) == upper("ENCODING")
+      and any value in parameter.values { is_quoted_printable_word(value) })
+}
+
 // "QUOTED-PRINTABLE" with any padding inside or outside its quotes, once those are taken out.
-pub spec fn unquoted_encoding(written: [u8]) -> [u8]? {
+pub spec fn encoding_without_quotes(written: [u8]) -> [u8]? {
   (before, rest) = written.cut('"')
   (inside, after) = (try rest).cut('"')
   value = before + inside + (try after)
-  if means_quoted_printable(inside) and means_quoted_printable(value) { value } else { none }
+  if is_quoted_printable_word(inside) and is_quoted_printable_word(value) { value } else { none }
 }
 
 pub spec fn is_named_encoding(name: [u8]) -> Bool { upper(name) == upper("ENCODING") }
@@ -124,7 +130,10 @@ pub spec fn decoded_value_at(text: [u8], is_encoding: Bool) -> ([u8], [u8]) fail
   claim if succeeds { is_end_of(result.1, text) }
 
   size = text.find_where(byte => byte is ',' | ';' | ':') else text.size
-  if is_encoding and unquoted_encoding(text[..size]) is some(value) { return (value, text[size..]) }
+  if is_encoding and encoding_without_quotes(text[..size]) is some(value) {
+    return (value, text[size..])
+  }
+
   (written, rest) = value_at(text)
   (without_carets(written), rest)
 }

@@ -6,7 +6,7 @@ import ./names { is_spelled_as_name }
 import ./padding
 import ./parameter_rules {
   ParameterBytes, decoded_value_at, has_value, parameter_at, parameter_bytes, parameters_at,
-  unquoted_encoding, value_at, values_at, without_carets, parameters_bytes, with_carets,
+  encoding_without_quotes, value_at, values_at, without_carets, parameters_bytes, with_carets,
   written_parameter, written_values,
 }
 import ./problems { Reason, Unwritable }
@@ -24,16 +24,16 @@ pub fn has(parameters: [Parameter], name: Str, value: Str) -> Bool {
 }
 
 // vCard 2.1 has both `ENCODING=QUOTED-PRINTABLE` and a bare `QUOTED-PRINTABLE`.
-pub fn says_quoted_printable(parameter: Parameter) -> Bool {
-  claim result == encoding_rules.names_quoted_printable(parameter_bytes(parameter))
+pub fn is_quoted_printable_parameter(parameter: Parameter) -> Bool {
+  claim result == parameter_rules.is_quoted_printable_parameter(parameter_bytes(parameter))
 
   names.same(parameter.name, "QUOTED-PRINTABLE")
     or (names.same(parameter.name, "ENCODING")
-      and parameter.values.any(value => spells_quoted_printable(value)))
+      and parameter.values.any(value => is_quoted_printable_word(value)))
 }
 
-fn spells_quoted_printable(value: Str) -> Bool {
-  claim result == parameter_rules.means_quoted_printable(value)
+fn is_quoted_printable_word(value: Str) -> Bool {
+  claim result == parameter_rules.is_quoted_printable_word(value)
 
   names.same(value.trim_chars(padding.chars), "QUOTED-PRINTABLE")
 }
@@ -106,7 +106,7 @@ fn read_decoded_value(edit rest: Str, is_encoding: Bool) -> Text fails Reason {
 
   if is_encoding {
     size = rest.bytes.find_in_or_end(ends_value)
-    if unquote_encoding(rest[..size]) is some(value) {
+    if strip_encoding_quotes(rest[..size]) is some(value) {
       rest = rest[size..]
       return value
     }
@@ -117,13 +117,14 @@ fn read_decoded_value(edit rest: Str, is_encoding: Bool) -> Text fails Reason {
 
 // Only the encoding "QUOTED-PRINTABLE" may have padding outside its quotes, since missing it would
 // hide a soft break. The padding is kept. This is none for any other value.
-fn unquote_encoding(written: Str) -> Text? {
-  claim (if result is some(value) { some(value.bytes) } else { none }) == unquoted_encoding(written)
+fn strip_encoding_quotes(written: Str) -> Text? {
+  claim (if result is some(value) { some(value.bytes) } else { none })
+    == encoding_without_quotes(written)
 
   (before, rest) = written.cut('"')
   (inside, after) = (try rest).cut('"')
   value = before + inside + (try after)
-  if spells_quoted_printable(inside) and spells_quoted_printable(value) { value } else { none }
+  if is_quoted_printable_word(inside) and is_quoted_printable_word(value) { value } else { none }
 }
 
 // Reads one value, without the quotes around it.

@@ -76,16 +76,16 @@ pub simd fn split_line(bytes: [u8]) -> Parts fails Reason {
   var rest = line[full_name.size..]
   found = parameters.read_all(edit rest)
   value = rest.strip_prefix(":") else fail :no_colon
-  if has_soft_break(line, found) { fail :soft_break }
+  if ends_with_soft_break(line, found) { fail :soft_break }
   Parts { group, name, parameters: found, value: :borrowed(value) }
 }
 
 // In vCard 2.1, a quoted-printable value that ends with = goes on in the next line, which has no
 // space before it. That line could pass for a property.
-fn has_soft_break(line: Str, found: [Parameter]) -> Bool {
+fn ends_with_soft_break(line: Str, found: [Parameter]) -> Bool {
   claim result == (has_final_equals(line) and is_quoted_printable(parameters_bytes(found)))
 
-  ends_with_equals(line) and found.any(parameters.says_quoted_printable)
+  ends_with_equals(line) and found.any(parameters.is_quoted_printable_parameter)
 }
 
 fn split_name(full_name: Str) -> (Str?, Str) fails Reason {
@@ -169,6 +169,6 @@ pub fn encode(property: Property) -> Text fails Unwritable {
   }
 
   proof property_rules.written_value_ends_line(property)
-  if has_soft_break(line, property.parameters) { fail :soft_break(property.name) }
+  if ends_with_soft_break(line, property.parameters) { fail :soft_break(property.name) }
   line
 }

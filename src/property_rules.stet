@@ -1,6 +1,5 @@
 // How a property is written as a line, and how a line is read. This is only for proofs.
 
-import ./encoding_rules { names_quoted_printable }
 import ./escaping_rules {
   bytes_of, escaped, fields_in, is_exact_list, items_in, unescaped, written_fields, written_list,
 }
@@ -8,7 +7,8 @@ import ./folding { is_one_line }
 import ./names { is_spelled_as_name, upper }
 import ./padding { ending_of_both, has_final_equals }
 import ./parameter_rules {
-  ParameterBytes, has_value, parameters_at, parameters_bytes, reread, with_lf, written_parameters,
+  ParameterBytes, has_value, is_quoted_printable_parameter, parameters_at, parameters_bytes, reread,
+  with_lf, written_parameters,
 }
 import ./problems { Reason }
 import ./properties { Head, Parts, Property, Table }
@@ -43,7 +43,7 @@ pub spec fn written_property(property: Property) -> [u8] {
 }
 
 pub spec fn is_quoted_printable(parameters: [ParameterBytes]) -> Bool {
-  any parameter in parameters { names_quoted_printable(parameter) }
+  any parameter in parameters { is_quoted_printable_parameter(parameter) }
 }
 
 pub spec fn is_writable(property: Property) -> Bool {
@@ -227,7 +227,7 @@ proof fn rereading_adds_no_encoding(property: Property) {
 
   prove every parameter in property.parameters {
     every value in parameter.values {
-      if parameter_rules.means_quoted_printable(with_lf(value)) { with_lf(value) == value.bytes }
+      if parameter_rules.is_quoted_printable_word(with_lf(value)) { with_lf(value) == value.bytes }
     }
   }
 }

@@ -1,22 +1,25 @@
 // Rewrites a quoted-printable value with backslash escapes, so that it can be split and unescaped
 // as any other is. This works on bytes, since the character set applies to what's decoded.
 
-import ./encoding_rules { byte_in, unquoted }
+import ./encoding_rules { byte_in, backslash_form }
 import ./escaping
 
 const starts_code = ascii_set("=\\")
 
 // Replaces each encoded byte with itself, escaped if it would otherwise be more than text.
-pub fn unquote(written: [u8]) -> List<u8> {
-  claim result == unquoted(written)
+pub fn to_backslash_form(written: [u8]) -> List<u8> {
+  claim result == backslash_form(written)
 
   var out = List<u8>(), rest = written
   loop {
-    invariant out + unquoted(rest) == unquoted(written)
+    invariant out + backslash_form(rest) == backslash_form(written)
     decreases rest.size
 
     at = rest.find_in_or_end(starts_code)
-    prove every i in 0..at + 1 { unquoted(rest) == rest[..i] + unquoted(rest[i..]) }
+    prove every i in 0..at + 1 {
+      backslash_form(rest) == rest[..i] + backslash_form(rest[i..])
+    }
+
     out.extend(rest[..at])
     if at == rest.size { return out }
     rest = rest[at..]

@@ -8,14 +8,14 @@ import ./nesting_rules { Token, outline, token_of, tokens_of }
 import ./padding { ending_of_both, has_final_equals }
 import ./properties { Table }
 import ./property_rules { PartsBytes, head_in, parts_in }
-import ./soft_break_rules { is_broken, joined, lines_read, numbered_lines }
+import ./soft_break_rules { has_soft_break, joined, content_lines, numbered_lines }
 import ./unfolding_rules { Numbered, lines_in, numbered }
 
 spec fn without_mark(line: [u8]) -> [u8] { line.strip_prefix("\u{feff}") else line }
 
 // The line isn't continued, and says the same with the option as without.
 spec fn is_left_alone(line: [u8], kinds: Table) -> Bool {
-  not is_broken(line) and token_of(line, kinds, true) == token_of(line, kinds, false)
+  not has_soft_break(line) and token_of(line, kinds, true) == token_of(line, kinds, false)
 }
 
 proof fn lines_are_left_alone(lines: [Numbered], kinds: Table) {
@@ -30,8 +30,8 @@ proof fn lines_are_left_alone(lines: [Numbered], kinds: Table) {
 pub spec fn is_read_alike(input: [u8], kinds: Table) -> Bool {
   placed(numbered_lines(input, true), kinds, true)
       == placed(numbered_lines(input, false), kinds, false)
-    and tokens_of(lines_read(input, true), kinds, true)
-      == tokens_of(lines_read(input, false), kinds, false)
+    and tokens_of(content_lines(input, true), kinds, true)
+      == tokens_of(content_lines(input, false), kinds, false)
 }
 
 proof fn file_is_left_alone(input: [u8], kinds: Table) {
@@ -45,7 +45,7 @@ proof fn file_is_left_alone(input: [u8], kinds: Table) {
 
 proof fn head_has_same_parameters(line: [u8]) {
   claim if parts_in(line) returns parts {
-    head_in(line) is some(head) and head.parameters == parts.parameters and not is_broken(line)
+    head_in(line) is some(head) and head.parameters == parts.parameters and not has_soft_break(line)
   }
 }
 
@@ -66,7 +66,7 @@ proof fn mark_changes_no_parameter(line: [u8]) {
 // on is blank, or leaves that component.
 pub proof fn soft_break_is_damage(line: [u8], kinds: Table) {
   spec token = token_of(line, kinds, false)
-  claim if is_broken(line) { has_final_equals(line) and token is some(:unreadable(_)) }
+  claim if has_soft_break(line) { has_final_equals(line) and token is some(:unreadable(_)) }
   claim if has_final_equals(line) { token is some(:property(_) | :unreadable(_)) }
 
   mark_changes_no_parameter(line)

@@ -190,13 +190,13 @@ proof fn split_parts_are_exact(line: [u8]) {
   if not line.has('\r') { read_parameters_are_exact(line[size..]) }
 }
 
-proof fn unquoting_adds_no_lf(written: [u8]) {
+proof fn backslash_form_adds_no_lf(written: [u8]) {
   require not written.has('\n')
   decreases written.size
-  claim not encoding_rules.unquoted(written).has('\n')
+  claim not encoding_rules.backslash_form(written).has('\n')
 
   if written.size > 0 {
-    unquoting_adds_no_lf(written[encoding_rules.unit_size(written)..])
+    backslash_form_adds_no_lf(written[encoding_rules.unit_size(written)..])
   }
 }
 
@@ -209,9 +209,9 @@ proof fn converted_parts_are_exact(parts: PartsBytes, value: [u8]) {
   require are_exact_parts(parts), not value.has('\n')
   claim if encoding_rules.converted(parts, value) returns found { are_exact_parts(found) }
 
-  unquoting_adds_no_lf(value)
+  backslash_form_adds_no_lf(value)
   windows_1252_adds_no_lf(value)
-  windows_1252_adds_no_lf(encoding_rules.unquoted(value))
+  windows_1252_adds_no_lf(encoding_rules.backslash_form(value))
 }
 
 proof fn read_parts_are_exact(line: [u8], kinds: Table, vcard21: Bool) {

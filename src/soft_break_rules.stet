@@ -10,7 +10,7 @@ import ./property_rules { head_in, is_quoted_printable, legible }
 import ./unfolding_rules { Numbered, adjoining, adjoining_in, gap, line_end, lines_in, numbered }
 
 // The line ends with a soft break.
-pub spec fn is_broken(line: [u8]) -> Bool {
+pub spec fn has_soft_break(line: [u8]) -> Bool {
   opaque
 
   claim if result { line.has('=') }
@@ -25,7 +25,7 @@ pub spec fn joined(lines: [Numbered]) -> List<Numbered> {
   decreases (lines.size, 0)
 
   line = lines.first() else return []
-  if is_broken(line.bytes) { continued(line, lines[1..]) } else { [line] + joined(lines[1..]) }
+  if has_soft_break(line.bytes) { continued(line, lines[1..]) } else { [line] + joined(lines[1..]) }
 }
 
 // The same, for a line that ends with a soft break and those after it. A number that's skipped is
@@ -55,7 +55,7 @@ pub spec fn numbered_lines(input: [u8], vcard21: Bool) -> List<Numbered> {
   joined_if(vcard21, numbered(input, 0))
 }
 
-pub spec fn lines_read(input: [u8], vcard21: Bool) -> List<List<u8>> {
+pub spec fn content_lines(input: [u8], vcard21: Bool) -> List<List<u8>> {
   if vcard21 { joined(numbered(input, 0)).map(line => line.bytes) } else { lines_in(input) }
 }
 
@@ -190,7 +190,7 @@ proof fn numbering_keeps_steps(input: [u8], lines_before: Int) {
 
 pub proof fn fold_changes_no_line(before: [u8], fold: [u8], after: [u8], vcard21: Bool) {
   require unfolding_rules.ends_inside_line(before), unfolding_rules.is_fold(fold)
-  claim lines_read(before + fold + after, vcard21) == lines_read(before + after, vcard21)
+  claim content_lines(before + fold + after, vcard21) == content_lines(before + after, vcard21)
 
   unfolding_rules.fold_is_removed(before, fold, after)
   unfolding_rules.numbering_keeps_lines(before + fold + after, 0)
@@ -290,11 +290,11 @@ proof fn parameters_have_no_q(text: [u8]) {
   }
 }
 
-pub proof fn plain_head_is_not_broken(line: [u8], at: Int) {
+pub proof fn plain_head_has_no_soft_break(line: [u8], at: Int) {
   require 0 <= at < line.size,
     line[at] == ':',
     every byte in line[..at] { byte is not '"' | 'Q' | 'q' }
-  claim not is_broken(line)
+  claim not has_soft_break(line)
 
   text = legible(line)
   size = text.find_where(byte => byte is ';' | ':') else text.size

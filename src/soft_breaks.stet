@@ -7,7 +7,7 @@ import ./nesting_rules { Token }
 import ./padding { ends_with_equals, has_final_equals }
 import ./parameters
 import ./properties
-import ./soft_break_rules { continued, is_broken, joined, joined_if }
+import ./soft_break_rules { continued, has_soft_break, joined, joined_if }
 import ./unfolding { Line, Lines }
 
 // The next unfolded line. With `vcard21`, it comes with all the lines that continue its value.
@@ -20,12 +20,12 @@ pub inline fn next_line(edit lines: Lines, vcard21: Bool) -> Line? {
     }
 
   claim if result is some(line) {
-    old lines.lines_read < line.first <= line.last <= lines.lines_read
+    old lines.lines_before < line.first <= line.last <= lines.lines_before
       and lines.remaining().size < (old lines).remaining().size
   }
 
   var line = try lines.next()
-  if vcard21 and is_continued(line.bytes) { add_continuations(edit line, edit lines) }
+  if vcard21 and ends_with_soft_break(line.bytes) { add_continuations(edit line, edit lines) }
   line
 }
 
@@ -50,26 +50,26 @@ pub fn Tracker.position_of(self, line: Line) -> Position {
 // Moves past a line. A value's first soft break is always a problem, so the parameters of a line
 // that has none needn't be read again.
 pub fn Tracker.pass(edit self, line: [u8], has_problem: Bool) {
-  proved require if not @vcard21 and is_broken(line) { has_problem }
+  proved require if not @vcard21 and has_soft_break(line) { has_problem }
   claim @is_after_soft_break
     == if old @is_after_soft_break {
       has_final_equals(line)
     } else {
-      not @vcard21 and is_broken(line)
+      not @vcard21 and has_soft_break(line)
     }
 
   @is_after_soft_break = if @is_after_soft_break {
     ends_with_equals(line)
   } else {
-    has_problem and not @vcard21 and is_continued(line)
+    has_problem and not @vcard21 and ends_with_soft_break(line)
   }
 }
 
 const colon_or_clue = ascii_set(":\"Qq")
 
 // Whether a line that starts a property ends with a soft break.
-pub fn is_continued(line: [u8]) -> Bool {
-  claim result == is_broken(line)
+pub fn ends_with_soft_break(line: [u8]) -> Bool {
+  claim result == has_soft_break(line)
 
   if not ends_with_equals(line) { return false }
 
@@ -77,31 +77,32 @@ pub fn is_continued(line: [u8]) -> Bool {
   // read twice.
   at = line.find_in_or_end(colon_or_clue)
   if line.get(at) == ':' {
-    proof soft_break_rules.plain_head_is_not_broken(line, at)
+    proof soft_break_rules.plain_head_has_no_soft_break(line, at)
     return false
   }
 
-  properties.head_of(line) is some(head) and head.parameters.any(parameters.says_quoted_printable)
+  properties.head_of(line) is some(head)
+    and head.parameters.any(parameters.is_quoted_printable_parameter)
 }
 
 // Drops the = that `line` ends with and any padding after it, and appends the next line.
 fn add_continuations(edit line: Line, edit lines: Lines) {
-  proved require line.bytes.has('='), line.last <= lines.lines_read
+  proved require line.bytes.has('='), line.last <= lines.lines_before
   spec whole = continued((old line).numbered(), (old lines).remaining())
   claim [line.numbered()] + joined(lines.remaining()) == whole
-  claim line.first == old line.first, old line.last <= line.last <= lines.lines_read
+  claim line.first == old line.first, old line.last <= line.last <= lines.lines_before
   claim lines.remaining().size <= (old lines).remaining().size
 
   loop {
     invariant line.bytes.has('=') and continued(line.numbered(), lines.remaining()) == whole
-    invariant old line.last <= line.last <= lines.lines_read
+    invariant old line.last <= line.last <= lines.lines_before
     invariant lines.remaining().size <= (old lines).remaining().size
     decreases lines.remaining().size
 
     line.bytes.truncate(line.bytes.find_last('=') else never)
 
     // An empty line was skipped. Phones write one after a soft break to end the value.
-    if lines.lines_read > line.last { return }
+    if lines.lines_before > line.last { return }
 
     next = lines.next() else return
     line.bytes.extend(next.bytes)

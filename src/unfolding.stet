@@ -6,8 +6,8 @@ import ./unfolding_rules { Numbered, count_breaks, gap, line_end, prefixed }
 pub data Line { bytes: List<u8>, first: Int, last: Int }
 
 // The unfolded lines of some input, in order. Empty lines are counted, and otherwise skipped.
-pub type Lines { rest: [u8], pub readonly lines_read: Size = 0 }
-  where lines_read + rest.size <= Size.largest()
+pub type Lines { rest: [u8], pub readonly lines_before: Size = 0 }
+  where lines_before + rest.size <= Size.largest()
   claim gap(@rest) == 0
 
 pub fn lines(input: [u8]) -> Lines {
@@ -15,8 +15,8 @@ pub fn lines(input: [u8]) -> Lines {
   claim result.remaining() == unfolding_rules.numbered(input, 0)
 
   proof unfolding_rules.numbering_skips_gap(input, 0)
-  (lines_read, rest) = skip_empty_lines(input)
-  Lines { rest, lines_read }
+  (lines_before, rest) = skip_empty_lines(input)
+  Lines { rest, lines_before }
 }
 
 // The bytes of each line that's still to come.
@@ -28,9 +28,9 @@ pub spec fn Line.numbered(self) -> Numbered {
 
 // The lines that are still to come, with their numbers.
 pub spec fn Lines.remaining(self) -> List<Numbered> {
-  claim if result.first() is some(next) { next.first == @lines_read + 1 }
+  claim if result.first() is some(next) { next.first == @lines_before + 1 }
 
-  unfolding_rules.numbered(@rest, @lines_read)
+  unfolding_rules.numbered(@rest, @lines_before)
 }
 
 pub Lines is Iterator {
@@ -40,18 +40,18 @@ pub Lines is Iterator {
       == if result is some(line) { [line.bytes] + @lines_left() } else { [] }
     claim (old self).remaining()
       == if result is some(line) { [line.numbered()] + @remaining() } else { [] }
-    claim if result is some(line) { old @lines_read < line.first <= line.last <= @lines_read }
+    claim if result is some(line) { old @lines_before < line.first <= line.last <= @lines_before }
 
     if @rest.is_empty() { return none }
 
-    first = @lines_read + 1
+    first = @lines_before + 1
     var bytes = List<u8>()
     spec input = @rest
     loop {
       spec at = input.size - @rest.size
 
       invariant 0 <= at and @rest == input[at..] and line_end(input) == at + line_end(@rest)
-      invariant @lines_read == old @lines_read + count_breaks(input[..at])
+      invariant @lines_before == old @lines_before + count_breaks(input[..at])
       invariant prefixed(bytes, unfolding_rules.unfolded(@rest)) == (old self).lines_left()
 
       proof unfolding_rules.breaks_add_up(input, at)
@@ -59,13 +59,13 @@ pub Lines is Iterator {
 
       // A file that was converted to CR LF twice has two CRs before each LF.
       bytes.extend(piece.trim_end_chars("\r"))
-      last = @lines_read + 1
+      last = @lines_before + 1
 
       // In a file that came out double-spaced, there's an empty line inside each fold.
       proof unfolding_rules.numbering_skips_gap(after else [], last)
       (skipped, rest) = skip_empty_lines(after else [])
       @rest = rest
-      @lines_read = last + skipped
+      @lines_before = last + skipped
       if @rest is not [' ' | '\t', ..] { return Line { bytes, first, last } }
       @rest = @rest[1..]
     }

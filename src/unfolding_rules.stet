@@ -97,7 +97,7 @@ pub spec fn numbered(input: [u8], lines_before: Int) -> List<Numbered> {
   [line] + if end < input.size { numbered(input[end + 1..], last) } else { [] }
 }
 
-// A line break, and the space or tab that marks a continuation.
+// A line break, and the space or tab that marks a folded part.
 pub spec fn is_fold(fold: [u8]) -> Bool {
   fold == ['\r', '\n', ' ']
     or fold == ['\r', '\n', '\t']
@@ -277,7 +277,7 @@ pub proof fn numbering_skips_gap(input: [u8], lines_before: Int) {
   }
 }
 
-// Whole lines, which what comes after them doesn't continue. Nothing continues empty ones.
+// Whole lines, and then something that isn't a folded part of them. Empty ones have no such part.
 pub spec fn is_line_start(before: [u8], after: [u8]) -> Bool {
   is_whole_lines(before)
     and (gap(before) == before.size or after.get(gap(after)) is not some(' ' | '\t'))

@@ -6,7 +6,7 @@ import ./component_rules {
 import ./components { Component, Entry }
 import ./folding { Folder, LineLimit }
 import ./names
-import ./parameters { says_quoted_printable }
+import ./parameters { is_quoted_printable_parameter }
 import ./problems { Unwritable }
 import ./properties
 import ./unfolding_rules { lines_in }
@@ -73,7 +73,10 @@ fn add_component(edit folder: Folder, component: Component) fails Unwritable {
     stack.push(Pending { name: pending.name, entries: pending.entries[1..] })
     match pending.entries[0] {
       :property(property) => {
-        folder.add_line(properties.encode(property), property.parameters.any(says_quoted_printable))
+        folder.add_line(
+          properties.encode(property),
+          property.parameters.any(is_quoted_printable_parameter),
+        )
       }
 
       :component(child) => {
