@@ -71,9 +71,10 @@ pub proof fn no_encoded_byte_escapes(written: [u8], charset: Charset) {
 fn lines_of(input: [u8]) -> List<List<u8>> {
   claim result == lines_in(input)
 
+  proof unfolding_rules.numbering_keeps_lines(input, 0)
   var found = List<List<u8>>(), lines = unfolding.lines(input)
   while lines.next() is some(line) {
-    invariant found + lines.lines_left() == lines_in(input)
+    invariant found + lines.remaining().map(each => each.bytes) == lines_in(input)
 
     found.push(line.bytes)
   }

@@ -11,16 +11,12 @@ pub type Lines { rest: [u8], pub readonly lines_before: Size = 0 }
   claim gap(@rest) == 0
 
 pub fn lines(input: [u8]) -> Lines {
-  claim result.lines_left() == unfolding_rules.lines_in(input)
   claim result.remaining() == unfolding_rules.numbered(input, 0)
 
   proof unfolding_rules.numbering_skips_gap(input, 0)
   (lines_before, rest) = skip_empty_lines(input)
   Lines { rest, lines_before }
 }
-
-// The bytes of each line that's still to come.
-pub spec fn Lines.lines_left(self) -> List<List<u8>> { unfolding_rules.lines_in(@rest) }
 
 pub spec fn Line.numbered(self) -> Numbered {
   Numbered { bytes: @bytes, first: @first, last: @last }
@@ -36,8 +32,6 @@ pub spec fn Lines.remaining(self) -> List<Numbered> {
 pub Lines is Iterator {
   // Reading is a few percent slower if this isn't inlined.
   inline fn next(edit self) -> Line? {
-    claim (old self).lines_left()
-      == if result is some(line) { [line.bytes] + @lines_left() } else { [] }
     claim (old self).remaining()
       == if result is some(line) { [line.numbered()] + @remaining() } else { [] }
     claim if result is some(line) { old @lines_before < line.first <= line.last <= @lines_before }
@@ -52,7 +46,7 @@ pub Lines is Iterator {
 
       invariant 0 <= at and @rest == input[at..] and line_end(input) == at + line_end(@rest)
       invariant @lines_before == old @lines_before + count_breaks(input[..at])
-      invariant prefixed(bytes, unfolding_rules.unfolded(@rest)) == (old self).lines_left()
+      invariant prefixed(bytes, unfolding_rules.unfolded(@rest)) == unfolding_rules.unfolded(input)
 
       proof unfolding_rules.breaks_add_up(input, at)
       (piece, after) = @rest.cut('\n')
