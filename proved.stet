@@ -1,6 +1,6 @@
 // Laws that take more than one call. This isn't a `pub module`, so the package's users don't see
 // it.
-import ./contentline { Component, Damaged, LineLimit }
+import ./contentline { Component, Damaged, LineLimit, Recovered }
 import ./src/charsets { Charset }
 import ./src/encoded_text_rules { bytes_said, in_charset, respelled }
 import ./src/component_rules { can_write }
@@ -82,6 +82,21 @@ fn lines_of(input: [u8]) -> List<List<u8>> {
   found
 }
 
+// Whether two files are both damaged, or are both sound and have the same components.
+fn have_same_outcome(a: Recovered, b: Recovered) -> ProofOnly<Bool> {
+  proof if outlines(a.components) == outlines(b.components) {
+    rereading_rules.outlines_tell_files_apart(a.components, b.components)
+  }
+
+  proof_only(
+    if a.damage.is_empty() {
+      b.damage.is_empty() and a.components == b.components
+    } else {
+      not b.damage.is_empty()
+    }
+  )
+}
+
 // A fold after any byte of a line but a CR, even inside a character, changes none of the lines.
 pub fn fold_does_no_harm(before: [u8], fold: [u8], after: [u8]) -> Bool {
   proved require ends_inside_line(before), is_fold(fold)
@@ -105,18 +120,9 @@ pub fn fold_changes_no_component(
   claim result
 
   proof soft_break_rules.fold_changes_no_line(plain[..at], fold, plain[at..], vcard21)
-  a = contentline.parse_lossy(plain, kinds, vcard21)
-  b = contentline.parse_lossy(folded, kinds, vcard21)
-  proof if a.damage.is_empty() {
-    rereading_rules.outlines_tell_files_apart(a.components, b.components)
-  }
-
-  proof_only(
-    if a.damage.is_empty() {
-      b.damage.is_empty() and a.components == b.components
-    } else {
-      not b.damage.is_empty()
-    }
+  have_same_outcome(
+    contentline.parse_lossy(plain, kinds, vcard21),
+    contentline.parse_lossy(folded, kinds, vcard21),
   )
 }
 
@@ -144,19 +150,7 @@ pub fn empty_line_changes_no_component(
   claim result
 
   proof unfolding_rules.empty_line_is_removed(dense[..at], empty, dense[at..])
-  a = contentline.parse_lossy(dense, kinds)
-  b = contentline.parse_lossy(spaced, kinds)
-  proof if a.damage.is_empty() {
-    rereading_rules.outlines_tell_files_apart(a.components, b.components)
-  }
-
-  proof_only(
-    if a.damage.is_empty() {
-      b.damage.is_empty() and a.components == b.components
-    } else {
-      not b.damage.is_empty()
-    }
-  )
+  have_same_outcome(contentline.parse_lossy(dense, kinds), contentline.parse_lossy(spaced, kinds))
 }
 
 // The lines that the parser is given are numbered as an editor would: whatever folds and blank
@@ -320,17 +314,8 @@ pub fn option_changes_no_ordinary_file(input: [u8], kinds: Table) -> ProofOnly<B
   claim result, is_read_alike(input, kinds)
 
   proof redecoding_rules.ordinary_file_is_read_alike(input, kinds)
-  a = contentline.parse_lossy(input, kinds)
-  b = contentline.parse_lossy(input, kinds, vcard21: true)
-  proof if a.damage.is_empty() {
-    rereading_rules.outlines_tell_files_apart(a.components, b.components)
-  }
-
-  proof_only(
-    if a.damage.is_empty() {
-      b.damage.is_empty() and a.components == b.components
-    } else {
-      not b.damage.is_empty()
-    }
+  have_same_outcome(
+    contentline.parse_lossy(input, kinds),
+    contentline.parse_lossy(input, kinds, vcard21: true),
   )
 }

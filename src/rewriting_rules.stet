@@ -23,7 +23,7 @@ import ./property_rules {
 }
 import ./rereading_rules { is_all_exact }
 import ./soft_break_rules
-import ./unfolding_rules { Numbered }
+import ./unfolding_rules
 import ./values { Kind, Value }
 import ./folding { is_one_line }
 
@@ -265,30 +265,17 @@ proof fn read_lines_have_no_lf(input: [u8], vcard21: Bool) {
   soft_break_rules.joining_adds_no_lf(unfolding_rules.numbered(input, 0))
 }
 
-proof fn read_entries_are_exact(
-  component: Component,
-  lines: [Numbered],
-  kinds: Table,
-  vcard21: Bool,
-) {
-  require every line in lines { not line.bytes.has('\n') },
-    is_from(component, placed(lines, kinds, vcard21))
-  claim can_write(component), is_all_exact(component, kinds)
+pub proof fn said_property_is_exact(property: Property, input: [u8], kinds: Table, vcard21: Bool) {
+  spec lines = soft_break_rules.numbered_lines(input, vcard21)
+  spec token = Token.property(property_bytes(property))
 
-  prove every entry in component.entries {
-    match entry {
-      :property(property) => is_writable(property) and is_exact(property, kinds)
-      :component(child) => can_write(child) and is_all_exact(child, kinds)
-    }
-  } by {
-    if entry is :component(child) { read_entries_are_exact(child, lines, kinds, vcard21) }
-    if entry is :property(property) {
-      line = lines.first_where(
-        line => token_of(line.bytes, kinds, vcard21) == Token.property(property_bytes(property))
-      ) else never
-      read_property_is_exact(line.bytes, kinds, vcard21, property)
-    }
-  }
+  require says(placed(lines, kinds, vcard21), token)
+
+  claim is_writable(property), is_exact(property, kinds)
+
+  read_lines_have_no_lf(input, vcard21)
+  line = lines.first_where(line => token_of(line.bytes, kinds, vcard21) == token) else never
+  read_property_is_exact(line.bytes, kinds, vcard21, property)
 }
 
 pub proof fn read_component_is_exact(
@@ -303,19 +290,13 @@ pub proof fn read_component_is_exact(
 
   claim can_write(component), is_all_exact(component, kinds)
 
-  read_lines_have_no_lf(input, vcard21)
-  read_entries_are_exact(component, lines, kinds, vcard21)
-}
-
-pub proof fn said_property_is_exact(property: Property, input: [u8], kinds: Table, vcard21: Bool) {
-  spec lines = soft_break_rules.numbered_lines(input, vcard21)
-  spec token = Token.property(property_bytes(property))
-
-  require says(placed(lines, kinds, vcard21), token)
-
-  claim is_writable(property), is_exact(property, kinds)
-
-  read_lines_have_no_lf(input, vcard21)
-  line = lines.first_where(line => token_of(line.bytes, kinds, vcard21) == token) else never
-  read_property_is_exact(line.bytes, kinds, vcard21, property)
+  prove every entry in component.entries {
+    match entry {
+      :property(property) => is_writable(property) and is_exact(property, kinds)
+      :component(child) => can_write(child) and is_all_exact(child, kinds)
+    }
+  } by {
+    if entry is :component(child) { read_component_is_exact(child, input, kinds, vcard21) }
+    if entry is :property(property) { said_property_is_exact(property, input, kinds, vcard21) }
+  }
 }
