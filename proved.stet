@@ -2,24 +2,24 @@
 // it.
 import ./contentline { Component, Damaged, LineLimit, Recovered }
 import ./src/charsets { Charset }
-import ./src/encoded_text_rules { bytes_said, in_charset, respelled }
-import ./src/component_rules { can_write }
-import ./src/names { is_spelled_as_name }
-import ./src/nesting_rules { outlines }
-import ./src/rereading_rules { is_all_exact, names_in }
+import ./src/component_rules { can_write, is_all_exact }
+import ./src/encoding_rules { bytes_said, in_charset, is_ordinary, is_read_alike, respelled }
 import ./src/escaping_rules { is_exact_list, parts_of, unescaped }
+import ./src/names { is_spelled_as_name }
+import ./src/nesting_rules { names_in, outlines }
 import ./src/problems { Reason, Unwritable }
+import ./src/proofs/encoding_proofs
+import ./src/proofs/option_proofs { is_decoded }
+import ./src/proofs/round_trip_proofs
+import ./src/proofs/writability_proofs
 import ./src/properties { Property, Table }
 import ./src/property_rules { is_exact, is_writable, property_bytes }
-import ./src/rewriting_rules
-import ./src/redecoding_rules { is_decoded, is_ordinary, is_read_alike }
 import ./src/soft_break_rules { numbered_lines }
 import ./src/unfolding
 import ./src/unfolding_rules {
   ends_inside_line, is_empty_line, is_fold, is_line_start, is_whole_lines, lines_in, numbered,
 }
 import ./src/values { Kind, Value }
-import ./src/encoding_rules
 
 fn rewritten(value: Value, kind: Kind) -> Value {
   var written = ""
@@ -57,14 +57,14 @@ pub proof fn no_encoded_byte_separates(written: [u8], charset: Charset, separato
     parts_of(text, separator) == parts_of(written, separator).map(part => respelled(part, charset))
   }
 
-  encoded_text_rules.decoding_keeps_parts(written, charset, separator)
+  encoding_proofs.decoding_keeps_parts(written, charset, separator)
 }
 
 // In a text or an item, each encoded byte is text. None is an escape, or a part of one.
 pub proof fn no_encoded_byte_escapes(written: [u8], charset: Charset) {
   claim unescaped(respelled(written, charset)) == in_charset(bytes_said(written), charset)
 
-  encoded_text_rules.decoding_keeps_text(written, charset)
+  encoding_proofs.decoding_keeps_text(written, charset)
 }
 
 // The lines that the parser is given.
@@ -85,7 +85,7 @@ fn lines_of(input: [u8]) -> List<List<u8>> {
 // Whether two files are both damaged, or are both sound and have the same components.
 fn have_same_outcome(a: Recovered, b: Recovered) -> ProofOnly<Bool> {
   proof if outlines(a.components) == outlines(b.components) {
-    rereading_rules.outlines_tell_files_apart(a.components, b.components)
+    round_trip_proofs.outlines_tell_files_apart(a.components, b.components)
   }
 
   proof_only(
@@ -191,10 +191,10 @@ pub fn file_reads_back(components: [Component], kinds: Table, limit: LineLimit) 
   claim succeeds and result
 
   written = contentline.write(components, limit)
-  proof rereading_rules.file_is_read(components, kinds)
-  proof rereading_rules.file_is_unchanged(components, kinds)
+  proof round_trip_proofs.file_is_read(components, kinds)
+  proof round_trip_proofs.file_is_unchanged(components, kinds)
   reread = contentline.parse(written, kinds)
-  proof rereading_rules.outlines_tell_files_apart(reread, components)
+  proof round_trip_proofs.outlines_tell_files_apart(reread, components)
   proof_only(reread == components)
 }
 
@@ -208,8 +208,8 @@ pub fn no_value_adds_a_name(
   claim succeeds and result
 
   written = contentline.write(components, limit) catch _ { return proof_only(true) }
-  proof rereading_rules.file_is_read(components, kinds)
-  proof rereading_rules.file_is_unchanged(components, kinds)
+  proof round_trip_proofs.file_is_read(components, kinds)
+  proof round_trip_proofs.file_is_unchanged(components, kinds)
   reread = contentline.parse(written, kinds)
   proof_only(names_in(outlines(reread)) == names_in(outlines(components)))
 }
@@ -227,7 +227,7 @@ pub fn recovered_file_reads_back(
   recovered = contentline.parse_lossy(input, kinds, vcard21)
   sound = recovered.components + recovered.damage.flat_map(damage => damage.salvaged)
   prove every component in sound { can_write(component) and is_all_exact(component, kinds) } by {
-    rewriting_rules.read_component_is_exact(component, input, kinds, vcard21)
+    writability_proofs.read_component_is_exact(component, input, kinds, vcard21)
   }
 
   file_reads_back(sound, kinds, limit)
@@ -245,8 +245,8 @@ pub fn decoded_file_reads_back(input: [u8], kinds: Table, limit: LineLimit) -> P
       and is_all_exact(component, kinds)
       and every token in nesting_rules.outline(component) { is_decoded(token, kinds) }
   } by {
-    rewriting_rules.read_component_is_exact(component, input, kinds, true)
-    redecoding_rules.read_component_is_decoded(component, numbered_lines(input, true), kinds)
+    writability_proofs.read_component_is_exact(component, input, kinds, true)
+    option_proofs.read_component_is_decoded(component, numbered_lines(input, true), kinds)
   }
 
   reads_back_with_option(sound, kinds, limit)
@@ -263,11 +263,11 @@ fn reads_back_with_option(sound: [Component], kinds: Table, limit: LineLimit) ->
   claim succeeds and result
 
   written = contentline.write(sound, limit)
-  proof rereading_rules.file_is_read(sound, kinds)
-  proof rereading_rules.file_is_unchanged(sound, kinds)
-  proof redecoding_rules.decoded_file_is_read_alike(written, kinds)
+  proof round_trip_proofs.file_is_read(sound, kinds)
+  proof round_trip_proofs.file_is_unchanged(sound, kinds)
+  proof option_proofs.decoded_file_is_read_alike(written, kinds)
   reread = contentline.parse(written, kinds, vcard21: true)
-  proof rereading_rules.outlines_tell_files_apart(reread, sound)
+  proof round_trip_proofs.outlines_tell_files_apart(reread, sound)
   proof_only(reread == sound)
 }
 
@@ -290,7 +290,7 @@ pub fn report_properties_read_back(
   prove every property in report.properties {
     is_writable(property) and is_exact(property, kinds)
   } by {
-    rewriting_rules.said_property_is_exact(property, input, kinds, vcard21)
+    writability_proofs.said_property_is_exact(property, input, kinds, vcard21)
   }
 
   without_option = file_reads_back([own], kinds, limit)
@@ -300,7 +300,7 @@ pub fn report_properties_read_back(
     is_decoded(:property(property_bytes(property)), kinds)
   } by {
     lines = numbered_lines(input, true)
-    redecoding_rules.said_property_is_decoded(:property(property_bytes(property)), lines, kinds)
+    option_proofs.said_property_is_decoded(:property(property_bytes(property)), lines, kinds)
   }
 
   with_option = reads_back_with_option([own], kinds, limit)
@@ -313,7 +313,7 @@ pub fn option_changes_no_ordinary_file(input: [u8], kinds: Table) -> ProofOnly<B
   proved require every line in lines_in(input) { is_ordinary(line) }
   claim result, is_read_alike(input, kinds)
 
-  proof redecoding_rules.ordinary_file_is_read_alike(input, kinds)
+  proof option_proofs.ordinary_file_is_read_alike(input, kinds)
   have_same_outcome(
     contentline.parse_lossy(input, kinds),
     contentline.parse_lossy(input, kinds, vcard21: true),

@@ -2,7 +2,8 @@
 
 import ./components { Component, Entry }
 import ./names { is_spelled_as_name }
-import ./property_rules { is_writable, written_property }
+import ./properties { Table }
+import ./property_rules { is_exact, is_writable, written_property }
 
 pub spec fn begin_line(name: [u8]) -> [u8] { "BEGIN:".bytes + name }
 pub spec fn end_line(name: [u8]) -> [u8] { "END:".bytes + name }
@@ -33,5 +34,15 @@ pub spec fn can_write_entry(entry: Entry) -> Bool {
   match entry {
     :property(property) => is_writable(property)
     :component(child) => can_write(child)
+  }
+}
+
+// Every property in it is exact, however deep.
+pub spec fn is_all_exact(component: Component, kinds: Table) -> Bool {
+  every entry in component.entries {
+    match entry {
+      :property(property) => is_exact(property, kinds)
+      :component(child) => is_all_exact(child, kinds)
+    }
   }
 }

@@ -7,7 +7,7 @@ import ./padding { has_final_equals }
 import ./problems { Problem, Reason }
 import ./properties { Property, Table }
 import ./property_rules { property_bytes }
-import ./soft_break_rules { has_soft_break, content_lines, numbered_lines }
+import ./soft_break_rules { content_lines, has_soft_break, numbered_lines }
 import ./unfolding_rules { Numbered }
 
 // A line that isn't blank, and the file's own numbers for its first and last parts. A continuation

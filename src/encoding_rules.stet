@@ -1,11 +1,14 @@
 // What quoted-printable and CHARSET mean. This is only for proofs.
 
 import ./charsets { Charset, windows_1252_char }
+import ./damage_rules { placed }
 import ./names { upper }
+import ./nesting_rules { tokens_of }
 import ./parameter_rules { ParameterBytes, has_value, is_quoted_printable_parameter }
 import ./problems { Reason }
 import ./properties { Table }
 import ./property_rules { PartsBytes, head_in, is_quoted_printable, parts_in }
+import ./soft_break_rules { content_lines, numbered_lines }
 
 // ## Quoted-printable
 
@@ -145,4 +148,44 @@ pub spec fn parts_read(line: [u8], kinds: Table, vcard21: Bool) -> PartsBytes fa
   } else {
     parts
   }
+}
+
+// ## What an encoded text says
+
+// What a quoted-printable text says, read in one pass. An encoded byte is itself, or a line break.
+pub spec fn bytes_said(written: [u8]) -> [u8] {
+  decreases written.size
+
+  first = written.first() else return []
+  if byte_in(written) is some(byte) {
+    rest = bytes_said(written[3..])
+    if byte != '\r' { return [byte] + rest }
+    return if byte_in(written[3..]) == '\n' { rest } else { ['\n'] + rest }
+  }
+
+  if not starts_with_escape(written) { return [first] + bytes_said(written[1..]) }
+  [if written[1] is 'n' | 'N' { '\n' } else { written[1] }] + bytes_said(written[2..])
+}
+
+pub spec fn in_charset(bytes: [u8], charset: Charset) -> [u8] {
+  if charset == :windows_1252 { windows_1252_text(bytes) } else { bytes }
+}
+
+// A quoted-printable value, as it's given to the code that splits and unescapes.
+pub spec fn respelled(written: [u8], charset: Charset) -> [u8] {
+  in_charset(backslash_form(written), charset)
+}
+
+// ## A file that doesn't need the option
+
+pub spec fn is_ordinary(line: [u8]) -> Bool {
+  if head_in(line) is some(head) { not has_encoding(head.parameters) }
+}
+
+// The option reads the file as the same lines, with the same numbers and meanings.
+pub spec fn is_read_alike(input: [u8], kinds: Table) -> Bool {
+  placed(numbered_lines(input, true), kinds, true)
+      == placed(numbered_lines(input, false), kinds, false)
+    and tokens_of(content_lines(input, true), kinds, true)
+      == tokens_of(content_lines(input, false), kinds, false)
 }

@@ -3,9 +3,8 @@
 
 import ./components { Component, Entry }
 import ./damage_rules {
-  Placed, blames_no_sound_component, is_in_sound_component, tokens_in, invents_nothing, is_accurate,
-  is_entry_from, is_from, is_kept_or_reported, keeps_sound_components, placed, placed_from,
-  reason_against,
+  Placed, blames_no_sound_component, invents_nothing, is_accurate, is_entry_from, is_from,
+  is_kept_or_reported, keeps_sound_components, placed, placed_from, reason_against, tokens_in,
 }
 import ./encodings
 import ./names
@@ -13,14 +12,14 @@ import ./nesting_rules {
   Token, entries_outline, is_well_formed, nested, outlines, token_of, token_of_parts, tokens_of,
 }
 import ./problems { Problem, Reason }
+import ./proofs/option_proofs
 import ./properties { Parts, Property, Table }
 import ./property_rules { parts_bytes }
-import ./redecoding_rules
-import ./soft_break_rules { joined_if, content_lines, numbered_lines }
+import ./soft_break_rules { content_lines, joined_if, numbered_lines }
 import ./soft_breaks { Position, Tracker }
 import ./unfolding
 
-part nesting_proofs
+part proofs/builder_proofs
 
 // A component that was left out, or a run of lines that are outside any component.
 pub data Damage {
@@ -166,7 +165,7 @@ fn read_file(input: [u8], kinds: Table, vcard21: Bool, take unended: Set<Int>) -
 
     spec before = builder
     spec said = token_of(line.bytes, kinds, vcard21)
-    proof redecoding_rules.soft_break_is_damage(line.bytes, kinds)
+    proof option_proofs.soft_break_is_damage(line.bytes, kinds)
     prove if said is some(token) {
       source.get(seen.size) == tracker.position_of(line).placed(token)
     }

@@ -3,6 +3,7 @@
 import ./components { Component, Entry }
 import ./encoding_rules { parts_read }
 import ./names { is_spelled_as_name, upper }
+import ./parameter_rules { ParameterBytes }
 import ./problems { Reason }
 import ./properties { Table }
 import ./property_rules { PartsBytes, PropertyBytes, decoded, property_bytes }
@@ -135,3 +136,22 @@ pub proof fn component_stays_open(tokens: [Token], count: Int) {
   start_is_nested(tokens[..tokens.size - 1], count)
   start_is_nested(tokens, count + 1)
 }
+
+// A token with its names, and none of its values.
+pub spec fn without_values(token: Token) -> Token {
+  opaque
+
+  claim token is :property(_) or result == token
+
+  :property(property) = token else return token
+  parameters =
+    property.parameters.map(parameter => ParameterBytes { name: parameter.name, values: [] })
+  :property(PropertyBytes {
+    group: property.group,
+    name: property.name,
+    parameters,
+    value: :raw([]),
+  })
+}
+
+pub spec fn names_in(tokens: [Token]) -> List<Token> { tokens.map(token => without_values(token)) }

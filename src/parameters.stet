@@ -1,13 +1,12 @@
 // The parameters between a property's name and its colon.
 
-import ./encoding_rules
 import ./folding { is_one_line }
 import ./names { is_spelled_as_name }
 import ./padding
 import ./parameter_rules {
-  ParameterBytes, decoded_value_at, has_value, parameter_at, parameter_bytes, parameters_at,
-  encoding_without_quotes, value_at, values_at, without_carets, parameters_bytes, with_carets,
-  written_parameter, written_values,
+  ParameterBytes, decoded_value_at, encoding_without_quotes, has_value, parameter_at,
+  parameter_bytes, parameters_at, parameters_bytes, value_at, values_at, with_carets,
+  without_carets, written_parameter, written_values,
 }
 import ./problems { Reason, Unwritable }
 

@@ -1,14 +1,14 @@
 // A property, which is one unfolded line.
 
 import ./folding { stands_alone }
-import ./names { is_spelled_as_name }
+import ./names
 import ./padding { ends_with_equals, has_final_equals }
+import ./parameter_rules { parameters_bytes, written_parameters }
 import ./parameters { Parameter }
 import ./problems { Reason, Unwritable }
-import ./parameter_rules { parameters_bytes, written_parameters }
 import ./property_rules {
-  decoded, head_bytes, head_in, head_in_text, property_bytes, is_quoted_printable, is_writable,
-  name_part, parts_bytes, parts_in, written_property,
+  decoded, head_bytes, head_in, head_in_text, is_quoted_printable, is_writable, name_part,
+  parts_bytes, parts_in, property_bytes, written_property,
 }
 import ./values { Kind, Value }
 

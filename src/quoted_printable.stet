@@ -1,7 +1,7 @@
 // Rewrites a quoted-printable value with backslash escapes, so that it can be split and unescaped
 // as any other is. This works on bytes, since the character set applies to what's decoded.
 
-import ./encoding_rules { byte_in, backslash_form }
+import ./encoding_rules { backslash_form, byte_in }
 import ./escaping
 
 const starts_code = ascii_set("=\\")

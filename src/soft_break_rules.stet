@@ -1,6 +1,5 @@
 // What joining soft breaks means. This is only for proofs.
 
-import ./names
 import ./padding { has_final_equals }
 import ./parameter_rules {
   ParameterBytes, decoded_value_at, is_named_encoding, parameter_at, parameters_at, values_at,

@@ -2,7 +2,7 @@
 
 import ./escaping
 import ./escaping_rules {
-  bytes_of, escaped_items, fields_in, items_in, joined, one_more_part, written_fields, written_list,
+  bytes_of, escaped_items, fields_in, items_in, one_more_part, written_fields, written_list,
   written_lists,
 }
 import ./folding { is_one_line }

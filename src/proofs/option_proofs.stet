@@ -1,15 +1,15 @@
 // Why the option has nothing to do in an ordinary file, or in one that's written from what it read.
 // This is only for proofs.
 
-import ./components { Component }
-import ./damage_rules { Placed, is_from, placed, says }
-import ./encoding_rules { converted, has_encoding, is_encoded }
-import ./nesting_rules { Token, outline, token_of, tokens_of }
-import ./padding { ending_of_both, has_final_equals }
-import ./properties { Table }
-import ./property_rules { PartsBytes, head_in, parts_in }
-import ./soft_break_rules { has_soft_break, joined, content_lines, numbered_lines }
-import ./unfolding_rules { Numbered, lines_in, numbered }
+import ../components { Component }
+import ../damage_rules { is_from, placed, says }
+import ../encoding_rules { converted, is_encoded, is_ordinary, is_read_alike }
+import ../nesting_rules { Token, outline, token_of, tokens_of }
+import ../padding { ending_of_both, has_final_equals }
+import ../properties { Table }
+import ../property_rules { PartsBytes, head_in, parts_in }
+import ../soft_break_rules { has_soft_break, joined }
+import ../unfolding_rules { Numbered, lines_in, numbered }
 
 spec fn without_mark(line: [u8]) -> [u8] { line.strip_prefix("\u{feff}") else line }
 
@@ -24,14 +24,6 @@ proof fn lines_are_left_alone(lines: [Numbered], kinds: Table) {
   claim joined(lines) == lines, placed(lines, kinds, true) == placed(lines, kinds, false)
 
   if lines.size > 0 { lines_are_left_alone(lines[1..], kinds) }
-}
-
-// The option reads the file as the same lines, with the same numbers and meanings.
-pub spec fn is_read_alike(input: [u8], kinds: Table) -> Bool {
-  placed(numbered_lines(input, true), kinds, true)
-      == placed(numbered_lines(input, false), kinds, false)
-    and tokens_of(content_lines(input, true), kinds, true)
-      == tokens_of(content_lines(input, false), kinds, false)
 }
 
 proof fn file_is_left_alone(input: [u8], kinds: Table) {
@@ -76,10 +68,6 @@ pub proof fn soft_break_is_damage(line: [u8], kinds: Table) {
 }
 
 // ## A file with no quoted-printable and no CHARSET
-
-pub spec fn is_ordinary(line: [u8]) -> Bool {
-  if head_in(line) is some(head) { not has_encoding(head.parameters) }
-}
 
 proof fn ordinary_line_is_left_alone(line: [u8], kinds: Table) {
   require is_ordinary(line)

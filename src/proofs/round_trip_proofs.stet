@@ -1,18 +1,17 @@
 // Why a whole file reads back as it was written. This is only for proofs.
 
-import ./component_rules {
+import ../component_rules {
   begin_line, can_write, can_write_entry, component_lines, end_line, entry_lines, file_lines,
+  is_all_exact,
 }
-import ./components { Component, Entry }
-import ./names { is_spelled_as_name, upper }
-import ./nesting_rules {
-  Nesting, Token, entries_outline, is_well_formed, nested, outline, outlines, token_of, tokens_of,
+import ../components { Component, Entry }
+import ../names { is_spelled_as_name, upper }
+import ../nesting_rules {
+  Nesting, Token, entries_outline, names_in, nested, outlines, token_of, tokens_of, without_values,
 }
-import ./parameter_rules { ParameterBytes }
-import ./properties { Property, Table }
-import ./property_rules {
-  PartsBytes, PropertyBytes, decoded, is_exact, is_writable, parts_in, reread_parts,
-  written_property,
+import ../properties { Property, Table }
+import ../property_rules {
+  PartsBytes, decoded, is_exact, is_writable, parts_in, reread_parts, written_property,
 }
 
 // What the lines that are written for some entries say, whatever their values are.
@@ -136,35 +135,6 @@ pub proof fn file_is_read(components: [Component], kinds: Table) {
 }
 
 // ## They say what the components did
-
-// A token with its names, and none of its values.
-pub spec fn without_values(token: Token) -> Token {
-  opaque
-
-  claim token is :property(_) or result == token
-
-  :property(property) = token else return token
-  parameters =
-    property.parameters.map(parameter => ParameterBytes { name: parameter.name, values: [] })
-  :property(PropertyBytes {
-    group: property.group,
-    name: property.name,
-    parameters,
-    value: :raw([]),
-  })
-}
-
-pub spec fn names_in(tokens: [Token]) -> List<Token> { tokens.map(token => without_values(token)) }
-
-// Every property in it is exact, however deep.
-pub spec fn is_all_exact(component: Component, kinds: Table) -> Bool {
-  every entry in component.entries {
-    match entry {
-      :property(property) => is_exact(property, kinds)
-      :component(child) => is_all_exact(child, kinds)
-    }
-  }
-}
 
 proof fn names_are_unchanged(property: Property, kinds: Table) {
   claim without_values(:property(decoded(reread_parts(property), kinds)))

@@ -1,31 +1,26 @@
 // Why whatever was read can be written, and has nothing that would read back differently. This is
 // only for proofs.
 
-import ./component_rules { can_write }
-import ./components { Component }
-import ./damage_rules { is_from, placed, says }
-import ./encoding_rules { parts_read }
-import ./escaping_rules {
+import ../component_rules { can_write, is_all_exact }
+import ../components { Component }
+import ../damage_rules { is_from, placed, says }
+import ../encoding_rules { parts_read }
+import ../escaping_rules {
   bytes_of, escaped, escaped_items, fields_in, is_exact_list, items_in, joined, parts_of, unescaped,
   written_fields, written_list, written_lists,
 }
-import ./names { is_spelled_as_name, upper }
-import ./nesting_rules { Token, token_of }
-import ./padding { ending_of_both, has_final_equals, is_padding }
-import ./parameter_rules {
+import ../folding { is_one_line }
+import ../names { is_spelled_as_name }
+import ../nesting_rules { Token, token_of }
+import ../padding { ending_of_both, has_final_equals, is_padding }
+import ../parameter_rules {
   ParameterBytes, decoded_value_at, is_named_encoding, parameter_at, parameters_at, value_at,
   values_at, without_carets,
 }
-import ./properties { Property, Table }
-import ./property_rules {
-  PartsBytes, decoded, decoded_value, escaped_value, is_exact, is_writable, parts_in,
-  property_bytes, value_bytes,
-}
-import ./rereading_rules { is_all_exact }
-import ./soft_break_rules
-import ./unfolding_rules
-import ./values { Kind, Value }
-import ./folding { is_one_line }
+import ../properties { Property, Table }
+import ../property_rules { PartsBytes, decoded, is_exact, is_writable, parts_in, property_bytes }
+import ../soft_break_rules
+import ../unfolding_rules
 
 // `write` refuses some values that end with =, so rewriting mustn't make one.
 proof fn unescaping_adds_nothing(written: [u8]) {

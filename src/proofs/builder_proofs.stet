@@ -1,11 +1,11 @@
 // The Builder's state in the terms of nesting_rules.stet. This is only for proofs.
 part of nesting
 
-import ./damage_rules {
+import ../damage_rules {
   are_between, are_real, begins_at, contains, covers, ends_line, is_among, is_ascending,
-  is_said_between, is_salvaged, names_line,
+  is_in_sound_component, is_said_between, is_salvaged, names_line,
 }
-import ./nesting_rules { Frame, Nesting, is_one_component }
+import ../nesting_rules { Frame, Nesting, is_one_component }
 
 spec fn frame_of(open: Open) -> Frame {
   Frame {

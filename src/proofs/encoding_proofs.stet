@@ -1,30 +1,12 @@
 // Why encoded text is only ever text, though it's decoded before a value is split and unescaped.
 // This is only for proofs.
 
-import ./charsets { Charset, windows_1252_char }
-import ./encoding_rules {
-  byte_in, starts_with_escape, unit_size, backslash_form, unit_backslash_form, windows_1252_text,
+import ../charsets { Charset, windows_1252_char }
+import ../encoding_rules {
+  backslash_form, bytes_said, in_charset, respelled, starts_with_escape, unit_backslash_form,
+  unit_size, windows_1252_text,
 }
-import ./escaping_rules { part_size, parts_of, unescaped }
-
-// What a quoted-printable text says, read in one pass. An encoded byte is itself, or a line break.
-pub spec fn bytes_said(written: [u8]) -> [u8] {
-  decreases written.size
-
-  first = written.first() else return []
-  if byte_in(written) is some(byte) {
-    rest = bytes_said(written[3..])
-    if byte != '\r' { return [byte] + rest }
-    return if byte_in(written[3..]) == '\n' { rest } else { ['\n'] + rest }
-  }
-
-  if not starts_with_escape(written) { return [first] + bytes_said(written[1..]) }
-  [if written[1] is 'n' | 'N' { '\n' } else { written[1] }] + bytes_said(written[2..])
-}
-
-pub spec fn in_charset(bytes: [u8], charset: Charset) -> [u8] {
-  if charset == :windows_1252 { windows_1252_text(bytes) } else { bytes }
-}
+import ../escaping_rules { part_size, parts_of, unescaped }
 
 // ## Quoted-printable
 
@@ -179,11 +161,6 @@ proof fn windows_1252_keeps_parts(bytes: [u8], separator: u8) {
 }
 
 // ## Both together
-
-// A quoted-printable value, as it's given to the code that splits and unescapes.
-pub spec fn respelled(written: [u8], charset: Charset) -> [u8] {
-  in_charset(backslash_form(written), charset)
-}
 
 pub proof fn decoding_keeps_text(written: [u8], charset: Charset) {
   claim unescaped(respelled(written, charset)) == in_charset(bytes_said(written), charset)
