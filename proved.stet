@@ -11,6 +11,8 @@ import ./src/problems { Reason, Unwritable }
 import ./src/proofs/encoding_proofs
 import ./src/proofs/option_proofs { is_decoded }
 import ./src/proofs/round_trip_proofs
+import ./src/proofs/soft_break_proofs
+import ./src/proofs/unfolding_proofs
 import ./src/proofs/writability_proofs
 import ./src/properties { Property, Table }
 import ./src/property_rules { is_exact, is_writable, property_bytes }
@@ -71,7 +73,7 @@ pub proof fn no_encoded_byte_escapes(written: [u8], charset: Charset) {
 fn lines_of(input: [u8]) -> List<List<u8>> {
   claim result == lines_in(input)
 
-  proof unfolding_rules.numbering_keeps_lines(input, 0)
+  proof unfolding_proofs.numbering_keeps_lines(input, 0)
   var found = List<List<u8>>(), lines = unfolding.lines(input)
   while lines.next() is some(line) {
     invariant found + lines.remaining().map(each => each.bytes) == lines_in(input)
@@ -102,7 +104,7 @@ pub fn fold_does_no_harm(before: [u8], fold: [u8], after: [u8]) -> Bool {
   proved require ends_inside_line(before), is_fold(fold)
   claim result
 
-  proof unfolding_rules.fold_is_removed(before, fold, after)
+  proof unfolding_proofs.fold_is_removed(before, fold, after)
   lines_of(concat([before, fold, after])) == lines_of(concat([before, after]))
 }
 
@@ -119,7 +121,7 @@ pub fn fold_changes_no_component(
   proved require folded == plain[..at] + fold + plain[at..]
   claim result
 
-  proof soft_break_rules.fold_changes_no_line(plain[..at], fold, plain[at..], vcard21)
+  proof soft_break_proofs.fold_changes_no_line(plain[..at], fold, plain[at..], vcard21)
   have_same_outcome(
     contentline.parse_lossy(plain, kinds, vcard21),
     contentline.parse_lossy(folded, kinds, vcard21),
@@ -132,7 +134,7 @@ pub fn empty_line_does_no_harm(before: [u8], empty: [u8], after: [u8]) -> Bool {
   proved require is_whole_lines(before), is_empty_line(empty)
   claim result
 
-  proof unfolding_rules.empty_line_is_removed(before, empty, after)
+  proof unfolding_proofs.empty_line_is_removed(before, empty, after)
   lines_of(concat([before, empty, after])) == lines_of(concat([before, after]))
 }
 
@@ -149,7 +151,7 @@ pub fn empty_line_changes_no_component(
   proved require spaced == dense[..at] + empty + dense[at..]
   claim result
 
-  proof unfolding_rules.empty_line_is_removed(dense[..at], empty, dense[at..])
+  proof unfolding_proofs.empty_line_is_removed(dense[..at], empty, dense[at..])
   have_same_outcome(contentline.parse_lossy(dense, kinds), contentline.parse_lossy(spaced, kinds))
 }
 
@@ -164,8 +166,8 @@ pub proof fn lines_have_their_own_numbers(before: [u8], after: [u8]) {
   claim lines[position].bytes == lines_in(after)[0]
   claim lines[position].first == before.count(byte => byte == '\n') + 1
 
-  unfolding_rules.numbering_keeps_lines(before + after, 0)
-  unfolding_rules.numbering_goes_on(before, after, 0)
+  unfolding_proofs.numbering_keeps_lines(before + after, 0)
+  unfolding_proofs.numbering_goes_on(before, after, 0)
 }
 
 // A property's line is read with the same group, name, parameters and value.

@@ -5,6 +5,8 @@ import ./nesting { Damage, Recovered }
 import ./nesting_rules { Token, is_one_component, outline, token_of, tokens_of }
 import ./padding { has_final_equals }
 import ./problems { Problem, Reason }
+import ./proofs/soft_break_proofs
+import ./proofs/unfolding_proofs
 import ./properties { Property, Table }
 import ./property_rules { property_bytes }
 import ./soft_break_rules { content_lines, has_soft_break, numbered_lines }
@@ -195,7 +197,7 @@ proof fn placing_keeps_order(
 ) {
   spec file = placed_from(lines, kinds, vcard21, is_continuation)
 
-  require soft_break_rules.come_after(lines, last)
+  require soft_break_proofs.come_after(lines, last)
   decreases lines.size
 
   claim is_ascending(file), every line in file { line.first > last }
@@ -209,8 +211,8 @@ proof fn placing_keeps_order(
 pub proof fn numbers_ascend(input: [u8], kinds: Table, vcard21: Bool) {
   claim is_ascending(placed(numbered_lines(input, vcard21), kinds, vcard21))
 
-  soft_break_rules.numbering_keeps_order(input, 0)
-  soft_break_rules.joining_keeps_order(unfolding_rules.numbered(input, 0), 0)
+  soft_break_proofs.numbering_keeps_order(input, 0)
+  soft_break_proofs.joining_keeps_order(unfolding_rules.numbered(input, 0), 0)
   placing_keeps_order(numbered_lines(input, vcard21), 0, kinds, vcard21, false)
 }
 
@@ -234,7 +236,7 @@ pub proof fn numbers_change_no_token(input: [u8], kinds: Table, vcard21: Bool) {
   claim tokens_in(placed(numbered_lines(input, vcard21), kinds, vcard21))
     == tokens_of(content_lines(input, vcard21), kinds, vcard21)
 
-  unfolding_rules.numbering_keeps_lines(input, 0)
+  unfolding_proofs.numbering_keeps_lines(input, 0)
   placing_keeps_tokens(numbered_lines(input, vcard21), kinds, vcard21, false)
 }
 

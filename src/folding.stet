@@ -1,5 +1,6 @@
 // Folds long lines, so that none is over the byte limit.
 
+import ./proofs/unfolding_proofs
 import ./unfolding_rules { gap, is_empty_line, lines_in, next_start, unfolded }
 
 // The most bytes that a written line may have, without its line break. A folded part needs room
@@ -120,7 +121,7 @@ proof fn piece_starts_line(text: [u8], piece: [u8]) {
   piece_unfolds_to_itself(piece)
   if text.size > 0 {
     prove gap(piece + ['\r', '\n']) == 0
-    unfolding_rules.next_start_moves(text, piece + ['\r', '\n'])
+    unfolding_proofs.next_start_moves(text, piece + ['\r', '\n'])
     next = next_start(text)
     piece_starts_line(
       text[if text.get(next) is some(' ' | '\t') { next + 1 } else { next }..],
@@ -139,7 +140,7 @@ proof fn piece_extends_line(text: [u8], piece: [u8]) {
 
   piece_unfolds_to_itself(piece)
   prove gap([' '] + piece + ['\r', '\n']) == 0
-  unfolding_rules.next_start_moves(text, [' '] + piece + ['\r', '\n'])
+  unfolding_proofs.next_start_moves(text, [' '] + piece + ['\r', '\n'])
   next = next_start(text)
   if next < text.size {
     piece_extends_line(text[if text[next] is ' ' | '\t' { next + 1 } else { next }..], piece)

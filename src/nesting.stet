@@ -12,7 +12,7 @@ import ./nesting_rules {
   Token, entries_outline, is_well_formed, nested, outlines, token_of, token_of_parts, tokens_of,
 }
 import ./problems { Problem, Reason }
-import ./proofs/option_proofs
+import ./proofs/soft_break_proofs
 import ./properties { Parts, Property, Table }
 import ./property_rules { parts_bytes }
 import ./soft_break_rules { content_lines, joined_if, numbered_lines }
@@ -165,7 +165,7 @@ fn read_file(input: [u8], kinds: Table, vcard21: Bool, take unended: Set<Int>) -
 
     spec before = builder
     spec said = token_of(line.bytes, kinds, vcard21)
-    proof option_proofs.soft_break_is_damage(line.bytes, kinds)
+    proof soft_break_proofs.soft_break_is_damage(line.bytes, kinds)
     prove if said is some(token) {
       source.get(seen.size) == tracker.position_of(line).placed(token)
     }

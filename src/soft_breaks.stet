@@ -6,6 +6,7 @@ import ./damage_rules { Placed }
 import ./nesting_rules { Token }
 import ./padding { ends_with_equals, has_final_equals }
 import ./parameters
+import ./proofs/soft_break_proofs
 import ./properties
 import ./soft_break_rules { continued, has_soft_break, joined, joined_if }
 import ./unfolding { Line, Lines }
@@ -77,7 +78,7 @@ pub fn ends_with_soft_break(line: [u8]) -> Bool {
   // read twice.
   at = line.find_in_or_end(colon_or_clue)
   if line.get(at) == ':' {
-    proof soft_break_rules.plain_head_has_no_soft_break(line, at)
+    proof soft_break_proofs.plain_head_has_no_soft_break(line, at)
     return false
   }
 

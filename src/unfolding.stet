@@ -1,5 +1,6 @@
 // Rejoins folded lines. This works on bytes, since a fold may fall inside a character.
 
+import ./proofs/unfolding_proofs
 import ./unfolding_rules { Numbered, count_breaks, gap, line_end, prefixed }
 
 // A line with its folds removed, and the lines of the input that it came from, counted from 1.
@@ -13,7 +14,7 @@ pub type Lines { rest: [u8], pub readonly lines_before: Size = 0 }
 pub fn lines(input: [u8]) -> Lines {
   claim result.remaining() == unfolding_rules.numbered(input, 0)
 
-  proof unfolding_rules.numbering_skips_gap(input, 0)
+  proof unfolding_proofs.numbering_skips_gap(input, 0)
   (lines_before, rest) = skip_empty_lines(input)
   Lines { rest, lines_before }
 }
@@ -48,7 +49,7 @@ pub Lines is Iterator {
       invariant @lines_before == old @lines_before + count_breaks(input[..at])
       invariant prefixed(bytes, unfolding_rules.unfolded(@rest)) == unfolding_rules.unfolded(input)
 
-      proof unfolding_rules.breaks_add_up(input, at)
+      proof unfolding_proofs.breaks_add_up(input, at)
       (piece, after) = @rest.cut('\n')
 
       // A file that was converted to CR LF twice has two CRs before each LF.
@@ -56,7 +57,7 @@ pub Lines is Iterator {
       last = @lines_before + 1
 
       // In a file that came out double-spaced, there's an empty line inside each fold.
-      proof unfolding_rules.numbering_skips_gap(after else [], last)
+      proof unfolding_proofs.numbering_skips_gap(after else [], last)
       (skipped, rest) = skip_empty_lines(after else [])
       @rest = rest
       @lines_before = last + skipped

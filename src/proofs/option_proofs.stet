@@ -5,13 +5,14 @@ import ../components { Component }
 import ../damage_rules { is_from, placed, says }
 import ../encoding_rules { converted, is_encoded, is_ordinary, is_read_alike }
 import ../nesting_rules { Token, outline, token_of, tokens_of }
-import ../padding { ending_of_both, has_final_equals }
 import ../properties { Table }
 import ../property_rules { PartsBytes, head_in, parts_in }
 import ../soft_break_rules { has_soft_break, joined }
 import ../unfolding_rules { Numbered, lines_in, numbered }
-
-spec fn without_mark(line: [u8]) -> [u8] { line.strip_prefix("\u{feff}") else line }
+import ./soft_break_proofs {
+  head_has_same_parameters, mark_changes_no_parameter, soft_break_is_damage, without_mark,
+}
+import ./unfolding_proofs
 
 // The line isn't continued, and says the same with the option as without.
 spec fn is_left_alone(line: [u8], kinds: Table) -> Bool {
@@ -30,41 +31,9 @@ proof fn file_is_left_alone(input: [u8], kinds: Table) {
   require every line in lines_in(input) { is_left_alone(line, kinds) }
   claim is_read_alike(input, kinds)
 
-  unfolding_rules.numbering_keeps_lines(input, 0)
+  unfolding_proofs.numbering_keeps_lines(input, 0)
   lines_are_left_alone(numbered(input, 0), kinds)
   damage_rules.numbers_change_no_token(input, kinds, true)
-}
-
-proof fn head_has_same_parameters(line: [u8]) {
-  claim if parts_in(line) returns parts {
-    head_in(line) is some(head) and head.parameters == parts.parameters and not has_soft_break(line)
-  }
-}
-
-proof fn mark_changes_no_parameter(line: [u8]) {
-  claim head_in(without_mark(line))?.parameters == head_in(line)?.parameters
-
-  bytes = without_mark(line)
-  if bytes.size < line.size {
-    text = property_rules.legible(line)
-    rest = property_rules.legible(bytes)
-    prove is_utf8(line) == is_utf8(bytes)
-    size = rest.find_where(byte => byte is ';' | ':') else rest.size
-    prove (text.find_where(byte => byte is ';' | ':') else text.size) == 3 + size
-  }
-}
-
-// Without the option, a value's first soft break damages its component, and no line that passes one
-// on is blank, or leaves that component.
-pub proof fn soft_break_is_damage(line: [u8], kinds: Table) {
-  spec token = token_of(line, kinds, false)
-  claim if has_soft_break(line) { has_final_equals(line) and token is some(:unreadable(_)) }
-  claim if has_final_equals(line) { token is some(:property(_) | :unreadable(_)) }
-
-  mark_changes_no_parameter(line)
-  head_has_same_parameters(without_mark(line))
-  ending_of_both("\u{feff}", without_mark(line))
-  property_rules.value_ends_line(without_mark(line))
 }
 
 // ## A file with no quoted-printable and no CHARSET

@@ -21,6 +21,8 @@ import ../properties { Property, Table }
 import ../property_rules { PartsBytes, decoded, is_exact, is_writable, parts_in, property_bytes }
 import ../soft_break_rules
 import ../unfolding_rules
+import ./soft_break_proofs
+import ./unfolding_proofs
 
 // `write` refuses some values that end with =, so rewriting mustn't make one.
 proof fn unescaping_adds_nothing(written: [u8]) {
@@ -256,8 +258,8 @@ proof fn read_lines_have_no_lf(input: [u8], vcard21: Bool) {
   claim every line in soft_break_rules.numbered_lines(input, vcard21) { not line.bytes.has('\n') }
 
   unfolded_lines_have_no_lf(input[unfolding_rules.gap(input)..])
-  unfolding_rules.numbering_keeps_lines(input, 0)
-  soft_break_rules.joining_adds_no_lf(unfolding_rules.numbered(input, 0))
+  unfolding_proofs.numbering_keeps_lines(input, 0)
+  soft_break_proofs.joining_adds_no_lf(unfolding_rules.numbered(input, 0))
 }
 
 pub proof fn said_property_is_exact(property: Property, input: [u8], kinds: Table, vcard21: Bool) {
