@@ -9,7 +9,9 @@ import ./src/names { is_spelled_as_name }
 import ./src/nesting_rules { names_in, outlines }
 import ./src/problems { Reason, Unwritable }
 import ./src/proofs/encoding_proofs
+import ./src/proofs/escaping_proofs
 import ./src/proofs/option_proofs { is_decoded }
+import ./src/proofs/property_proofs
 import ./src/proofs/round_trip_proofs
 import ./src/proofs/soft_break_proofs
 import ./src/proofs/unfolding_proofs
@@ -34,21 +36,21 @@ pub proof fn text_reads_back(text: Text) {
   require not text.has('\r')
   claim rewritten(:text(text), :text) == :text(text)
 
-  escaping_rules.unescaping_undoes_escaping(text)
+  escaping_proofs.unescaping_undoes_escaping(text)
 }
 
 pub proof fn list_reads_back(items: List<Text>) {
   require is_exact_list(items)
   claim rewritten(:list(items), :list) == :list(items)
 
-  escaping_rules.list_reads_back(items)
+  escaping_proofs.list_reads_back(items)
 }
 
 pub proof fn fields_read_back(fields: List<List<Text>>) {
   require fields.size > 0, every field in fields { is_exact_list(field) }
   claim rewritten(:fields(fields), :fields) == :fields(fields)
 
-  escaping_rules.fields_read_back(fields)
+  escaping_proofs.fields_read_back(fields)
 }
 
 // A quoted-printable value is split just where its plain separators are, whatever is encoded in it.
@@ -176,10 +178,10 @@ pub fn property_reads_back(property: Property, kinds: Table) -> Bool fails Unwri
   claim succeeds and result
 
   line = properties.encode(property)
-  proof property_rules.line_reads_back(property)
-  proof property_rules.exact_property_reads_back(property, kinds)
+  proof property_proofs.line_reads_back(property)
+  proof property_proofs.exact_property_reads_back(property, kinds)
   reread = properties.decode(properties.split_line(line), kinds)
-  proof property_rules.bytes_tell_properties_apart(reread, property)
+  proof property_proofs.bytes_tell_properties_apart(reread, property)
   reread == property
 }
 

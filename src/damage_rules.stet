@@ -2,14 +2,12 @@
 
 import ./components { Component, Entry }
 import ./nesting { Damage, Recovered }
-import ./nesting_rules { Token, is_one_component, outline, token_of, tokens_of }
+import ./nesting_rules { Token, is_one_component, outline, token_of }
 import ./padding { has_final_equals }
 import ./problems { Problem, Reason }
-import ./proofs/soft_break_proofs
-import ./proofs/unfolding_proofs
 import ./properties { Property, Table }
 import ./property_rules { property_bytes }
-import ./soft_break_rules { content_lines, has_soft_break, numbered_lines }
+import ./soft_break_rules { has_soft_break }
 import ./unfolding_rules { Numbered }
 
 // A line that isn't blank, and the file's own numbers for its first and last parts. A continuation
@@ -178,66 +176,6 @@ pub spec fn blames_no_sound_component(damage: [Damage], file: [Placed]) -> Bool 
   every each in damage {
     each.name is none or not is_in_sound_component(each.first_line, file)
   }
-}
-
-pub spec fn is_ascending(file: [Placed]) -> Bool {
-  opaque
-
-  every later in 0..file.size {
-    every earlier in 0..later { file[earlier].first < file[later].first }
-  }
-}
-
-proof fn placing_keeps_order(
-  lines: [Numbered],
-  last: Int,
-  kinds: Table,
-  vcard21: Bool,
-  is_continuation: Bool,
-) {
-  spec file = placed_from(lines, kinds, vcard21, is_continuation)
-
-  require soft_break_proofs.come_after(lines, last)
-  decreases lines.size
-
-  claim is_ascending(file), every line in file { line.first > last }
-
-  if lines.size > 0 {
-    placing_keeps_order(lines[1..], lines[0].last, kinds, vcard21, false)
-    placing_keeps_order(lines[1..], lines[0].last, kinds, vcard21, true)
-  }
-}
-
-pub proof fn numbers_ascend(input: [u8], kinds: Table, vcard21: Bool) {
-  claim is_ascending(placed(numbered_lines(input, vcard21), kinds, vcard21))
-
-  soft_break_proofs.numbering_keeps_order(input, 0)
-  soft_break_proofs.joining_keeps_order(unfolding_rules.numbered(input, 0), 0)
-  placing_keeps_order(numbered_lines(input, vcard21), 0, kinds, vcard21, false)
-}
-
-proof fn placing_keeps_tokens(
-  lines: [Numbered],
-  kinds: Table,
-  vcard21: Bool,
-  is_continuation: Bool,
-) {
-  decreases lines.size
-  claim tokens_in(placed_from(lines, kinds, vcard21, is_continuation))
-    == tokens_of(lines.map(line => line.bytes), kinds, vcard21)
-
-  if lines.size > 0 {
-    placing_keeps_tokens(lines[1..], kinds, vcard21, false)
-    placing_keeps_tokens(lines[1..], kinds, vcard21, true)
-  }
-}
-
-pub proof fn numbers_change_no_token(input: [u8], kinds: Table, vcard21: Bool) {
-  claim tokens_in(placed(numbered_lines(input, vcard21), kinds, vcard21))
-    == tokens_of(content_lines(input, vcard21), kinds, vcard21)
-
-  unfolding_proofs.numbering_keeps_lines(input, 0)
-  placing_keeps_tokens(numbered_lines(input, vcard21), kinds, vcard21, false)
 }
 
 pub spec fn says(file: [Placed], token: Token) -> Bool {

@@ -12,6 +12,8 @@ import ./nesting_rules {
   Token, entries_outline, is_well_formed, nested, outlines, token_of, token_of_parts, tokens_of,
 }
 import ./problems { Problem, Reason }
+import ./proofs/damage_proofs
+import ./proofs/nesting_proofs
 import ./proofs/soft_break_proofs
 import ./properties { Parts, Property, Table }
 import ./property_rules { parts_bytes }
@@ -146,8 +148,8 @@ fn read_file(input: [u8], kinds: Table, vcard21: Bool, take unended: Set<Int>) -
   var builder = Builder { open: [file], unended, source: proof_only(source) }
   spec var seen = List<Token>()
   spec var done = List<Placed>()
-  proof damage_rules.numbers_ascend(input, kinds, vcard21)
-  proof damage_rules.numbers_change_no_token(input, kinds, vcard21)
+  proof damage_proofs.numbers_ascend(input, kinds, vcard21)
+  proof damage_proofs.numbers_change_no_token(input, kinds, vcard21)
   var lines = unfolding.lines(input), tracker = Tracker(vcard21)
   while soft_breaks.next_line(edit lines, vcard21) is some(line) {
     spec rest = joined_if(vcard21, lines.remaining())
@@ -186,7 +188,7 @@ fn read_file(input: [u8], kinds: Table, vcard21: Bool, take unended: Set<Int>) -
     spec seen += if said is some(token) { [token] } else { [] }
   }
 
-  proof nesting_rules.nesting_keeps_tokens(tokens)
+  proof nesting_proofs.nesting_keeps_tokens(tokens)
   builder.finish()
 }
 

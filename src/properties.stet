@@ -6,6 +6,7 @@ import ./padding { ends_with_equals, has_final_equals }
 import ./parameter_rules { parameters_bytes, written_parameters }
 import ./parameters { Parameter }
 import ./problems { Reason, Unwritable }
+import ./proofs/property_proofs
 import ./property_rules {
   decoded, head_bytes, head_in, head_in_text, is_quoted_printable, is_writable, name_part,
   parts_bytes, parts_in, property_bytes, written_property,
@@ -168,7 +169,7 @@ pub fn encode(property: Property) -> Text fails Unwritable {
     else => values.add_value(edit line, property.value)
   }
 
-  proof property_rules.written_value_ends_line(property)
+  proof property_proofs.written_value_ends_line(property)
   if ends_with_soft_break(line, property.parameters) { fail :soft_break(property.name) }
   line
 }

@@ -2,10 +2,10 @@
 
 import ./escaping
 import ./escaping_rules {
-  bytes_of, escaped_items, fields_in, items_in, one_more_part, written_fields, written_list,
-  written_lists,
+  bytes_of, escaped_items, fields_in, items_in, written_fields, written_list, written_lists,
 }
 import ./folding { is_one_line }
+import ./proofs/escaping_proofs { one_more_part }
 
 // How a value is read.
 pub type Kind = text | list | fields | raw

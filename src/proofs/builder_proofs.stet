@@ -2,10 +2,11 @@
 part of nesting
 
 import ../damage_rules {
-  are_between, are_real, begins_at, contains, covers, ends_line, is_among, is_ascending,
-  is_in_sound_component, is_said_between, is_salvaged, names_line,
+  are_between, are_real, begins_at, contains, covers, ends_line, is_among, is_in_sound_component,
+  is_said_between, is_salvaged, names_line,
 }
 import ../nesting_rules { Frame, Nesting, is_one_component }
+import ./damage_proofs { is_ascending }
 
 spec fn frame_of(open: Open) -> Frame {
   Frame {
@@ -358,8 +359,8 @@ proof fn run_is_not_stopped(builder: Builder, start: Int, end: Int, count: Int) 
   claim builder.nesting().after(builder.source[count].token) is not none
 
   tokens = tokens_in(builder.source)
-  nesting_rules.component_stays_open(tokens[start..end], count - start)
-  nesting_rules.nesting_keeps_tokens(tokens[start..count])
+  nesting_proofs.component_stays_open(tokens[start..end], count - start)
+  nesting_proofs.nesting_keeps_tokens(tokens[start..count])
 
   // The innermost component began in this run, and `unended` has no such line.
   prove is_in_sound_component(builder.open[builder.open.size - 1].first_line, builder.source)
@@ -371,7 +372,7 @@ proof fn run_begins(before: Builder, after: Builder, start: Int, end: Int) {
   claim after.follows_run(start, end, start + 1)
 
   tokens = tokens_in(before.source)
-  nesting_rules.component_stays_open(tokens[start..end], 1)
+  nesting_proofs.component_stays_open(tokens[start..end], 1)
 }
 
 proof fn tokens_go_on(before: Builder, after: Builder, run: [Token], token: Token) {
@@ -380,7 +381,7 @@ proof fn tokens_go_on(before: Builder, after: Builder, run: [Token], token: Toke
   claim is_under_way(after.nesting(), run + [token])
   claim if is_one_component(run + [token]) { after.holds(run + [token]) }
 
-  nesting_rules.nesting_keeps_tokens(run)
+  nesting_proofs.nesting_keeps_tokens(run)
 }
 
 proof fn run_goes_on(before: Builder, after: Builder, start: Int, end: Int, count: Int) {
@@ -390,7 +391,7 @@ proof fn run_goes_on(before: Builder, after: Builder, start: Int, end: Int, coun
 
   tokens = tokens_in(before.source)
   run_is_not_stopped(before, start, end, count)
-  nesting_rules.component_stays_open(tokens[start..end], count - start)
+  nesting_proofs.component_stays_open(tokens[start..end], count - start)
   prove tokens[start..end][..count - start] == tokens[start..count]
   prove tokens[start..end][..count - start + 1] == tokens[start..count + 1]
   prove tokens[start..count + 1] == tokens[start..count] + [tokens[count]]

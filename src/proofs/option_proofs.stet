@@ -9,6 +9,7 @@ import ../properties { Table }
 import ../property_rules { PartsBytes, head_in, parts_in }
 import ../soft_break_rules { has_soft_break, joined }
 import ../unfolding_rules { Numbered, lines_in, numbered }
+import ./damage_proofs
 import ./soft_break_proofs {
   head_has_same_parameters, mark_changes_no_parameter, soft_break_is_damage, without_mark,
 }
@@ -33,7 +34,7 @@ proof fn file_is_left_alone(input: [u8], kinds: Table) {
 
   unfolding_proofs.numbering_keeps_lines(input, 0)
   lines_are_left_alone(numbered(input, 0), kinds)
-  damage_rules.numbers_change_no_token(input, kinds, true)
+  damage_proofs.numbers_change_no_token(input, kinds, true)
 }
 
 // ## A file with no quoted-printable and no CHARSET

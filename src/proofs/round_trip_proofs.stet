@@ -10,9 +10,8 @@ import ../nesting_rules {
   Nesting, Token, entries_outline, names_in, nested, outlines, token_of, tokens_of, without_values,
 }
 import ../properties { Property, Table }
-import ../property_rules {
-  PartsBytes, decoded, is_exact, is_writable, parts_in, reread_parts, written_property,
-}
+import ../property_rules { PartsBytes, decoded, is_exact, is_writable, parts_in, written_property }
+import ./property_proofs { reread_parts }
 
 // What the lines that are written for some entries say, whatever their values are.
 spec fn reread_entries(entries: [Entry], kinds: Table) -> List<Token> {
@@ -55,7 +54,7 @@ proof fn property_is_read(property: Property, kinds: Table) {
   claim token_of(written_property(property), kinds, false)
     == Token.property(decoded(reread_parts(property), kinds))
 
-  property_rules.line_reads_back(property)
+  property_proofs.line_reads_back(property)
 }
 
 proof fn component_is_read(component: Component, kinds: Table) {
@@ -160,7 +159,7 @@ proof fn entries_are_unchanged(entries: [Entry], kinds: Table) {
     entries_are_unchanged(entries[1..], kinds)
     if entries[0] is :component(child) { entries_are_unchanged(child.entries, kinds) }
     if entries[0] is :property(property) and is_exact(property, kinds) {
-      property_rules.exact_property_reads_back(property, kinds)
+      property_proofs.exact_property_reads_back(property, kinds)
     }
 
     if entries[0] is :property(property) { names_are_unchanged(property, kinds) }
@@ -201,7 +200,7 @@ proof fn outlines_tell_entries_apart(a: [Entry], after_a: [Token], b: [Entry], a
     rest_a = entries_outline(a[1..]) + after_a
     rest_b = entries_outline(b[1..]) + after_b
     if a[0] is :property(x) and b[0] is :property(y) {
-      property_rules.bytes_tell_properties_apart(x, y)
+      property_proofs.bytes_tell_properties_apart(x, y)
     }
 
     if a[0] is :component(x) and b[0] is :component(y) {

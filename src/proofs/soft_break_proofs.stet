@@ -10,6 +10,7 @@ import ../properties { Table }
 import ../property_rules { head_in, legible, parts_in }
 import ../soft_break_rules { before_soft_break, content_lines, continued, has_soft_break, joined }
 import ../unfolding_rules { Numbered, gap, line_end, numbered }
+import ./property_proofs
 import ./unfolding_proofs { adjoining, adjoining_in }
 
 // ## Joining keeps lines in order, and adds no LF
@@ -289,5 +290,5 @@ pub proof fn soft_break_is_damage(line: [u8], kinds: Table) {
   mark_changes_no_parameter(line)
   head_has_same_parameters(without_mark(line))
   ending_of_both("\u{feff}", without_mark(line))
-  property_rules.value_ends_line(without_mark(line))
+  property_proofs.value_ends_line(without_mark(line))
 }

@@ -21,6 +21,7 @@ import ../properties { Property, Table }
 import ../property_rules { PartsBytes, decoded, is_exact, is_writable, parts_in, property_bytes }
 import ../soft_break_rules
 import ../unfolding_rules
+import ./property_proofs
 import ./soft_break_proofs
 import ./unfolding_proofs
 
@@ -183,7 +184,7 @@ proof fn split_parts_are_exact(line: [u8]) {
   claim if parts_in(line) returns parts { are_exact_parts(parts) }
 
   size = line.find_where(byte => byte is ';' | ':') else line.size
-  property_rules.value_ends_line(line)
+  property_proofs.value_ends_line(line)
   if not line.has('\r') { read_parameters_are_exact(line[size..]) }
 }
 
