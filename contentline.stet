@@ -8,17 +8,18 @@ pub module
 // Files come from strangers, so every index and slice is proved, here and in src/.
 must only panic explicitly
 
-import ./src/component_rules
 import ./src/components
-import ./src/damage_rules
 import ./src/folding
 import ./src/nesting
-import ./src/nesting_rules
 import ./src/parameters
 import ./src/problems
 import ./src/properties
-import ./src/soft_break_rules { content_lines, numbered_lines }
-import ./src/unfolding_rules
+import ./src/rules/component_rules
+import ./src/rules/damage_rules
+import ./src/rules/folding_rules
+import ./src/rules/nesting_rules
+import ./src/rules/soft_break_rules { content_lines, numbered_lines }
+import ./src/rules/unfolding_rules
 import ./src/values
 import ./src/writing
 
@@ -90,7 +91,7 @@ pub fn parse_lossy(input: [u8], kinds: Table, vcard21: Bool = false) -> Recovere
 // Writes components with CR LF line breaks, folding each line that's over `line_limit` bytes.
 pub fn write(sound: [Component], line_limit: LineLimit = 75) -> Text fails Unwritable {
   // No line is empty, or has more than `line_limit` bytes before its CR LF.
-  claim if succeeds { folding.lines_fit(result, line_limit) }
+  claim if succeeds { folding_rules.lines_fit(result, line_limit) }
 
   // Unfolded, the text has a line for each property, BEGIN and END, in order, and nothing else.
   claim if succeeds {

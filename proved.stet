@@ -2,11 +2,6 @@
 // it.
 import ./contentline { Component, Damaged, LineLimit, Recovered }
 import ./src/charsets { Charset }
-import ./src/component_rules { can_write, is_all_exact }
-import ./src/encoding_rules { bytes_said, in_charset, is_ordinary, is_read_alike, respelled }
-import ./src/escaping_rules { is_exact_list, parts_of, unescaped }
-import ./src/names { is_spelled_as_name }
-import ./src/nesting_rules { names_in, outlines }
 import ./src/problems { Reason, Unwritable }
 import ./src/proofs/encoding_proofs
 import ./src/proofs/escaping_proofs
@@ -17,12 +12,17 @@ import ./src/proofs/soft_break_proofs
 import ./src/proofs/unfolding_proofs
 import ./src/proofs/writability_proofs
 import ./src/properties { Property, Table }
-import ./src/property_rules { is_exact, is_writable, property_bytes }
-import ./src/soft_break_rules { numbered_lines }
-import ./src/unfolding
-import ./src/unfolding_rules {
+import ./src/rules/component_rules { can_write, is_all_exact }
+import ./src/rules/encoding_rules { bytes_said, in_charset, is_ordinary, is_read_alike, respelled }
+import ./src/rules/escaping_rules { is_exact_list, parts_of, unescaped }
+import ./src/rules/name_rules { is_spelled_as_name }
+import ./src/rules/nesting_rules { names_in, outlines }
+import ./src/rules/property_rules { is_exact, is_writable, property_bytes }
+import ./src/rules/soft_break_rules { numbered_lines }
+import ./src/rules/unfolding_rules {
   ends_inside_line, is_empty_line, is_fold, is_line_start, is_whole_lines, lines_in, numbered,
 }
+import ./src/unfolding
 import ./src/values { Kind, Value }
 
 fn rewritten(value: Value, kind: Kind) -> Value {

@@ -1,10 +1,10 @@
 // The character sets that a value's CHARSET may name.
 
-import ./encoding_rules { as_utf8, charset_in, windows_1252_text }
 import ./names
-import ./parameter_rules { parameters_bytes }
 import ./parameters { Parameter }
 import ./problems { Reason }
+import ./rules/encoding_rules { as_utf8, charset_in, windows_1252_text }
+import ./rules/parameter_rules { parameters_bytes }
 
 pub type Charset = utf8 | windows_1252
 

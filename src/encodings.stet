@@ -2,14 +2,14 @@
 // ordinary one. It also skips byte order marks.
 
 import ./charsets { is_charset }
-import ./encoding_rules { converted, is_encoded, parts_read, rescued }
 import ./names
-import ./parameter_rules { parameters_bytes }
 import ./parameters { Parameter, is_quoted_printable_parameter }
 import ./problems { Reason }
 import ./properties { Parts, Table }
-import ./property_rules { parts_bytes }
 import ./quoted_printable
+import ./rules/encoding_rules { converted, is_encoded, parts_read, rescued }
+import ./rules/parameter_rules { parameters_bytes }
+import ./rules/property_rules { parts_bytes }
 
 // Files that were joined together have one of these before each part.
 const byte_order_mark = "\u{feff}"

@@ -1,7 +1,7 @@
 // Backslash escapes in values, and splitting at the separators that aren't escaped.
 
-import ./escaping_rules { escaped, part_size, parts_of, unescaped }
-import ./folding { is_one_line }
+import ./rules/escaping_rules { escaped, part_size, parts_of, unescaped }
+import ./rules/folding_rules { is_one_line }
 
 const needs_escape = ascii_set("\\,;\r\n")
 

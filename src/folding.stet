@@ -1,29 +1,12 @@
 // Folds long lines, so that none is over the byte limit.
 
-import ./proofs/unfolding_proofs
-import ./unfolding_rules { gap, is_empty_line, lines_in, next_start, unfolded }
+import ./proofs/folding_proofs { one_more_line, piece_extends_line, piece_starts_line }
+import ./rules/folding_rules { lines_fit, stands_alone }
+import ./rules/unfolding_rules { lines_in, unfolded }
 
 // The most bytes that a written line may have, without its line break. A folded part needs room
 // for its space and a character of four bytes.
 pub type LineLimit = Int where it >= 5
-
-// Text with no CR or LF in it, so that no reader could take it for more than one line.
-pub spec fn is_one_line(text: [u8]) -> Bool {
-  every byte in text { byte != '\r' and byte != '\n' }
-}
-
-// Every line ends with CR LF, isn't empty, and has at most `limit` bytes before that.
-pub spec fn lines_fit(text: [u8], limit: Int) -> Bool {
-  decreases text.size
-
-  if text.size == 0 { return true }
-  end = text.find_or_end('\n')
-  0 < end < text.size
-    and text[end - 1] == '\r'
-    and not is_empty_line(text[..end + 1])
-    and end - 1 <= limit
-    and lines_fit(text[end + 1..], limit)
-}
 
 // Text that's built a line at a time.
 pub type Folder { pub readonly limit: LineLimit, text: Text }
@@ -38,11 +21,6 @@ pub fn Folder.new(limit: LineLimit) -> Folder {
   claim result.limit == limit, result.lines() == []
 
   Folder { limit, text: "" }
-}
-
-// It isn't empty, has no line break, and doesn't start as a folded part does.
-pub spec fn stands_alone(line: [u8]) -> Bool {
-  line.size > 0 and is_one_line(line) and line[0] is not ' ' | '\t'
 }
 
 // What goes on a line that has `room` bytes for it. A fold never falls inside a character, since
@@ -94,55 +72,4 @@ pub fn Folder.finish(take self) -> Text {
   claim every line in lines_in(result) { is_utf8(line) }
 
   @text
-}
-
-proof fn one_more_line(text: [u8], line: [u8], limit: Int) {
-  require lines_fit(text, limit), is_one_line(line), 0 < line.size <= limit
-  decreases text.size
-  claim lines_fit(text + line + ['\r', '\n'], limit)
-
-  if text.size > 0 {
-    end = text.find_or_end('\n')
-    one_more_line(text[end + 1..], line, limit)
-  }
-}
-
-proof fn piece_unfolds_to_itself(piece: [u8]) {
-  require is_one_line(piece)
-  claim unfolded(piece + ['\r', '\n']) == [piece]
-}
-
-proof fn piece_starts_line(text: [u8], piece: [u8]) {
-  require text.size == 0 or text[text.size - 1] == '\n', stands_alone(piece)
-  decreases text.size
-  claim unfolded(text + piece + ['\r', '\n'])
-    == (if text.size == 0 { [] } else { unfolded(text) }) + [piece]
-
-  piece_unfolds_to_itself(piece)
-  if text.size > 0 {
-    prove gap(piece + ['\r', '\n']) == 0
-    unfolding_proofs.next_start_moves(text, piece + ['\r', '\n'])
-    next = next_start(text)
-    piece_starts_line(
-      text[if text.get(next) is some(' ' | '\t') { next + 1 } else { next }..],
-      piece,
-    )
-  }
-}
-
-proof fn piece_extends_line(text: [u8], piece: [u8]) {
-  require text.size > 0, text[text.size - 1] == '\n', is_one_line(piece)
-  decreases text.size
-
-  spec lines = unfolded(text)
-  claim unfolded(text + [' '] + piece + ['\r', '\n'])
-    == lines[..lines.size - 1] + [lines[lines.size - 1] + piece]
-
-  piece_unfolds_to_itself(piece)
-  prove gap([' '] + piece + ['\r', '\n']) == 0
-  unfolding_proofs.next_start_moves(text, [' '] + piece + ['\r', '\n'])
-  next = next_start(text)
-  if next < text.size {
-    piece_extends_line(text[if text[next] is ' ' | '\t' { next + 1 } else { next }..], piece)
-  }
 }

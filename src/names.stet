@@ -1,22 +1,17 @@
 // The names of components, groups, properties and parameters.
 
-import ./folding { is_one_line }
 import ./problems { Unwritable }
+import ./rules/folding_rules { is_one_line }
+import ./rules/name_rules { is_spelled_as_name, upper }
 
 // The standards have no underscore, but real X- names do.
 const name_chars = ascii_set_where(c => c.is_letter() or c.is_digit() or c == '-' or c == '_')
-
-pub spec fn is_spelled_as_name(text: [u8]) -> Bool {
-  text.size > 0 and every byte in text { byte is 'a'..='z' | 'A'..='Z' | '0'..='9' | '-' | '_' }
-}
 
 pub fn is_name(text: Str) -> Bool {
   claim result == is_spelled_as_name(text)
 
   not text.is_empty() and text.bytes.all(c => name_chars.has(c))
 }
-
-pub spec fn upper(name: [u8]) -> [u8] { name.map(byte => byte.upper_ascii()) }
 
 // Names keep their spelling, but are compared without regard to case.
 pub fn same(a: Str, b: Str) -> Bool {

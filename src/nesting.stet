@@ -2,22 +2,23 @@
 // of any depth is safe to read.
 
 import ./components { Component, Entry }
-import ./damage_rules {
-  Placed, blames_no_sound_component, invents_nothing, is_accurate, is_entry_from, is_from,
-  is_kept_or_reported, keeps_sound_components, placed, placed_from, reason_against, tokens_in,
-}
 import ./encodings
 import ./names
-import ./nesting_rules {
-  Token, entries_outline, is_well_formed, nested, outlines, token_of, token_of_parts, tokens_of,
-}
 import ./problems { Problem, Reason }
 import ./proofs/damage_proofs
 import ./proofs/nesting_proofs
 import ./proofs/soft_break_proofs
 import ./properties { Parts, Property, Table }
-import ./property_rules { parts_bytes }
-import ./soft_break_rules { content_lines, joined_if, numbered_lines }
+import ./rules/damage_rules {
+  Placed, blames_no_sound_component, invents_nothing, is_accurate, is_entry_from, is_from,
+  is_kept_or_reported, keeps_sound_components, placed, placed_from, reason_against, tokens_in,
+}
+import ./rules/name_rules { upper }
+import ./rules/nesting_rules {
+  Token, entries_outline, is_well_formed, nested, outlines, token_of, token_of_parts, tokens_of,
+}
+import ./rules/property_rules { parts_bytes }
+import ./rules/soft_break_rules { content_lines, joined_if, numbered_lines }
 import ./soft_breaks { Position, Tracker }
 import ./unfolding
 
@@ -311,7 +312,7 @@ fn Builder.begin(edit self, name: Str, position: Position) {
 }
 
 fn Builder.end(edit self, name: Str, position: Position) fails Reason {
-  spec token = Token.end(names.upper(name))
+  spec token = Token.end(upper(name))
   proved require @comes_next(position, token)
   claim @latest() <= position.last
   claim if fails reason { reason == :unmatched_end }
@@ -357,7 +358,7 @@ fn Builder.close_innermost(edit self) {
   spec top = (old @open)[old @open.size - 1]
   claim @lost_nothing(old self), @only_closed(old self)
   claim every line in @source {
-    if line.token == :end(names.upper(top.component.name))
+    if line.token == :end(upper(top.component.name))
         and top.first_line <= line.first
         and line.last <= top.last_line {
       @accounts_for(line)
@@ -366,7 +367,7 @@ fn Builder.close_innermost(edit self) {
 
   claim have_same_heads(@open, old @open, @open.size)
   claim @open.size == old @open.size - 1, @latest() <= (old self).latest()
-  claim if top.problems.is_empty() { @follows(old self, :end(names.upper(top.component.name))) }
+  claim if top.problems.is_empty() { @follows(old self, :end(upper(top.component.name))) }
 
   claim if not top.problems.is_empty() or not (old @damage).is_empty() { not @damage.is_empty() }
 

@@ -1,14 +1,15 @@
 // The parameters between a property's name and its colon.
 
-import ./folding { is_one_line }
-import ./names { is_spelled_as_name }
+import ./names
 import ./padding
-import ./parameter_rules {
+import ./problems { Reason, Unwritable }
+import ./rules/folding_rules { is_one_line }
+import ./rules/name_rules { is_spelled_as_name }
+import ./rules/parameter_rules {
   ParameterBytes, decoded_value_at, encoding_without_quotes, has_value, parameter_at,
   parameter_bytes, parameters_at, parameters_bytes, value_at, values_at, with_carets,
   without_carets, written_parameter, written_values,
 }
-import ./problems { Reason, Unwritable }
 
 // `TYPE=work,voice` has two values, `TYPE=` has an empty one, and a bare `WORK` has none.
 pub data Parameter { name: Text, values: List<Text> = [] }

@@ -1,13 +1,15 @@
 // A property, which is one unfolded line.
 
-import ./folding { stands_alone }
 import ./names
-import ./padding { ends_with_equals, has_final_equals }
-import ./parameter_rules { parameters_bytes, written_parameters }
+import ./padding { ends_with_equals }
 import ./parameters { Parameter }
 import ./problems { Reason, Unwritable }
 import ./proofs/property_proofs
-import ./property_rules {
+import ./rules/folding_rules { stands_alone }
+import ./rules/name_rules { upper }
+import ./rules/padding_rules { has_final_equals }
+import ./rules/parameter_rules { parameters_bytes, written_parameters }
+import ./rules/property_rules {
   decoded, head_bytes, head_in, head_in_text, is_quoted_printable, is_writable, name_part,
   parts_bytes, parts_in, property_bytes, written_property,
 }
@@ -36,7 +38,7 @@ pub fn Table.new(kinds: [(Str, Kind)] = []) -> Table {
 }
 
 pub spec fn Table.kind_for(self, name: [u8]) -> Kind {
-  @kinds.entry_list().first_where(entry => entry.key.bytes == names.upper(name))?.value else :raw
+  @kinds.entry_list().first_where(entry => entry.key.bytes == upper(name))?.value else :raw
 }
 
 pub fn Table.kind_of(self, name: Str) -> Kind {

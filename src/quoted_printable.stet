@@ -1,8 +1,8 @@
 // Rewrites a quoted-printable value with backslash escapes, so that it can be split and unescaped
 // as any other is. This works on bytes, since the character set applies to what's decoded.
 
-import ./encoding_rules { backslash_form, byte_in }
 import ./escaping
+import ./rules/encoding_rules { backslash_form, byte_in }
 
 const starts_code = ascii_set("=\\")
 

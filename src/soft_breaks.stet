@@ -2,13 +2,14 @@
 // in the next line, which has no space before it. With `vcard21`, `next_line` joins such lines.
 // Without it they come one at a time, and a Tracker marks them.
 
-import ./damage_rules { Placed }
-import ./nesting_rules { Token }
-import ./padding { ends_with_equals, has_final_equals }
+import ./padding { ends_with_equals }
 import ./parameters
 import ./proofs/soft_break_proofs
 import ./properties
-import ./soft_break_rules { continued, has_soft_break, joined, joined_if }
+import ./rules/damage_rules { Placed }
+import ./rules/nesting_rules { Token }
+import ./rules/padding_rules { has_final_equals }
+import ./rules/soft_break_rules { continued, has_soft_break, joined, joined_if }
 import ./unfolding { Line, Lines }
 
 // The next unfolded line. With `vcard21`, it comes with all the lines that continue its value.

@@ -1,7 +1,7 @@
 // Rejoins folded lines. This works on bytes, since a fold may fall inside a character.
 
 import ./proofs/unfolding_proofs
-import ./unfolding_rules { Numbered, count_breaks, gap, line_end, prefixed }
+import ./rules/unfolding_rules { Numbered, count_breaks, gap, line_end, prefixed }
 
 // A line with its folds removed, and the lines of the input that it came from, counted from 1.
 pub data Line { bytes: List<u8>, first: Int, last: Int }

@@ -1,11 +1,11 @@
 // The value of a property, which is what follows the colon.
 
 import ./escaping
-import ./escaping_rules {
+import ./proofs/escaping_proofs { one_more_part }
+import ./rules/escaping_rules {
   bytes_of, escaped_items, fields_in, items_in, written_fields, written_list, written_lists,
 }
-import ./folding { is_one_line }
-import ./proofs/escaping_proofs { one_more_part }
+import ./rules/folding_rules { is_one_line }
 
 // How a value is read.
 pub type Kind = text | list | fields | raw

@@ -1,15 +1,17 @@
 // Writes components as folded lines.
 
-import ./component_rules {
-  can_write, can_write_entry, component_lines, end_line, entry_lines, file_lines,
-}
 import ./components { Component, Entry }
 import ./folding { Folder, LineLimit }
 import ./names
 import ./parameters { is_quoted_printable_parameter }
 import ./problems { Unwritable }
 import ./properties
-import ./unfolding_rules { lines_in }
+import ./rules/component_rules {
+  can_write, can_write_entry, component_lines, end_line, entry_lines, file_lines,
+}
+import ./rules/folding_rules
+import ./rules/name_rules { is_spelled_as_name }
+import ./rules/unfolding_rules { lines_in }
 
 // A component whose END hasn't been written yet, and the entries that come before that.
 type Pending { name: Str, entries: [Entry] }
@@ -25,12 +27,11 @@ spec fn lines_owed(stack: [Pending]) -> List<List<u8>> {
 }
 
 spec fn can_finish(pending: Pending) -> Bool {
-  names.is_spelled_as_name(pending.name)
-    and every entry in pending.entries { can_write_entry(entry) }
+  is_spelled_as_name(pending.name) and every entry in pending.entries { can_write_entry(entry) }
 }
 
 pub fn write(components: [Component], limit: LineLimit) -> Text fails Unwritable {
-  claim if succeeds { folding.lines_fit(result, limit) }
+  claim if succeeds { folding_rules.lines_fit(result, limit) }
   claim if succeeds { lines_in(result) == file_lines(components) }
   claim if succeeds {
     every line in lines_in(result) { is_utf8(line) }

@@ -1,16 +1,16 @@
-// The Builder's state in the terms of nesting_rules.stet. This is only for proofs.
+// The Builder's state in the terms of nesting_rules.stet.
 part of nesting
 
-import ../damage_rules {
+import ../rules/damage_rules {
   are_between, are_real, begins_at, contains, covers, ends_line, is_among, is_in_sound_component,
   is_said_between, is_salvaged, names_line,
 }
-import ../nesting_rules { Frame, Nesting, is_one_component }
+import ../rules/nesting_rules { Frame, Nesting, is_one_component }
 import ./damage_proofs { is_ascending }
 
 spec fn frame_of(open: Open) -> Frame {
   Frame {
-    key: names.upper(open.component.name),
+    key: upper(open.component.name),
     outline: [Token.begin(open.component.name.bytes)] + entries_outline(open.component.entries),
     is_sound: open.problems.is_empty(),
   }

@@ -1,10 +1,10 @@
 // Why a file's numbered lines are in order, and say what its unnumbered ones do.
 
-import ../damage_rules { Placed, placed, placed_from, tokens_in }
-import ../nesting_rules { tokens_of }
 import ../properties { Table }
-import ../soft_break_rules { content_lines, numbered_lines }
-import ../unfolding_rules { Numbered }
+import ../rules/damage_rules { Placed, placed, placed_from, tokens_in }
+import ../rules/nesting_rules { tokens_of }
+import ../rules/soft_break_rules { content_lines, numbered_lines }
+import ../rules/unfolding_rules { Numbered }
 import ./soft_break_proofs
 import ./unfolding_proofs
 

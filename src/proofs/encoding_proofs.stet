@@ -1,12 +1,11 @@
 // Why encoded text is only ever text, though it's decoded before a value is split and unescaped.
-// This is only for proofs.
 
 import ../charsets { Charset, windows_1252_char }
-import ../encoding_rules {
+import ../rules/encoding_rules {
   backslash_form, bytes_said, in_charset, respelled, starts_with_escape, unit_backslash_form,
   unit_size, windows_1252_text,
 }
-import ../escaping_rules { part_size, parts_of, unescaped }
+import ../rules/escaping_rules { part_size, parts_of, unescaped }
 
 // ## Quoted-printable
 

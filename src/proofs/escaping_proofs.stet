@@ -1,6 +1,6 @@
 // Why unescaping and splitting undo escaping and joining.
 
-import ../escaping_rules {
+import ../rules/escaping_rules {
   bytes_of, escaped, escaped_items, fields_in, is_exact_list, items_in, joined, part_size, parts_of,
   unescaped, written_fields, written_list, written_lists,
 }

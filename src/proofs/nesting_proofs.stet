@@ -1,6 +1,6 @@
 // Why nesting keeps every token, and a component stays open until its END.
 
-import ../nesting_rules { Token, is_one_component, nested }
+import ../rules/nesting_rules { Token, is_one_component, nested }
 
 pub proof fn nesting_keeps_tokens(tokens: [Token]) {
   decreases tokens.size

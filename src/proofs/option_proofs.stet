@@ -1,14 +1,13 @@
 // Why the option has nothing to do in an ordinary file, or in one that's written from what it read.
-// This is only for proofs.
 
 import ../components { Component }
-import ../damage_rules { is_from, placed, says }
-import ../encoding_rules { converted, is_encoded, is_ordinary, is_read_alike }
-import ../nesting_rules { Token, outline, token_of, tokens_of }
 import ../properties { Table }
-import ../property_rules { PartsBytes, head_in, parts_in }
-import ../soft_break_rules { has_soft_break, joined }
-import ../unfolding_rules { Numbered, lines_in, numbered }
+import ../rules/damage_rules { is_from, placed, says }
+import ../rules/encoding_rules { converted, is_encoded, is_ordinary, is_read_alike }
+import ../rules/nesting_rules { Token, outline, token_of, tokens_of }
+import ../rules/property_rules { PartsBytes, head_in, parts_in }
+import ../rules/soft_break_rules { has_soft_break, joined }
+import ../rules/unfolding_rules { Numbered, lines_in, numbered }
 import ./damage_proofs
 import ./soft_break_proofs {
   head_has_same_parameters, mark_changes_no_parameter, soft_break_is_damage, without_mark,

@@ -1,13 +1,13 @@
 // Why written parameters read back.
 
-import ../folding { is_one_line }
-import ../names { is_spelled_as_name }
-import ../parameter_rules {
+import ../parameters { Parameter }
+import ../rules/folding_rules { is_one_line }
+import ../rules/name_rules { is_spelled_as_name }
+import ../rules/parameter_rules {
   ParameterBytes, decoded_value_at, has_separator, is_named_encoding, parameter_at, parameters_at,
   value_at, values_at, with_carets, without_carets, written_parameter, written_parameters,
   written_value, written_values,
 }
-import ../parameters { Parameter }
 
 // The syntax has one kind of line break, so a CR or CR LF reads back as LF.
 pub spec fn with_lf(value: [u8]) -> [u8] {

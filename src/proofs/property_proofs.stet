@@ -1,15 +1,16 @@
 // Why a property's written line reads back.
 
-import ../escaping_rules { escaped, unescaped }
-import ../folding { is_one_line }
-import ../padding { ending_of_both, has_final_equals }
-import ../parameter_rules { parameters_bytes, written_parameters }
 import ../properties { Property, Table }
-import ../property_rules {
+import ../rules/escaping_rules { escaped, unescaped }
+import ../rules/folding_rules { is_one_line }
+import ../rules/padding_rules { has_final_equals }
+import ../rules/parameter_rules { parameters_bytes, written_parameters }
+import ../rules/property_rules {
   PartsBytes, decoded, group_and_name, is_exact, is_quoted_printable, is_writable, name_part,
   parts_in, property_bytes, value_part, written_property,
 }
 import ./escaping_proofs
+import ./padding_proofs { ending_of_both }
 import ./parameter_proofs { reread, with_lf }
 
 // The parts that a property's line is read as.

@@ -1,16 +1,18 @@
-// Why a whole file reads back as it was written. This is only for proofs.
+// Why a whole file reads back as it was written.
 
-import ../component_rules {
+import ../components { Component, Entry }
+import ../properties { Property, Table }
+import ../rules/component_rules {
   begin_line, can_write, can_write_entry, component_lines, end_line, entry_lines, file_lines,
   is_all_exact,
 }
-import ../components { Component, Entry }
-import ../names { is_spelled_as_name, upper }
-import ../nesting_rules {
+import ../rules/name_rules { is_spelled_as_name, upper }
+import ../rules/nesting_rules {
   Nesting, Token, entries_outline, names_in, nested, outlines, token_of, tokens_of, without_values,
 }
-import ../properties { Property, Table }
-import ../property_rules { PartsBytes, decoded, is_exact, is_writable, parts_in, written_property }
+import ../rules/property_rules {
+  PartsBytes, decoded, is_exact, is_writable, parts_in, written_property,
+}
 import ./property_proofs { reread_parts }
 
 // What the lines that are written for some entries say, whatever their values are.

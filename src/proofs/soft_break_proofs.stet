@@ -1,15 +1,18 @@
 // Why joining soft breaks does no harm to lines, and why the shortcuts in finding them miss none.
 
-import ../nesting_rules { token_of }
-import ../padding { ending_of_both, has_final_equals }
-import ../parameter_rules {
+import ../properties { Table }
+import ../rules/nesting_rules { token_of }
+import ../rules/padding_rules { has_final_equals }
+import ../rules/parameter_rules {
   ParameterBytes, decoded_value_at, is_named_encoding, parameter_at, parameters_at, values_at,
   without_carets,
 }
-import ../properties { Table }
-import ../property_rules { head_in, legible, parts_in }
-import ../soft_break_rules { before_soft_break, content_lines, continued, has_soft_break, joined }
-import ../unfolding_rules { Numbered, gap, line_end, numbered }
+import ../rules/property_rules { head_in, legible, parts_in }
+import ../rules/soft_break_rules {
+  before_soft_break, content_lines, continued, has_soft_break, joined,
+}
+import ../rules/unfolding_rules { Numbered, gap, line_end, numbered }
+import ./padding_proofs { ending_of_both }
 import ./property_proofs
 import ./unfolding_proofs { adjoining, adjoining_in }
 

@@ -1,6 +1,6 @@
 // Why a fold or an empty line does no harm, and why lines keep their own numbers.
 
-import ../unfolding_rules {
+import ../rules/unfolding_rules {
   count_breaks, ends_inside_line, gap, is_empty_line, is_fold, is_line_start, is_whole_lines,
   line_end, lines_in, next_start, numbered, prefixed, unfolded, without_crs,
 }

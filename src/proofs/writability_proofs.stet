@@ -1,26 +1,28 @@
-// Why whatever was read can be written, and has nothing that would read back differently. This is
-// only for proofs.
+// Why whatever was read can be written, and has nothing that would read back differently.
 
-import ../component_rules { can_write, is_all_exact }
 import ../components { Component }
-import ../damage_rules { is_from, placed, says }
-import ../encoding_rules { parts_read }
-import ../escaping_rules {
+import ../properties { Property, Table }
+import ../rules/component_rules { can_write, is_all_exact }
+import ../rules/damage_rules { is_from, placed, says }
+import ../rules/encoding_rules { parts_read }
+import ../rules/escaping_rules {
   bytes_of, escaped, escaped_items, fields_in, is_exact_list, items_in, joined, parts_of, unescaped,
   written_fields, written_list, written_lists,
 }
-import ../folding { is_one_line }
-import ../names { is_spelled_as_name }
-import ../nesting_rules { Token, token_of }
-import ../padding { ending_of_both, has_final_equals, is_padding }
-import ../parameter_rules {
+import ../rules/folding_rules { is_one_line }
+import ../rules/name_rules { is_spelled_as_name }
+import ../rules/nesting_rules { Token, token_of }
+import ../rules/padding_rules { has_final_equals, is_padding }
+import ../rules/parameter_rules {
   ParameterBytes, decoded_value_at, is_named_encoding, parameter_at, parameters_at, value_at,
   values_at, without_carets,
 }
-import ../properties { Property, Table }
-import ../property_rules { PartsBytes, decoded, is_exact, is_writable, parts_in, property_bytes }
-import ../soft_break_rules
-import ../unfolding_rules
+import ../rules/property_rules {
+  PartsBytes, decoded, is_exact, is_writable, parts_in, property_bytes,
+}
+import ../rules/soft_break_rules
+import ../rules/unfolding_rules
+import ./padding_proofs { ending_of_both }
 import ./property_proofs
 import ./soft_break_proofs
 import ./unfolding_proofs

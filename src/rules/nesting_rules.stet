@@ -1,11 +1,11 @@
-// What a file's lines mean, and how they nest when nothing is wrong. This is only for proofs.
+// What a file's lines mean, and how they nest when nothing is wrong.
 
-import ./components { Component, Entry }
+import ../components { Component, Entry }
+import ../problems { Reason }
+import ../properties { Table }
 import ./encoding_rules { parts_read }
-import ./names { is_spelled_as_name, upper }
+import ./name_rules { is_spelled_as_name, upper }
 import ./parameter_rules { ParameterBytes }
-import ./problems { Reason }
-import ./properties { Table }
 import ./property_rules { PartsBytes, PropertyBytes, decoded, property_bytes }
 
 // What a line says. An END has its name in upper case, since its spelling isn't kept.

@@ -1,12 +1,12 @@
-// What quoted-printable and CHARSET mean. This is only for proofs.
+// What quoted-printable and CHARSET mean.
 
-import ./charsets { Charset, windows_1252_char }
+import ../charsets { Charset, windows_1252_char }
+import ../problems { Reason }
+import ../properties { Table }
 import ./damage_rules { placed }
-import ./names { upper }
+import ./name_rules { upper }
 import ./nesting_rules { tokens_of }
 import ./parameter_rules { ParameterBytes, has_value, is_quoted_printable_parameter }
-import ./problems { Reason }
-import ./properties { Table }
 import ./property_rules { PartsBytes, head_in, is_quoted_printable, parts_in }
 import ./soft_break_rules { content_lines, numbered_lines }
 

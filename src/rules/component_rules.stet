@@ -1,8 +1,8 @@
-// How components are written as lines. This is only for proofs.
+// How components are written as lines.
 
-import ./components { Component, Entry }
-import ./names { is_spelled_as_name }
-import ./properties { Table }
+import ../components { Component, Entry }
+import ../properties { Table }
+import ./name_rules { is_spelled_as_name }
 import ./property_rules { is_exact, is_writable, written_property }
 
 pub spec fn begin_line(name: [u8]) -> [u8] { "BEGIN:".bytes + name }

@@ -1,11 +1,10 @@
-// How parameters are written and read, a byte at a time. This is only for
-// proofs.
+// How parameters are written and read, a byte at a time.
 
-import ./folding { is_one_line }
-import ./names { is_spelled_as_name, upper }
-import ./padding
-import ./parameters { Parameter }
-import ./problems { Reason }
+import ../padding
+import ../parameters { Parameter }
+import ../problems { Reason }
+import ./folding_rules { is_one_line }
+import ./name_rules { is_spelled_as_name, upper }
 
 // A value with RFC 6868's escapes.
 pub spec fn with_carets(value: [u8]) -> [u8] {

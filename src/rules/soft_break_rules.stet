@@ -1,6 +1,6 @@
-// What joining soft breaks means. This is only for proofs.
+// What joining soft breaks means.
 
-import ./padding { has_final_equals }
+import ./padding_rules { has_final_equals }
 import ./property_rules { head_in, is_quoted_printable }
 import ./unfolding_rules { Numbered, lines_in, numbered }
 

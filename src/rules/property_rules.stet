@@ -1,18 +1,18 @@
-// How a property is written as a line, and how a line is read. This is only for proofs.
+// How a property is written as a line, and how a line is read.
 
+import ../problems { Reason }
+import ../properties { Head, Parts, Property, Table }
+import ../values { Kind, Value }
 import ./escaping_rules {
   bytes_of, escaped, fields_in, is_exact_list, items_in, unescaped, written_fields, written_list,
 }
-import ./folding { is_one_line }
-import ./names { is_spelled_as_name, upper }
-import ./padding { has_final_equals }
+import ./folding_rules { is_one_line }
+import ./name_rules { is_spelled_as_name, upper }
+import ./padding_rules { has_final_equals }
 import ./parameter_rules {
   ParameterBytes, has_value, is_quoted_printable_parameter, parameters_at, parameters_bytes,
   written_parameters,
 }
-import ./problems { Reason }
-import ./properties { Head, Parts, Property, Table }
-import ./values { Kind, Value }
 
 pub spec fn escaped_value(value: Value) -> [u8] {
   match value {

@@ -1,11 +1,11 @@
-// What a report of damage has to say about the file. This is only for proofs.
+// What a report of damage has to say about the file.
 
-import ./components { Component, Entry }
-import ./nesting { Damage, Recovered }
+import ../components { Component, Entry }
+import ../nesting { Damage, Recovered }
+import ../problems { Problem, Reason }
+import ../properties { Property, Table }
 import ./nesting_rules { Token, is_one_component, outline, token_of }
-import ./padding { has_final_equals }
-import ./problems { Problem, Reason }
-import ./properties { Property, Table }
+import ./padding_rules { has_final_equals }
 import ./property_rules { property_bytes }
 import ./soft_break_rules { has_soft_break }
 import ./unfolding_rules { Numbered }

@@ -1,5 +1,4 @@
-// What escaping and splitting mean, a byte at a time. This is only
-// for proofs.
+// What escaping and splitting mean, a byte at a time.
 
 pub spec fn escaped(text: [u8]) -> [u8] {
   decreases text.size

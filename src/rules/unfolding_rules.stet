@@ -1,4 +1,4 @@
-// What unfolding means. This is only for proofs.
+// What unfolding means.
 
 pub spec fn without_crs(line: [u8]) -> [u8] { line.trim_end_chars("\r") }
 
