@@ -21,12 +21,14 @@ pub fn content_of(line: [u8]) -> [u8]? {
 }
 
 // Splits a line as `properties.split_line` does. With `vcard21`, it decodes a value that's encoded.
-pub inline fn split_line(bytes: [u8], kinds: Table, vcard21: Bool) -> Parts fails Reason {
+pub fn split_line(bytes: [u8], kinds: Table, vcard21: Bool) -> Parts fails Reason {
   claim if succeeds { parts_read(bytes, kinds, vcard21) == parts_bytes(result) }
   claim if fails reason { parts_read(bytes, kinds, vcard21) fails reason }
 
   // Most lines need nothing more than this, so it's tried first.
   parts = properties.split_line(bytes) catch reason {
+    // A line with no ; has no parameters, and so no encoding. Looking for one anyway can double the
+    // work on a file of bad lines.
     if not vcard21 or not bytes.has(';') { fail reason }
     return split_refused_line(bytes, reason, kinds)
   }

@@ -42,7 +42,8 @@ const ends_name = ascii_set("=;:")
 const ends_value = ascii_set(",;:")
 const needs_caret = ascii_set("^\"\r\n")
 
-// Reads the parameters at the start of `rest`, and moves past them.
+// Reads the parameters at the start of `rest`, and moves past them. With two callers it isn't
+// inlined unless it says so, and the call adds about 1% to the work of reading.
 pub inline fn read_all(edit rest: Str) -> List<Parameter> fails Reason {
   spec whole = parameters_at(old rest)
   claim if succeeds { whole == (parameters_bytes(result), rest.bytes) }

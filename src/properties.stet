@@ -63,6 +63,8 @@ pub fn EscapedValue.text(self) -> Str {
 
 const ends_name = ascii_set(";:")
 
+// This runs for every line, and `simd` lets its searches use wider vectors. That saves about 1% of
+// the work of reading.
 pub simd fn split_line(bytes: [u8]) -> Parts fails Reason {
   claim if succeeds { parts_in(bytes) == parts_bytes(result) }
   claim if succeeds { result.value is :borrowed(_) }

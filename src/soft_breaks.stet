@@ -13,7 +13,7 @@ import ./rules/soft_break_rules { continued, has_soft_break, joined, joined_if }
 import ./unfolding { Line, Lines }
 
 // The next unfolded line. With `vcard21`, it comes with all the lines that continue its value.
-pub inline fn next_line(edit lines: Lines, vcard21: Bool) -> Line? {
+pub fn next_line(edit lines: Lines, vcard21: Bool) -> Line? {
   claim joined_if(vcard21, (old lines).remaining())
     == if result is some(line) {
       [line.numbered()] + joined_if(vcard21, lines.remaining())
@@ -44,7 +44,7 @@ pub type Tracker { pub readonly vcard21: Bool, pub readonly is_after_soft_break:
 
 pub fn Tracker.new(vcard21: Bool) -> Tracker { Tracker { vcard21 } }
 
-// Where the next line is.
+// The position of the line that's to be passed next.
 pub fn Tracker.position_of(self, line: Line) -> Position {
   Position { first: line.first, last: line.last, is_continuation: @is_after_soft_break }
 }

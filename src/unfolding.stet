@@ -7,6 +7,7 @@ import ./rules/unfolding_rules { Numbered, count_breaks, gap, line_end, prefixed
 pub data Line { bytes: List<u8>, first: Int, last: Int }
 
 // The unfolded lines of some input, in order. Empty lines are counted, and otherwise skipped.
+// `lines_before` is how many of the input's own lines come before `rest`.
 pub type Lines { rest: [u8], pub readonly lines_before: Size = 0 }
   where lines_before + rest.size <= Size.largest()
   claim gap(@rest) == 0
