@@ -54,6 +54,6 @@ Damage:
 
 Writing:
 - A fold never falls inside a character.
-- Anywhere in a quoted-printable property, a fold that would come straight after an `=`, or a run of them, comes before it. If the line would then have only its leading space, the fold stays.
+- Anywhere in a quoted-printable property, a fold that would come straight after an `=`, or a run of them, comes before it, unless the line would then have only its leading space.
 - Escapes, quotes and folds are written in the standard way, which may not be how the file had them. Raw values are unchanged.
 - A text with `VALUE=uri` is written unescaped, unless it has a backslash or a line break.
