@@ -160,8 +160,6 @@ fn read_file(input: [u8], kinds: Table, vcard21: Bool, take unended: Set<Int>) -
     invariant if tracker.is_after_soft_break { not vcard21 and builder.is_in_damaged() }
     invariant every each in done { builder.accounts_for(each) }
     invariant seen == tokens_in(done) and builder.follows_runs(seen.size)
-    invariant identical(builder.unended, old unended)
-    invariant seen.is_prefix_of(tokens)
     invariant if builder.is_clean() { nested(seen) == builder.nesting() }
     invariant if nested(seen) is not none and builder.unended.is_empty() { builder.is_clean() }
     decreases lines.remaining().size

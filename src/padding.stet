@@ -9,6 +9,8 @@ pub fn ends_with_equals(text: [u8]) -> Bool {
   claim result == has_final_equals(text)
 
   kept = text.trim_end_chars(chars)
+
+  // What was trimmed is all padding, so it makes no difference.
   proof ending_of_both(kept, text[kept.size..])
   kept.last() == '='
 }

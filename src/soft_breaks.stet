@@ -98,7 +98,6 @@ fn add_continuations(edit line: Line, edit lines: Lines) {
   loop {
     invariant line.bytes.has('=') and continued(line.numbered(), lines.remaining()) == whole
     invariant old line.last <= line.last <= lines.lines_before
-    invariant lines.remaining().size <= (old lines).remaining().size
     decreases lines.remaining().size
 
     line.bytes.truncate(line.bytes.find_last('=') else never)

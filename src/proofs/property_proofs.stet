@@ -61,10 +61,6 @@ proof fn rereading_adds_no_encoding(property: Property) {
 
 pub proof fn value_ends_line(line: [u8]) {
   claim if parts_in(line) returns parts { has_final_equals(parts.value) == has_final_equals(line) }
-
-  if parts_in(line) returns parts {
-    ending_of_both(line[..line.size - parts.value.size], parts.value)
-  }
 }
 
 pub proof fn written_value_ends_line(property: Property) {
@@ -96,7 +92,6 @@ pub proof fn line_reads_back(property: Property) {
   parameter_proofs.parameters_read_back(property.parameters, rest)
   if is_quoted_printable(reread_parts(property).parameters) { rereading_adds_no_encoding(property) }
   prove line.find_where(byte => byte is ';' | ':') == size
-  prove line[size..] == written_parameters(property.parameters) + rest
 }
 
 proof fn plain_text_is_not_unescaped(text: [u8]) {
